@@ -1,0 +1,80 @@
+// Points, and the bounding cube that the octree divides.
+
+must not panic
+
+// A scanned position, in the scanner's own coordinates.
+pub data Point { x: Int, y: Int, z: Int }
+
+// A position measured from the bounding cube's lowest corner. Any two Ints are less than 2^64
+// apart.
+pub data Offset { x: u64, y: u64, z: u64 }
+
+// How many times the bounding cube has been halved, or the number of halvings left.
+pub type Depth = Int where 0 <= it <= 64
+
+// A cube that's halved at least once more has a side of 2^(shift + 1). Bit `shift` of an offset
+// then says which half it's in.
+pub type Shift = Int where 0 <= it < 64
+
+// One of a cube's eight parts. Bits 0, 1 and 2 are set for the upper half along x, y and z.
+pub type Octant = Int where 0 <= it < 8
+
+pub fn Offset.octant(self, shift: Shift) -> Octant {
+  Int((@x >> shift) & 1) + 2 * Int((@y >> shift) & 1) + 4 * Int((@z >> shift) & 1)
+}
+
+// The smallest box around a scan. The bounding cube starts at `low`, and its side is 2^depth().
+pub data Bounds { low: Point, high: Point }
+  where low.x <= high.x and low.y <= high.y and low.z <= high.z
+
+// An empty scan gets a box around the origin.
+pub fn Bounds.around(points: [Point]) -> Bounds {
+  claim every point in points { result.contains(point) }
+
+  var low = points.first() else Point { x: 0, y: 0, z: 0 }
+  var high = low
+  for point in points {
+    low = Point { x: min(low.x, point.x), y: min(low.y, point.y), z: min(low.z, point.z) }
+    high = Point { x: max(high.x, point.x), y: max(high.y, point.y), z: max(high.z, point.z) }
+  }
+
+  Bounds { low, high }
+}
+
+pub spec fn Bounds.contains(self, point: Point) -> Bool {
+  @low.x <= point.x <= @high.x and @low.y <= point.y <= @high.y and @low.z <= point.z <= @high.z
+}
+
+// The offset of the box's highest corner.
+pub fn Bounds.extent(self) -> Offset { @offset_of(@high) }
+
+// How many halvings it takes to get from the bounding cube to single positions.
+pub fn Bounds.depth(self) -> Depth {
+  extent = @extent()
+  max(extent.x, max(extent.y, extent.z)).bit_width()
+}
+
+pub fn Bounds.offset_of(self, point: Point) -> Offset {
+  claim if @contains(point) { @point_at(result) == point }
+
+  Offset {
+    x: distance(@low.x, point.x),
+    y: distance(@low.y, point.y),
+    z: distance(@low.z, point.z),
+  }
+}
+
+// Returns none for an offset that's outside the box.
+pub fn Bounds.point_at(self, offset: Offset) -> Point? {
+  x = i128(@low.x) + offset.x
+  y = i128(@low.y) + offset.y
+  z = i128(@low.z) + offset.z
+  if x > @high.x or y > @high.y or z > @high.z { return none }
+  Point { x: Int(x), y: Int(y), z: Int(z) }
+}
+
+fn distance(low: Int, high: Int) -> u64 {
+  claim if low <= high { result == high - low }
+
+  u64.wrap(i128(high) - low)
+}
