@@ -1,0 +1,36 @@
+// The octants that lead to a position, from the bounding cube down.
+fn path(offset: Offset) -> List<Int> { List.filled_by(64, level => offset.octant(63 - level)) }
+
+test "sorting orders positions by their paths" (numbers: List<(u64, u64, u64)>, shift: Shift) {
+  var offsets = numbers.map(((x, y, z)) => Offset { x: x >> shift, y: y >> shift, z: z >> shift })
+  expected = offsets.sorted_by(offset => path(offset))
+  sort(edit offsets, 64 - shift)
+  expect offsets == expected
+}
+
+test "every bit of every axis counts" {
+  var expected = List<Offset>()
+  for shift in 0..64 {
+    bit = u64(1) << shift
+    expected.push(Offset { x: bit, y: 0, z: 0 })
+    expected.push(Offset { x: 0, y: bit, z: 0 })
+    expected.push(Offset { x: 0, y: 0, z: bit })
+  }
+
+  var offsets = expected.reversed()
+  sort(edit offsets, 64)
+  expect offsets == expected
+}
+
+test "a cube splits into the parts that have points" {
+  cube = [
+    Offset { x: 0, y: 0, z: 0 },
+    Offset { x: 1, y: 1, z: 0 },
+    Offset { x: 2, y: 0, z: 2 },
+    Offset { x: 3, y: 3, z: 3 },
+    Offset { x: 3, y: 3, z: 3 },
+  ]
+  var parts = List<(Int, Int, Int)>()
+  for_each_part(cube, 1, (octant, start, end) => parts.push((octant, start, end)))
+  expect parts == [(0, 0, 2), (5, 2, 3), (7, 3, 5)]
+}
