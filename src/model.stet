@@ -43,10 +43,7 @@ inline fn Counter.code<C: Coder>(edit self, edit coder: C, bit: Bool) -> Bool {
   actual
 }
 
-pub type Model {
-  parts: List<Counter> = List.filled(1 << 16, Counter {}),
-  count_widths: [Counter; 32] = [Counter {}; 32],
-}
+pub type Model { parts: List<Counter> = List.filled(1 << 16, Counter {}) }
 
 pub fn Model.new() -> Model { Model {} }
 
@@ -77,11 +74,15 @@ pub inline fn Model.code_occupancy<C: Coder>(
 // How many times one position was scanned.
 pub type Count = u32 where it >= 1
 
+pub type Counts { widths: [Counter; 32] = [Counter {}; 32] }
+
+pub fn Counts.new() -> Counts { Counts {} }
+
 // Codes how many bits follow the count's highest 1, in unary, and then those bits. A decoder passes
 // any count.
-pub inline fn Model.code_count<C: Coder>(edit self, edit coder: C, count: Count) -> Count {
+pub inline fn Counts.code<C: Coder>(edit self, edit coder: C, count: Count) -> Count {
   var width = 0
-  while width < 31 and @count_widths[width].code(edit coder, count >> width > 1) { width += 1 }
+  while width < 31 and @widths[width].code(edit coder, count >> width > 1) { width += 1 }
 
   var result_bits = u32(1)
   for shift in reverse 0..width {

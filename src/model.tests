@@ -10,10 +10,10 @@ fn clues_of(cube: Cube) -> Clues {
 }
 
 fn encode(cubes: [Cube]) -> List<u8> {
-  var model = Model.new(), encoder = Encoder.new()
+  var model = Model.new(), counts = Counts.new(), encoder = Encoder.new()
   for cube in cubes {
     _ = model.code_occupancy(edit encoder, clues_of(cube), cube.occupancy)
-    _ = model.code_count(edit encoder, cube.count)
+    _ = counts.code(edit encoder, cube.count)
   }
 
   encoder.finish()
@@ -21,10 +21,10 @@ fn encode(cubes: [Cube]) -> List<u8> {
 
 fn check_reads_back(cubes: [Cube]) {
   bytes = encode(cubes)
-  var model = Model.new(), decoder = Decoder.new(bytes)
+  var model = Model.new(), counts = Counts.new(), decoder = Decoder.new(bytes)
   for cube in cubes {
     expect model.code_occupancy(edit decoder, clues_of(cube), 0) == cube.occupancy
-    expect model.code_count(edit decoder, 1) == cube.count
+    expect counts.code(edit decoder, 1) == cube.count
   }
 
   expect decoder.is_at_end()

@@ -23,6 +23,15 @@ pub fn Offset.octant(self, shift: Shift) -> Octant {
   Int((@x >> shift) & 1) + 2 * Int((@y >> shift) & 1) + 4 * Int((@z >> shift) & 1)
 }
 
+// Takes a cube's lowest corner, and returns the lowest corner of one of its parts.
+pub fn Offset.part(self, octant: Octant, shift: Shift) -> Offset {
+  Offset {
+    x: @x | (u64(octant & 1) <<% shift),
+    y: @y | (u64((octant >> 1) & 1) <<% shift),
+    z: @z | (u64(octant >> 2) <<% shift),
+  }
+}
+
 // The smallest box around a scan. The bounding cube starts at `low`, and its side is 2^depth().
 pub data Bounds { low: Point, high: Point }
   where low.x <= high.x and low.y <= high.y and low.z <= high.z

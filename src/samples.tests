@@ -1,0 +1,39 @@
+// Scans for tests, and plain ways to compare them.
+import random
+import ./space { Point }
+
+// Generated points are nearly always far apart, so these shapes make cubes that touch.
+pub type Shape =
+  | lone(Point)
+  | pair(Point, gap: u8)
+  | repeated(Point, times: u8)
+  | cluster(x: i8, y: i8, z: i8, seed: u8)
+  | slope(x: i8, y: i8, z: i8, spacing: u8)
+
+pub type Shapes = List<Shape> where it.size <= 6
+
+pub fn points_of(shapes: [Shape]) -> List<Point> {
+  shapes.flat_map(shape => match shape {
+    :lone(point) => [point]
+    :pair(point, gap) => [point, Point { ..point, y: point.y ^ gap }]
+    :repeated(point, times) => List.filled(times, point)
+    :cluster(x, y, z, seed) => {
+      var rng = random.new(seed)
+      List.filled_by(30, _ => Point {
+        x: x + rng.below(5),
+        y: y + rng.below(5),
+        z: z + rng.below(5),
+      })
+    }
+    :slope(x, y, z, spacing) => List.filled_by(36, i => {
+      Point { x: x + i % 6 * (spacing % 9), y: y + i / 6 * (spacing % 9), z: z + i % 6 }
+    })
+  })
+}
+
+pub fn sorted(points: [Point]) -> List<Point> { points.sorted_by(p => (p.x, p.y, p.z)) }
+
+pub fn corners_of_all_space() -> List<Point> {
+  ends = [Int.min_value(), Int.max_value()]
+  List.filled_by(8, i => Point { x: ends[i % 2], y: ends[i / 2 % 2], z: ends[i / 4] })
+}

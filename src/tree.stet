@@ -1,0 +1,26 @@
+// What the encoder hands to the decoder: a header, and then a level for each depth.
+//
+// A level has the occupancy of each of its cubes, in Morton order. In the last level the cubes are
+// single positions, and it has their counts instead.
+import ./model { Model }
+import ./space { Bounds }
+
+pub data Header { bounds: Bounds, point_count: u32 }
+  where point_count > 0 or bounds.low == bounds.high
+
+pub fn Header.level_count(self) -> Int { @bounds.depth() + 1 }
+
+// The bytes of each run. Runs don't read each other's cubes, so they're coded on all cores.
+pub type Level = List<List<u8>>
+
+// The most cubes in a run. It's part of the file format, and only tests pass another size.
+pub const standard_run_size = 1 << 16
+
+// A run carries on learning from the run at about the same place in the level above.
+pub fn inherited_model(models_above: [Model], run: Int, run_count: Int) -> Model {
+  if models_above.is_empty() { return Model.new() }
+  models_above[(2 * run + 1) * models_above.size / (2 * run_count)]
+}
+
+// Coded data that no encoder would have written.
+pub data Damaged {}
