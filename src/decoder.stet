@@ -1,11 +1,13 @@
 // Rebuilds points from the levels of an octree, one level at a time.
 import parallel
+import cursor/low_bits
 import ./arithmetic
+import ./direct
 import ./grid { Occupancy }
 import ./model { Clues, Count, Counts, Model }
 import ./neighbors { Run }
 import ./space { Bounds, Offset, Point, Shift }
-import ./tree { Damaged, Header, Level }
+import ./tree { Damaged, Header, Level, RunBytes }
 
 // A distinct position, and how many times it was scanned.
 pub data Spot { point: Point, count: Count }
@@ -20,7 +22,7 @@ pub type Decoder {
   runs: List<Run> = neighbors.top_level(),
   occupancies: List<Occupancy> = [],
   models: List<Model> = [],
-  // The finished positions, in a list for each run that found any.
+  // The finished positions, in a list for each run.
   spots: List<List<Spot>> = [],
 }
 
@@ -51,11 +53,13 @@ fn Decoder.split_cubes(edit self, level: Level, shift: Shift) fails Damaged {
   if @levels_read > 0 { @runs = neighbors.next_level(@runs, @occupancies, @run_size) }
   if level.size != @runs.size { fail Damaged {} }
   decoded_runs = parallel.filled_by(level.size, i => {
-    decode_run(level[i], @runs[i], @corners, shift, tree.inherited_model(@models, i, level.size))
+    inherited = tree.inherited_model(@models, i, level.size)
+    decode_run(level[i], @runs[i], @corners, @header.bounds, shift, inherited)
   })
 
   // Every cube needs a point of its own.
-  if decoded_runs.sum(run => run.parts.size) > @header.point_count { fail Damaged {} }
+  new_cubes = decoded_runs.sum(run => run.parts.size + run.spots.size)
+  if @spots.sum(spots => spots.size) + new_cubes > @header.point_count { fail Damaged {} }
 
   @corners.clear()
   @occupancies.clear()
@@ -64,29 +68,47 @@ fn Decoder.split_cubes(edit self, level: Level, shift: Shift) fails Damaged {
     @corners.extend(run.parts)
     @occupancies.extend(run.occupancies)
     @models.push(take run.model)
+    @spots.push(take run.spots)
   }
 }
 
-data DecodedRun { occupancies: List<Occupancy>, parts: List<Offset>, model: Model }
+// A cube that left the tree has an occupancy of 0, and a spot.
+data DecodedRun {
+  occupancies: List<Occupancy>,
+  parts: List<Offset>,
+  spots: List<Spot>,
+  model: Model,
+}
 
 simd fn decode_run(
-  bytes: [u8],
+  bytes: RunBytes,
   run: Run,
   corners: [Offset],
+  bounds: Bounds,
   shift: Shift,
   take model: Model,
 ) -> DecodedRun fails Damaged {
-  var coder = arithmetic.Decoder.new(bytes)
-  var occupancies = List<Occupancy>(), parts = List<Offset>()
+  widths = direct.Widths.new(bounds, shift + 1)
+  var coder = arithmetic.Decoder.new(bytes.coded), direct_bits = low_bits.reader(bytes.direct)
+  var counts = Counts.new()
+  var occupancies = List<Occupancy>(), parts = List<Offset>(), spots = List<Spot>()
   run.for_each_cube((position, neighborhood, links) => {
+    corner = corners[position]
+    if neighborhood == 0 and model.code_is_direct(edit coder, false) {
+      offset = direct.read(edit direct_bits, corner, widths)
+      spots.push(spot_at(offset, counts.code(edit coder, 1), bounds))
+      occupancies.push(0)
+      return
+    }
+
     clues = Clues.gather(neighborhood, links, occupancies, run.span.start)
     occupancy = model.code_occupancy(edit coder, clues, 0)
     occupancies.push(occupancy)
-    grid.for_each_bit(occupancy, octant => parts.push(corners[position].part(octant, shift)))
+    grid.for_each_bit(occupancy, octant => parts.push(corner.part(octant, shift)))
   })
 
-  if not coder.is_at_end() { fail Damaged {} }
-  DecodedRun { occupancies, parts, model }
+  if not coder.is_at_end() or direct_bits.remaining() >= 8 { fail Damaged {} }
+  DecodedRun { occupancies, parts, spots, model }
 }
 
 fn Decoder.count_positions(edit self, level: Level) fails Damaged {
@@ -100,13 +122,13 @@ fn Decoder.count_positions(edit self, level: Level) fails Damaged {
   @corners = []
 }
 
-fn decode_counts(bytes: [u8], positions: [Offset], bounds: Bounds) -> List<Spot> fails Damaged {
-  var coder = arithmetic.Decoder.new(bytes), counts = Counts.new()
-  spots = positions.map(position => Spot {
-    point: bounds.point_at(position) else fail Damaged {},
-    count: counts.code(edit coder, 1),
-  })
-
-  if not coder.is_at_end() { fail Damaged {} }
+fn decode_counts(bytes: RunBytes, positions: [Offset], bounds: Bounds) -> List<Spot> fails Damaged {
+  var coder = arithmetic.Decoder.new(bytes.coded), counts = Counts.new()
+  spots = positions.map(position => spot_at(position, counts.code(edit coder, 1), bounds))
+  if not coder.is_at_end() or not bytes.direct.is_empty() { fail Damaged {} }
   spots
+}
+
+fn spot_at(offset: Offset, count: Count, bounds: Bounds) -> Spot fails Damaged {
+  Spot { point: bounds.point_at(offset) else fail Damaged {}, count }
 }

@@ -48,6 +48,54 @@ test "a header that disagrees with the levels is refused" {
 test "a level with a run or a byte too many is refused" {
   var encoded = encoder.encode([0, 1, 2, 3].map(x => Point { x, y: 0, z: 0 }))
   edit level = encoded.levels[each(0..3)]
-  if each(false, true) { level.push([]) } else { level[0].push(0) }
+  match each(0..3) {
+    0 => level.push(RunBytes { coded: [] })
+    1 => level[0].coded.push(0)
+    else => level[0].direct.push(0)
+  }
+
   expect decode(encoded) fails Damaged {}
+}
+
+// A point's cube, as its place in the grid of cubes whose side is 2^halvings_left.
+fn cell_of(point: Point, low: Point, halvings_left: Int) -> (i128, i128, i128) {
+  side = i128(1) << halvings_left
+  ((i128(point.x) - low.x) / side, (i128(point.y) - low.y) / side, (i128(point.z) - low.z) / side)
+}
+
+// Whether no other position is in the point's cube, or in one that touches it.
+fn is_isolated(point: Point, points: [Point], low: Point, halvings_left: Int) -> Bool {
+  (x, y, z) = cell_of(point, low, halvings_left)
+  points.all(other => {
+    cell = cell_of(other, low, halvings_left)
+    other == point or (cell.0 - x).abs() > 1 or (cell.1 - y).abs() > 1 or (cell.2 - z).abs() > 1
+  })
+}
+
+test "a position leaves the tree exactly when it's isolated" (shapes: Shapes, run_size: RunSize) {
+  points = samples.points_of(shapes)
+  distinct_points = Set.of(points).keys()
+  encoded = encoder.encode(points, run_size)
+  bounds = encoded.header.bounds
+  var decoder = Decoder.new(encoded.header, run_size)
+  for depth in 0..bounds.depth() {
+    decoder.add_level(encoded.levels[depth])
+    written_directly = decoder.spots.join([]).map(spot => spot.point)
+    isolated = distinct_points.filter(point => {
+      is_isolated(point, distinct_points, bounds.low, bounds.depth() - depth)
+    })
+
+    expect samples.sorted(written_directly) == samples.sorted(isolated)
+  }
+}
+
+test "a stray point is written directly, however often it was scanned" {
+  stray = Point { x: 1000, y: 3, z: 0 }
+  encoded = encoder.encode([Point { x: 0, y: 0, z: 0 }, Point { x: 1, y: 0, z: 0 }, stray, stray])
+  var decoder = Decoder.new(encoded.header)
+  for level in encoded.levels[..3] { decoder.add_level(level) }
+  expect decoder.spots.join([]) == [Spot { point: stray, count: 2 }]
+
+  // Its cube's side is 256, and y needs only two bits.
+  expect encoded.levels[2][0].direct == [1000 % 256, 3]
 }

@@ -1,12 +1,14 @@
 // Turns points into the levels of an octree.
 import parallel
+import cursor/low_bits
 import ./arithmetic
+import ./direct
 import ./grid { Occupancy }
 import ./model { Clues, Counts, Model }
 import ./morton
 import ./neighbors { Run, Span }
 import ./space { Bounds, Offset, Point, Shift }
-import ./tree { Header, Level }
+import ./tree { Header, Level, RunBytes }
 
 pub data Encoded { header: Header, levels: List<Level> }
 
@@ -42,7 +44,8 @@ fn encode_levels(sorted: [Offset], bounds: Bounds, run_size: u32) -> List<Level>
   var levels = List<Level>(), runs = neighbors.top_level(), models = List<Model>()
   for shift in reverse 0..bounds.depth() {
     encoded_runs = parallel.filled_by(runs.size, i => {
-      encode_run(runs[i], cubes, sorted, shift, tree.inherited_model(models, i, runs.size))
+      inherited = tree.inherited_model(models, i, runs.size)
+      encode_run(runs[i], cubes, sorted, bounds, shift, inherited)
     })
 
     var level = Level(), occupancies = List<Occupancy>()
@@ -64,20 +67,36 @@ fn encode_levels(sorted: [Offset], bounds: Bounds, run_size: u32) -> List<Level>
   levels
 }
 
-data EncodedRun { bytes: List<u8>, occupancies: List<Occupancy>, parts: List<Span>, model: Model }
+// A cube that left the tree has an occupancy of 0.
+data EncodedRun { bytes: RunBytes, occupancies: List<Occupancy>, parts: List<Span>, model: Model }
 
 simd fn encode_run(
   run: Run,
   cubes: [Span],
   sorted: [Offset],
+  bounds: Bounds,
   shift: Shift,
   take model: Model,
 ) -> EncodedRun {
-  var coder = arithmetic.Encoder.new(), occupancies = List<Occupancy>(), parts = List<Span>()
+  widths = direct.Widths.new(bounds, shift + 1)
+  var coder = arithmetic.Encoder.new(), direct_bits = low_bits.Writer.new(), counts = Counts.new()
+  var occupancies = List<Occupancy>(), parts = List<Span>()
   run.for_each_cube((position, neighborhood, links) => {
     cube = cubes[position]
+    points = sorted[cube.start..cube.end]
+    if neighborhood == 0 {
+      is_direct = direct.holds_one_position(points)
+      _ = model.code_is_direct(edit coder, is_direct)
+      if is_direct {
+        direct.write(edit direct_bits, points, widths)
+        _ = counts.code(edit coder, u32(points.size))
+        occupancies.push(0)
+        return
+      }
+    }
+
     var occupancy = u8(0)
-    morton.for_each_part(sorted[cube.start..cube.end], shift, (octant, start, end) => {
+    morton.for_each_part(points, shift, (octant, start, end) => {
       occupancy |= u8(1) << octant
       parts.push(Span { start: cube.start + u32(start), end: cube.start + u32(end) })
     })
@@ -86,11 +105,12 @@ simd fn encode_run(
     occupancies.push(model.code_occupancy(edit coder, clues, occupancy))
   })
 
-  EncodedRun { bytes: coder.finish(), occupancies, parts, model }
+  bytes = RunBytes { coded: coder.finish(), direct: direct_bits.finish() }
+  EncodedRun { bytes, occupancies, parts, model }
 }
 
-fn encode_counts(positions: [Span]) -> List<u8> {
+fn encode_counts(positions: [Span]) -> RunBytes {
   var coder = arithmetic.Encoder.new(), counts = Counts.new()
   for position in positions { _ = counts.code(edit coder, u32(position.size())) }
-  coder.finish()
+  RunBytes { coded: coder.finish() }
 }

@@ -43,9 +43,17 @@ inline fn Counter.code<C: Coder>(edit self, edit coder: C, bit: Bool) -> Bool {
   actual
 }
 
-pub type Model { parts: List<Counter> = List.filled(1 << 16, Counter {}) }
+pub type Model {
+  parts: List<Counter> = List.filled(1 << 16, Counter {}),
+  is_direct: Counter = Counter {},
+}
 
 pub fn Model.new() -> Model { Model {} }
+
+// Codes whether a cube with no neighbors leaves the tree.
+pub inline fn Model.code_is_direct<C: Coder>(edit self, edit coder: C, is_direct: Bool) -> Bool {
+  @is_direct.code(edit coder, is_direct)
+}
 
 // Codes a cube that stays in the tree, and returns its occupancy, which is never 0.
 pub inline fn Model.code_occupancy<C: Coder>(

@@ -1,7 +1,9 @@
 // What the encoder hands to the decoder: a header, and then a level for each depth.
 //
-// A level has the occupancy of each of its cubes, in Morton order. In the last level the cubes are
-// single positions, and it has their counts instead.
+// A level describes each of its cubes, in Morton order. A cube that touches no other begins with a
+// flag, which is set if it holds just one position. Then that position and its count follow, and
+// the cube leaves the tree. Any other cube has its occupancy. In the last level the cubes are
+// single positions, and have only their counts.
 import ./model { Model }
 import ./space { Bounds }
 
@@ -10,8 +12,11 @@ pub data Header { bounds: Bounds, point_count: u32 }
 
 pub fn Header.level_count(self) -> Int { @bounds.depth() + 1 }
 
-// The bytes of each run. Runs don't read each other's cubes, so they're coded on all cores.
-pub type Level = List<List<u8>>
+// Runs don't read each other's cubes, so they're coded on all cores.
+pub type Level = List<RunBytes>
+
+// A run's arithmetic-coded bits, and the plain bits of the points that it writes directly.
+pub data RunBytes { coded: List<u8>, direct: List<u8> = [] }
 
 // The most cubes in a run. It's part of the file format, and only tests pass another size.
 pub const standard_run_size = 1 << 16
