@@ -40,6 +40,26 @@ pub fn Decoder.add_level(edit self, level: Level) fails Damaged {
   @levels_read += 1
 }
 
+// Returns the lowest corner of each cube that holds points, at the depth that the levels so far
+// lead to: 0 before the first level, and one more after each.
+pub fn Decoder.occupied_cubes(self) -> List<Point> fails Damaged {
+  require @levels_read <= @header.bounds.depth()
+
+  bounds = @header.bounds
+  halvings_left = bounds.depth() - @levels_read
+  var cubes = @corners.map(corner => bounds.point_at(corner) else fail Damaged {})
+
+  // Each point that has left the tree is alone in its cube.
+  for spots in @spots {
+    for spot in spots {
+      corner = bounds.offset_of(spot.point).cube_corner(halvings_left)
+      cubes.push(bounds.point_at(corner) else panic("a cube's corner is below its points"))
+    }
+  }
+
+  cubes
+}
+
 // Returns each distinct position once.
 pub fn Decoder.finish(take self) -> List<List<Spot>> fails Damaged {
   require @levels_read == @header.level_count()

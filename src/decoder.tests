@@ -99,3 +99,22 @@ test "a stray point is written directly, however often it was scanned" {
   // Its cube's side is 256, and y needs only two bits.
   expect encoded.levels[2][0].direct == [1000 % 256, 3]
 }
+
+fn check_previews(points: [Point], run_size: u32) {
+  encoded = encoder.encode(points, run_size)
+  var decoder = Decoder.new(encoded.header, run_size)
+  for depth, level in encoded.levels {
+    expect samples.sorted(decoder.occupied_cubes()) == samples.plain_preview(points, depth).0
+    decoder.add_level(level)
+  }
+}
+
+test "each preview shows precisely the cubes that hold points" (shapes: Shapes, run_size: RunSize) {
+  check_previews(samples.points_of(shapes), run_size)
+}
+
+test "the extreme scans have the right previews" {
+  check_previews([], 10)
+  check_previews(List.filled(3, Point { x: -5, y: 0, z: 9 }), 10)
+  check_previews(samples.corners_of_all_space(), 10)
+}

@@ -37,3 +37,27 @@ pub fn corners_of_all_space() -> List<Point> {
   ends = [Int.min_value(), Int.max_value()]
   List.filled_by(8, i => Point { x: ends[i % 2], y: ends[i / 2 % 2], z: ends[i / 4] })
 }
+
+// What a preview has to show, worked out from the spec alone.
+pub fn plain_preview(points: [Point], depth: Int) -> (List<Point>, i128) {
+  if points.is_empty() { return ([], 1) }
+  axes = [points.map(p => p.x), points.map(p => p.y), points.map(p => p.z)]
+  lows = axes.map(axis => i128(axis.sorted()[0]))
+
+  var side = i128(1)
+  for i, axis in axes {
+    while axis.any(value => value >= lows[i] + side) { side *= 2 }
+  }
+
+  for _ in 0..depth {
+    if side > 1 { side /= 2 }
+  }
+
+  corners = points.map(p => Point {
+    x: Int(p.x - (p.x - lows[0]) % side),
+    y: Int(p.y - (p.y - lows[1]) % side),
+    z: Int(p.z - (p.z - lows[2]) % side),
+  })
+
+  (sorted(Set.of(corners).keys()), side)
+}

@@ -32,6 +32,20 @@ pub fn Offset.part(self, octant: Octant, shift: Shift) -> Offset {
   }
 }
 
+// The lowest corner of the cube that holds this position, among those whose side is
+// 2^halvings_left.
+pub fn Offset.cube_corner(self, halvings_left: Depth) -> Offset {
+  Offset {
+    x: round_down(@x, halvings_left),
+    y: round_down(@y, halvings_left),
+    z: round_down(@z, halvings_left),
+  }
+}
+
+fn round_down(number: u64, low_bits: Depth) -> u64 {
+  if low_bits == 64 { 0 } else { (number >> low_bits) <<% low_bits }
+}
+
 // The smallest box around a scan. The bounding cube starts at `low`, and its side is 2^depth().
 pub data Bounds { low: Point, high: Point }
   where low.x <= high.x and low.y <= high.y and low.z <= high.z
