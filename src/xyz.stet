@@ -5,6 +5,9 @@ import ./space { Point }
 // Text is parsed in pieces of about this many bytes, on all cores.
 const piece_bytes = 1 << 18
 
+const piece_points = 1 << 13
+const batch_points = 32 * piece_points
+
 pub data BadLine { number: Int }
 
 BadLine is Shown {
@@ -83,6 +86,23 @@ fn skip_blanks(text: [u8], edit at: Size) {
 }
 
 fn is_line_end(text: [u8], at: Size) -> Bool { at >= text.size or text[at] == '\n' }
+
+// Collects points, and formats each batch of them on all cores.
+pub type Printer { ending: Text, waiting: List<Point> = [] }
+
+pub fn Printer.new(ending: Str) -> Printer { Printer { ending } }
+
+pub inline fn Printer.print<E>(edit self, point: Point, add: fn([u8]) fails E) fails E {
+  @waiting.push(point)
+  if @waiting.size == batch_points { @flush(add) }
+}
+
+// Call this after the last point.
+pub fn Printer.flush<E>(edit self, add: fn([u8]) fails E) fails E {
+  pieces = @waiting.chunks(piece_points).list()
+  for text in parallel.map(pieces, piece => format(piece, @ending)) { add(text) }
+  @waiting.clear()
+}
 
 // Returns a line for each point. `ending` follows its coordinates, and includes the newline.
 pub fn format(points: [Point], ending: [u8]) -> List<u8> {
