@@ -51,6 +51,8 @@ pub fn Compressed.open(take input: io.Reader) -> Compressed {
 
 pub fn Compressed.header(self) -> Header { @reader.header }
 
+pub fn Compressed.bytes_read(self) -> Int { @input.position() }
+
 pub fn Compressed.next_level(edit self) -> Level {
   @reader.next_level(size => next_bytes(edit @input, size))
 }

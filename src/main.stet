@@ -13,6 +13,8 @@ import ./xyz
 type Command =
   | compress(scan: cli.FileOrDash, Save)     // compress a scan
   | decompress(file: cli.FileOrDash, Print)  // list all of a compressed scan's points
+  | preview(file: cli.FileOrDash, Preview)   // list the cubes that hold points, as "x y z side"
+  | info(file: cli.FileOrDash)               // show how much of the file each preview needs
 
 data Save {
   out: cli.File,  // the file to write
@@ -22,7 +24,15 @@ data Print {
   out: cli.File?,  // write this file instead of printing
 }
 
+data Preview {
+  depth: PreviewDepth,  // how many times to halve the bounding cube
+  out: cli.File?,       // write this file instead of printing
+}
+
+type PreviewDepth = Int where it >= 0, "can't be negative"
+
 Command is cli.Cli
+Preview is cli.Cli { depth as "-d --depth N", out as "-o --out FILE" }
 Save is cli.Cli { out as "-o --out FILE" }
 Print is cli.Cli { out as "-o --out FILE" }
 
@@ -50,10 +60,47 @@ fn decompress(input: Path?, output: Path?) {
   })
 }
 
+// Each line has a cube's lowest corner and its side.
+fn preview(input: Path?, output: Path?, requested_depth: PreviewDepth) {
+  var file = Compressed.open(files.open_input(input, output))
+  var octree = Decoder.new(file.header())
+  bounds = file.header().bounds
+
+  // A single position can't be split any further.
+  depth = min(requested_depth, bounds.depth())
+  for _ in 0..depth { octree.add_level(file.next_level()) }
+  corners = octree.occupied_cubes()
+
+  io.save_or_print(output, add => {
+    var printer = xyz.Printer.new(" {bounds.cube_side(depth)}\n")
+    for corner in corners { printer.print(corner, add) }
+    printer.flush(add)
+  })
+}
+
+// Checks every checksum, but decodes nothing.
+fn info(input: Path?) {
+  var file = Compressed.open(files.open_input(input, none))
+  tree.Header { bounds, point_count } = file.header()
+  var report = "points {point_count}\n"
+  report.add("lowest {bounds.low.x} {bounds.low.y} {bounds.low.z}\n")
+  report.add("highest {bounds.high.x} {bounds.high.y} {bounds.high.z}\n")
+  for depth in 0..=bounds.depth() {
+    report.add("depth {depth}: side {bounds.cube_side(depth)}, {file.bytes_read()} bytes\n")
+    _ = file.next_level()
+  }
+
+  file.expect_end()
+  report.add("all points: {file.bytes_read()} bytes\n")
+  io.write_stdout(report)
+}
+
 fn run(command: Command) {
   match command {
     :compress(scan, options) => compress(scan.path(), options.out.path())
     :decompress(file, options) => decompress(file.path(), options.out?.path())
+    :preview(file, options) => preview(file.path(), options.out?.path(), options.depth)
+    :info(file) => info(file.path())
   }
 }
 

@@ -77,6 +77,13 @@ pub fn Bounds.depth(self) -> Depth {
   max(extent.x, max(extent.y, extent.z)).bit_width()
 }
 
+// The side of the cubes at a depth. At the top it can be 2^64.
+pub fn Bounds.cube_side(self, depth: Depth) -> i128 {
+  proved require depth <= @depth()
+
+  i128(1) << (@depth() - depth)
+}
+
 pub fn Bounds.offset_of(self, point: Point) -> Offset {
   claim if @contains(point) { @point_at(result) == point }
 
