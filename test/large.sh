@@ -1,0 +1,31 @@
+#!/bin/sh
+# Runs a scan of two million points through each command of the built program, $PROGRAM.
+set -eu
+export LC_ALL=C
+
+awk -v side=1415 -v spacing=4 -v noise=1.5 -f "$(dirname "$0")/footprint.awk" > scan.xyz
+"$PROGRAM" compress scan.xyz -o scan.fso
+"$PROGRAM" decompress scan.fso -o decoded.xyz
+sort scan.xyz > expected
+sort decoded.xyz | cmp expected -
+
+# A pipe arrives in other pieces than a file does.
+cat scan.xyz | "$PROGRAM" compress - -o piped.fso
+cmp scan.fso piped.fso
+
+# The scan takes under 7 bits a point.
+test "$(wc -c < scan.fso)" -lt $(($(wc -l < scan.xyz) * 7 / 8))
+
+# Previews from the start of the file match cubes that are worked out from the text.
+"$PROGRAM" info scan.fso > info
+low=$(sed -n 's/^lowest //p' info)
+for depth in 5 11; do
+  side=$((8192 >> depth))
+  bytes=$(sed -n "s/^depth $depth: side $side, \(.*\) bytes/\1/p" info)
+  head -c "$bytes" scan.fso | "$PROGRAM" preview - --depth "$depth" > cubes
+  awk -v side="$side" -v low="$low" '
+    BEGIN { split(low, origin) }
+    { for (i = 1; i <= 3; i++) $i -= ($i - origin[i]) % side; print $0, side }
+  ' scan.xyz | sort -u > expected
+  sort cubes | cmp expected -
+done
