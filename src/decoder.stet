@@ -110,7 +110,7 @@ simd fn decode_run(
 ) -> DecodedRun fails Damaged {
   widths = direct.Widths.new(bounds, shift + 1)
   var coder = arithmetic.Decoder.new(bytes.coded), direct_bits = low_bits.reader(bytes.direct)
-  var counts = Counts.new()
+  var counts = Counts.new(), clues = Clues.new()
   var occupancies = List<Occupancy>(), parts = List<Offset>(), spots = List<Spot>()
   run.for_each_cube((position, neighborhood, links) => {
     corner = corners[position]
@@ -121,7 +121,7 @@ simd fn decode_run(
       return
     }
 
-    clues = Clues.gather(neighborhood, links, occupancies, run.span.start)
+    clues.gather(neighborhood, links, occupancies, run.span.start)
     occupancy = model.code_occupancy(edit coder, clues, 0)
     occupancies.push(occupancy)
     grid.for_each_bit(occupancy, octant => parts.push(corner.part(octant, shift)))

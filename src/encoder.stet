@@ -80,7 +80,7 @@ simd fn encode_run(
 ) -> EncodedRun {
   widths = direct.Widths.new(bounds, shift + 1)
   var coder = arithmetic.Encoder.new(), direct_bits = low_bits.Writer.new(), counts = Counts.new()
-  var occupancies = List<Occupancy>(), parts = List<Span>()
+  var clues = Clues.new(), occupancies = List<Occupancy>(), parts = List<Span>()
   run.for_each_cube((position, neighborhood, links) => {
     cube = cubes[position]
     points = sorted[cube.start..cube.end]
@@ -101,7 +101,7 @@ simd fn encode_run(
       parts.push(Span { start: cube.start + u32(start), end: cube.start + u32(end) })
     })
 
-    clues = Clues.gather(neighborhood, links, occupancies, run.span.start)
+    clues.gather(neighborhood, links, occupancies, run.span.start)
     occupancies.push(model.code_occupancy(edit coder, clues, occupancy))
   })
 

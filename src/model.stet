@@ -3,35 +3,47 @@
 //
 // Any change to a prediction changes the file format.
 import ./arithmetic { Chance, Coder }
-import ./grid { Neighborhood, Occupancy, Window }
+import ./grid { Neighborhood, Occupancy }
+import ./network { Clue, Network }
 
-// What's known about a cube's surroundings before its own occupancy is.
-pub type Clues {
-  // The parts of neighbors that have been coded, and that hold points.
-  known_parts: Window,
-  // All the parts of the other neighbors, any of which may hold points.
-  possible_parts: Window,
-}
+// Each slot of a neighborhood has 16 clues for the lower half of its cube's occupancy, 16 for the
+// upper half, and a pair that stands for a cube that hasn't been coded yet.
+const clues_per_slot = 34
+const upper_half = 16
+const not_coded = 32
+
+// What's known about a cube's surroundings before its own occupancy is: a clue that every cube has,
+// and two for each neighbor.
+pub type Clues { items: [Clue; 53] = [0; 53], size: Size = 0 } where size <= 53
+
+pub fn Clues.new() -> Clues { Clues {} }
 
 // `coded` has the occupancies so far in the cube's run, which begins at `run_start` in the level.
 pub inline fn Clues.gather(
+  edit self,
   neighborhood: Neighborhood,
   links: [u32],
   coded: [Occupancy],
   run_start: u32,
-) -> Clues {
-  var known_parts = u64(0), possible_parts = u64(0), slots = neighborhood
-  for link in links {
-    slot = slots.trailing_zeros()
+) {
+  require links.size <= 26
+
+  @items[0] = grid.center * clues_per_slot
+  var slots = neighborhood
+  for i, link in links {
+    first = slots.trailing_zeros() * clues_per_slot
     slots &= slots - 1
-    if coded.get(Int(link) - run_start) is some(occupancy) {
-      known_parts |= grid.parts_in_window(slot, occupancy)
+    (lower, upper) = if coded.get(Int(link) - run_start) is some(occupancy) {
+      (Int(occupancy & 15), upper_half + Int(occupancy >> 4))
     } else {
-      possible_parts |= grid.parts_in_window(slot, 255)
+      (not_coded, not_coded + 1)
     }
+
+    @items[2 * i + 1] = u16(first + lower)
+    @items[2 * i + 2] = u16(first + upper)
   }
 
-  Clues { known_parts, possible_parts }
+  @size = 2 * links.size + 1
 }
 
 // The chance of a 1 in one context, which moves toward each bit that's seen there.
@@ -43,12 +55,16 @@ inline fn Counter.code<C: Coder>(edit self, edit coder: C, bit: Bool) -> Bool {
   actual
 }
 
-pub type Model {
-  parts: List<Counter> = List.filled(1 << 16, Counter {}),
-  is_direct: Counter = Counter {},
-}
+pub type Model { network: Network = Network.new(), is_direct: Counter = Counter {} }
 
 pub fn Model.new() -> Model { Model {} }
+
+// Returns a copy that's ready to learn another level.
+pub fn Model.for_next_level(self) -> Model {
+  var next = self
+  next.network.learn_quickly_again()
+  next
+}
 
 // Codes whether a cube with no neighbors leaves the tree.
 pub inline fn Model.code_is_direct<C: Coder>(edit self, edit coder: C, is_direct: Bool) -> Bool {
@@ -64,19 +80,29 @@ pub inline fn Model.code_occupancy<C: Coder>(
 ) -> Occupancy {
   claim result != 0
 
-  var so_far = u8(0)
-  for octant in 0..8 {
-    // The cube holds a point, so if seven parts are empty, the last one isn't.
-    if octant == 7 and so_far == 0 { return 1 << 7 }
+  known = clues.items[..clues.size]
+  var surface = @network.describe(known)
 
-    window = clues.known_parts | clues.possible_parts | grid.parts_in_window(grid.center, so_far)
-    faces = grid.around_part(window, octant) & 0x0020_0252_0020
-    context = ((faces << 8) | (u64(1) << octant) | so_far) *% 0x9e37_79b9_7f4a_7c15
-    bit = @parts[context >> 48].code(edit coder, (occupancy >> octant) & 1 == 1)
+  // Each series of answers so far makes a question of its own: a 1, and then those answers.
+  var so_far = u8(0), question = u8(1)
+  for octant in 0..7 {
+    chance = @network.chance_of_yes(surface, question)
+    bit = coder.code((occupancy >> octant) & 1 == 1, chance)
+    @network.learn_answer(edit surface, question, chance, bit)
     so_far |= u8(bit) << octant
+    question = (question <<% 1) | u8(bit)
   }
 
-  so_far
+  // The cube holds a point, so if seven parts are empty, the last one isn't.
+  var has_last = true
+  if so_far != 0 {
+    chance = @network.chance_of_yes(surface, question)
+    has_last = coder.code(occupancy >= 128, chance)
+    @network.learn_answer(edit surface, question, chance, has_last)
+  }
+
+  @network.learn_clues(surface, known)
+  so_far | (u8(has_last) << 7)
 }
 
 // How many times one position was scanned.

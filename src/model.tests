@@ -6,7 +6,9 @@ data Cube { neighbor: Occupancy, is_neighbor_coded: Bool, occupancy: Occupied, c
 // The cube has one neighbor, just below it along x.
 fn clues_of(cube: Cube) -> Clues {
   coded: List<Occupancy> = if cube.is_neighbor_coded { [cube.neighbor] } else { [] }
-  Clues.gather(1 << (grid.center - 1), [0], coded, 0)
+  var clues = Clues.new()
+  clues.gather(1 << (grid.center - 1), [0], coded, 0)
+  clues
 }
 
 fn encode(cubes: [Cube]) -> List<u8> {

@@ -19,12 +19,12 @@ pub type Level = List<RunBytes>
 pub data RunBytes { coded: List<u8>, direct: List<u8> = [] }
 
 // The most cubes in a run. It's part of the file format, and only tests pass another size.
-pub const standard_run_size = 1 << 16
+pub const standard_run_size = 1 << 18
 
 // A run carries on learning from the run at about the same place in the level above.
 pub fn inherited_model(models_above: [Model], run: Int, run_count: Int) -> Model {
   if models_above.is_empty() { return Model.new() }
-  models_above[(2 * run + 1) * models_above.size / (2 * run_count)]
+  models_above[(2 * run + 1) * models_above.size / (2 * run_count)].for_next_level()
 }
 
 // Coded data that no encoder would have written.

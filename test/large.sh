@@ -13,8 +13,8 @@ sort decoded.xyz | cmp expected -
 cat scan.xyz | "$PROGRAM" compress - -o piped.fso
 cmp scan.fso piped.fso
 
-# The scan takes under 7 bits a point.
-test "$(wc -c < scan.fso)" -lt $(($(wc -l < scan.xyz) * 7 / 8))
+# The scan takes under 6 bits a point.
+test "$(wc -c < scan.fso)" -lt $(($(wc -l < scan.xyz) * 6 / 8))
 
 # Previews from the start of the file match cubes that are worked out from the text.
 "$PROGRAM" info scan.fso > info
