@@ -9,6 +9,15 @@ pub type Chance = u16
 pub trait Coder {
   // An Encoder writes `bit` and returns it. A Decoder ignores `bit`, and returns the one it reads.
   code(edit self, bit: Bool, chance: Chance) -> Bool
+
+  is_decoder(self) -> Bool
+}
+
+// An `if` with no branch, for a bit that the processor can't predict.
+pub inline fn choose(bit: Bool, if_set: u64, if_clear: u64) -> u64 {
+  claim result == if bit { if_set } else { if_clear }
+
+  if_clear ^ ((if_set ^ if_clear) & (u64(0) -% u64(bit)))
 }
 
 // Both ends are included.
@@ -25,8 +34,8 @@ inline fn Interval.split(self, chance: Chance) -> u64 {
 }
 
 inline fn Interval.narrow(edit self, split: u64, bit: Bool) {
-  @low = if bit { @low } else { split + 1 }
-  @high = if bit { split } else { @high }
+  @low = choose(bit, @low, split + 1)
+  @high = choose(bit, split, @high)
 }
 
 inline fn Interval.has_settled_word(self) -> Bool { @low >> 32 == @high >> 32 }
@@ -43,6 +52,8 @@ pub type Encoder { interval: Interval = Interval {}, output: List<u8> = [] }
 pub fn Encoder.new() -> Encoder { Encoder {} }
 
 pub Encoder is Coder {
+  fn is_decoder(self) -> Bool { false }
+
   inline fn code(edit self, bit: Bool, chance: Chance) -> Bool {
     @interval.narrow(@interval.split(chance), bit)
     while @interval.has_settled_word() { @output.put_be32(@interval.shift_out_word()) }
@@ -65,6 +76,8 @@ pub fn Decoder.new(input: [u8]) -> Decoder {
 }
 
 pub Decoder is Coder {
+  fn is_decoder(self) -> Bool { true }
+
   inline fn code(edit self, _bit: Bool, chance: Chance) -> Bool {
     split = @interval.split(chance)
     bit = @value <= split

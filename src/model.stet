@@ -85,18 +85,26 @@ pub inline fn Model.code_occupancy<C: Coder>(
 
   // Each series of answers so far makes a question of its own: a 1, and then those answers.
   var so_far = u8(0), question = u8(1)
+  var chance = @network.chance_of_yes(surface, question)
   for octant in 0..7 {
-    chance = @network.chance_of_yes(surface, question)
+    // A decoder would stall while it waits for each bit, so it predicts the next one both ways.
+    if_no = @network.chance_of_yes(surface, question <<% 1)
+    if_yes = @network.chance_of_yes(surface, (question <<% 1) | 1)
+
     bit = coder.code((occupancy >> octant) & 1 == 1, chance)
     @network.learn_answer(edit surface, question, chance, bit)
     so_far |= u8(bit) << octant
     question = (question <<% 1) | u8(bit)
+    chance = if coder.is_decoder() {
+      u16.wrap(arithmetic.choose(bit, if_yes, if_no))
+    } else {
+      @network.chance_of_yes(surface, question)
+    }
   }
 
   // The cube holds a point, so if seven parts are empty, the last one isn't.
   var has_last = true
   if so_far != 0 {
-    chance = @network.chance_of_yes(surface, question)
     has_last = coder.code(occupancy >= 128, chance)
     @network.learn_answer(edit surface, question, chance, has_last)
   }
