@@ -22,18 +22,12 @@ TooManyPoints is Shown {
 pub fn encode(take points: List<Point>, run_size: u32 = tree.standard_run_size) -> Encoded {
   point_count = u32.of(points.size) else fail TooManyPoints {}
   bounds = Bounds.around(points)
-  var offsets = to_offsets(points, bounds)
-  morton.sort(edit offsets, bounds.depth())
+  offsets = morton.sorted_offsets(points, bounds)
 
   Encoded {
     header: Header { bounds, point_count },
     levels: encode_levels(offsets, bounds, run_size),
   }
-}
-
-// Takes the points, so that their memory is free before the sort.
-fn to_offsets(take points: List<Point>, bounds: Bounds) -> List<Offset> {
-  parallel.map(points, point => bounds.offset_of(point))
 }
 
 fn encode_levels(sorted: [Offset], bounds: Bounds, run_size: u32) -> List<Level> {

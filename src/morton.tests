@@ -8,6 +8,16 @@ test "sorting orders positions by their paths" (numbers: List<(u64, u64, u64)>, 
   expect offsets == expected
 }
 
+test "both sorts agree, on either side of the depth that one key holds" {
+  top = (1 << each(20, 21, 22)) - 1
+  values = [top, 0, top / 2 + 1, 1, top / 2]
+  points =
+    List.filled_by(250, i => Point { x: values[i % 5], y: values[i / 5 % 5], z: values[i / 50] })
+  bounds = Bounds.around(points)
+  expect sorted_offsets(points, bounds)
+    == points.map(point => bounds.offset_of(point)).sorted_by(offset => path(offset))
+}
+
 test "every bit of every axis counts" {
   var expected = List<Offset>()
   for shift in 0..64 {
