@@ -1,3 +1,4 @@
+import random
 import ./encoder { Encoded }
 import ./samples { Shapes }
 
@@ -117,4 +118,40 @@ test "the extreme scans have the right previews" {
   check_previews([], 10)
   check_previews(List.filled(3, Point { x: -5, y: 0, z: 9 }), 10)
   check_previews(samples.corners_of_all_space(), 10)
+}
+
+// Checksums stop accidents, but anyone can forge one. So the decoder has to cope with any bytes.
+test "forged levels are refused, or give as many points as the header says" (
+  seed: Int,
+  run_size: RunSize,
+) {
+  var rng = random.new(seed)
+  original = encoder.encode(
+    samples.points_of([
+      :slope(x: 0, y: 0, z: 0, spacing: u8(rng.below(9))),
+      :cluster(x: 20, y: 9, z: 3, seed: u8(rng.below(256))),
+      :repeated(Point { x: -100, y: 77, z: 5 }, times: 3),
+    ]),
+    run_size,
+  )
+
+  var forged = copy original
+  edit level = forged.levels[rng.below(forged.levels.size)]
+  edit run = level[rng.below(level.size)]
+  edit bytes = if run.direct.is_empty() or rng.below(2) == 0 { run.coded } else { run.direct }
+  bytes[rng.below(bytes.size)] = u8(rng.below(256))
+
+  var decoder = Decoder.new(forged.header, run_size)
+  found = {
+    for next in forged.levels {
+      _ = decoder.occupied_cubes()
+      decoder.add_level(next)
+    }
+
+    decoder.finish().join([])
+  } catch Damaged(_) {
+    return
+  }
+
+  expect found.sum(spot => Int(spot.count)) == forged.header.point_count
 }
