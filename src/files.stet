@@ -8,6 +8,8 @@ import ./xyz
 // Text is read this many bytes at a time, so that all of it is never in memory.
 const text_batch_bytes = 1 << 23
 
+const byte_order_mark: [u8] = [0xef, 0xbb, 0xbf]
+
 pub data OutputIsInput {}
 
 // Opens standard input if there's no path. Fails if saving to `output` would replace the input.
@@ -26,6 +28,10 @@ pub fn open_input(input: Path?, output: Path?) -> io.Reader {
 }
 
 pub fn read_points(take input: io.Reader, batch_bytes: Size = text_batch_bytes) -> List<Point> {
+  // Programs on Windows often begin a text file with this.
+  _ = input.fill(byte_order_mark.size)
+  if input.buffered().starts_with(byte_order_mark) { input.skip(byte_order_mark.size) }
+
   var parser = xyz.Parser.new(), wanted = batch_bytes
   while input.fill(wanted) >= wanted {
     text = input.buffered()

@@ -9,3 +9,8 @@ test "a scan reads the same in batches of any size" {
   expect read_points(io.reader("scan"), each(1, 70_000, 1 << 23))
     == points + [Point { x: 1, y: 2, z: 3 }]
 }
+
+test "a byte-order mark is skipped" {
+  io.save("scan", "\u{feff}1 2 3\r\n")
+  expect read_points(io.reader("scan")) == [Point { x: 1, y: 2, z: 3 }]
+}
