@@ -73,6 +73,11 @@ pub fn Bounds.extent(self) -> Offset { @offset_of(@high) }
 
 // How many halvings it takes to get from the bounding cube to single positions.
 pub fn Bounds.depth(self) -> Depth {
+  // The cube holds the whole box, and one of half its side wouldn't.
+  spec longest = max(@high.x - @low.x, max(@high.y - @low.y, @high.z - @low.z))
+  claim longest < 1 << result
+  claim result == 0 or longest >= 1 << (result - 1)
+
   extent = @extent()
   max(extent.x, max(extent.y, extent.z)).bit_width()
 }
