@@ -5,6 +5,8 @@
   positions, each with a count, so decoding may list the points in another order.
 - **What does a scan look like on disk?** Taken as text, with three integers on each line. A line
   with anything more, such as a color, is refused, since dropping it would lose data.
+- **Should previews from different seasons share a grid?** Taken as no, since the spec splits "the
+  scan's bounding cube". Two previews line up only if their scans have the same lowest x, y and z.
 
 ## Rules that must always hold
 1. I get back exactly the points that I put in, each as many times as I put it in.
@@ -13,3 +15,14 @@
 4. A preview needs only the start of the file.
 5. A damaged or incomplete file is refused. It never gives me wrong points, or a crash.
 6. A run that fails never harms my scan or an earlier output, and never leaves half a file.
+7. A file from an earlier season still decodes.
+
+## Other rules
+- A coordinate is any signed 64-bit integer. A scan can be empty, and has at most 4,294,967,295 points.
+- Numbers are separated by spaces or tabs. Blank lines, CR LF and a byte-order mark are accepted.
+- Only the values are kept, so `+007` comes back as `7`.
+- The bounding cube starts at the lowest x, y and z, and its side is the smallest power of two that
+  holds every point.
+- A preview that's deeper than the tree shows cubes of side 1. Its cubes aren't sorted.
+- The same points make the same file, whatever their order and the number of cores.
+- `-o` replaces a file that's already there, unless that's the input.
