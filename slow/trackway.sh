@@ -1,0 +1,41 @@
+#!/bin/sh
+# Times a season's scan of 20 million points through the built program, and checks what comes back.
+# It takes a few minutes, and 3 GB in the temporary folder.
+#
+#   slow/trackway.sh tmp/main
+set -eu
+export LC_ALL=C
+
+program=$(realpath "$1")
+generator=$(realpath "$(dirname "$0")/../test/trackway.awk")
+folder=$(mktemp -d)
+trap 'rm -rf "$folder"' EXIT
+cd "$folder"
+
+timed() {
+  sync
+  env time -f "%e s, %M KB: $*" "$program" "$@"
+}
+
+awk -v lines=3300 -f "$generator" > scan.xyz
+timed compress scan.xyz -o scan.fso
+timed decompress scan.fso -o decoded.xyz
+timed preview scan.fso --depth 8 -o side-256
+timed preview scan.fso --depth 13 -o side-8
+wc -c scan.xyz scan.fso
+
+test "$(sort scan.xyz | cksum)" = "$(sort decoded.xyz | cksum)"
+
+low=$("$program" info scan.fso | sed -n 's/^lowest //p')
+for side in 256 8; do
+  expected=$(awk -v side="$side" -v low="$low" '
+    BEGIN { split(low, origin) }
+    {
+      for (i = 1; i <= 3; i++) printf "%.0f ", $i - ($i - origin[i]) % side
+      print side
+    }
+  ' scan.xyz | sort -u | cksum)
+  test "$expected" = "$(sort "side-$side" | cksum)"
+done
+
+echo "The points and both previews are right."
