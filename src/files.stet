@@ -1,56 +1,146 @@
 // Connects the formats to files and the standard streams.
+import cores
 import io
 import ./container
-import ./space { Point }
+import ./trail { Trail }
 import ./tree { Header, Level }
-import ./xyz
+import ./xyz { Collector, Piece }
 
-// Text is read this many bytes at a time, so that all of it is never in memory.
-const text_batch_bytes = 1 << 23
+// Text is parsed in pieces of about this many bytes, so that all of it is never in memory.
+const standard_piece_bytes = 1 << 19
+
+// One core reads this many pieces of a file in a row, into the same buffer.
+const pieces_per_part = 8
 
 const byte_order_mark: [u8] = [0xef, 0xbb, 0xbf]
 
 pub data OutputIsInput {}
 
+// A file that can be read anywhere, or anything else, which has to be read in order.
+pub type Input = file(io.File) | stream(io.Reader)
+
 // Opens standard input if there's no path. Fails if saving to `output` would replace the input.
-pub fn open_input(input: Path?, output: Path?) -> io.Reader {
+pub fn open_input(input: Path?, output: Path?) -> Input {
   if input is some(from) {
     if output is some(to) and io.is_same_file(from, to) { fail OutputIsInput {} }
-    return io.reader(from)
+
+    // A file in /proc says that it's empty, whatever it holds.
+    found = io.stat(from) catch _ { none }
+    is_plain = found is some(stat) and stat.kind is :file and stat.size > 0
+    return if is_plain { :file(io.open(from)) } else { :stream(io.reader(from)) }
   }
 
-  redirected = io.open_stdin() else return io.stdin()
+  redirected = io.open_stdin() else return :stream(io.stdin())
   if output is some(to) and io.stat(to) is some(target) and target.is_same_file(redirected.stat()) {
     fail OutputIsInput {}
   }
 
-  redirected.into_reader()
+  if redirected.size() > 0 { :file(redirected) } else { :stream(redirected.into_reader()) }
 }
 
-pub fn read_points(take input: io.Reader, batch_bytes: Size = text_batch_bytes) -> List<Point> {
-  // Programs on Windows often begin a text file with this.
-  _ = input.fill(byte_order_mark.size)
-  if input.buffered().starts_with(byte_order_mark) { input.skip(byte_order_mark.size) }
+fn Input.into_reader(take self) -> io.Reader {
+  match take self {
+    :file(file) => file.into_reader()
+    :stream(reader) => reader
+  }
+}
 
-  var parser = xyz.Parser.new(), wanted = batch_bytes
-  while input.fill(wanted) >= wanted {
-    text = input.buffered()
-    whole_lines = if text.find_last('\n') is some(newline) { newline + 1 } else { 0 }
-
-    // Doubling what's left over makes room for a line of any length.
-    wanted = batch_bytes + 2 * (text.size - whole_lines)
-    parser.add(text[..whole_lines])
-    input.skip(whole_lines)
+// Parses a scan on all cores.
+pub fn read_scan(take input: Input, piece_bytes: Size = standard_piece_bytes) -> List<Trail> {
+  collector = match take input {
+    :file(file) => parse_file(file, piece_bytes)
+    :stream(reader) => parse_stream(reader, piece_bytes)
   }
 
-  parser.add(input.buffered())
-  parser.finish()
+  collector.finish()
+}
+
+fn parse_file(file: io.File, piece_bytes: Size) -> Collector {
+  size = file.size()
+  part_bytes = pieces_per_part * piece_bytes
+  cores.fold(
+    List.filled_by(size.ceil_div(part_bytes), part => part * part_bytes),
+    :in_order,
+    Collector.new(),
+    start => parse_part(file, size, start, min(start + part_bytes, size), piece_bytes),
+    (edit collector, take pieces) => {
+      for piece in take pieces { collector.add(piece) }
+    },
+  )
+}
+
+// Parses the lines that begin from `start` up to `end`, in the file's first `size` bytes.
+fn parse_part(file: io.File, size: Size, start: Size, end: Size, piece_bytes: Size) -> List<Piece> {
+  var pieces = List<Piece>(), buffer = List<u8>()
+  var at = if start == 0 { 0 } else { find_line(file, start, end) }
+  while at < end {
+    next = find_line(file, min(at + piece_bytes, end), size)
+    buffer.grow_to(next - at, 0)
+    edit text = buffer[..next - at]
+    read_exactly(file, at, edit text)
+    pieces.push(xyz.parse(if at == 0 { without_mark(text) } else { text }))
+    at = next
+  }
+
+  pieces
+}
+
+// Returns where the first line begins at `from` or after, or `limit` if none begins before that.
+fn find_line(file: io.File, from: Size, limit: Size) -> Size {
+  var buffer = [u8(0); 512]
+  for at in from - 1..limit by buffer.size {
+    edit text = buffer.first_items(limit - at)
+    read_exactly(file, at, edit text)
+    if text.find('\n') is some(newline) { return at + newline + 1 }
+  }
+
+  limit
+}
+
+// Fails as a Reader does, if the file has become shorter.
+fn read_exactly(file: io.File, at: Int, edit into: [u8]) {
+  if file.read_at(at, edit into) < into.size { fail file.error(:busy) }
+}
+
+// Programs on Windows often begin a text file with a mark.
+fn without_mark(text: [u8]) -> [u8] { text.strip_prefix(byte_order_mark) else text }
+
+fn parse_stream(take input: io.Reader, piece_bytes: Size) -> Collector {
+  _ = input.fill(byte_order_mark.size)
+  input.skip(input.buffered().size - without_mark(input.buffered()).size)
+
+  (collector, _) = cores.fold_stream(
+    input,
+    (edit reader) => next_lines(edit reader, piece_bytes),
+    :in_order,
+    Collector.new(),
+    (take text) => xyz.parse(text),
+    (edit parsed, take piece) => parsed.add(piece),
+  )
+
+  collector
+}
+
+// Returns whole lines, or all that's left at the end.
+fn next_lines(edit input: io.Reader, piece_bytes: Size) -> List<u8>? {
+  var wanted = piece_bytes
+  while input.fill(wanted) >= wanted {
+    if input.buffered().find_last('\n') is some(newline) {
+      return next_bytes(edit input, newline + 1)
+    }
+
+    // Doubling makes room for a line of any length.
+    wanted = 2 * input.buffered().size
+  }
+
+  if input.buffered().is_empty() { none } else { next_bytes(edit input, input.buffered().size) }
 }
 
 // A compressed scan that's being read from its start.
 pub unique type Compressed { input: io.Reader, reader: container.Reader }
 
-pub fn Compressed.open(take input: io.Reader) -> Compressed {
+pub fn Compressed.open(take source: Input) -> Compressed {
+  var input = source.into_reader()
   reader = container.Reader.open(size => next_bytes(edit input, size))
   Compressed { input, reader }
 }

@@ -1,16 +1,34 @@
 import system { FakeDisk }
+import ./space { Point }
 
 with Fs, Disk, FileInfo, FileControl = FakeDisk.new()
 
-test "a scan reads the same in batches of any size" {
-  // The file takes several reads, and one of its lines is longer than a read.
-  points = List.filled_by(3000, i => Point { x: i, y: -1_000_000_007 * i, z: 1 << 60 })
-  io.save("scan", xyz.format(points, "\n") + concat(["1 2", " ".repeat(200_000), "3"]))
-  expect read_points(io.reader("scan"), each(1, 70_000, 1 << 23))
-    == points + [Point { x: 1, y: 2, z: 3 }]
+// Tries both ways of reading.
+fn points_in(text: [u8], piece_bytes: Size = standard_piece_bytes) -> List<Point> {
+  io.save("scan", text)
+  input: Input = if each(true, false) { :file(io.open("scan")) } else { :stream(io.reader("scan")) }
+  read_scan(input, piece_bytes).flat_map(trail => trail.points())
 }
 
-test "a byte-order mark is skipped" {
-  io.save("scan", "\u{feff}1 2 3\r\n")
-  expect read_points(io.reader("scan")) == [Point { x: 1, y: 2, z: 3 }]
+test "a scan reads the same in pieces of any size" {
+  // The file takes several reads, and one of its lines is longer than a read.
+  points = List.filled_by(3000, i => Point { x: i, y: -1_000_000_007 * i, z: 1 << 60 })
+  text = xyz.format(points, "\n") + concat(["1 2", " ".repeat(200_000), "3"])
+  expect points_in(text, each(1, 70_000, 1 << 23)) == points + [Point { x: 1, y: 2, z: 3 }]
+}
+
+test "what's written reads back, wherever it's cut" (points: List<Point>, piece_bytes: u8) {
+  expect points_in(xyz.format(points, "\n"), Int(piece_bytes) + 1) == points
+}
+
+test "a bad line has the same number, wherever the text is cut" {
+  expect points_in("1 2 3\n\n1 2 3\n\n\n4 5\n4 5 6\nbad\n", each(1..30)) fails xyz.BadLine {
+    number: 6,
+  }
+}
+
+test "a byte-order mark is skipped, but only at the start" {
+  piece_bytes = each(1, 2, 100)
+  expect points_in("\u{feff}1 2 3\r\n", piece_bytes) == [Point { x: 1, y: 2, z: 3 }]
+  expect points_in("\n\u{feff}1 2 3\r\n", piece_bytes) fails xyz.BadLine { number: 2 }
 }

@@ -37,7 +37,8 @@ Save is cli.Cli { out as "-o --out FILE" }
 Print is cli.Cli { out as "-o --out FILE" }
 
 fn compress(input: Path?, output: Path) {
-  encoded = encoder.encode(files.read_points(files.open_input(input, output)))
+  trails = files.read_scan(files.open_input(input, output))
+  encoded = encoder.encode(trails.flat_map(trail => trail.points()))
   io.save_or_print(output, add => container.write(encoded.header, encoded.levels, add))
 }
 

@@ -1,9 +1,13 @@
 // Reads and writes scans as text, with a line such as "12 -7 300" for each point.
 import parallel
+import ./layout { Layout }
 import ./space { Point }
+import ./trail { Trail }
 
-// Text is parsed in pieces of about this many bytes, on all cores.
-const piece_bytes = 1 << 18
+// Working out a layout costs about as much as parsing a few lines, so it's put off for a while
+// after one that didn't pay.
+const lines_worth_a_try = 4
+const lines_between_tries = 32
 
 const piece_points = 1 << 13
 const batch_points = 32 * piece_points
@@ -16,52 +20,54 @@ BadLine is Shown {
   }
 }
 
-// Collects a scan's points, as its text arrives.
-pub type Parser { points: List<Point> = [], lines_read: Int = 0 }
+// What a piece of text holds, up to its first bad line.
+pub data Piece { trail: Trail, good_lines: Int, has_bad_line: Bool }
 
-pub fn Parser.new() -> Parser { Parser {} }
+// Collects a scan's pieces, which have to come in order.
+pub type Collector { trails: List<Trail> = [], lines_read: Int = 0 }
+
+pub fn Collector.new() -> Collector { Collector {} }
+
+pub fn Collector.add(edit self, take piece: Piece) fails BadLine {
+  @lines_read += piece.good_lines
+  if piece.has_bad_line { fail BadLine { number: @lines_read + 1 } }
+  @trails.push(take piece.trail)
+}
+
+pub fn Collector.finish(take self) -> List<Trail> { take @trails }
 
 // The text has to stop at the end of a line, or at the end of the scan.
-pub fn Parser.add(edit self, text: [u8], piece_size: Size = piece_bytes) fails BadLine {
-  for piece in parallel.map(split_at_lines(text, piece_size), lines => parse_piece(lines)) {
-    @lines_read += piece.good_lines
-    if piece.has_bad_line { fail BadLine { number: @lines_read + 1 } }
-    @points.extend(piece.points)
-  }
-}
-
-pub fn Parser.finish(take self) -> List<Point> { take @points }
-
-fn split_at_lines(text: [u8], piece_size: Size) -> List<[u8]> {
-  var pieces = List<[u8]>(), start = 0
-  while start < text.size {
-    cut = min(start + piece_size, text.size)
-    end = min(cut + text[cut..].find_or_end('\n') + 1, text.size)
-    pieces.push(text[start..end])
-    start = end
-  }
-
-  pieces
-}
-
-// What a piece of text holds, up to its first bad line.
-data Piece { points: List<Point>, good_lines: Int, has_bad_line: Bool }
-
-fn parse_piece(text: [u8]) -> Piece {
-  var points = List<Point>(), good_lines = 0, at: Size = 0
+pub fn parse(text: [u8]) -> Piece {
+  var trail = Trail.new(estimate_lines(text)), good_lines = 0, at: Size = 0, next_try = 0
   while at < text.size {
+    start = at
+    good_lines += 1
     skip_blanks(text, edit at)
-    if not is_line_end(text, at) {
-      point = parse_point(text, edit at)
-        else return Piece { points, good_lines, has_bad_line: true }
-      points.push(point)
+    if is_line_end(text, at) {
+      at += 1
+      continue
     }
 
+    point = parse_point(text, edit at)
+      else return Piece { trail, good_lines: good_lines - 1, has_bad_line: true }
+    trail.add(point)
     at += 1
-    good_lines += 1
+
+    if good_lines >= next_try and at < text.size {
+      alike = Layout.of(text[start..at])?.parse_following(text, at, edit trail) else 0
+      at += alike * (at - start)
+      good_lines += alike
+      if alike < lines_worth_a_try { next_try = good_lines + lines_between_tries }
+    }
   }
 
-  Piece { points, good_lines, has_bad_line: false }
+  Piece { trail, good_lines, has_bad_line: false }
+}
+
+// Goes by the start of the text, with a little to spare.
+fn estimate_lines(text: [u8]) -> Size {
+  sample = text.first_items(4096)
+  (sample.count(byte => byte == '\n') + 2) * (text.size / max(sample.size, 1) + 1)
 }
 
 // Reads up to the end of the line.
