@@ -1,0 +1,43 @@
+// Positions inside a *brick*, which is a cube of the tree whose side is 1024. They fit in 32 bits,
+// so a brick's points sort quickly and stay in the cache.
+import ./space { Offset }
+
+// A brick can be halved this many times. It's part of the file format.
+pub const brick_bits = 10
+
+// The octants that lead from a brick to one of its cubes or positions, with the last in the lowest
+// bits. So keys of one level sort in Morton order, and a cube's key is its part's key over 8.
+pub type Key = u32
+
+// Each coordinate has to be below 1024.
+pub inline fn of(x: u32, y: u32, z: u32) -> Key { spread(x) | (spread(y) << 1) | (spread(z) << 2) }
+
+pub inline fn x_of(key: Key) -> u32 { gather(key) }
+pub inline fn y_of(key: Key) -> u32 { gather(key >> 1) }
+pub inline fn z_of(key: Key) -> u32 { gather(key >> 2) }
+
+pub fn to_offset(key: Key) -> Offset { Offset { x: x_of(key), y: y_of(key), z: z_of(key) } }
+
+// Moves each of the lowest 10 bits to three times its position.
+inline fn spread(number: u32) -> u32 {
+  var bits = number & 0x3ff
+  bits = (bits | (bits << 16)) & 0x0300_00ff
+  bits = (bits | (bits <<% 8)) & 0x0300_f00f
+  bits = (bits | (bits << 4)) & 0x030c_30c3
+  (bits | (bits << 2)) & 0x0924_9249
+}
+
+// Undoes `spread`.
+inline fn gather(number: u32) -> u32 {
+  var bits = number & 0x0924_9249
+  bits = (bits | (bits >> 2)) & 0x030c_30c3
+  bits = (bits | (bits >> 4)) & 0x0300_f00f
+  bits = (bits | (bits >> 8)) & 0x0300_00ff
+  (bits | (bits >> 16)) & 0x3ff
+}
+
+// Sorting keys in place of positions loses nothing.
+pub proof fn key_holds_position(x: u32, y: u32, z: u32) {
+  require x < 1024, y < 1024, z < 1024
+  claim x_of(of(x, y, z)) == x and y_of(of(x, y, z)) == y and z_of(of(x, y, z)) == z by bits
+}

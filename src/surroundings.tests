@@ -1,0 +1,50 @@
+import random
+
+type Cell = (Int, Int, Int)
+
+fn cell_of(cube: Key) -> Cell { (keys.x_of(cube), keys.y_of(cube), keys.z_of(cube)) }
+
+fn block_of(cell: Cell) -> Cell {
+  (cell.0.floor_div(64), cell.1.floor_div(64), cell.2.floor_div(64))
+}
+
+// Looks for each neighbor by its coordinates.
+fn plain_surroundings(occupancies: Map<Cell, Occupancy>, cell: Cell) -> Surroundings {
+  var layers = [u16(0); 3], found = [u8(0); 27]
+  for i in 0..27 {
+    other = (cell.0 + i % 3 - 1, cell.1 + i / 3 % 3 - 1, cell.2 + i / 9 - 1)
+    if block_of(other) == block_of(cell) and occupancies.get(other) is some(occupancy) {
+      layers[i / 9] |= u16(1) << (i % 9)
+      found[i] = occupancy
+    }
+  }
+
+  earlier = [found[12], found[10], found[4]]
+  Surroundings { below: layers[0], beside: layers[1], above: layers[2], earlier }
+}
+
+test "surroundings match a search by coordinates" (seed: Int) {
+  var rng = random.new(seed), shared_grid = Grid.new()
+  for _ in 0..3 {
+    // These straddle the edges of cells, of blocks and of the brick.
+    corner = List.filled_by(3, _ => [0, 5, 60, 507][rng.below(4)])
+    cubes = Set.of(List.filled_by(rng.below(80), _ => {
+      [x, y, z] = corner.map(low => u32(low + rng.below(5))) else panic("there are three axes")
+      keys.of(x, y, z)
+    }))
+      .keys()
+      .sorted()
+    occupancies = Map.of(cubes, cube => (cell_of(cube), u8(rng.below(256))))
+
+    var visited = 0
+    shared_grid.for_each_cube(cubes, (i, around) => {
+      expect i == visited and around == plain_surroundings(occupancies, cell_of(cubes[i]))
+      layers = [around.below, around.beside, around.above]
+      expect around.is_isolated() == (layers.sum(layer => layer.count_ones()) == 1)
+      visited += 1
+      occupancies.get(cell_of(cubes[i])) else panic("every cube has one")
+    })
+
+    expect visited == cubes.size
+  }
+}
