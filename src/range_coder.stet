@@ -2,6 +2,7 @@
 //
 // Each value of a symbol owns a share of some total, from `start` up to `start + size`. The coder
 // narrows a 64-bit range to that share, and writes out 32 bits whenever the range gets small.
+import masks
 import ./arithmetic { Chance, Coder }
 
 // The range never stays below this, so every share of a 32-bit total gets some of it.
@@ -13,6 +14,14 @@ const chance_total = 1 << 16
 inline fn share_of(bit: Bool, chance: Chance) -> (u32, u32) {
   ones = u32(chance | 1)
   if bit { (0, ones) } else { (ones, chance_total - ones) }
+}
+
+pub type Nibble = Int where 0 <= it < 16
+
+pub trait NibbleCoder {
+  // `ends` has the running totals of `shares`. An Encoder writes `nibble` and returns it. A Decoder
+  // ignores `nibble`, and returns the one it reads.
+  code_nibble(edit self, nibble: Nibble, shares: [u32; 16], ends: [u32; 16]) -> Nibble
 }
 
 pub type Encoder {
@@ -57,6 +66,13 @@ pub Encoder is Coder {
     (start, size) = share_of(bit, chance)
     @put(start, size, chance_total)
     bit
+  }
+}
+
+pub Encoder is NibbleCoder {
+  inline fn code_nibble(edit self, nibble: Nibble, shares: [u32; 16], ends: [u32; 16]) -> Nibble {
+    @put(ends[nibble] - shares[nibble], shares[nibble], ends[15])
+    nibble
   }
 }
 
@@ -110,6 +126,15 @@ pub Decoder is Coder {
     })
 
     symbol == 1
+  }
+}
+
+pub Decoder is NibbleCoder {
+  inline fn code_nibble(edit self, _nibble: Nibble, shares: [u32; 16], ends: [u32; 16]) -> Nibble {
+    @get(ends[15], number => {
+      nibble = masks.bitmask_x16(k => ends[k] > number).trailing_zeros()
+      (nibble, ends[nibble] - shares[nibble], shares[nibble])
+    })
   }
 }
 
