@@ -47,9 +47,11 @@ pub inline fn Clues.gather(
 }
 
 // The chance of a 1 in one context, which moves toward each bit that's seen there.
-type Counter { chance: Chance = 1 << 15 }
+pub type Counter { chance: Chance = 1 << 15 }
 
-inline fn Counter.code<C: Coder>(edit self, edit coder: C, bit: Bool) -> Bool {
+pub fn Counter.new() -> Counter { Counter {} }
+
+pub inline fn Counter.code<C: Coder>(edit self, edit coder: C, bit: Bool) -> Bool {
   actual = coder.code(bit, @chance)
   if actual { @chance += (65_535 - @chance) >> 5 } else { @chance -= @chance >> 5 }
   actual

@@ -1,0 +1,169 @@
+// Decodes a run of bricks, one after another. brick_format describes what it reads.
+import cursor/low_bits
+import ./brick_format { LevelModel, RepeatModel }
+import ./cubes { Cubes, SplitBits }
+import ./direct
+import ./histogram { Histogram }
+import ./keys { Key }
+import ./model { Count }
+import ./predictor { Predictor }
+import ./range_coder { Decoder }
+import ./space { Bounds }
+import ./surroundings { Grid }
+import ./tree { Damaged, Level }
+
+// The position at `index` in a list was scanned this many times after its first.
+pub data Repeat { index: Int, extra_times: Count }
+
+// A brick's positions, or for a preview the lowest corners of its cubes.
+pub data Brick { keys: List<Key> = [], repeats: List<Repeat> = [] }
+
+// One level's bytes.
+type Input { coder: Decoder, direct_bits: low_bits.Reader }
+
+inline fn Input.read_bits(edit self, width: Int) -> Int fails Damaged {
+  @direct_bits.unsigned(width) catch _ { fail Damaged {} }
+}
+
+fn Input.is_at_end(self) -> Bool { @coder.is_at_end() and @direct_bits.remaining() < 8 }
+
+pub type RunDecoder {
+  pub readonly brick_count: Size,
+  is_noisy: Bool,
+  // From the top. There's a model for each input, apart from that of the counts.
+  inputs: List<Input>,
+  models: List<LevelModel>,
+  repeat_model: RepeatModel = RepeatModel {},
+  // The side of the cubes that the levels lead to is 2 to this power.
+  halvings_left: brick_format.BrickDepth,
+
+  // The rest is about the latest brick, and is kept for its memory.
+  grid: Grid = Grid.new(),
+  in_tree: List<Key> = [],
+  staying: Cubes = Cubes {},
+  split_bits: SplitBits = [],
+}
+
+// Takes the bricks' levels from the top, which may stop early for a preview, and decodes one of
+// their runs.
+pub fn RunDecoder.new(bounds: Bounds, levels: [Level], run: Int) -> RunDecoder fails Damaged {
+  require 0 < levels.size <= brick_format.brick_depth(bounds) + 1
+
+  depth = brick_format.brick_depth(bounds)
+  var inputs = List<Input>()
+  for level in levels {
+    coder = Decoder.new(level[run].coded)
+    inputs.push(Input { coder, direct_bits: low_bits.reader(level[run].direct) })
+  }
+
+  brick_count = inputs[0].read_bits(32)
+  is_noisy = inputs[0].read_bits(1) == 1
+  models = List.filled_by(min(levels.size, depth), i => LevelModel.new(bounds, depth - 1 - i))
+  RunDecoder { brick_count, is_noisy, inputs, halvings_left: depth - models.size, models }
+}
+
+// Replaces `brick` with the next one. It's refused if it has more than `max_keys`.
+pub fn RunDecoder.next(edit self, edit brick: Brick, max_keys: Int) fails Damaged {
+  brick.keys.clear()
+  brick.repeats.clear()
+  @in_tree.clear()
+  @in_tree.push(0)
+
+  var is_scattered = false
+  for i in 0..@models.size {
+    if @in_tree.is_empty() { break }
+    edit model = @models[i]
+    edit input = @inputs[i]
+    if @is_noisy and not is_scattered {
+      is_scattered = model.is_scattered.code(edit input.coder, false)
+    }
+
+    start = brick.keys.size
+    @staying.keys.clear()
+    if is_scattered {
+      input.read_bytes(edit model.split_bits, edit @split_bits, @in_tree.size.ceil_div(8))
+      cubes.separate_by(edit @in_tree, @split_bits, edit brick.keys, edit @staying.keys)
+      input.read_bytes(edit model.occupancies, edit @staying.occupancies, @staying.keys.size)
+    } else {
+      input.predict(edit model, @in_tree, @is_noisy, edit @grid, edit brick.keys, edit @staying)
+    }
+
+    input.read_directly(model, edit brick.keys[start..])
+    if @staying.occupancies.has(0) or input.coder.is_past_end() { fail Damaged {} }
+    @staying.list_parts(edit @in_tree)
+    if brick.keys.size + @in_tree.size > max_keys { fail Damaged {} }
+  }
+
+  if @inputs.size > @models.size {
+    brick.keys.extend(@in_tree)
+    @read_repeats(edit brick)
+  } else {
+    // Each position that has left the tree is alone in its cube.
+    dropped = 3 * @halvings_left
+    for edit key in @in_tree { key <<= dropped }
+    for key in brick.keys { @in_tree.push(key >> dropped << dropped) }
+    swap(edit brick.keys, edit @in_tree)
+  }
+}
+
+// Call this after the last brick.
+pub fn RunDecoder.expect_end(self) fails Damaged {
+  if not @inputs.all(input => input.is_at_end()) { fail Damaged {} }
+}
+
+// Adds the cubes that leave the tree to `leaving`, and puts the others in `staying`.
+simd fn Input.predict(
+  edit self,
+  edit model: LevelModel,
+  level: [Key],
+  is_noisy: Bool,
+  edit grid: Grid,
+  edit leaving: List<Key>,
+  edit staying: Cubes,
+) {
+  staying.occupancies.clear()
+  var predictor = model.predictor.take() else Predictor.new(is_noisy)
+  grid.for_each_cube(level, (i, around) => {
+    cube = level[i]
+    if around.is_isolated() and model.is_direct.code(edit @coder, false) {
+      leaving.push(cube)
+      return 0
+    }
+
+    occupancy = predictor.code(edit @coder, around, Int(cube & 7), 0)
+    staying.keys.push(cube)
+    staying.occupancies.push(occupancy)
+    occupancy
+  })
+
+  model.predictor = predictor
+}
+
+simd fn Input.read_bytes(edit self, edit histogram: Histogram, edit bytes: List<u8>, count: Size) {
+  bytes.grow_to(count, 0)
+  bytes.truncate(count)
+  histogram.decode(edit @coder, edit bytes)
+}
+
+// Turns the key of each cube into that of its one position.
+simd fn Input.read_directly(edit self, model: LevelModel, edit leaving: [Key]) fails Damaged {
+  width = model.key_bits()
+  for edit key in leaving {
+    if model.is_thin() {
+      position = direct.read(edit @direct_bits, keys.to_offset(key << width), model.widths)
+      key = keys.of(u32(position.x), u32(position.y), u32(position.z))
+    } else {
+      key = (key << width) | u32(@read_bits(width))
+    }
+  }
+}
+
+fn RunDecoder.read_repeats(edit self, edit brick: Brick) fails Damaged {
+  edit coder = @inputs[@models.size].coder
+  var index = -1
+  for _ in 1..@repeat_model.repeats_plus_one.code(edit coder, 1) {
+    index += @repeat_model.distances.code(edit coder, 1)
+    if index >= brick.keys.size { fail Damaged {} }
+    brick.repeats.push(Repeat { index, extra_times: @repeat_model.extra_times.code(edit coder, 1) })
+  }
+}

@@ -1,0 +1,262 @@
+// Codes a run of bricks, one after another. brick_format describes what it writes.
+import cursor/low_bits
+import sorted/numbers
+import ./brick_format { BrickDepth, BrickShift, LevelModel, RepeatModel }
+import ./cubes { Cubes, SplitBits }
+import ./direct
+import ./keys { Key }
+import ./predictor { Predictor }
+import ./range_coder { Encoder }
+import ./space { Bounds }
+import ./surroundings { Grid }
+import ./tree { RunBytes }
+
+// A distinct position: twice its key, plus 1 if it was scanned more than once.
+type Position = u32
+
+// A level is scattered if its cubes average no more than 3 positions for every 2.
+fn is_scattered(position_count: Int, cube_count: Int) -> Bool {
+  2 * position_count <= 3 * cube_count
+}
+
+type LevelEncoder {
+  model: LevelModel,
+  coder: Encoder = Encoder.new(),
+  direct_bits: low_bits.Writer = low_bits.Writer.new(),
+}
+
+pub type RunEncoder {
+  is_noisy: Bool,
+  // By shift.
+  levels: List<LevelEncoder>,
+  repeat_model: RepeatModel = RepeatModel {},
+  repeat_coder: Encoder = Encoder.new(),
+  repeat_bits: low_bits.Writer = low_bits.Writer.new(),
+  pub readonly has_scattered_level: Bool = false,
+
+  // The rest is about the latest brick, and is kept for its memory.
+  grid: Grid = Grid.new(),
+  // The positions that are still in the tree, sorted, and those that have left, in that order.
+  in_tree: List<Position> = [],
+  finished: List<Position> = [],
+  // A key for each time that a position was scanned after its first, sorted.
+  repeats: List<Key> = [],
+  // By shift.
+  cubes: List<Cubes>,
+  crowded: List<Position> = [],
+  split_bits: SplitBits = [],
+}
+
+pub fn RunEncoder.new(bounds: Bounds, brick_count: u32, is_noisy: Bool) -> RunEncoder {
+  depth = brick_format.brick_depth(bounds)
+  var run = RunEncoder {
+    is_noisy,
+    levels: List.filled_by(depth, shift => LevelEncoder { model: LevelModel.new(bounds, shift) }),
+    cubes: List.filled(depth, Cubes {}),
+  }
+
+  edit first_bits = if depth > 0 { run.levels[depth - 1].direct_bits } else { run.repeat_bits }
+  first_bits.put(brick_count, 32)
+  first_bits.put(Int(is_noisy), 1)
+  run
+}
+
+// Takes a key for each of the brick's points, and sorts them.
+pub fn RunEncoder.add_brick(edit self, edit points: [Key]) {
+  require points.size > 0
+
+  numbers.sort_u32s(edit points)
+  find_positions(points, edit @in_tree, edit @repeats)
+  @finished.clear()
+
+  scattered = @count_scattered_levels()
+  @add_predicted_levels(scattered)
+  if scattered > 0 and not @in_tree.is_empty() {
+    @has_scattered_level = true
+    edit first = @levels[scattered - 1]
+    _ = first.model.is_scattered.code(edit first.coder, true)
+    for shift in reverse 0..scattered {
+      if not @in_tree.is_empty() { @add_scattered_level(shift) }
+    }
+  }
+
+  @finished.extend(@in_tree)
+  @add_repeats()
+}
+
+// Returns the run's part of each level, from the top.
+pub fn RunEncoder.finish(take self) -> List<RunBytes> {
+  var parts = List<RunBytes>()
+  while @levels.pop() is some(level) {
+    LevelEncoder { coder, direct_bits, .. } = take level
+    parts.push(RunBytes { coded: coder.finish(), direct: direct_bits.finish() })
+  }
+
+  parts.push(RunBytes {
+    coded: (take @repeat_coder).finish(),
+    direct: (take @repeat_bits).finish(),
+  })
+
+  parts
+}
+
+simd fn find_positions(sorted: [Key], edit positions: List<Position>, edit repeats: List<Key>) {
+  positions.clear()
+  repeats.clear()
+  var start = 0
+  while start < sorted.size {
+    end = next_repeat(sorted, start + 1)
+    for key in sorted[start..end] { positions.push(key <<% 1) }
+
+    start = end
+    while start < sorted.size and sorted[start] == sorted[end - 1] {
+      positions[positions.size - 1] |= 1
+      repeats.push(sorted[start])
+      start += 1
+    }
+  }
+}
+
+// Returns where a key first equals the one before it, or the size if none does.
+inline fn next_repeat(sorted: [Key], from: Int) -> Int {
+  require 0 < from <= sorted.size
+
+  for at in from..sorted.size {
+    if sorted[at] == sorted[at - 1] { return at }
+  }
+
+  sorted.size
+}
+
+fn RunEncoder.count_scattered_levels(self) -> BrickDepth {
+  if not @is_noisy { return 0 }
+  @levels.find_where(level => {
+    not is_scattered(@in_tree.size, cubes.count(@in_tree, level.model.key_bits() + 1))
+  }) else @levels.size
+}
+
+fn RunEncoder.add_predicted_levels(edit self, lowest: BrickDepth) {
+  for shift in lowest..@levels.size {
+    if shift == lowest {
+      @cubes[shift].group(@in_tree, 3 * shift + 1)
+    } else {
+      @cubes.edit_two(shift, shift - 1, (edit level, edit below) => level.group(below.keys, 0))
+    }
+  }
+
+  for shift in reverse lowest..@levels.size {
+    if @in_tree.is_empty() { return }
+    edit level = @levels[shift]
+    if @is_noisy { _ = level.model.is_scattered.code(edit level.coder, false) }
+
+    start = @finished.size
+    level.predict(@cubes[shift], @in_tree, @is_noisy, edit @grid, edit @finished)
+    leaving = @finished[start..]
+    level.write_directly(leaving)
+
+    remove(edit @in_tree, indexes_of(@in_tree, leaving, 0))
+    for below in lowest..shift {
+      edit later = @cubes[below]
+      indexes = indexes_of(later.keys, leaving, 3 * (below + 1) + 1)
+      remove(edit later.keys, indexes)
+      remove(edit later.occupancies, indexes)
+    }
+  }
+}
+
+// Codes the cubes, and adds the position of each one that leaves the tree to `finished`.
+simd fn LevelEncoder.predict(
+  edit self,
+  level: Cubes,
+  in_tree: [Position],
+  is_noisy: Bool,
+  edit grid: Grid,
+  edit finished: List<Position>,
+) {
+  cube_shift = @model.key_bits() + 1
+  var predictor = @model.predictor.take() else Predictor.new(is_noisy)
+  grid.for_each_cube(level.keys, (i, around) => {
+    cube = level.keys[i]
+    if around.is_isolated() {
+      position = only_position(in_tree, cube, cube_shift)
+      _ = @model.is_direct.code(edit @coder, position is not none)
+      if position is some(only) {
+        finished.push(only)
+        return 0
+      }
+    }
+
+    predictor.code(edit @coder, around, Int(cube & 7), level.occupancies[i])
+  })
+
+  @model.predictor = predictor
+}
+
+// Returns none if the cube holds several.
+fn only_position(sorted: [Position], cube: Key, cube_shift: cubes.LowBits) -> Position? {
+  first = sorted.partition_point(position => position >> cube_shift < cube)
+  if sorted.get(first + 1) is some(next) and next >> cube_shift == cube { return none }
+  sorted[first]
+}
+
+// Where the cube of each of the positions is, in a sorted list that has them all.
+fn indexes_of(sorted: [u32], positions: [Position], cube_shift: cubes.LowBits) -> List<Int> {
+  positions.map(position => sorted.partition_point(item => item < position >> cube_shift))
+}
+
+// The indexes have to be in order.
+fn remove<T: Plain>(edit items: List<T>, indexes: [Int]) {
+  for i, index in indexes {
+    end = indexes.get(i + 1) else items.size
+    items.copy_items(index + 1, index - i, end - index - 1)
+  }
+
+  items.truncate(items.size - indexes.size)
+}
+
+fn RunEncoder.add_scattered_level(edit self, shift: BrickShift) {
+  start = @finished.size
+  @crowded.clear()
+  cubes.separate(edit @in_tree, 3 * shift + 4, edit @finished, edit @crowded, edit @split_bits)
+  swap(edit @in_tree, edit @crowded)
+  @cubes[shift].group(@in_tree, 3 * shift + 1)
+
+  edit level = @levels[shift]
+  level.tally(@split_bits, @cubes[shift].occupancies)
+  level.write_directly(@finished[start..])
+}
+
+simd fn LevelEncoder.tally(edit self, split_bits: [u8], occupancies: [u8]) {
+  @model.split_bits.encode(edit @coder, split_bits)
+  @model.occupancies.encode(edit @coder, occupancies)
+}
+
+simd fn LevelEncoder.write_directly(edit self, positions: [Position]) {
+  if @model.is_thin() {
+    for position in positions {
+      direct.write(edit @direct_bits, [keys.to_offset(position >> 1)], @model.widths)
+    }
+
+    return
+  }
+
+  width = @model.key_bits()
+  for position in positions { @direct_bits.put(position >> 1, width) }
+}
+
+simd fn RunEncoder.add_repeats(edit self) {
+  repeated = cubes.count(@repeats, 0)
+  _ = @repeat_model.repeats_plus_one.code(edit @repeat_coder, u32(repeated + 1))
+
+  var start = 0
+  for _ in 0..repeated {
+    distance = @finished[start..].find_where(position => position & 1 == 1)
+      else panic("every position leaves the tree")
+    key = @finished[start + distance] >> 1
+    times = @repeats.partition_point(other => other <= key)
+      - @repeats.partition_point(other => other < key)
+    _ = @repeat_model.distances.code(edit @repeat_coder, u32(distance + 1))
+    _ = @repeat_model.extra_times.code(edit @repeat_coder, u32(times))
+    start += distance + 1
+  }
+}

@@ -1,0 +1,61 @@
+// How a run of bricks is coded. Each level has bytes of its own, and learns only from itself, so a
+// preview needs nothing from the levels below it.
+//
+// The direct bits of the run's first level begin with its number of bricks (32 bits), and whether
+// the scan is *noisy* (1 bit). Then each level has each brick's cubes in Morton order, in one of
+// two ways:
+//
+// - A *predicted* level is like those above the bricks. A cube that touches no other in its block
+//   begins with a flag, which is set if it holds just one position. Then that position is written
+//   directly, and the cube leaves the tree. Any other cube has its occupancy.
+// - A *scattered* level is finer than the gaps between points, where a noisy scan's neighbors tell
+//   next to nothing. Every cube that holds just one position leaves. It has a bit for each cube,
+//   which is set if it stays, and then the occupancies of those that do.
+//
+// In a noisy scan, a flag before each of a brick's levels says whether it's scattered. Once one
+// is, so are those below it, with no flag.
+//
+// The last level has the counts. For each brick, it says how many positions were scanned more than
+// once. Each of those has its distance from the one before, and its count. The positions are in
+// the order that they left the tree.
+import ./direct { Widths }
+import ./histogram { Histogram }
+import ./keys { brick_bits }
+import ./model { Counter, Counts }
+import ./predictor { Predictor }
+import ./space { Bounds }
+
+// How many times a brick is halved. A scan that's smaller than a brick is one brick.
+pub type BrickDepth = Int where 0 <= it <= brick_bits
+pub type BrickShift = Int where 0 <= it < brick_bits
+
+pub fn brick_depth(bounds: Bounds) -> BrickDepth { min(bounds.depth(), brick_bits) }
+
+// What both sides know about one level of a run.
+pub data LevelModel {
+  shift: BrickShift,
+  widths: Widths,
+  is_scattered: Counter = Counter.new(),
+  is_direct: Counter = Counter.new(),
+  // It's large, so it's made when it's first needed.
+  predictor: Predictor? = none,
+  split_bits: Histogram = Histogram.new(),
+  occupancies: Histogram = Histogram.new(),
+}
+
+pub fn LevelModel.new(bounds: Bounds, shift: BrickShift) -> LevelModel {
+  LevelModel { shift, widths: Widths.new(bounds, shift + 1) }
+}
+
+// How many bits of a position's key are left, inside one of this level's cubes.
+pub inline fn LevelModel.key_bits(self) -> Int { 3 * (@shift + 1) }
+
+// Then a direct position has each coordinate's bits in turn. Otherwise it has its key's.
+pub fn LevelModel.is_thin(self) -> Bool { @widths.x + @widths.y + @widths.z < @key_bits() }
+
+// Each of these numbers is coded as at least 1.
+pub data RepeatModel {
+  repeats_plus_one: Counts = Counts.new(),
+  distances: Counts = Counts.new(),
+  extra_times: Counts = Counts.new(),
+}
