@@ -17,7 +17,7 @@ pub fn sorted_offsets(take points: List<Point>, bounds: Bounds) -> List<Offset> 
   }
 
   var offsets = map_and_drop(points, point => bounds.offset_of(point))
-  sort(edit offsets, bounds.depth())
+  sort(edit offsets, 0, bounds.depth(), offset => offset)
   offsets
 }
 
@@ -25,11 +25,17 @@ fn map_and_drop<T: Owned>(take points: List<Point>, convert: pure fn(Point) -> T
   parallel.map(points, convert)
 }
 
-// Every coordinate has to be below 2^depth.
-fn sort(edit offsets: [Offset], depth: Depth) {
+// Sorts items by their cubes, whose side is 2^halvings_left. Every coordinate has to be below
+// 2^depth.
+pub fn sort<T: Plain>(
+  edit items: [T],
+  halvings_left: Depth,
+  depth: Depth,
+  offset_of: pure fn(T) -> Offset,
+) {
   // The sort is stable, so a deep tree is sorted by its finest levels first.
-  for shift in 0..depth by levels_per_key {
-    parallel.sort_by_int(edit offsets, offset => key(offset, shift))
+  for shift in halvings_left..depth by levels_per_key {
+    parallel.sort_by_int(edit items, item => key(offset_of(item), shift))
   }
 }
 

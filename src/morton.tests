@@ -4,7 +4,7 @@ fn path(offset: Offset) -> List<Int> { List.filled_by(64, level => offset.octant
 test "sorting orders positions by their paths" (numbers: List<(u64, u64, u64)>, shift: Shift) {
   var offsets = numbers.map(((x, y, z)) => Offset { x: x >> shift, y: y >> shift, z: z >> shift })
   expected = offsets.sorted_by(offset => path(offset))
-  sort(edit offsets, 64 - shift)
+  sort(edit offsets, 0, 64 - shift, offset => offset)
   expect offsets == expected
 }
 
@@ -28,7 +28,7 @@ test "every bit of every axis counts" {
   }
 
   var offsets = expected.reversed()
-  sort(edit offsets, 64)
+  sort(edit offsets, 0, 64, offset => offset)
   expect offsets == expected
 }
 

@@ -8,6 +8,10 @@ pub type Triple = u32
 
 pub inline fn triple(x: u32, y: u32, z: u32) -> Triple { x | (y <<% 11) | (z <<% 22) }
 
+pub inline fn parts_of(numbers: Triple) -> (u32, u32, u32) {
+  (numbers & 1023, (numbers >> 11) & 1023, numbers >> 22)
+}
+
 // A step goes from -512 to 511 along each axis, and is kept with this added.
 pub const step_bias = 512
 
@@ -106,16 +110,20 @@ pub fn Trail.points(self) -> List<Point> {
       point = @jumps[jumps_made]
       jumps_made += 1
     } else {
+      (x, y, z) = parts_of(step)
       point = Point {
-        x: point.x +% (Int(step & 1023) - step_bias),
-        y: point.y +% (Int((step >> 11) & 1023) - step_bias),
-        z: point.z +% (Int(step >> 22) - step_bias),
+        x: point.x +% (Int(x) - step_bias),
+        y: point.y +% (Int(y) - step_bias),
+        z: point.z +% (Int(z) - step_bias),
       }
     }
 
     point
   })
 }
+
+// Returns the steps, and where each jump lands. The first step is a jump.
+pub fn Trail.into_parts(take self) -> (List<Triple>, List<Point>) { (take @steps, take @jumps) }
 
 pub fn bounds_of(trails: [Trail]) -> Bounds {
   Bounds.around(trails.flat_map(trail => if trail.size() > 0 {
