@@ -113,14 +113,15 @@ pub fn Printer.flush<E>(edit self, add: fn([u8]) fails E) fails E {
 // Returns a line for each point. `ending` follows its coordinates, and includes the newline.
 pub fn format(points: [Point], ending: [u8]) -> List<u8> {
   var text = List<u8>()
-  for point in points {
-    text.extend_number(point.x, 10)
-    text.push(' ')
-    text.extend_number(point.y, 10)
-    text.push(' ')
-    text.extend_number(point.z, 10)
-    text.extend(ending)
-  }
-
+  for point in points { add_line(edit text, point, ending) }
   text
+}
+
+pub inline fn add_line(edit text: List<u8>, point: Point, ending: [u8]) {
+  text.extend_number(point.x, 10)
+  text.push(' ')
+  text.extend_number(point.y, 10)
+  text.push(' ')
+  text.extend_number(point.z, 10)
+  text.extend(ending)
 }
