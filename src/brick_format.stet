@@ -31,6 +31,9 @@ pub type BrickShift = Int where 0 <= it < brick_bits
 
 pub fn brick_depth(bounds: Bounds) -> BrickDepth { min(bounds.depth(), brick_bits) }
 
+// A decoder works on all of the runs at once.
+pub const max_runs = 32
+
 // What both sides know about one level of a run.
 pub data LevelModel {
   shift: BrickShift,

@@ -8,17 +8,17 @@
 //
 // A block is its contents' size (8 bytes), the contents, and the CRC-32 of the sizes and contents
 // of all the blocks so far (4 bytes). So a prefix can be checked by itself, and a block from
-// another file, or another place in this one, doesn't pass.
+// another file, or another place in this one, doesn't pass. The CRC starts from 0 in version 1,
+// and from 1 in version 2.
 import crc
 import cursor
 import ./space { Bounds, Point }
-import ./tree { Damaged, Header, Level, RunBytes }
+import ./tree { Damaged, Encoded, Header, Level, RunBytes, Version }
 
 // No file can make this module index out of range or overflow.
 must only panic explicitly
 
 const signature = "FSO"
-const version = 1
 
 pub table Problem | message: LogLine {
   not_a_scan      | "this isn't a compressed scan"
@@ -27,12 +27,15 @@ pub table Problem | message: LogLine {
   extra_bytes     | "there's more data after the compressed scan"
 }
 
-pub fn write<E>(header: Header, levels: [Level], add: fn([u8]) fails E) fails E {
-  add(concat([signature, [version]]))
-  var checksum = u32(0)
-  add(block(encode_header(header), edit checksum))
-  for level in levels { add(block(encode_level(level), edit checksum)) }
+pub fn write<E>(scan: Encoded, add: fn([u8]) fails E) fails E {
+  add(concat([signature, [scan.version.number]]))
+  var checksum = first_checksum(scan.version)
+  add(block(encode_header(scan.header), edit checksum))
+  for level in scan.levels { add(block(encode_level(level), edit checksum)) }
 }
+
+// So a file doesn't pass as another version.
+fn first_checksum(version: Version) -> u32 { u32(Int(version)) }
 
 fn block(contents: [u8], edit checksum: u32) -> List<u8> {
   var bytes = List<u8>()
@@ -63,17 +66,17 @@ fn encode_level(level: Level) -> List<u8> {
 
 // Reads a file from its start, and never asks for more of it than it needs. Each method's `next(n)`
 // has to return the file's next n bytes, or all that are left if that's fewer.
-pub type Reader { pub readonly header: Header, checksum: u32 }
+pub type Reader { pub readonly version: Version, pub readonly header: Header, checksum: u32 }
 
 pub fn Reader.open<E>(next: fn(Size) -> List<u8> fails E) -> Reader fails E | Problem | Damaged {
   start = next(4)
   if not signature.bytes.starts_with(start.first_items(3)) { fail Problem.not_a_scan }
-  found_version = start.get(3) else fail Problem.cut_short
-  if found_version != version { fail Problem.other_version }
+  number = start.get(3) else fail Problem.cut_short
+  version = Version.all.first_where(known => known.number == number) else fail Problem.other_version
 
-  var checksum = u32(0)
+  var checksum = first_checksum(version)
   header = decode_header(read_block(edit checksum, next)) else fail Damaged {}
-  Reader { header, checksum }
+  Reader { version, header, checksum }
 }
 
 pub fn Reader.next_level<E>(edit self, next: fn(Size) -> List<u8> fails E) -> Level

@@ -1,6 +1,6 @@
 fn to_bytes(header: Header, levels: [Level]) -> List<u8> {
   var bytes = List<u8>()
-  write(header, levels, piece => bytes.extend(piece))
+  write(Encoded { version: each(Version.all), header, levels }, piece => bytes.extend(piece))
   bytes
 }
 
@@ -56,8 +56,14 @@ test "levels in the wrong order are refused" {
 
 test "other files, other versions and extra bytes are told apart" {
   expect from_bytes("1 2 3\n", 0) fails Problem.not_a_scan
-  expect from_bytes(concat(["FSO", [2]]), 0) fails Problem.other_version
+  expect from_bytes(concat(["FSO", [3]]), 0) fails Problem.other_version
   expect from_bytes(sample() + [0], 2) fails Problem.extra_bytes
+}
+
+test "a file doesn't pass as the other version" {
+  var bytes = sample()
+  bytes[3] = 3 - bytes[3]
+  expect from_bytes(bytes, 2) fails Damaged {}
 }
 
 test "impossible contents are refused, even with the right checksum" {

@@ -6,7 +6,7 @@ import ./direct
 import ./grid { Occupancy }
 import ./model { Clues, Count, Counts, Model }
 import ./neighbors { Run }
-import ./space { Bounds, Offset, Point, Shift }
+import ./space { Bounds, Depth, Offset, Point, Shift }
 import ./tree { Damaged, Header, Level, RunBytes }
 
 // A distinct position, and how many times it was scanned.
@@ -17,7 +17,7 @@ pub type Decoder {
   run_size: u32,
   levels_read: Int = 0,
   // The lowest corner of each cube that the next level describes.
-  corners: List<Offset>,
+  pub readonly corners: List<Offset>,
   // What the latest level leaves for the next.
   runs: List<Run> = neighbors.top_level(),
   occupancies: List<Occupancy> = [],
@@ -45,11 +45,16 @@ pub fn Decoder.add_level(edit self, level: Level) fails Damaged {
 pub fn Decoder.occupied_cubes(self) -> List<Point> fails Damaged {
   require @levels_read <= @header.bounds.depth()
 
-  bounds = @header.bounds
-  halvings_left = bounds.depth() - @levels_read
-  var cubes = @corners.map(corner => bounds.point_at(corner) else fail Damaged {})
+  var cubes = @corners.map(corner => @header.bounds.point_at(corner) else fail Damaged {})
+  cubes.append(@lone_cubes(@header.bounds.depth() - @levels_read))
+  cubes
+}
 
-  // Each point that has left the tree is alone in its cube.
+// Each point that has left the tree is alone in its cube. Returns the lowest corners of those
+// cubes, at the size whose side is 2^halvings_left.
+pub fn Decoder.lone_cubes(self, halvings_left: Depth) -> List<Point> {
+  bounds = @header.bounds
+  var cubes = List<Point>()
   for spots in @spots {
     for spot in spots {
       corner = bounds.offset_of(spot.point).cube_corner(halvings_left)
@@ -59,6 +64,9 @@ pub fn Decoder.occupied_cubes(self) -> List<Point> fails Damaged {
 
   cubes
 }
+
+// Returns the positions that have left the tree so far.
+pub fn Decoder.into_spots(take self) -> List<List<Spot>> { take @spots }
 
 // Returns each distinct position once.
 pub fn Decoder.finish(take self) -> List<List<Spot>> fails Damaged {

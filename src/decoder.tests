@@ -1,6 +1,7 @@
 import random
-import ./encoder { Encoded }
 import ./samples { Shapes }
+import ./tree { Encoded }
+import ./version_1
 
 // Small runs give even a small scan several in a level.
 type RunSize = u32 where 8 <= it <= 100
@@ -12,7 +13,7 @@ fn decode(encoded: Encoded, run_size: u32 = tree.standard_run_size) -> List<Poin
 }
 
 fn check_round_trip(points: [Point], run_size: u32 = tree.standard_run_size) {
-  decoded = decode(encoder.encode(points, run_size), run_size)
+  decoded = decode(version_1.encode(points, run_size), run_size)
   expect samples.sorted(decoded) == samples.sorted(points)
 }
 
@@ -34,7 +35,7 @@ test "every scan of two positions in a row of 9 comes back" {
 }
 
 test "a header that disagrees with the levels is refused" {
-  encoded = encoder.encode([0, 1, 7, 7].map(x => Point { x, y: 0, z: 0 }))
+  encoded = version_1.encode([0, 1, 7, 7].map(x => Point { x, y: 0, z: 0 }))
   header = encoded.header
   narrower = Bounds { ..header.bounds, high: Point { x: 6, y: 0, z: 0 } }
   wrong = each(
@@ -47,7 +48,7 @@ test "a header that disagrees with the levels is refused" {
 }
 
 test "a level with a run or a byte too many is refused" {
-  var encoded = encoder.encode([0, 1, 2, 3].map(x => Point { x, y: 0, z: 0 }))
+  var encoded = version_1.encode([0, 1, 2, 3].map(x => Point { x, y: 0, z: 0 }))
   edit level = encoded.levels[each(0..3)]
   match each(0..3) {
     0 => level.push(RunBytes { coded: [] })
@@ -76,7 +77,7 @@ fn is_isolated(point: Point, points: [Point], low: Point, halvings_left: Int) ->
 test "a position leaves the tree exactly when it's isolated" (shapes: Shapes, run_size: RunSize) {
   points = samples.points_of(shapes)
   distinct_points = Set.of(points).keys()
-  encoded = encoder.encode(points, run_size)
+  encoded = version_1.encode(points, run_size)
   bounds = encoded.header.bounds
   var decoder = Decoder.new(encoded.header, run_size)
   for depth in 0..bounds.depth() {
@@ -92,7 +93,7 @@ test "a position leaves the tree exactly when it's isolated" (shapes: Shapes, ru
 
 test "a stray point is written directly, however often it was scanned" {
   stray = Point { x: 1000, y: 3, z: 0 }
-  encoded = encoder.encode([Point { x: 0, y: 0, z: 0 }, Point { x: 1, y: 0, z: 0 }, stray, stray])
+  encoded = version_1.encode([Point { x: 0, y: 0, z: 0 }, Point { x: 1, y: 0, z: 0 }, stray, stray])
   var decoder = Decoder.new(encoded.header)
   for level in encoded.levels[..3] { decoder.add_level(level) }
   expect decoder.spots.join([]) == [Spot { point: stray, count: 2 }]
@@ -102,7 +103,7 @@ test "a stray point is written directly, however often it was scanned" {
 }
 
 fn check_previews(points: [Point], run_size: u32) {
-  encoded = encoder.encode(points, run_size)
+  encoded = version_1.encode(points, run_size)
   var decoder = Decoder.new(encoded.header, run_size)
   for depth, level in encoded.levels {
     expect samples.sorted(decoder.occupied_cubes()) == samples.plain_preview(points, depth).0
@@ -126,7 +127,7 @@ test "forged levels are refused, or give as many points as the header says" (
   run_size: RunSize,
 ) {
   var rng = random.new(seed)
-  original = encoder.encode(
+  original = version_1.encode(
     samples.points_of([
       :slope(x: 0, y: 0, z: 0, spacing: u8(rng.below(9))),
       :cluster(x: 20, y: 9, z: 3, seed: u8(rng.below(256))),

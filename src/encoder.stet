@@ -1,4 +1,4 @@
-// Turns points into the levels of an octree.
+// Codes the upper levels of an octree, in which cubes link to their neighbors.
 import parallel
 import cursor/low_bits
 import ./arithmetic
@@ -7,36 +7,23 @@ import ./grid { Occupancy }
 import ./model { Clues, Counts, Model }
 import ./morton
 import ./neighbors { Run, Span }
-import ./space { Bounds, Offset, Point, Shift }
-import ./tree { Header, Level, RunBytes }
+import ./space { Bounds, Depth, Offset, Shift }
+import ./tree { Level, RunBytes }
 
-pub data Encoded { header: Header, levels: List<Level> }
-
-// Cubes link to their neighbors by 32-bit positions.
-pub data TooManyPoints {}
-
-TooManyPoints is Shown {
-  fn text(self) -> LogLine { "a scan can have at most 4,294,967,295 points" }
-}
-
-pub fn encode(take points: List<Point>, run_size: u32 = tree.standard_run_size) -> Encoded {
-  point_count = u32.of(points.size) else fail TooManyPoints {}
-  bounds = Bounds.around(points)
-  offsets = morton.sorted_offsets(points, bounds)
-
-  Encoded {
-    header: Header { bounds, point_count },
-    levels: encode_levels(offsets, bounds, run_size),
-  }
-}
-
-fn encode_levels(sorted: [Offset], bounds: Bounds, run_size: u32) -> List<Level> {
+// Codes the levels down to cubes whose side is 2^halvings_left. Returns them, and where each of
+// those cubes that's still in the tree has its points in `sorted`.
+pub fn encode_levels(
+  sorted: [Offset],
+  bounds: Bounds,
+  halvings_left: Depth,
+  run_size: u32 = tree.standard_run_size,
+) -> (List<Level>, List<Span>) {
   // Where each of the level's cubes has its points in `sorted`.
   var cubes = List<Span>()
   if not sorted.is_empty() { cubes.push(Span { start: 0, end: u32(sorted.size) }) }
 
   var levels = List<Level>(), runs = neighbors.top_level(), models = List<Model>()
-  for shift in reverse 0..bounds.depth() {
+  for shift in reverse halvings_left..bounds.depth() {
     encoded_runs = parallel.filled_by(runs.size, i => {
       inherited = tree.inherited_model(models, i, runs.size)
       encode_run(runs[i], cubes, sorted, bounds, shift, inherited)
@@ -53,12 +40,10 @@ fn encode_levels(sorted: [Offset], bounds: Bounds, run_size: u32) -> List<Level>
     }
 
     levels.push(level)
-    if shift > 0 { runs = neighbors.next_level(runs, occupancies, run_size) }
+    if shift > halvings_left { runs = neighbors.next_level(runs, occupancies, run_size) }
   }
 
-  spans = neighbors.run_spans(u32(cubes.size), run_size)
-  levels.push(parallel.map(spans, span => encode_counts(cubes[span.start..span.end])))
-  levels
+  (levels, cubes)
 }
 
 // A cube that left the tree has an occupancy of 0.
@@ -101,10 +86,4 @@ simd fn encode_run(
 
   bytes = RunBytes { coded: coder.finish(), direct: direct_bits.finish() }
   EncodedRun { bytes, occupancies, parts, model }
-}
-
-fn encode_counts(positions: [Span]) -> RunBytes {
-  var coder = arithmetic.Encoder.new(), counts = Counts.new()
-  for position in positions { _ = counts.code(edit coder, u32(position.size())) }
-  RunBytes { coded: coder.finish() }
 }

@@ -1,10 +1,12 @@
 import ./container
 import ./samples
+import ./space { Point }
+import ./version_1
 
 fn file_of(points: [Point], run_size: u32) -> List<u8> {
-  encoded = encode(points, run_size)
+  encoded = version_1.encode(points, run_size)
   var bytes = List<u8>()
-  container.write(encoded.header, encoded.levels, piece => bytes.extend(piece))
+  container.write(encoded, piece => bytes.extend(piece))
   bytes
 }
 

@@ -3,7 +3,7 @@ import cores
 import io
 import ./container
 import ./trail { Trail }
-import ./tree { Header, Level }
+import ./tree { Encoded, Header, Level }
 import ./xyz { Collector, Piece }
 
 // Text is parsed in pieces of about this many bytes, so that all of it is never in memory.
@@ -151,6 +151,12 @@ pub fn Compressed.bytes_read(self) -> Int { @input.position() }
 
 pub fn Compressed.next_level(edit self) -> Level {
   @reader.next_level(size => next_bytes(edit @input, size))
+}
+
+// Reads this many levels, from the top.
+pub fn Compressed.read_levels(edit self, count: Size) -> Encoded {
+  levels = List.filled_by(count, _ => @next_level())
+  Encoded { version: @reader.version, header: @header(), levels }
 }
 
 pub fn Compressed.expect_end(edit self) {

@@ -18,18 +18,30 @@ pub inline fn z_of(key: Key) -> u32 { gather(key >> 2) }
 
 pub fn to_offset(key: Key) -> Offset { Offset { x: x_of(key), y: y_of(key), z: z_of(key) } }
 
+// The highest coordinate along each axis, or 0 if there are no keys.
+pub simd fn highest(all: [Key]) -> Offset {
+  var x = u32(0), y = u32(0), z = u32(0)
+  for key in all {
+    (x, y, z) = (max(x, key & x_bits), max(y, key & (x_bits << 1)), max(z, key & (x_bits << 2)))
+  }
+
+  to_offset(x | y | z)
+}
+
+const x_bits: u32 = 0x0924_9249
+
 // Moves each of the lowest 10 bits to three times its position.
 inline fn spread(number: u32) -> u32 {
   var bits = number & 0x3ff
   bits = (bits | (bits << 16)) & 0x0300_00ff
   bits = (bits | (bits <<% 8)) & 0x0300_f00f
   bits = (bits | (bits << 4)) & 0x030c_30c3
-  (bits | (bits << 2)) & 0x0924_9249
+  (bits | (bits << 2)) & x_bits
 }
 
 // Undoes `spread`.
 inline fn gather(number: u32) -> u32 {
-  var bits = number & 0x0924_9249
+  var bits = number & x_bits
   bits = (bits | (bits >> 2)) & 0x030c_30c3
   bits = (bits | (bits >> 4)) & 0x0300_f00f
   bits = (bits | (bits >> 8)) & 0x0300_00ff

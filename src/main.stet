@@ -1,10 +1,10 @@
 // The octscan command. README.md says how to use it.
 import cli
 import io
+import ./compressor
 import ./container
-import ./decoder { Decoder }
-import ./encoder
 import ./files { Compressed }
+import ./listing { Listing }
 import ./tree
 import ./xyz
 
@@ -37,46 +37,26 @@ Save is cli.Cli { out as "-o --out FILE" }
 Print is cli.Cli { out as "-o --out FILE" }
 
 fn compress(input: Path?, output: Path) {
-  trails = files.read_scan(files.open_input(input, output))
-  encoded = encoder.encode(trails.flat_map(trail => trail.points()))
-  io.save_or_print(output, add => container.write(encoded.header, encoded.levels, add))
+  scan = compressor.compress(files.read_scan(files.open_input(input, output)))
+  io.save_or_print(output, add => container.write(scan, add))
 }
 
 fn decompress(input: Path?, output: Path?) {
   var file = Compressed.open(files.open_input(input, output))
-  var octree = Decoder.new(file.header())
-  for _ in 0..file.header().level_count() { octree.add_level(file.next_level()) }
+  scan = file.read_levels(file.header().level_count())
   file.expect_end()
-  found = octree.finish()
 
-  io.save_or_print(output, add => {
-    var printer = xyz.Printer.new("\n")
-    for spots in found {
-      for spot in spots {
-        for _ in 0..spot.count { printer.print(spot.point, add) }
-      }
-    }
-
-    printer.flush(add)
-  })
+  var points = Listing.of_points(scan)
+  io.save_or_print(output, add => points.write(add))
 }
 
-// Each line has a cube's lowest corner and its side.
 fn preview(input: Path?, output: Path?, requested_depth: PreviewDepth) {
   var file = Compressed.open(files.open_input(input, output))
-  var octree = Decoder.new(file.header())
-  bounds = file.header().bounds
 
   // A single position can't be split any further.
-  depth = min(requested_depth, bounds.depth())
-  for _ in 0..depth { octree.add_level(file.next_level()) }
-  corners = octree.occupied_cubes()
-
-  io.save_or_print(output, add => {
-    var printer = xyz.Printer.new(" {bounds.cube_side(depth)}\n")
-    for corner in corners { printer.print(corner, add) }
-    printer.flush(add)
-  })
+  scan = file.read_levels(min(requested_depth, file.header().bounds.depth()))
+  var cubes = Listing.of_cubes(scan)
+  io.save_or_print(output, add => cubes.write(add))
 }
 
 // Checks every checksum, but decodes nothing.
@@ -110,7 +90,7 @@ fn main() -> u8 {
   run(command) catch e {
     return match e {
       xyz.BadLine(problem) => io.report(1, "octscan: {problem}")
-      encoder.TooManyPoints(problem) => io.report(1, "octscan: {problem}")
+      compressor.TooManyPoints(problem) => io.report(1, "octscan: {problem}")
       container.Problem(problem) => io.report(1, "octscan: {problem.message}")
       tree.Damaged(_) => io.report(1, "octscan: the compressed scan is damaged")
       files.OutputIsInput(_) => io.report(2, "octscan: the output would replace the input")

@@ -1,29 +1,10 @@
 // Morton order, in which the points of every cube, at every depth, are next to each other, and its
 // eight parts follow in the order of their octants.
 import parallel
-import sorted/numbers
-import ./space { Bounds, Depth, Octant, Offset, Point, Shift }
+import ./space { Depth, Octant, Offset, Shift }
 
 // An Int holds the octants of this many levels.
 const levels_per_key = 21
-
-// Takes the points, so that their memory is free before the sort.
-pub fn sorted_offsets(take points: List<Point>, bounds: Bounds) -> List<Offset> {
-  if bounds.depth() <= levels_per_key {
-    // One key holds a whole position, and is a third of its size.
-    var keys = map_and_drop(points, point => key(bounds.offset_of(point), 0))
-    numbers.sort_ints(edit keys)
-    return parallel.map(keys, sorted_key => from_key(u64(sorted_key)))
-  }
-
-  var offsets = map_and_drop(points, point => bounds.offset_of(point))
-  sort(edit offsets, 0, bounds.depth(), offset => offset)
-  offsets
-}
-
-fn map_and_drop<T: Owned>(take points: List<Point>, convert: pure fn(Point) -> T) -> List<T> {
-  parallel.map(points, convert)
-}
 
 // Sorts items by their cubes, whose side is 2^halvings_left. Every coordinate has to be below
 // 2^depth.
@@ -57,26 +38,6 @@ inline fn spread(number: u64) -> u64 {
   bits = (bits | (bits <<% 8)) & 0x100f_00f0_0f00_f00f
   bits = (bits | (bits <<% 4)) & 0x10c3_0c30_c30c_30c3
   (bits | (bits <<% 2)) & 0x1249_2492_4924_9249
-}
-
-inline fn from_key(bits: u64) -> Offset {
-  Offset { x: gather(bits), y: gather(bits >> 1), z: gather(bits >> 2) }
-}
-
-// Undoes `spread`.
-inline fn gather(number: u64) -> u64 {
-  var bits = number & 0x1249_2492_4924_9249
-  bits = (bits | (bits >> 2)) & 0x10c3_0c30_c30c_30c3
-  bits = (bits | (bits >> 4)) & 0x100f_00f0_0f00_f00f
-  bits = (bits | (bits >> 8)) & 0x001f_0000_ff00_00ff
-  bits = (bits | (bits >> 16)) & 0x001f_0000_0000_ffff
-  (bits | (bits >> 32)) & 0x1f_ffff
-}
-
-// Sorting keys in place of positions loses nothing.
-pub proof fn key_holds_position(offset: Offset) {
-  require offset.x < 1 << 21, offset.y < 1 << 21, offset.z < 1 << 21
-  claim from_key(u64(key(offset, 0))) == offset by bits
 }
 
 // Takes one cube's sorted points, and calls `visit` with the octant, start and end of each part of

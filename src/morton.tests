@@ -1,3 +1,6 @@
+import ./samples
+import ./space { Bounds, Point }
+
 // The octants that lead to a position, from the bounding cube down.
 fn path(offset: Offset) -> List<Int> { List.filled_by(64, level => offset.octant(63 - level)) }
 
@@ -8,13 +11,13 @@ test "sorting orders positions by their paths" (numbers: List<(u64, u64, u64)>, 
   expect offsets == expected
 }
 
-test "both sorts agree, on either side of the depth that one key holds" {
+test "the sort is right on either side of the depth that one key holds" {
   top = (1 << each(20, 21, 22)) - 1
   values = [top, 0, top / 2 + 1, 1, top / 2]
   points =
     List.filled_by(250, i => Point { x: values[i % 5], y: values[i / 5 % 5], z: values[i / 50] })
   bounds = Bounds.around(points)
-  expect sorted_offsets(points, bounds)
+  expect samples.sorted_offsets(points)
     == points.map(point => bounds.offset_of(point)).sorted_by(offset => path(offset))
 }
 

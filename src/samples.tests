@@ -1,6 +1,7 @@
 // Scans for tests, and plain ways to compare them.
 import random
-import ./space { Point }
+import ./morton
+import ./space { Bounds, Offset, Point }
 
 // Generated points are nearly always far apart, so these shapes make cubes that touch.
 pub type Shape =
@@ -32,6 +33,14 @@ pub fn points_of(shapes: [Shape]) -> List<Point> {
 }
 
 pub fn sorted(points: [Point]) -> List<Point> { points.sorted_by(p => (p.x, p.y, p.z)) }
+
+// In Morton order.
+pub fn sorted_offsets(points: [Point]) -> List<Offset> {
+  bounds = Bounds.around(points)
+  var offsets = points.map(point => bounds.offset_of(point))
+  morton.sort(edit offsets, 0, bounds.depth(), offset => offset)
+  offsets
+}
 
 pub fn corners_of_all_space() -> List<Point> {
   ends = [Int.min_value(), Int.max_value()]

@@ -7,6 +7,16 @@
 import ./model { Model }
 import ./space { Bounds }
 
+// In version 1 every level is coded as above, with links between neighbors. It's no longer written.
+// In version 2 that stops at cubes whose side is 1024, and brick_format describes the rest.
+pub table Version | number: u8 {
+  linked          | 1
+  bricks          | 2
+}
+
+// A preview has only the first few levels.
+pub data Encoded { version: Version, header: Header, levels: List<Level> }
+
 pub data Header { bounds: Bounds, point_count: u32 }
   where point_count > 0 or bounds.low == bounds.high
 

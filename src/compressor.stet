@@ -1,0 +1,154 @@
+// Turns a scan into version 2 of the format: the upper levels of its tree, and then its bricks.
+import parallel
+import sorted/numbers
+import ./brick_encoder { RunEncoder }
+import ./brick_format
+import ./bricks { Brick, Bricks }
+import ./encoder
+import ./keys { Key, brick_bits }
+import ./space { Bounds, Offset }
+import ./trail { Trail }
+import ./tree { Encoded, Header, Level, RunBytes }
+
+// Cubes link to their neighbors by 32-bit positions.
+pub data TooManyPoints {}
+
+TooManyPoints is Shown {
+  fn text(self) -> LogLine { "a scan can have at most 4,294,967,295 points" }
+}
+
+// Only tests pass these, since a small scan would never get them.
+pub data Choices { run_count: Int? = none, is_noisy: Bool? = none }
+
+pub fn compress(take trails: List<Trail>, choices: Choices = Choices {}) -> Encoded {
+  point_count = u32.of(trails.sum(trail => trail.size())) else fail TooManyPoints {}
+  bounds = trail.bounds_of(trails)
+  scan = Bricks.of(trails, bounds)
+  (upper_levels, in_tree) = encode_upper_levels(scan, bounds)
+
+  is_noisy = choices.is_noisy else seems_noisy(scan, in_tree, bounds)
+  runs = cut_into_runs(in_tree, choices.run_count else best_run_count(point_count))
+  var lower_levels = List.filled(brick_format.brick_depth(bounds) + 1, Level())
+  for parts in take parallel.map(runs, run => encode_run(scan, run, bounds, is_noisy)) {
+    for i, part in take parts { lower_levels[i].push(part) }
+  }
+
+  var levels = upper_levels
+  levels.append(lower_levels)
+  Encoded { version: :bricks, header: Header { bounds, point_count }, levels }
+}
+
+// Returns the levels above the bricks, and the bricks that are still in the tree after them.
+fn encode_upper_levels(scan: Bricks, bounds: Bounds) -> (List<Level>, List<Brick>) {
+  var all = scan.list()
+  stand_ins =
+    parallel.map(all.chunks(1024).list(), some_bricks => stand_ins_for(scan, some_bricks)).flatten()
+  (levels, cubes) = encoder.encode_levels(stand_ins, bounds, brick_format.brick_depth(bounds))
+
+  var found = 0
+  all.retain(brick => {
+    stays = cubes.get(found) is some(cube)
+      and stand_ins[cube.start].cube_corner(brick_bits) == scan.corner(brick)
+    found += Int(stays)
+    stays
+  })
+
+  (levels, all)
+}
+
+// The upper levels only ask whether a cube holds one position, and if so how many times. So two
+// positions stand in for any more.
+fn stand_ins_for(scan: Bricks, some_bricks: [Brick]) -> List<Offset> {
+  var positions = List<Offset>()
+  for brick in some_bricks {
+    match scan.two_positions(brick) {
+      (first, some(second)) => positions.extend([first, second])
+      (only, none) => positions.grow_by(brick.point_count, only)
+    }
+  }
+
+  positions
+}
+
+// Each run has to learn for itself, so there are only enough to keep the cores busy.
+fn best_run_count(point_count: Int) -> Int {
+  if point_count < 1 << 18 {
+    1
+  } else {
+    min(4 * point_count.ceil_div(1 << 23), brick_format.max_runs)
+  }
+}
+
+// Returns at most `run_count` runs, with about as many points in each.
+fn cut_into_runs(all: [Brick], run_count: Int) -> List<[Brick]> {
+  total = all.sum(brick => Int(brick.point_count))
+  var runs = List<[Brick]>(), start = 0, points_before = 0, last_run = 0
+  for i, brick in all {
+    run = (points_before + brick.point_count / 2) * run_count / total
+    if i > 0 and run != last_run {
+      runs.push(all[start..i])
+      start = i
+    }
+
+    last_run = run
+    points_before += brick.point_count
+  }
+
+  if start < all.size { runs.push(all[start..]) }
+  runs
+}
+
+fn encode_run(scan: Bricks, run: [Brick], bounds: Bounds, is_noisy: Bool) -> List<RunBytes> {
+  var coder = RunEncoder.new(bounds, u32(run.size), is_noisy), points = List<Key>()
+  for brick in run {
+    scan.find_keys(brick, edit points)
+    coder.add_brick(edit points)
+  }
+
+  coder.finish()
+}
+
+// A trial takes no more points than this, and tells nothing with too few.
+const max_trial_points = 1 << 15
+const min_trial_points = 1 << 6
+
+// Scattered levels are much quicker than predicted ones, so they may take this much more space.
+const max_percent_larger = 3
+
+// Codes a typical brick both ways.
+fn seems_noisy(scan: Bricks, all: [Brick], bounds: Bounds) -> Bool {
+  brick = typical_brick(all) else return false
+  if brick.point_count < min_trial_points { return false }
+
+  var points = List<Key>()
+  scan.find_keys(brick, edit points)
+  numbers.sort_u32s(edit points)
+  sample = points.first_items(max_trial_points)
+  sizes = parallel.map([false, true], is_noisy => trial_size(sample, bounds, is_noisy))
+  sizes is [some(predicted), some(scattered)]
+    and 100 * scattered <= (100 + max_percent_larger) * predicted
+}
+
+// Half of the points are in bricks that are no larger than this one.
+fn typical_brick(all: [Brick]) -> Brick? {
+  var by_width = [0; 33]
+  for brick in all { by_width[brick.point_count.bit_width()] += brick.point_count }
+
+  var left = by_width.sum() / 2, width = 0
+  while width < 32 and by_width[width] <= left {
+    left -= by_width[width]
+    width += 1
+  }
+
+  // Bricks that are within a factor of two count as equal, and the middle one of them is taken.
+  alike = all.filter(brick => brick.point_count.bit_width() == width)
+  try alike.get(alike.size / 2)
+}
+
+// Returns none if it's meant to be noisy, but has no scattered level.
+fn trial_size(take points: List<Key>, bounds: Bounds, is_noisy: Bool) -> Int? {
+  var coder = RunEncoder.new(bounds, 1, is_noisy)
+  coder.add_brick(edit points)
+  if is_noisy and not coder.has_scattered_level { return none }
+  coder.finish().sum(part => part.coded.size + part.direct.size)
+}

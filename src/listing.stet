@@ -1,0 +1,206 @@
+// Turns a compressed scan's levels into text: all of its points, or a preview's cubes.
+//
+// Bricks are decoded only as their lines are wanted, so little is ever in memory. The runs take
+// turns to give a page of lines each, on all cores.
+import parallel
+import ./brick_decoder { Brick, RunDecoder }
+import ./brick_format
+import ./decoder { Decoder, Spot }
+import ./keys { Key, brick_bits }
+import ./space { Bounds, Offset, Point }
+import ./stencil { Stencil }
+import ./tree { Damaged, Encoded, Level }
+import ./xyz
+
+// The pages of one round have about this many lines in all.
+const lines_per_round = 1 << 18
+
+pub type Listing {
+  // What follows each line's coordinates.
+  ending: Text,
+  // The lines that come from the upper levels. In version 1 that's all of them.
+  corners: List<Point> = [],
+  spots: List<List<Spot>> = [],
+  runs: List<RunLister> = [],
+  // How many lines the runs have to give, if that's known.
+  lines_due: Int? = none,
+}
+
+// Lists each point as many times as it was scanned.
+pub fn Listing.of_points(scan: Encoded) -> Listing fails Damaged {
+  require scan.levels.size == scan.header.level_count()
+
+  upper = decode_upper_levels(scan)
+  if scan.version is :linked { return Listing { ending: "\n", spots: upper.finish() } }
+
+  runs = list_runs(scan, upper.corners, "\n")
+  spots = upper.into_spots()
+  lines_due = scan.header.point_count - spots.sum(found => found.sum(spot => Int(spot.count)))
+  Listing { ending: "\n", spots, runs, lines_due }
+}
+
+// Lists the lowest corner and the side of each cube, at the depth that the levels lead to.
+pub fn Listing.of_cubes(scan: Encoded) -> Listing fails Damaged {
+  require scan.levels.size <= scan.header.bounds.depth()
+
+  ending = " {scan.header.bounds.cube_side(scan.levels.size)}\n"
+  upper = decode_upper_levels(scan)
+  if upper_level_count(scan) == scan.levels.size {
+    return Listing { ending, corners: upper.occupied_cubes() }
+  }
+
+  corners = upper.lone_cubes(scan.header.bounds.depth() - scan.levels.size)
+  Listing { runs: list_runs(scan, upper.corners, ending), corners, ending }
+}
+
+fn upper_level_count(scan: Encoded) -> Int {
+  bounds = scan.header.bounds
+  match scan.version {
+    :linked => scan.levels.size
+    :bricks => min(scan.levels.size, bounds.depth() - brick_format.brick_depth(bounds))
+  }
+}
+
+fn decode_upper_levels(scan: Encoded) -> Decoder fails Damaged {
+  var upper = Decoder.new(scan.header)
+  for level in scan.levels[..upper_level_count(scan)] { upper.add_level(level) }
+  upper
+}
+
+// `corners` has every brick's lowest corner.
+fn list_runs(scan: Encoded, corners: [Offset], ending: Str) -> List<RunLister> fails Damaged {
+  from scan
+
+  levels = scan.levels[upper_level_count(scan)..]
+  run_count = levels[0].size
+  if run_count > brick_format.max_runs or levels.any(level => level.size != run_count) {
+    fail Damaged {}
+  }
+
+  var runs = List<RunLister>(), start = 0
+  for run in 0..run_count {
+    decoder = RunDecoder.new(scan.header.bounds, levels, run)
+    end = start + decoder.brick_count
+    runs.push(RunLister {
+      decoder,
+      header: scan.header,
+      corners: corners.slice(start, end) else fail Damaged {},
+      stencil: Stencil.new(ending),
+    })
+
+    start = end
+  }
+
+  if start != corners.size { fail Damaged {} }
+  runs
+}
+
+// Passes all of the text to `add`.
+pub fn Listing.write<E>(edit self, add: fn([u8]) fails E) fails E | Damaged {
+  @write_upper_lines(add)
+  var pages = List<List<u8>>()
+  while @next_round(edit pages) {
+    for page in pages { add(page) }
+  }
+}
+
+fn Listing.write_upper_lines<E>(self, add: fn([u8]) fails E) fails E {
+  var printer = xyz.Printer.new(@ending)
+  for corner in @corners { printer.print(corner, add) }
+  for spots in @spots {
+    for spot in spots {
+      for _ in 0..spot.count { printer.print(spot.point, add) }
+    }
+  }
+
+  printer.flush(add)
+}
+
+// Replaces the pages with the next from each run. Returns false if they're all empty.
+fn Listing.next_round(edit self, edit pages: List<List<u8>>) -> Bool fails Damaged {
+  edit runs = @runs[..]
+  pages.grow_to(runs.size, [])
+  lines_per_page = lines_per_round / max(runs.size, 1)
+  parallel.each_index(runs.size, i => runs[i].next_page(lines_per_page, edit pages[i]))
+  if pages.any(page => not page.is_empty()) { return true }
+
+  if @lines_due is some(due) and due != runs.sum(run => run.lines_given) { fail Damaged {} }
+  false
+}
+
+type RunLister {
+  decoder: RunDecoder,
+  header: tree.Header,
+  corners: List<Offset>,
+  stencil: Stencil,
+  bricks_read: Size = 0,
+  // This includes all of the latest brick's.
+  lines_given: Int = 0,
+  brick: Brick = Brick {},
+  // The brick's next position and repeat, and how many more lines the position before needs.
+  next_key: Size = 0,
+  next_repeat: Size = 0,
+  extra_times: Size = 0,
+}
+
+fn RunLister.next_page(edit self, line_count: Int, edit page: List<u8>) fails Damaged {
+  page.clear()
+  var batch = List<Key>(), lines_left = line_count
+  while lines_left > 0 {
+    @next_batch(edit batch)
+    if batch.is_empty() {
+      if @bricks_read == @corners.size { return @decoder.expect_end() }
+      @read_brick()
+    } else {
+      @stencil.print(batch, edit page)
+      lines_left -= batch.size
+    }
+  }
+}
+
+fn RunLister.read_brick(edit self) fails Damaged {
+  most_lines = @header.point_count - @lines_given
+  @decoder.next(edit @brick, most_lines)
+  line_count = @brick.keys.size + @brick.repeats.sum(repeat => Int(repeat.extra_times))
+  if line_count > most_lines { fail Damaged {} }
+
+  // A brick may reach outside the scan's bounds, but its positions may not.
+  corner = @corners[@bricks_read]
+  reach = keys.highest(@brick.keys)
+  high = Offset { x: corner.x | reach.x, y: corner.y | reach.y, z: corner.z | reach.z }
+  @stencil.move_to(
+    @header.bounds.point_at(corner) else fail Damaged {},
+    @header.bounds.point_at(high) else fail Damaged {},
+    line_count,
+  )
+
+  @bricks_read += 1
+  @lines_given += line_count
+  (@next_key, @next_repeat) = (0, 0)
+}
+
+// Replaces the batch with a key for each of the brick's next lines.
+fn RunLister.next_batch(edit self, edit batch: List<Key>) {
+  batch.clear()
+  loop {
+    room = stencil.batch_lines - batch.size
+    if @extra_times > 0 and room > 0 {
+      count = min(@extra_times, room)
+      batch.grow_by(count, @brick.keys[@next_key - 1])
+      @extra_times -= count
+      continue
+    }
+
+    repeat = @brick.repeats.get(@next_repeat)
+    end = if repeat is some(found) { found.index + 1 } else { @brick.keys.size }
+    count = min(end - @next_key, room)
+    if count == 0 { return }
+
+    batch.extend(@brick.keys[@next_key..@next_key + count])
+    @next_key += count
+    if @next_key == end and repeat is some(found) {
+      @extra_times = found.extra_times
+      @next_repeat += 1
+    }
+  }
+}

@@ -1,0 +1,166 @@
+import random
+import ./compressor { Choices }
+import ./samples { Shapes }
+import ./trail { Trail }
+import ./tree { Header }
+import ./version_1
+
+// These give even a small scan several runs, and both kinds of level.
+type RunCount = Int where 1 <= it <= 4
+
+fn compress(points: [Point], is_noisy: Bool, run_count: RunCount = 3) -> Encoded {
+  trails = points.chunks(50).map(piece => Trail.of(piece))
+  compressor.compress(trails, Choices { run_count, is_noisy })
+}
+
+fn sorted_lines(take listing: Listing) -> List<Text> {
+  var text = List<u8>()
+  listing.write(piece => text.extend(piece))
+  text.utf8_lossy().lines().map(line => "{line}").sorted()
+}
+
+fn point_lines(scan: Encoded) -> List<Text> { sorted_lines(Listing.of_points(scan)) }
+
+fn cube_lines(scan: Encoded, depth: Int) -> List<Text> {
+  sorted_lines(Listing.of_cubes(Encoded { ..scan, levels: scan.levels[..depth] }))
+}
+
+fn check_round_trip(points: [Point], scan: Encoded) {
+  expect point_lines(scan) == points.map(p => "{p.x} {p.y} {p.z}").sorted()
+}
+
+// Bricks only come into it at the last ten depths.
+fn check_previews(points: [Point], scan: Encoded) {
+  deepest = scan.header.bounds.depth()
+  for depth in max(deepest - brick_bits - 1, 0)..=deepest {
+    (corners, side) = samples.plain_preview(points, depth)
+    expect cube_lines(scan, depth) == corners.map(p => "{p.x} {p.y} {p.z} {side}").sorted()
+  }
+}
+
+// A rough patch across the corner of eight bricks, with repeats and strays. It may be flat.
+fn patch(seed: Int) -> List<Point> {
+  var rng = random.new(seed)
+  (width, height) = (2 << rng.below(8), 1 << rng.below(6))
+  origin = [0, -1000, 43_210_980_000][rng.below(3)]
+  points = List.filled_by(1 + rng.below(200), _ => {
+    (spread_x, spread_z) = if rng.below(30) == 0 {
+      (2000, 60 * height - 59)
+    } else {
+      (width, height)
+    }
+
+    Point {
+      x: origin + 1024 - spread_x / 2 + rng.below(spread_x),
+      y: origin + 1024 - width / 2 + rng.below(width),
+      z: origin + 1024 - spread_z / 2 + rng.below(spread_z),
+    }
+  })
+
+  lowest = Point { x: origin, y: origin, z: origin + 1024 * Int(height == 1) }
+  points + points.first_items(rng.below(5)) + [lowest]
+}
+
+test "any scan comes back, with duplicates" (shapes: Shapes, is_noisy: Bool, runs: RunCount) {
+  points = samples.points_of(shapes)
+  check_round_trip(points, compress(points, is_noisy, runs))
+}
+
+test "a patch comes back, and has the right previews" (seed: Int, is_noisy: Bool, runs: RunCount) {
+  points = patch(seed)
+  scan = compress(points, is_noisy, runs)
+  check_round_trip(points, scan)
+  check_previews(points, scan)
+}
+
+test "both versions list the same points and cubes" (shapes: Shapes, is_noisy: Bool, depth: u8) {
+  points = samples.points_of(shapes)
+  (scan, plain) = (compress(points, is_noisy), version_1.encode(points))
+  expect scan.header == plain.header
+  expect point_lines(scan) == point_lines(plain)
+
+  wanted = depth % (plain.header.bounds.depth() + 1)
+  expect cube_lines(scan, wanted) == cube_lines(plain, wanted)
+}
+
+test "the extreme scans come back, and have the right previews" {
+  point = Point { x: -5, y: 0, z: 9 }
+  top = Int.max_value()
+  points: List<Point> = each(
+    [],
+    [point],
+    List.filled(1000, point),
+    List.filled(600, point) + List.filled(257, Point { ..point, x: -4 }),
+    samples.corners_of_all_space(),
+    samples.corners_of_all_space()
+      .flat_map(corner => [corner, Point { ..corner, x: corner.x ^ 1 }]),
+    List.filled_by(40, i => Point { x: top - 37 * i, y: -top + i, z: top }),
+    List.filled_by(512, i => Point { x: i % 8, y: i / 8 % 8, z: i / 64 }),
+  )
+  scan = compress(points, each(false, true))
+  check_round_trip(points, scan)
+  check_previews(points, scan)
+}
+
+test "a position that's repeated fills pages of a limited size" {
+  points =
+    [Point { x: 0, y: 0, z: 0 }] + List.filled(lines_per_round + 5, Point { x: 1, y: 0, z: 0 })
+  scan = compressor.compress([Trail.of(points)])
+  var listing = Listing.of_points(scan), sizes = List<Int>()
+  listing.write(page => sizes.push(page.size))
+  expect sizes.filter(size => size > 0) == [6 * lines_per_round, 6 * 6]
+}
+
+test "the order of the points doesn't change the file" (seed: Int) {
+  points = patch(seed)
+  expect compressor.compress([Trail.of(points)])
+    == compressor.compress(points.reversed().chunks(7).map(piece => Trail.of(piece)))
+}
+
+test "a header that disagrees with the bricks is refused" {
+  scan = compress([0, 1, 7, 7].map(x => Point { x, y: 0, z: 0 }), each(false, true))
+  header = scan.header
+  wrong = each(
+    Header { ..header, point_count: 1 },
+    Header { ..header, point_count: 3 },
+    Header { ..header, point_count: 5 },
+    Header { ..header, bounds: Bounds { ..header.bounds, high: Point { x: 6, y: 0, z: 0 } } },
+  )
+  expect point_lines(Encoded { ..scan, header: wrong }) fails Damaged {}
+}
+
+test "a level of bricks with a run or a byte too many, or too few, is refused" {
+  var scan = compress([0, 1, 2, 3].map(x => Point { x, y: 0, z: 0 }), each(false, true))
+  edit level = scan.levels[each(0..3)]
+  match each(0..5) {
+    0 => level.push(level[0])
+    1 => level[0].coded.push(0)
+    2 => level[0].direct.push(0)
+    3 => level[0].coded.pop()
+    else => level.clear()
+  }
+
+  expect point_lines(scan) fails Damaged {}
+}
+
+// Checksums stop accidents, but anyone can forge one. So the decoder has to cope with any bytes.
+test "forged bricks are refused, or give as many points as the header says" (
+  seed: Int,
+  is_noisy: Bool,
+) {
+  var rng = random.new(seed), forged = compress(patch(seed), is_noisy)
+  depth = rng.below(forged.levels.size)
+  edit level = forged.levels[depth]
+  if level.is_empty() { return }
+  edit run = level[rng.below(level.size)]
+  edit bytes = if run.direct.is_empty() or rng.below(2) == 0 { run.coded } else { run.direct }
+  if rng.below(4) == 0 {
+    bytes.fill(255)
+  } else {
+    bytes[rng.below(bytes.size)] = u8(rng.below(256))
+  }
+
+  _ = cube_lines(forged, min(depth + 1, forged.levels.size - 1)) catch Damaged(_) {}
+  lines = point_lines(forged) catch Damaged(_) { return }
+  expect lines.size == forged.header.point_count
+}
