@@ -1,7 +1,10 @@
 // Connects the formats to files and the standard streams.
 import cores
+import file_changes
+import file_details
 import io
 import ./container
+import ./listing { Listing }
 import ./trail { Trail }
 import ./tree { Encoded, Header, Level }
 import ./xyz { Collector, Piece }
@@ -16,7 +19,7 @@ const byte_order_mark: [u8] = [0xef, 0xbb, 0xbf]
 
 pub data OutputIsInput {}
 
-// A file that can be read anywhere, or anything else, which has to be read in order.
+// A large file that can be read anywhere, or anything else, which has to be read in order.
 pub type Input = file(io.File) | stream(io.Reader)
 
 // Opens standard input if there's no path. Fails if saving to `output` would replace the input.
@@ -24,9 +27,8 @@ pub fn open_input(input: Path?, output: Path?) -> Input {
   if input is some(from) {
     if output is some(to) and io.is_same_file(from, to) { fail OutputIsInput {} }
 
-    // A file in /proc says that it's empty, whatever it holds.
     found = io.stat(from) catch _ { none }
-    is_plain = found is some(stat) and stat.kind is :file and stat.size > 0
+    is_plain = found is some(stat) and stat.kind is :file and is_large(stat.size)
     return if is_plain { :file(io.open(from)) } else { :stream(io.reader(from)) }
   }
 
@@ -35,8 +37,11 @@ pub fn open_input(input: Path?, output: Path?) -> Input {
     fail OutputIsInput {}
   }
 
-  if redirected.size() > 0 { :file(redirected) } else { :stream(redirected.into_reader()) }
+  if is_large(redirected.size()) { :file(redirected) } else { :stream(redirected.into_reader()) }
 }
+
+// A small file gains nothing from more cores, and one in /proc or /sys gives a wrong, small size.
+fn is_large(size: Int) -> Bool { size > standard_piece_bytes }
 
 fn Input.into_reader(take self) -> io.Reader {
   match take self {
@@ -134,6 +139,39 @@ fn next_lines(edit input: io.Reader, piece_bytes: Size) -> List<u8>? {
   }
 
   if input.buffered().is_empty() { none } else { next_bytes(edit input, input.buffered().size) }
+}
+
+// Does what `io.save_or_print` would. That can't write while other cores work, so a plain file and
+// standard output each go another way.
+pub fn write_listing(output: Path?, take listing: Listing) {
+  path = output else return print_listing(edit listing)
+
+  if is_plain_or_missing(path) {
+    file_changes.save_by_writer(
+      path,
+      (edit writer) => listing.write_ahead(text => writer.add(text)),
+    )
+  } else {
+    io.save_or_print(path, add => listing.write(add))
+  }
+}
+
+// Not a link, a pipe or a device.
+fn is_plain_or_missing(path: Path) -> Bool {
+  found = file_details.metadata(path, follow: false) catch io.Error(_) { return false }
+  found is none or found?.kind == :file
+}
+
+data OutputLost {}
+
+fn print_listing(edit listing: Listing) {
+  // This fails, and says why, if any output was lost.
+  io.with_stdout(_ => {
+    listing.write_ahead(text => {
+      Stdout.write(text)
+      if Stdout.flush() is :failed(reason) and reason is not :busy { fail OutputLost {} }
+    }) catch OutputLost(_) {}
+  })
 }
 
 // A compressed scan that's being read from its start.

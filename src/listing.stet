@@ -104,6 +104,19 @@ pub fn Listing.write<E>(edit self, add: fn([u8]) fails E) fails E | Damaged {
   }
 }
 
+// The same, but the other cores make the next pages while `add` takes these.
+pub fn Listing.write_ahead<E>(edit self, add: nonblocking fn([u8]) fails E) fails E | Damaged {
+  @write_upper_lines(add)
+  var rounds = List.filled(2, List<List<u8>>())
+  _ = rounds.pipeline(
+    Int.max_value(),
+    (_, edit pages) => @next_round(edit pages),
+    (_, edit pages) => {
+      for page in pages { add(page) }
+    },
+  )
+}
+
 fn Listing.write_upper_lines<E>(self, add: fn([u8]) fails E) fails E {
   var printer = xyz.Printer.new(@ending)
   for corner in @corners { printer.print(corner, add) }

@@ -45,9 +45,7 @@ fn decompress(input: Path?, output: Path?) {
   var file = Compressed.open(files.open_input(input, output))
   scan = file.read_levels(file.header().level_count())
   file.expect_end()
-
-  var points = Listing.of_points(scan)
-  io.save_or_print(output, add => points.write(add))
+  files.write_listing(output, Listing.of_points(scan))
 }
 
 fn preview(input: Path?, output: Path?, requested_depth: PreviewDepth) {
@@ -55,8 +53,7 @@ fn preview(input: Path?, output: Path?, requested_depth: PreviewDepth) {
 
   // A single position can't be split any further.
   scan = file.read_levels(min(requested_depth, file.header().bounds.depth()))
-  var cubes = Listing.of_cubes(scan)
-  io.save_or_print(output, add => cubes.write(add))
+  files.write_listing(output, Listing.of_cubes(scan))
 }
 
 // Checks every checksum, but decodes nothing.

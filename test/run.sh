@@ -48,3 +48,19 @@ test "$(LC_ALL=C sort archived.xyz | cksum)" = '690192823 33894'
 expect_exit 0 "$PROGRAM" compress archived.xyz -o again.fso
 expect_exit 0 "$PROGRAM" decompress again.fso
 test "$(LC_ALL=C sort out | cksum)" = '690192823 33894'
+
+# Each kind of output gets the same text, and lost output is reported.
+"$PROGRAM" decompress again.fso -o plain.xyz
+cmp out plain.xyz
+ln -s target.xyz output-link.xyz
+"$PROGRAM" decompress again.fso -o output-link.xyz
+test -L output-link.xyz
+cmp target.xyz plain.xyz
+mkfifo pipe
+cat pipe > piped.xyz &
+"$PROGRAM" decompress again.fso -o pipe
+wait
+cmp piped.xyz plain.xyz
+if [ -e /dev/full ]; then
+  expect_exit 2 sh -c '"$0" decompress again.fso > /dev/full' "$PROGRAM"
+fi
