@@ -1,8 +1,9 @@
 // Decodes a run of bricks, one after another. brick_format describes what it reads.
 import cursor/low_bits
-import ./brick_format { LevelModel, RepeatModel }
+import ./brick_format { Clues, LevelModel, RepeatModel }
 import ./cubes { Cubes, SplitBits }
 import ./direct
+import ./faces { Faces }
 import ./histogram { Histogram }
 import ./keys { Key }
 import ./model { Count }
@@ -29,7 +30,7 @@ fn Input.is_at_end(self) -> Bool { @coder.is_at_end() and @direct_bits.remaining
 
 pub type RunDecoder {
   pub readonly brick_count: Size,
-  is_noisy: Bool,
+  clues: Clues,
   // From the top. There's a model for each input, apart from that of the counts.
   inputs: List<Input>,
   models: List<LevelModel>,
@@ -38,7 +39,6 @@ pub type RunDecoder {
   halvings_left: brick_format.BrickDepth,
 
   // The rest is about the latest brick, and is kept for its memory.
-  grid: Grid = Grid.new(),
   in_tree: List<Key> = [],
   staying: Cubes = Cubes {},
   split_bits: SplitBits = [],
@@ -57,9 +57,9 @@ pub fn RunDecoder.new(bounds: Bounds, levels: [Level], run: Int) -> RunDecoder f
   }
 
   brick_count = inputs[0].read_bits(32)
-  is_noisy = inputs[0].read_bits(1) == 1
+  clues = Clues.new(inputs[0].read_bits(1) == 1)
   models = List.filled_by(min(levels.size, depth), i => LevelModel.new(bounds, depth - 1 - i))
-  RunDecoder { brick_count, is_noisy, inputs, halvings_left: depth - models.size, models }
+  RunDecoder { brick_count, clues, inputs, halvings_left: depth - models.size, models }
 }
 
 // Replaces `brick` with the next one. It's refused if it has more than `max_keys`.
@@ -74,7 +74,7 @@ pub fn RunDecoder.next(edit self, edit brick: Brick, max_keys: Int) fails Damage
     if @in_tree.is_empty() { break }
     edit model = @models[i]
     edit input = @inputs[i]
-    if @is_noisy and not is_scattered {
+    if @clues is :noisy(_) and not is_scattered {
       is_scattered = model.is_scattered.code(edit input.coder, false)
     }
 
@@ -85,7 +85,16 @@ pub fn RunDecoder.next(edit self, edit brick: Brick, max_keys: Int) fails Damage
       cubes.separate_by(edit @in_tree, @split_bits, edit brick.keys, edit @staying.keys)
       input.read_bytes(edit model.occupancies, edit @staying.occupancies, @staying.keys.size)
     } else {
-      input.predict(edit model, @in_tree, @is_noisy, edit @grid, edit brick.keys, edit @staying)
+      match edit @clues {
+        :clean(grid) =>
+          input.predict(edit model, @in_tree, edit grid, edit brick.keys, edit @staying)
+        :noisy(finder) => {
+          finder.find(@in_tree)
+          input.read_by_faces(edit model, finder.found, edit @staying.occupancies)
+          swap(edit @in_tree, edit @staying.keys)
+          @staying.remove_empty(edit brick.keys)
+        }
+      }
     }
 
     input.read_directly(model, edit brick.keys[start..])
@@ -116,13 +125,12 @@ simd fn Input.predict(
   edit self,
   edit model: LevelModel,
   level: [Key],
-  is_noisy: Bool,
   edit grid: Grid,
   edit leaving: List<Key>,
   edit staying: Cubes,
 ) {
   staying.occupancies.clear()
-  var predictor = model.predictor.take() else Predictor.new(is_noisy)
+  var predictor = model.predictor.take() else Predictor.new()
   grid.for_each_cube(level, (i, around) => {
     cube = level[i]
     if around.is_isolated() and model.is_direct.code(edit @coder, false) {
@@ -142,7 +150,19 @@ simd fn Input.predict(
 simd fn Input.read_bytes(edit self, edit histogram: Histogram, edit bytes: List<u8>, count: Size) {
   bytes.grow_to(count, 0)
   bytes.truncate(count)
-  histogram.decode(edit @coder, edit bytes)
+  for edit byte in bytes { byte = histogram.decode(edit @coder) }
+}
+
+simd fn Input.read_by_faces(
+  edit self,
+  edit model: LevelModel,
+  all_faces: [Faces],
+  edit occupancies: List<u8>,
+) {
+  occupancies.grow_to(all_faces.size, 0)
+  occupancies.truncate(all_faces.size)
+  edit histograms = model.face_histograms()
+  for i, faces in all_faces { occupancies[i] = histograms[faces].decode(edit @coder) }
 }
 
 // Turns the key of each cube into that of its one position.

@@ -1,9 +1,10 @@
 // Codes a run of bricks, one after another. brick_format describes what it writes.
 import cursor/low_bits
 import sorted/numbers
-import ./brick_format { BrickDepth, BrickShift, LevelModel, RepeatModel }
+import ./brick_format { BrickDepth, BrickShift, Clues, LevelModel, RepeatModel }
 import ./cubes { Cubes, SplitBits }
 import ./direct
+import ./faces { Faces }
 import ./keys { Key }
 import ./predictor { Predictor }
 import ./range_coder { Encoder }
@@ -26,7 +27,7 @@ type LevelEncoder {
 }
 
 pub type RunEncoder {
-  is_noisy: Bool,
+  clues: Clues,
   // By shift.
   levels: List<LevelEncoder>,
   repeat_model: RepeatModel = RepeatModel {},
@@ -35,7 +36,6 @@ pub type RunEncoder {
   pub readonly has_scattered_level: Bool = false,
 
   // The rest is about the latest brick, and is kept for its memory.
-  grid: Grid = Grid.new(),
   // The positions that are still in the tree, sorted, and those that have left, in that order.
   in_tree: List<Position> = [],
   finished: List<Position> = [],
@@ -50,7 +50,7 @@ pub type RunEncoder {
 pub fn RunEncoder.new(bounds: Bounds, brick_count: u32, is_noisy: Bool) -> RunEncoder {
   depth = brick_format.brick_depth(bounds)
   var run = RunEncoder {
-    is_noisy,
+    clues: Clues.new(is_noisy),
     levels: List.filled_by(depth, shift => LevelEncoder { model: LevelModel.new(bounds, shift) }),
     cubes: List.filled(depth, Cubes {}),
   }
@@ -129,7 +129,7 @@ inline fn next_repeat(sorted: [Key], from: Int) -> Int {
 }
 
 fn RunEncoder.count_scattered_levels(self) -> BrickDepth {
-  if not @is_noisy { return 0 }
+  if @clues is not :noisy(_) { return 0 }
   @levels.find_where(level => {
     not is_scattered(@in_tree.size, cubes.count(@in_tree, level.model.key_bits() + 1))
   }) else @levels.size
@@ -147,19 +147,24 @@ fn RunEncoder.add_predicted_levels(edit self, lowest: BrickDepth) {
   for shift in reverse lowest..@levels.size {
     if @in_tree.is_empty() { return }
     edit level = @levels[shift]
-    if @is_noisy { _ = level.model.is_scattered.code(edit level.coder, false) }
-
     start = @finished.size
-    level.predict(@cubes[shift], @in_tree, @is_noisy, edit @grid, edit @finished)
+    match edit @clues {
+      :clean(grid) => level.predict(@cubes[shift], @in_tree, edit grid, edit @finished)
+      :noisy(finder) => {
+        _ = level.model.is_scattered.code(edit level.coder, false)
+        finder.find(@cubes[shift].keys)
+        level.mark_leaving(edit @cubes[shift], finder.found, @in_tree, edit @finished)
+        level.tally_by_faces(@cubes[shift].occupancies, finder.found)
+      }
+    }
+
     leaving = @finished[start..]
     level.write_directly(leaving)
 
-    remove(edit @in_tree, indexes_of(@in_tree, leaving, 0))
+    cubes.remove(edit @in_tree, indexes_of(@in_tree, leaving, 0))
     for below in lowest..shift {
       edit later = @cubes[below]
-      indexes = indexes_of(later.keys, leaving, 3 * (below + 1) + 1)
-      remove(edit later.keys, indexes)
-      remove(edit later.occupancies, indexes)
+      later.remove(indexes_of(later.keys, leaving, 3 * (below + 1) + 1))
     }
   }
 }
@@ -169,12 +174,11 @@ simd fn LevelEncoder.predict(
   edit self,
   level: Cubes,
   in_tree: [Position],
-  is_noisy: Bool,
   edit grid: Grid,
   edit finished: List<Position>,
 ) {
   cube_shift = @model.key_bits() + 1
-  var predictor = @model.predictor.take() else Predictor.new(is_noisy)
+  var predictor = @model.predictor.take() else Predictor.new()
   grid.for_each_cube(level.keys, (i, around) => {
     cube = level.keys[i]
     if around.is_isolated() {
@@ -192,6 +196,33 @@ simd fn LevelEncoder.predict(
   @model.predictor = predictor
 }
 
+// Gives each cube that leaves the tree an occupancy of 0, and adds its position to `finished`.
+fn LevelEncoder.mark_leaving(
+  self,
+  edit level: Cubes,
+  all_faces: [Faces],
+  in_tree: [Position],
+  edit finished: List<Position>,
+) {
+  var at = 0
+  while all_faces[at..].find_where(faces => faces == 0) is some(distance) {
+    at += distance
+    if only_position(in_tree, level.keys[at], @model.key_bits() + 1) is some(only) {
+      finished.push(only)
+      level.occupancies[at] = 0
+    }
+
+    at += 1
+  }
+}
+
+simd fn LevelEncoder.tally_by_faces(edit self, occupancies: [u8], all_faces: [Faces]) {
+  require all_faces.size == occupancies.size
+
+  edit histograms = @model.face_histograms()
+  for i, faces in all_faces { histograms[faces].encode(edit @coder, occupancies[i]) }
+}
+
 // Returns none if the cube holds several.
 fn only_position(sorted: [Position], cube: Key, cube_shift: cubes.LowBits) -> Position? {
   first = sorted.partition_point(position => position >> cube_shift < cube)
@@ -202,16 +233,6 @@ fn only_position(sorted: [Position], cube: Key, cube_shift: cubes.LowBits) -> Po
 // Where the cube of each of the positions is, in a sorted list that has them all.
 fn indexes_of(sorted: [u32], positions: [Position], cube_shift: cubes.LowBits) -> List<Int> {
   positions.map(position => sorted.partition_point(item => item < position >> cube_shift))
-}
-
-// The indexes have to be in order.
-fn remove<T: Plain>(edit items: List<T>, indexes: [Int]) {
-  for i, index in indexes {
-    end = indexes.get(i + 1) else items.size
-    items.copy_items(index + 1, index - i, end - index - 1)
-  }
-
-  items.truncate(items.size - indexes.size)
 }
 
 fn RunEncoder.add_scattered_level(edit self, shift: BrickShift) {
@@ -227,8 +248,8 @@ fn RunEncoder.add_scattered_level(edit self, shift: BrickShift) {
 }
 
 simd fn LevelEncoder.tally(edit self, split_bits: [u8], occupancies: [u8]) {
-  @model.split_bits.encode(edit @coder, split_bits)
-  @model.occupancies.encode(edit @coder, occupancies)
+  for byte in split_bits { @model.split_bits.encode(edit @coder, byte) }
+  for occupancy in occupancies { @model.occupancies.encode(edit @coder, occupancy) }
 }
 
 simd fn LevelEncoder.write_directly(edit self, positions: [Position]) {

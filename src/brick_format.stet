@@ -3,14 +3,18 @@
 //
 // The direct bits of the run's first level begin with its number of bricks (32 bits), and whether
 // the scan is *noisy* (1 bit). Then each level has each brick's cubes in Morton order, in one of
-// two ways:
+// three ways:
 //
-// - A *predicted* level is like those above the bricks. A cube that touches no other in its block
-//   begins with a flag, which is set if it holds just one position. Then that position is written
-//   directly, and the cube leaves the tree. Any other cube has its occupancy.
-// - A *scattered* level is finer than the gaps between points, where a noisy scan's neighbors tell
-//   next to nothing. Every cube that holds just one position leaves. It has a bit for each cube,
-//   which is set if it stays, and then the occupancies of those that do.
+// - A clean scan's levels are like those above the bricks. A cube that touches no other in its
+//   block begins with a flag, which is set if it holds just one position. Then that position is
+//   written directly, and the cube leaves the tree. Any other cube has its occupancy, which is
+//   predicted from all its surroundings.
+// - In a noisy scan those tell little more than the faces that a cube shares, which are far quicker
+//   to use. So each cube has just its occupancy, by the histogram for its faces. That's 0 for a
+//   cube that shares no face and holds one position, which leaves the tree.
+// - A noisy scan's level is *scattered* once it's finer than the gaps between points. Then every
+//   cube that holds just one position leaves. It has a bit for each cube, which is set if it stays,
+//   and then the occupancies of those that do.
 //
 // In a noisy scan, a flag before each of a brick's levels says whether it's scattered. Once one
 // is, so are those below it, with no flag.
@@ -19,11 +23,13 @@
 // once. Each of those has its distance from the one before, and its count. The positions are in
 // the order that they left the tree.
 import ./direct { Widths }
+import ./faces { FaceFinder }
 import ./histogram { Histogram }
 import ./keys { brick_bits }
 import ./model { Counter, Counts }
 import ./predictor { Predictor }
 import ./space { Bounds }
+import ./surroundings { Grid }
 
 // How many times a brick is halved. A scan that's smaller than a brick is one brick.
 pub type BrickDepth = Int where 0 <= it <= brick_bits
@@ -34,20 +40,33 @@ pub fn brick_depth(bounds: Bounds) -> BrickDepth { min(bounds.depth(), brick_bit
 // A decoder works on all of the runs at once.
 pub const max_runs = 32
 
+// Where a run's clues come from.
+pub type Clues = clean(Grid) | noisy(FaceFinder)
+
+pub fn Clues.new(is_noisy: Bool) -> Clues {
+  if is_noisy { :noisy(FaceFinder.new()) } else { :clean(Grid.new()) }
+}
+
 // What both sides know about one level of a run.
 pub data LevelModel {
   shift: BrickShift,
   widths: Widths,
   is_scattered: Counter = Counter.new(),
   is_direct: Counter = Counter.new(),
-  // It's large, so it's made when it's first needed.
+  // These two are large, so they're made when they're first needed.
   predictor: Predictor? = none,
+  by_faces: List<Histogram> = [],
   split_bits: Histogram = Histogram.new(),
   occupancies: Histogram = Histogram.new(),
 }
 
 pub fn LevelModel.new(bounds: Bounds, shift: BrickShift) -> LevelModel {
   LevelModel { shift, widths: Widths.new(bounds, shift + 1) }
+}
+
+pub inline fn LevelModel.face_histograms(edit self) -> edit [Histogram] {
+  @by_faces.grow_to(64, Histogram.new())
+  @by_faces[..64]
 }
 
 // How many bits of a position's key are left, inside one of this level's cubes.

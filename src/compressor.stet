@@ -112,8 +112,8 @@ fn encode_run(scan: Bricks, run: [Brick], bounds: Bounds, is_noisy: Bool) -> Lis
 const max_trial_points = 1 << 15
 const min_trial_points = 1 << 6
 
-// Scattered levels are much quicker than predicted ones, so they may take this much more space.
-const max_percent_larger = 3
+// A scan is coded several times faster as noisy, so its trial may take this much more space.
+const max_percent_larger = 12
 
 // Codes a typical brick both ways.
 fn seems_noisy(scan: Bricks, all: [Brick], bounds: Bounds) -> Bool {
@@ -125,8 +125,7 @@ fn seems_noisy(scan: Bricks, all: [Brick], bounds: Bounds) -> Bool {
   numbers.sort_u32s(edit points)
   sample = points.first_items(max_trial_points)
   sizes = parallel.map([false, true], is_noisy => trial_size(sample, bounds, is_noisy))
-  sizes is [some(predicted), some(scattered)]
-    and 100 * scattered <= (100 + max_percent_larger) * predicted
+  sizes is [some(clean), some(noisy)] and 100 * noisy <= (100 + max_percent_larger) * clean
 }
 
 // Half of the points are in bricks that are no larger than this one.

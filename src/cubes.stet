@@ -43,6 +43,34 @@ pub simd fn Cubes.list_parts(self, edit parts: List<Key>) {
   }
 }
 
+// Removes the cubes whose occupancy is 0, and adds their keys to `removed`.
+pub fn Cubes.remove_empty(edit self, edit removed: List<Key>) {
+  var indexes = List<Int>(), at = 0
+  while @occupancies[at..].find(0) is some(distance) {
+    indexes.push(at + distance)
+    removed.push(@keys[at + distance])
+    at += distance + 1
+  }
+
+  @remove(indexes)
+}
+
+// The indexes have to be in order.
+pub fn Cubes.remove(edit self, indexes: [Int]) {
+  remove(edit @keys, indexes)
+  remove(edit @occupancies, indexes)
+}
+
+// The indexes have to be in order.
+pub fn remove<T: Plain>(edit items: List<T>, indexes: [Int]) {
+  for i, index in indexes {
+    end = indexes.get(i + 1) else items.size
+    items.copy_items(index + 1, index - i, end - index - 1)
+  }
+
+  items.truncate(items.size - indexes.size)
+}
+
 pub simd fn count(items: [u32], low_bits: LowBits) -> Int {
   var changes = u32(0)
   for i in 1..items.size {

@@ -1,96 +1,96 @@
-// Codes bytes by how often each has been seen, with no other clues. The shares are worked out only
-// now and then, so a byte costs just a few lookups.
+// Codes bytes by how often each has been seen. The shares are worked out only now and then, so a
+// byte costs just a few lookups.
 //
 // Any change to the shares changes the file format.
+import hint
 import ./range_coder { Decoder, Encoder }
 
 const total = 1 << 16
 const first_interval = 8
-const max_interval = 1 << 15
+const max_interval = 1 << 14
 
 // The decoder has a first guess for each this many numbers of the total.
-const guess_step = 16
+const guess_step = 64
 
 pub type Histogram {
-  counts: [u32; 256] = [0; 256],
-  // Where each byte's share starts, and then the total.
-  starts: [u32; 257] = even_starts,
-  // This is empty until a decoder needs it.
-  guesses: List<u8> = [],
-  // How many bytes go by between updates of the shares, and how many are left until the next.
-  interval: Size = first_interval,
-  left: Size = first_interval,
-}
-
-const even_starts: [u32; 257] = even_table()
-
-fn even_table() -> [u32; 257] {
-  var starts = [u32(0); 257]
-  for byte in 0..=256 { starts[byte] = u32(byte * total / 256) }
-  starts
+  // How many bytes are left until the next update, and how many there were.
+  left: u16 = 0,
+  interval: u16 = 0,
+  // They're halved in time to stay below 2^16.
+  counts: [u16; 256] = [0; 256],
+  // Where each byte's share starts, and then where the last ends.
+  starts: [u16; 257] = [0; 257],
+  // Only a decoder fills these in. There's room for its last store to run over.
+  guesses: [u8; total / guess_step + 8] = [0; total / guess_step + 8],
 }
 
 pub fn Histogram.new() -> Histogram { Histogram {} }
 
-pub inline fn Histogram.encode(edit self, edit coder: Encoder, bytes: [u8]) {
-  var at = 0
-  while at < bytes.size {
-    batch = bytes[at..].first_items(@left)
-    for byte in batch {
-      coder.put(@starts[byte], @starts[Int(byte) + 1] - @starts[byte], total)
-      @counts[byte] += 1
-    }
-
-    at += batch.size
-    @pass(batch.size)
+pub inline fn Histogram.encode(edit self, edit coder: Encoder, byte: u8) {
+  if @left == 0 {
+    hint.cold_path()
+    @update_shares()
   }
+
+  (start, end) = (u32(@starts[byte]), u32(@starts[Int(byte) + 1]))
+  coder.put(start, end - start, total)
+  @count(byte)
 }
 
-pub inline fn Histogram.decode(edit self, edit coder: Decoder, edit bytes: [u8]) {
-  var at = 0
-  while at < bytes.size {
-    if @guesses.is_empty() { @make_guesses() }
-    count = min(@left, bytes.size - at)
-    for edit byte in bytes[at..at + count] {
-      byte = u8(coder.get(total, number => {
-        var found = Int(@guesses[number / guess_step])
-        while @starts[found + 1] <= number { found += 1 }
-        (found, @starts[found], @starts[found + 1] - @starts[found])
-      }))
-
-      @counts[byte] += 1
-    }
-
-    at += count
-    @pass(count)
+pub inline fn Histogram.decode(edit self, edit coder: Decoder) -> u8 {
+  if @left == 0 {
+    hint.cold_path()
+    @update_shares()
+    @make_guesses()
   }
+
+  byte = u8(coder.get(total, number => {
+    var found = Int(@guesses[number / guess_step])
+    while @starts[found + 1] <= number and found < 255 { found += 1 }
+    (found, u32(@starts[found]), u32(@starts[found + 1]) - @starts[found])
+  }))
+
+  @count(byte)
+  byte
 }
 
-inline fn Histogram.pass(edit self, count: Size) {
-  @left -= count
-  if @left == 0 { @update_shares() }
+inline fn Histogram.count(edit self, byte: u8) {
+  @counts[byte] += 1
+  @left -= 1
 }
 
 fn Histogram.update_shares(edit self) {
-  // Each byte counts as seen a sixteenth of a time more than it was, and has a share of at least 1.
-  weight_total = 16 * @counts.sum(count => Int(count)) + 256
-  var weight_below = 0
-  for byte, edit count in @counts {
-    weight_below += 16 * Int(count) + 1
-    @starts[byte + 1] = u32(byte + 1 + weight_below * (total - 256) / weight_total)
+  hint.no_inline()
 
-    // The older a byte is, the less it counts.
-    if @interval == max_interval { count /= 2 }
+  // Each byte counts as seen a quarter of a time more than it was, and has a share of at least 1.
+  weight_total = 4 * @counts.sum(count => Int(count)) + 256
+  scale = ((total - 257) << 32) / weight_total
+  var weight_below = 0
+  for byte in 0..256 {
+    weight_below += 4 * Int(@counts[byte]) + 1
+    @starts[byte + 1] = u16(byte + 1 + ((weight_below * scale) >> 32))
   }
 
-  @guesses.clear()
-  @interval = min(2 * @interval, max_interval)
+  // The older a byte is, the less it counts.
+  if @interval == max_interval {
+    for edit count in @counts { count /= 2 }
+  }
+
+  @interval = (2 * @interval).clamp(first_interval, max_interval)
   @left = @interval
 }
 
 // Finds the byte whose share holds the lowest number of each step.
 fn Histogram.make_guesses(edit self) {
+  hint.no_inline()
+
+  // A store may run into the next byte's steps, which are then stored again.
   for byte in 0..256 {
-    @guesses.grow_to(Int(@starts[byte + 1]).ceil_div(guess_step), u8(byte))
+    var step = Int(@starts[byte]).ceil_div(guess_step)
+    loop {
+      @guesses.store_le64(step, u64(byte) * 0x0101_0101_0101_0101)
+      step += 8
+      if step * guess_step >= @starts[byte + 1] { break }
+    }
   }
 }

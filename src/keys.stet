@@ -18,6 +18,24 @@ pub inline fn z_of(key: Key) -> u32 { gather(key >> 2) }
 
 pub fn to_offset(key: Key) -> Offset { Offset { x: x_of(key), y: y_of(key), z: z_of(key) } }
 
+// A *block* is 64 x 64 x 64 of a level's cubes. A cube's clues all come from its own block.
+const block_bits = 6
+
+// Takes a level's cubes in Morton order, and calls `visit` with each block's start and its cubes.
+pub inline fn for_each_block(cubes: [Key], visit: fn(Int, [Key])) {
+  var start = 0
+  while start < cubes.size {
+    block = cubes[start] >> (3 * block_bits)
+    count = cubes[start..].partition_point(cube => cube >> (3 * block_bits) == block)
+    visit(start, cubes[start..start + count])
+    start += count
+  }
+}
+
+pub inline fn place_in_block(cube: Key) -> (u32, u32, u32) {
+  (x_of(cube) % 64, y_of(cube) % 64, z_of(cube) % 64)
+}
+
 // The highest coordinate along each axis, or 0 if there are no keys.
 pub simd fn highest(all: [Key]) -> Offset {
   var x = u32(0), y = u32(0), z = u32(0)

@@ -34,24 +34,13 @@ const first_rate = 444 << 16
 const final_rate = 80 << 16
 const rate_decay_bits = 15
 
-// Most of the time goes in learning, and a noisy scan has little to teach after its first cubes.
-const eager_cubes = 1 << 15
-const lazy_stride = 4
-
 pub type Predictor {
   rows: Box<[Row; row_count]>,
   rate: u32 where final_rate <= it <= first_rate = first_rate,
   cubes_seen: u64 = 0,
-  // After the eager cubes, it learns from those whose number has none of these bits.
-  skip_bits: u64,
 }
 
-pub fn Predictor.new(is_noisy: Bool) -> Predictor {
-  Predictor {
-    rows: Box.of([[i16(0); 32]; row_count]),
-    skip_bits: if is_noisy { lazy_stride - 1 } else { 0 },
-  }
-}
+pub fn Predictor.new() -> Predictor { Predictor { rows: Box.of([[i16(0); 32]; row_count]) } }
 
 // `octant` says which part of its parent the cube is. A decoder passes any occupancy.
 pub inline fn Predictor.code<C: NibbleCoder>(
@@ -82,15 +71,12 @@ pub inline fn Predictor.code<C: NibbleCoder>(
   upper_ends = running_totals(upper_shares)
   upper = coder.code_nibble(Int(occupancy >> 4), upper_shares, upper_ends)
 
-  if @cubes_seen & @skip_bits == 0 or @cubes_seen < eager_cubes {
-    var step = [i16(0); 32]
-    @find_step(edit step, 0, lower, lower_shares, lower_ends[15])
-    @find_step(edit step, 16, upper, upper_shares, upper_ends[15])
-    for i in 0..clues.size { add_to(edit @rows[clues[i]], step) }
-    add_to(edit @rows[lower_nibble_rows + lower], step)
-    @rate -= (@rate - final_rate) >> rate_decay_bits
-  }
-
+  var step = [i16(0); 32]
+  @find_step(edit step, 0, lower, lower_shares, lower_ends[15])
+  @find_step(edit step, 16, upper, upper_shares, upper_ends[15])
+  for i in 0..clues.size { add_to(edit @rows[clues[i]], step) }
+  add_to(edit @rows[lower_nibble_rows + lower], step)
+  @rate -= (@rate - final_rate) >> rate_decay_bits
   @cubes_seen += 1
   u8(lower + 16 * upper)
 }

@@ -3,8 +3,8 @@ import ./range_coder { Decoder, Encoder }
 
 data Cube { around: Surroundings, octant: Octant, occupancy: Occupancy }
 
-fn encode(cubes: [Cube], is_noisy: Bool = false) -> List<u8> {
-  var predictor = Predictor.new(is_noisy), coder = Encoder.new()
+fn encode(cubes: [Cube]) -> List<u8> {
+  var predictor = Predictor.new(), coder = Encoder.new()
   for cube in cubes {
     _ = predictor.code(edit coder, cube.around, cube.octant, cube.occupancy)
   }
@@ -12,9 +12,9 @@ fn encode(cubes: [Cube], is_noisy: Bool = false) -> List<u8> {
   coder.finish()
 }
 
-fn check_reads_back(cubes: [Cube], is_noisy: Bool) {
-  bytes = encode(cubes, is_noisy)
-  var predictor = Predictor.new(is_noisy), coder = Decoder.new(bytes)
+fn check_reads_back(cubes: [Cube]) {
+  bytes = encode(cubes)
+  var predictor = Predictor.new(), coder = Decoder.new(bytes)
   for cube in cubes {
     expect predictor.code(edit coder, cube.around, cube.octant, 0) == cube.occupancy
   }
@@ -28,13 +28,11 @@ fn after(neighbor: Occupancy, occupancy: Occupancy) -> Cube {
   Cube { around, octant: 0, occupancy }
 }
 
-test "occupancies read back" (cubes: List<Cube>, is_noisy: Bool) {
-  check_reads_back(cubes, is_noisy)
-}
+test "occupancies read back" (cubes: List<Cube>) { check_reads_back(cubes) }
 
 test "every occupancy reads back, after the predictor has become sure of one" {
-  cubes = List.filled(eager_cubes + 100, after(1, 0x0f)) + List.filled_by(256, i => after(1, u8(i)))
-  check_reads_back(cubes, each(false, true))
+  cubes = List.filled(30_000, after(1, 0x0f)) + List.filled_by(256, i => after(1, u8(i)))
+  check_reads_back(cubes)
 }
 
 test "a cube that continues its neighbor's surface costs little" {

@@ -1,5 +1,6 @@
 // Scans for tests, and plain ways to compare them.
 import random
+import ./keys { Key }
 import ./morton
 import ./space { Bounds, Offset, Point }
 
@@ -69,4 +70,24 @@ pub fn plain_preview(points: [Point], depth: Int) -> (List<Point>, i128) {
   })
 
   (sorted(Set.of(corners).keys()), side)
+}
+
+// Sorted cubes of a brick, which straddle the edges of cells, of blocks and of the brick.
+pub fn cubes_at_edges(seed: Int) -> List<Key> {
+  var rng = random.new(seed)
+  corner = List.filled_by(3, _ => [0, 5, 60, 507][rng.below(4)])
+  cubes = List.filled_by(rng.below(80), _ => {
+    at = corner.map(low => u32(low + rng.below(5)))
+    keys.of(at[0], at[1], at[2])
+  })
+
+  Set.of(cubes).keys().sorted()
+}
+
+pub type Cell = (Int, Int, Int)
+
+pub fn cell_of(cube: Key) -> Cell { (keys.x_of(cube), keys.y_of(cube), keys.z_of(cube)) }
+
+pub fn share_block(a: Cell, b: Cell) -> Bool {
+  [(a.0, b.0), (a.1, b.1), (a.2, b.2)].all(((p, q)) => p.floor_div(64) == q.floor_div(64))
 }

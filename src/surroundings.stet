@@ -1,7 +1,6 @@
 // Finds what's around each cube of a brick's level, by marking the cubes in a dense grid.
 //
-// The grid holds one *block* of 64 x 64 x 64 cubes at a time, and a cube sees nothing outside its
-// block. Any change to what it sees changes the file format.
+// The grid holds one block at a time. Any change to what a cube sees changes the file format.
 import ./grid { Occupancy }
 import ./keys { Key }
 
@@ -19,8 +18,6 @@ pub data Surroundings {
 }
 
 pub inline fn Surroundings.is_isolated(self) -> Bool { @below | (@beside ^ (1 << 4)) | @above == 0 }
-
-const block_bits = 6
 
 // A *cell* covers 8 cubes along x. Cells follow each other along z, then x, then y, with an empty
 // border all around.
@@ -47,20 +44,16 @@ pub fn Grid.new() -> Grid {
 
 // Takes a level's cubes in Morton order, and calls `visit` with each one's position in the list.
 // That returns the cube's occupancy.
-pub inline fn Grid.for_each_cube<E>(
+pub inline fn Grid.for_each_cube(
   edit self,
   cubes: [Key],
-  visit: fn(Int, Surroundings) -> Occupancy fails E,
-) fails E {
-  var start = 0
-  while start < cubes.size {
-    block = cubes[start] >> (3 * block_bits)
-    count = cubes[start..].partition_point(cube => cube >> (3 * block_bits) == block)
-    @mark(cubes[start..start + count])
+  visit: fn(Int, Surroundings) -> Occupancy,
+) {
+  keys.for_each_block(cubes, (start, block) => {
+    @mark(block)
     for i, place in @places { @occupancies[place] = visit(start + i, @around(place)) }
     @clear()
-    start += count
-  }
+  })
 }
 
 simd fn Grid.mark(edit self, block: [Key]) {
@@ -98,7 +91,7 @@ fn repeat_table() -> [Repeat; 8] {
 }
 
 inline fn place_of(cube: Key) -> Place {
-  (x, y, z) = (keys.x_of(cube) % 64, keys.y_of(cube) % 64, keys.z_of(cube) % 64)
+  (x, y, z) = keys.place_in_block(cube)
   8 * ((y + 1) * y_stride + (x / 8 + 1) * x_stride + z + 1) + x % 8
 }
 

@@ -1,19 +1,12 @@
 import random
-
-type Cell = (Int, Int, Int)
-
-fn cell_of(cube: Key) -> Cell { (keys.x_of(cube), keys.y_of(cube), keys.z_of(cube)) }
-
-fn block_of(cell: Cell) -> Cell {
-  (cell.0.floor_div(64), cell.1.floor_div(64), cell.2.floor_div(64))
-}
+import ./samples { Cell, cell_of }
 
 // Looks for each neighbor by its coordinates.
 fn plain_surroundings(occupancies: Map<Cell, Occupancy>, cell: Cell) -> Surroundings {
   var layers = [u16(0); 3], found = [u8(0); 27]
   for i in 0..27 {
     other = (cell.0 + i % 3 - 1, cell.1 + i / 3 % 3 - 1, cell.2 + i / 9 - 1)
-    if block_of(other) == block_of(cell) and occupancies.get(other) is some(occupancy) {
+    if samples.share_block(other, cell) and occupancies.get(other) is some(occupancy) {
       layers[i / 9] |= u16(1) << (i % 9)
       found[i] = occupancy
     }
@@ -26,14 +19,7 @@ fn plain_surroundings(occupancies: Map<Cell, Occupancy>, cell: Cell) -> Surround
 test "surroundings match a search by coordinates" (seed: Int) {
   var rng = random.new(seed), shared_grid = Grid.new()
   for _ in 0..3 {
-    // These straddle the edges of cells, of blocks and of the brick.
-    corner = List.filled_by(3, _ => [0, 5, 60, 507][rng.below(4)])
-    cubes = Set.of(List.filled_by(rng.below(80), _ => {
-      [x, y, z] = corner.map(low => u32(low + rng.below(5))) else panic("there are three axes")
-      keys.of(x, y, z)
-    }))
-      .keys()
-      .sorted()
+    cubes = samples.cubes_at_edges(rng.below(1 << 30))
     occupancies = Map.of(cubes, cube => (cell_of(cube), u8(rng.below(256))))
 
     var visited = 0
