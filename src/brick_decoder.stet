@@ -168,14 +168,30 @@ simd fn Input.read_by_faces(
 // Turns the key of each cube into that of its one position.
 simd fn Input.read_directly(edit self, model: LevelModel, edit leaving: [Key]) fails Damaged {
   width = model.key_bits()
-  for edit key in leaving {
-    if model.is_thin() {
+  if model.is_thin() {
+    for edit key in leaving {
       position = direct.read(edit @direct_bits, keys.to_offset(key << width), model.widths)
       key = keys.of(u32(position.x), u32(position.y), u32(position.z))
-    } else {
-      key = (key << width) | u32(@read_bits(width))
+    }
+
+    return
+  }
+
+  var start = 0
+  if width <= brick_format.max_width_in_threes {
+    mask = (u32(1) << width) - 1
+    while start + 3 <= leaving.size {
+      var three = u32(@read_bits(3 * width))
+      for edit key in leaving[start..start + 3] {
+        key = (key <<% width) | (three & mask)
+        three >>= width
+      }
+
+      start += 3
     }
   }
+
+  for edit key in leaving[start..] { key = (key << width) | u32(@read_bits(width)) }
 }
 
 fn RunDecoder.read_repeats(edit self, edit brick: Brick) fails Damaged {

@@ -262,7 +262,21 @@ simd fn LevelEncoder.write_directly(edit self, positions: [Position]) {
   }
 
   width = @model.key_bits()
-  for position in positions { @direct_bits.put(position >> 1, width) }
+  var start = 0
+  if width <= brick_format.max_width_in_threes {
+    mask = (u32(1) << width) - 1
+    while start + 3 <= positions.size {
+      var three = u32(0)
+      for k in reverse 0..3 {
+        three = (three <<% width) | ((positions[start + k] >> 1) & mask)
+      }
+
+      @direct_bits.put(three, 3 * width)
+      start += 3
+    }
+  }
+
+  for position in positions[start..] { @direct_bits.put(position >> 1, width) }
 }
 
 simd fn RunEncoder.add_repeats(edit self) {

@@ -40,6 +40,10 @@ pub fn brick_depth(bounds: Bounds) -> BrickDepth { min(bounds.depth(), brick_bit
 // A decoder works on all of the runs at once.
 pub const max_runs = 32
 
+// Direct positions that are this narrow are read and written three at a time, which changes no
+// bits.
+pub const max_width_in_threes = 9
+
 // Where a run's clues come from.
 pub type Clues = clean(Grid) | noisy(FaceFinder)
 

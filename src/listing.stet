@@ -8,7 +8,7 @@ import ./brick_format
 import ./decoder { Decoder, Spot }
 import ./keys { Key, brick_bits }
 import ./space { Bounds, Offset, Point }
-import ./stencil { Stencil }
+import ./stencil { Page, Stencil }
 import ./tree { Damaged, Encoded, Level }
 import ./xyz
 
@@ -98,21 +98,21 @@ fn list_runs(scan: Encoded, corners: [Offset], ending: Str) -> List<RunLister> f
 // Passes all of the text to `add`.
 pub fn Listing.write<E>(edit self, add: fn([u8]) fails E) fails E | Damaged {
   @write_upper_lines(add)
-  var pages = List<List<u8>>()
+  var pages = List<Page>()
   while @next_round(edit pages) {
-    for page in pages { add(page) }
+    for page in pages { add(page.text()) }
   }
 }
 
 // The same, but the other cores make the next pages while `add` takes these.
 pub fn Listing.write_ahead<E>(edit self, add: nonblocking fn([u8]) fails E) fails E | Damaged {
   @write_upper_lines(add)
-  var rounds = List.filled(2, List<List<u8>>())
+  var rounds = List.filled(2, List<Page>())
   _ = rounds.pipeline(
     Int.max_value(),
     (_, edit pages) => @next_round(edit pages),
     (_, edit pages) => {
-      for page in pages { add(page) }
+      for page in pages { add(page.text()) }
     },
   )
 }
@@ -130,12 +130,12 @@ fn Listing.write_upper_lines<E>(self, add: fn([u8]) fails E) fails E {
 }
 
 // Replaces the pages with the next from each run. Returns false if they're all empty.
-fn Listing.next_round(edit self, edit pages: List<List<u8>>) -> Bool fails Damaged {
+fn Listing.next_round(edit self, edit pages: List<Page>) -> Bool fails Damaged {
   edit runs = @runs[..]
-  pages.grow_to(runs.size, [])
+  pages.grow_to(runs.size, Page.new())
   lines_per_page = lines_per_round / max(runs.size, 1)
   parallel.each_index(runs.size, i => runs[i].next_page(lines_per_page, edit pages[i]))
-  if pages.any(page => not page.is_empty()) { return true }
+  if pages.any(page => not page.text().is_empty()) { return true }
 
   if @lines_due is some(due) and due != runs.sum(run => run.lines_given) { fail Damaged {} }
   false
@@ -156,7 +156,7 @@ type RunLister {
   extra_times: Size = 0,
 }
 
-fn RunLister.next_page(edit self, line_count: Int, edit page: List<u8>) fails Damaged {
+fn RunLister.next_page(edit self, line_count: Int, edit page: Page) fails Damaged {
   page.clear()
   var batch = List<Key>(), lines_left = line_count
   while lines_left > 0 {

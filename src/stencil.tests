@@ -29,27 +29,27 @@ test "a stencil prints what the plain version does" (seed: Int) {
       z: z.0 + rng.below(z.1 - z.0 + 1),
     })
 
-    var text = List<u8>()
+    var page = Page.new()
     stencil.move_to(corner, high, points.size)
     for batch in points.chunks(batch_lines) {
       stencil.print(
         batch.map(p => keys.of(u32(p.x - x.0), u32(p.y - y.0), u32(p.z - z.0))),
-        edit text,
+        edit page,
       )
     }
 
-    expect text == xyz.format(points, ending)
+    expect page.text() == xyz.format(points, ending)
   }
 }
 
 test "the shortest lines have room for their words" {
-  var stencil = Stencil.new("\n"), text = List<u8>()
+  var stencil = Stencil.new("\n"), page = Page.new()
   stencil.move_to(Point { x: 0, y: 0, z: 0 }, Point { x: 9, y: 9, z: 9 }, 512)
   for key in [keys.of(9, 8, 7), keys.of(1, 2, 3)] {
-    stencil.print(List.filled(256, key), edit text)
+    stencil.print(List.filled(256, key), edit page)
   }
 
-  expect text == concat(["9 8 7\n".repeat(256), "1 2 3\n".repeat(256)])
+  expect page.text() == concat(["9 8 7\n".repeat(256), "1 2 3\n".repeat(256)])
 }
 
 test "every four digits are right" {
