@@ -79,10 +79,9 @@ pub fn RunDecoder.next(edit self, edit brick: Brick, max_keys: Int) fails Damage
     }
 
     start = brick.keys.size
-    @staying.keys.clear()
     if is_scattered {
       input.read_bytes(edit model.split_bits, edit @split_bits, @in_tree.size.ceil_div(8))
-      cubes.separate_by(edit @in_tree, @split_bits, edit brick.keys, edit @staying.keys)
+      cubes.separate_by(@in_tree, @split_bits, edit brick.keys, edit @staying.keys)
       input.read_bytes(edit model.occupancies, edit @staying.occupancies, @staying.keys.size)
     } else {
       match edit @clues {
@@ -129,6 +128,7 @@ simd fn Input.predict(
   edit leaving: List<Key>,
   edit staying: Cubes,
 ) {
+  staying.keys.clear()
   staying.occupancies.clear()
   var predictor = model.predictor.take() else Predictor.new()
   grid.for_each_cube(level, (i, around) => {
@@ -198,8 +198,14 @@ fn RunDecoder.read_repeats(edit self, edit brick: Brick) fails Damaged {
   edit coder = @inputs[@models.size].coder
   var index = -1
   for _ in 1..@repeat_model.repeats_plus_one.code(edit coder, 1) {
-    index += @repeat_model.distances.code(edit coder, 1)
-    if index >= brick.keys.size { fail Damaged {} }
+    index += 1
+    loop {
+      gap = @repeat_model.gaps.decode(edit coder)
+      index += gap
+      if index >= brick.keys.size { fail Damaged {} }
+      if gap < brick_format.longer_gap { break }
+    }
+
     brick.repeats.push(Repeat { index, extra_times: @repeat_model.extra_times.code(edit coder, 1) })
   }
 }

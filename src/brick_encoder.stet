@@ -1,7 +1,7 @@
 // Codes a run of bricks, one after another. brick_format describes what it writes.
 import cursor/low_bits
 import sorted/numbers
-import ./brick_format { BrickDepth, BrickShift, Clues, LevelModel, RepeatModel }
+import ./brick_format { BrickDepth, BrickShift, Clues, LevelModel, RepeatModel, longer_gap }
 import ./cubes { Cubes, SplitBits }
 import ./direct
 import ./faces { Faces }
@@ -18,6 +18,13 @@ type Position = u32
 // A level is scattered if its cubes average no more than 3 positions for every 2.
 fn is_scattered(position_count: Int, cube_count: Int) -> Bool {
   2 * position_count <= 3 * cube_count
+}
+
+data Repeats {
+  // How many positions were scanned at least twice.
+  scanned_twice: Size = 0,
+  // A key for each time that one was scanned after its second, sorted.
+  more: List<Key> = [],
 }
 
 type LevelEncoder {
@@ -39,8 +46,7 @@ pub type RunEncoder {
   // The positions that are still in the tree, sorted, and those that have left, in that order.
   in_tree: List<Position> = [],
   finished: List<Position> = [],
-  // A key for each time that a position was scanned after its first, sorted.
-  repeats: List<Key> = [],
+  repeats: Repeats = Repeats {},
   // By shift.
   cubes: List<Cubes>,
   crowded: List<Position> = [],
@@ -100,18 +106,21 @@ pub fn RunEncoder.finish(take self) -> List<RunBytes> {
   parts
 }
 
-simd fn find_positions(sorted: [Key], edit positions: List<Position>, edit repeats: List<Key>) {
+simd fn find_positions(sorted: [Key], edit positions: List<Position>, edit repeats: Repeats) {
   positions.clear()
-  repeats.clear()
+  repeats.scanned_twice = 0
+  repeats.more.clear()
   var start = 0
   while start < sorted.size {
     end = next_repeat(sorted, start + 1)
     for key in sorted[start..end] { positions.push(key <<% 1) }
 
-    start = end
-    while start < sorted.size and sorted[start] == sorted[end - 1] {
-      positions[positions.size - 1] |= 1
-      repeats.push(sorted[start])
+    if end == sorted.size { return }
+    positions[positions.size - 1] |= 1
+    repeats.scanned_twice += 1
+    start = end + 1
+    while start < sorted.size and sorted[start] == sorted[end] {
+      repeats.more.push(sorted[end])
       start += 1
     }
   }
@@ -237,8 +246,7 @@ fn indexes_of(sorted: [u32], positions: [Position], cube_shift: cubes.LowBits) -
 
 fn RunEncoder.add_scattered_level(edit self, shift: BrickShift) {
   start = @finished.size
-  @crowded.clear()
-  cubes.separate(edit @in_tree, 3 * shift + 4, edit @finished, edit @crowded, edit @split_bits)
+  cubes.separate(@in_tree, 3 * shift + 4, edit @finished, edit @crowded, edit @split_bits)
   swap(edit @in_tree, edit @crowded)
   @cubes[shift].group(@in_tree, 3 * shift + 1)
 
@@ -280,18 +288,20 @@ simd fn LevelEncoder.write_directly(edit self, positions: [Position]) {
 }
 
 simd fn RunEncoder.add_repeats(edit self) {
-  repeated = cubes.count(@repeats, 0)
-  _ = @repeat_model.repeats_plus_one.code(edit @repeat_coder, u32(repeated + 1))
+  (twice, more) = (@repeats.scanned_twice, @repeats.more[..])
+  edit model = @repeat_model
+  _ = model.repeats_plus_one.code(edit @repeat_coder, u32(twice + 1))
 
   var start = 0
-  for _ in 0..repeated {
-    distance = @finished[start..].find_where(position => position & 1 == 1)
+  for _ in 0..twice {
+    gap = @finished[start..].find_where(position => position & 1 == 1)
       else panic("every position leaves the tree")
-    key = @finished[start + distance] >> 1
-    times = @repeats.partition_point(other => other <= key)
-      - @repeats.partition_point(other => other < key)
-    _ = @repeat_model.distances.code(edit @repeat_coder, u32(distance + 1))
-    _ = @repeat_model.extra_times.code(edit @repeat_coder, u32(times))
-    start += distance + 1
+    for _ in 0..gap / longer_gap { model.gaps.encode(edit @repeat_coder, longer_gap) }
+    model.gaps.encode(edit @repeat_coder, u8(gap % longer_gap))
+
+    key = @finished[start + gap] >> 1
+    times = more.partition_point(other => other <= key) - more.partition_point(other => other < key)
+    _ = model.extra_times.code(edit @repeat_coder, u32(times + 1))
+    start += gap + 1
   }
 }

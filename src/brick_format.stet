@@ -20,7 +20,7 @@
 // is, so are those below it, with no flag.
 //
 // The last level has the counts. For each brick, it says how many positions were scanned more than
-// once. Each of those has its distance from the one before, and its count. The positions are in
+// once. Each of those has the gap since the one before, and its count. The positions are in
 // the order that they left the tree.
 import ./direct { Widths }
 import ./faces { FaceFinder }
@@ -79,9 +79,11 @@ pub inline fn LevelModel.key_bits(self) -> Int { 3 * (@shift + 1) }
 // Then a direct position has each coordinate's bits in turn. Otherwise it has its key's.
 pub fn LevelModel.is_thin(self) -> Bool { @widths.x + @widths.y + @widths.z < @key_bits() }
 
-// Each of these numbers is coded as at least 1.
 pub data RepeatModel {
   repeats_plus_one: Counts = Counts.new(),
-  distances: Counts = Counts.new(),
+  gaps: Histogram = Histogram.new(),
   extra_times: Counts = Counts.new(),
 }
+
+// A gap is the sum of some bytes, of which all but the last are this.
+pub const longer_gap = 255

@@ -145,10 +145,21 @@ fn Bricks.places(self, pile: Pile) -> [Triple] { @points[pile.trail][pile.start.
 pub simd fn Bricks.find_keys(self, brick: Brick, edit found: List<Key>) {
   found.clear()
   for pile in @piles[brick.start..brick.end] { found.extend(@places(pile)) }
-  for edit item in found {
-    (x, y, z) = trail.parts_of(item)
-    item = keys.of(x, y, z)
+
+  size = found.size
+  found.grow_by(15, 0)
+  for at in 0..size by 16 {
+    edit room = found[at..at + 16]
+    var row = [u32(0); 16]
+    for k in 0..16 {
+      (x, y, z) = trail.parts_of(room[k])
+      row[k] = keys.of(x, y, z)
+    }
+
+    for k in 0..16 { room[k] = row[k] }
   }
+
+  found.truncate(size)
 }
 
 // Returns one of the brick's positions, and another if there is one.

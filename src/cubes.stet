@@ -1,6 +1,5 @@
 // Passes over a brick's sorted keys, which go from one level of its tree to the next. None of them
 // branches on the keys, since a processor can't predict noise.
-import masks
 import ./grid { Occupancy }
 import ./keys { Key }
 
@@ -10,25 +9,46 @@ pub type LowBits = Int where 0 <= it < 32
 // The cubes of one level, in Morton order.
 pub data Cubes { keys: List<Key> = [], occupancies: List<Occupancy> = [] }
 
-// Replaces these cubes with the parents of the items' cubes.
+// Replaces these cubes with the parents of the items' cubes. Items have to be below 2^31.
 pub simd fn Cubes.group(edit self, items: [u32], low_bits: LowBits) {
   require low_bits <= 28
 
-  @keys.grow_to(items.size, 0)
-  @occupancies.grow_to(items.size, 0)
-  var count = 0, last = u32.max_value(), occupancy = u32(0)
-  for item in items {
-    part = item >> low_bits
-    is_new = part >> 3 != last
-    last = part >> 3
-    count += Int(is_new)
-    occupancy = (occupancy & (u32(is_new) -% 1)) | (u32(1) << (part & 7))
-    @keys[count - 1] = last
-    @occupancies[count - 1] = u8(occupancy)
+  // Each part adds its bit to a running total, so a cube's occupancy is what it added in all. The
+  // lowest byte of the total is enough for that.
+  @keys.clear()
+  @occupancies.clear()
+  @occupancies.push(0)
+  var total = u32(0)
+  for_each_block(items, (block, next, _) => {
+    var bits = [u32(0); 8], parents = [u32(0); 8]
+    for k in 0..8 {
+      parents[k] = block[k] >> low_bits >> 3
+      is_last_of_part = (block[k] ^ next[k]) >> low_bits != 0
+      bits[k] = if is_last_of_part { u32(1) << ((block[k] >> low_bits) & 7) } else { 0 }
+    }
+
+    sums = add_earlier(add_earlier(add_earlier(bits, 1), 2), 4)
+    ends = last_items(block, next, low_bits + 3)
+    picked = pick(sums, ends)
+    var totals = [u8(0); 8]
+    for k in 0..8 { totals[k] = u8.wrap(picked[k] +% total) }
+    total = total +% sums[7]
+    extend_by_first(edit @occupancies, totals, ends.count_ones())
+    extend_where(edit @keys, parents, ends)
+  })
+
+  edit totals = @occupancies[..]
+  for i in 0..totals.size - 1 { totals[i] = totals[i + 1] -% totals[i] }
+  @occupancies.pop()
+}
+
+inline fn add_earlier(sums: Block, distance: Int) -> Block {
+  var wider = [u32(0); 8]
+  for k in 0..8 {
+    wider[k] = sums[k] +% if k >= distance { sums[(k - distance) & 7] } else { 0 }
   }
 
-  @keys.truncate(count)
-  @occupancies.truncate(count)
+  wider
 }
 
 // Replaces `parts` with the keys of these cubes' parts.
@@ -84,83 +104,99 @@ pub simd fn count(items: [u32], low_bits: LowBits) -> Int {
 // holds several positions.
 pub type SplitBits = List<u8>
 
-// Adds each item that's alone in its cube to `lone`, and the others to `crowded`. Items have to be
-// below 2^31. `items` is only changed for a moment.
+// Adds each item that's alone in its cube to `lone`, and replaces `crowded` with the others. Items
+// have to be below 2^31.
 pub simd fn separate(
-  edit items: List<u32>,
+  items: [u32],
   low_bits: LowBits,
   edit lone: List<u32>,
   edit crowded: List<u32>,
   edit splits: SplitBits,
 ) {
-  size = items.size
-
-  // These are in a cube of their own, and fill the last block.
-  items.grow_by(8, u32.max_value())
-
-  splits.clear()
-  var starts = u32(1), waiting_bits = u64(0), waiting_count = 0
-  for at in 0..size by 8 {
-    block = block_at(items, at)
-    next = block_at(items, at + 1)
-    ends = u32(masks.bitmask_x16(k => k < 8 and (block[k & 7] ^ next[k & 7]) >> low_bits != 0))
-    starts |= ends << 1
-    extend_where(edit lone, block, u8(starts & ends))
-    extend_where(edit crowded, block, u8.wrap(~(starts & ends) & ((1 << min(size - at, 8)) - 1)))
-
-    // A cube's last item is also its first, unless the cube splits.
-    waiting_bits |= u64(pick_bits(u8.wrap(~starts), u8(ends))) << waiting_count
-    waiting_count += ends.count_ones()
-    if waiting_count >= 32 {
-      splits.put_le32(u32.wrap(waiting_bits))
-      waiting_bits >>= 32
-      waiting_count -= 32
-    }
-
+  crowded.clear()
+  splits.grow_to(items.size / 8 + 2, 0)
+  var starts = u32(1), cube_count = 0, waiting_bits = u32(0)
+  for_each_block(items, (block, next, in_list) => {
+    ends = last_items(block, next, low_bits)
+    starts |= u32(ends) << 1
+    alone = u8.wrap(starts) & ends
+    extend_where(edit lone, block, alone)
+    extend_where(edit crowded, block, ~alone & in_list)
     starts >>= 8
-  }
 
-  splits.extend(waiting_bits.le_bytes()[..waiting_count.ceil_div(8)])
-  items.truncate(size)
+    // The bits that are waiting are those of the last byte, which isn't full yet.
+    waiting_bits |= pick_bits(~alone, ends) <<% (cube_count & 7)
+    splits.store_le16(cube_count >> 3, u16.wrap(waiting_bits))
+    waiting_bits >>= ((cube_count & 7) + ends.count_ones()) & 8
+    cube_count += ends.count_ones()
+  })
+
+  splits.truncate(cube_count.ceil_div(8))
 }
 
-// Adds each cube that splits to `split`, and the others to `lone`. `cubes` is only changed for a
-// moment.
-pub simd fn separate_by(
-  edit cubes: List<Key>,
-  splits: [u8],
-  edit lone: List<Key>,
-  edit split: List<Key>,
-) {
+// Adds each cube that doesn't split to `lone`, and replaces `split` with the others.
+pub simd fn separate_by(cubes: [Key], splits: [u8], edit lone: List<Key>, edit split: List<Key>) {
   require splits.size == cubes.size.ceil_div(8)
 
-  size = cubes.size
-  cubes.grow_by(8, 0)
-  for i, bits in splits {
-    block = block_at(cubes, 8 * i)
-    in_list = u8((1 << min(size - 8 * i, 8)) - 1)
-    extend_where(edit lone, block, ~bits & in_list)
-    extend_where(edit split, block, bits & in_list)
-  }
-
-  cubes.truncate(size)
+  split.clear()
+  var blocks_done = 0
+  for_each_block(cubes, (block, _, in_list) => {
+    extend_where(edit lone, block, ~splits[blocks_done] & in_list)
+    extend_where(edit split, block, splits[blocks_done] & in_list)
+    blocks_done += 1
+  })
 }
 
-inline fn block_at(items: [u32], at: Int) -> [u32; 8] {
-  slice = items[at..at + 8]
+// One vector. A mask has a bit for each of its items.
+type Block = [u32; 8]
+
+// Calls `visit` with each block, the items that come after each of its own, and a mask of those
+// that are in the list. The last block is filled with an item that's in a cube of its own.
+inline fn for_each_block(items: [u32], visit: fn(Block, Block, u8)) {
+  var at = 0
+  while at + 9 <= items.size {
+    visit(block_at(items, at), block_at(items, at + 1), 255)
+    at += 8
+  }
+
+  if at < items.size {
+    var last = [u32.max_value(); 9]
+    last[..items.size - at].copy_from(items[at..])
+    visit(block_at(last, 0), block_at(last, 1), u8((1 << (items.size - at)) - 1))
+  }
+}
+
+inline fn block_at(items: [u32], at: Size) -> Block {
+  require at + 8 <= items.size
+
   var block = [u32(0); 8]
-  for k in 0..8 { block[k] = slice[k] }
+  for k in 0..8 { block[k] = items[at + k] }
   block
 }
 
-inline fn extend_where(edit list: List<u32>, block: [u32; 8], mask: u8) {
+// Which items are the last in their cubes.
+inline fn last_items(block: Block, next: Block, low_bits: LowBits) -> u8 {
+  var mask = u8(0)
+  for k in 0..8 {
+    mask |= if (block[k] ^ next[k]) >> low_bits != 0 { u8(1) << k } else { 0 }
+  }
+
+  mask
+}
+
+// Moves the items that the mask picks to the front.
+inline fn pick(block: Block, mask: u8) -> Block {
   var picked = [u32(0); 8]
   for k in 0..8 { picked[k] = block[set_bits[mask][k] & 7] }
-  extend_by_first(edit list, picked, mask.count_ones())
+  picked
+}
+
+inline fn extend_where(edit list: List<u32>, block: Block, mask: u8) {
+  extend_by_first(edit list, pick(block, mask), mask.count_ones())
 }
 
 // Storing the whole vector is quicker than storing some of it.
-inline fn extend_by_first(edit list: List<u32>, block: [u32; 8], wanted: Int) {
+inline fn extend_by_first<T: Plain>(edit list: List<T>, block: [T; 8], wanted: Int) {
   size = list.size
   list.extend(block)
   list.truncate(size + wanted)

@@ -27,9 +27,8 @@ test "an item is lone exactly when no other is in its cube" (seed: Int, bits: Fe
   low_bits = each(bits, 31)
   by_cube = items.chunks_by(item => item >> low_bits)
 
-  var scratch = copy items, lone = List<u32>(), crowded = List<u32>(), splits: SplitBits = [1]
-  separate(edit scratch, low_bits, edit lone, edit crowded, edit splits)
-  expect scratch == items
+  var lone = List<u32>(), crowded: List<u32> = [1], splits: SplitBits = [1]
+  separate(items, low_bits, edit lone, edit crowded, edit splits)
   expect lone == by_cube.filter(cube => cube.size == 1).flat_map(cube => cube.list())
   expect crowded == by_cube.filter(cube => cube.size > 1).flat_map(cube => cube.list())
   expect splits == by_cube.chunks(8).map(eight => {
@@ -37,8 +36,9 @@ test "an item is lone exactly when no other is in its cube" (seed: Int, bits: Fe
   })
 
   // The decoder gets the same cubes from the bits.
-  var all = by_cube.map(cube => cube[0] >> low_bits), lone_cubes = List<Key>(), split = List<Key>()
-  separate_by(edit all, splits, edit lone_cubes, edit split)
+  all = by_cube.map(cube => cube[0] >> low_bits)
+  var lone_cubes = List<Key>(), split = List<Key>()
+  separate_by(all, splits, edit lone_cubes, edit split)
   expect lone_cubes == lone.map(item => item >> low_bits)
   expect split == Set.of(crowded.map(item => item >> low_bits)).keys()
 }
