@@ -229,7 +229,7 @@ simd fn LevelEncoder.tally_by_faces(edit self, occupancies: [u8], all_faces: [Fa
   require all_faces.size == occupancies.size
 
   edit histograms = @model.face_histograms()
-  for i, faces in all_faces { histograms[faces].encode(edit @coder, occupancies[i]) }
+  @coder.put_many(all_faces.size, i => histograms[all_faces[i]].next_share(occupancies[i]))
 }
 
 // Returns none if the cube holds several.
@@ -256,8 +256,8 @@ fn RunEncoder.add_scattered_level(edit self, shift: BrickShift) {
 }
 
 simd fn LevelEncoder.tally(edit self, split_bits: [u8], occupancies: [u8]) {
-  for byte in split_bits { @model.split_bits.encode(edit @coder, byte) }
-  for occupancy in occupancies { @model.occupancies.encode(edit @coder, occupancy) }
+  @model.split_bits.encode(edit @coder, split_bits)
+  @model.occupancies.encode(edit @coder, occupancies)
 }
 
 simd fn LevelEncoder.write_directly(edit self, positions: [Position]) {
@@ -296,8 +296,8 @@ simd fn RunEncoder.add_repeats(edit self) {
   for _ in 0..twice {
     gap = @finished[start..].find_where(position => position & 1 == 1)
       else panic("every position leaves the tree")
-    for _ in 0..gap / longer_gap { model.gaps.encode(edit @repeat_coder, longer_gap) }
-    model.gaps.encode(edit @repeat_coder, u8(gap % longer_gap))
+    for _ in 0..gap / longer_gap { model.gaps.encode(edit @repeat_coder, [longer_gap]) }
+    model.gaps.encode(edit @repeat_coder, [u8(gap % longer_gap)])
 
     key = @finished[start + gap] >> 1
     times = more.partition_point(other => other <= key) - more.partition_point(other => other < key)

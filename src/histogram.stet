@@ -5,7 +5,7 @@
 import hint
 import ./range_coder { Decoder, Encoder }
 
-const total = 1 << 16
+const total = range_coder.many_total
 const first_interval = 8
 const max_interval = 1 << 14
 
@@ -26,15 +26,19 @@ pub type Histogram {
 
 pub fn Histogram.new() -> Histogram { Histogram {} }
 
-pub inline fn Histogram.encode(edit self, edit coder: Encoder, byte: u8) {
+pub inline fn Histogram.encode(edit self, edit coder: Encoder, bytes: [u8]) {
+  coder.put_many(bytes.size, i => @next_share(bytes[i]))
+}
+
+// Returns the start and size of the byte's share, and counts it.
+pub inline fn Histogram.next_share(edit self, byte: u8) -> (u16, u16) {
   if @left == 0 {
     hint.cold_path()
     @update_shares()
   }
 
-  (start, end) = (u32(@starts[byte]), u32(@starts[Int(byte) + 1]))
-  coder.put(start, end - start, total)
   @count(byte)
+  (@starts[byte], @starts[Int(byte) + 1] - @starts[byte])
 }
 
 pub inline fn Histogram.decode(edit self, edit coder: Decoder) -> u8 {

@@ -2,7 +2,7 @@ import random
 
 fn encode(bytes: [u8]) -> List<u8> {
   var histogram = Histogram.new(), coder = Encoder.new()
-  for byte in bytes { histogram.encode(edit coder, byte) }
+  histogram.encode(edit coder, bytes)
   coder.finish()
 }
 

@@ -13,7 +13,10 @@ const varying_digits = 8
 const max_digits = 18
 
 // A batch's numbers stay in the fastest cache.
-const batch_lines = 256
+const batch_lines = 257
+
+// That's whole rows of steps from one line to the next. This is whole rows of lines.
+const batch_room = 264
 
 type LineOffset = Int where 0 <= it <= max_line_bytes
 
@@ -25,8 +28,9 @@ pub type Layout {
   fields: [Field; 3],
 }
 
-// Where a number ends in the line, and which bits of the word before that hold varying digits.
-data Field { end: LineOffset, digit_bits: u64, is_negative: Bool }
+// Where a number ends in the line, and how many bytes of the word before that come before its
+// digits.
+data Field { end: LineOffset, unused_bytes: u8, is_negative: Bool }
 
 // Takes a line that's known to hold a point, with its newline. Returns none if it's too long.
 pub fn Layout.of(line: [u8]) -> Layout? {
@@ -35,7 +39,7 @@ pub fn Layout.of(line: [u8]) -> Layout? {
   lowest[..line.size].copy_from(line)
   leeway[..line.size].fill(0)
 
-  var fields = [Field { end: 0, digit_bits: 0, is_negative: false }; 3], end = 0
+  var fields = [Field { end: 0, unused_bytes: 0, is_negative: false }; 3], end = 0
   for edit field in fields {
     start = end + line[end..].find_in_or_end(digits)
     end = line.skip(start, digits)
@@ -46,7 +50,7 @@ pub fn Layout.of(line: [u8]) -> Layout? {
     leeway[end - count..end].fill(9)
     field = Field {
       end,
-      digit_bits: u64(0x0f0f_0f0f_0f0f_0f0f) <<% (64 - 8 * count),
+      unused_bytes: u8(varying_digits - count),
       is_negative: start > 0 and line[start - 1] == '-',
     }
   }
@@ -63,13 +67,13 @@ pub simd fn Layout.parse_following(self, text: [u8], start: Size, edit trail: Tr
   var first = start - @size, total = 0
   if first < varying_digits { return 0 }
 
-  var words = [[u64(0); batch_lines]; 3], numbers = [[Nearby(0); batch_lines]; 3]
+  var words = [[u8(0); 8 * batch_room]; 3], numbers = [[Nearby(0); batch_room]; 3]
   loop {
     // Each batch begins with a line that's in the trail already.
     count = @load_words(text, first, edit words)
     if count < 2 { return total }
     for axis in 0..3 {
-      @fields[axis].convert(words[axis][..count], edit numbers[axis][..count])
+      @fields[axis].convert(words[axis], count, edit numbers[axis])
     }
 
     trail.add_nearby(numbers[0][..count], numbers[1][..count], numbers[2][..count])
@@ -85,15 +89,16 @@ inline fn Layout.load_words(
   self,
   text: [u8],
   first: Int,
-  edit words: [[u64; batch_lines]; 3],
+  edit words: [[u8; 8 * batch_room]; 3],
 ) -> Int {
   (x_end, y_end, z_end) = (@fields[0].end, @fields[1].end, @fields[2].end)
   var at = first
   for i in 0..batch_lines {
     if at < varying_digits or at > text.size - max_line_bytes or not @matches(text, at) { return i }
-    words[0][i] = text.load_le64(at + x_end - varying_digits)
-    words[1][i] = text.load_le64(at + y_end - varying_digits)
-    words[2][i] = text.load_le64(at + z_end - varying_digits)
+    words[0].store_le64(8 * i, text.load_le64(at + x_end - varying_digits))
+    words[1].store_le64(8 * i, text.load_le64(at + y_end - varying_digits))
+    words[2].store_le64(8 * i, text.load_le64(at + z_end - varying_digits))
+    text.prefetch(at + 1024)
     at += @size
   }
 
@@ -106,18 +111,28 @@ inline fn Layout.matches(self, text: [u8], at: Size) -> Bool {
   masks.bitmask_x64(k => text[at + k] -% @lowest[k] > @leeway[k]) == 0
 }
 
-inline fn Field.convert(self, words: [u64], edit numbers: [Nearby]) {
-  require numbers.size == words.size
+// Converts whole rows, so it may go past the count.
+inline fn Field.convert(
+  self,
+  words: [u8; 8 * batch_room],
+  count: Int,
+  edit numbers: [Nearby; batch_room],
+) {
+  require count <= batch_room
 
-  for i, word in words {
-    // The first digit is in the lowest byte.
-    ones = word & @digit_bits
-    value = i32.wrap(four_digits(u32.wrap(ones)) *% 10_000 +% four_digits(u32(ones >> 32)))
-    numbers[i] = if @is_negative { -value } else { value }
+  var digit_bits = [u8(0); 64]
+  for k in 0..64 {
+    digit_bits[k] = if u8(k % 8) < @unused_bytes { 0 } else { 15 }
   }
-}
 
-inline fn four_digits(bytes: u32) -> u32 {
-  pairs = (bytes *% 10 +% (bytes >> 8)) & 0x00ff_00ff
-  (pairs *% (1 + (100 << 16))) >> 16
+  for row in 0..count.ceil_div(8) {
+    var ones = [u8(0); 64], pairs = [i16(0); 32], fours = [i32(0); 16]
+    for k in 0..64 { ones[k] = words[64 * row + k] & digit_bits[k] & 15 }
+    for k in 0..32 { pairs[k] = 10 * i16(ones[2 * k]) + i16(ones[2 * k + 1]) }
+    for k in 0..16 { fours[k] = 100 * i32(pairs[2 * k]) + i32(pairs[2 * k + 1]) }
+    for k in 0..8 {
+      value = 10_000 * fours[2 * k] + fours[2 * k + 1]
+      numbers[8 * row + k] = if @is_negative { -value } else { value }
+    }
+  }
 }

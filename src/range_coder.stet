@@ -2,6 +2,7 @@
 //
 // Each value of a symbol owns a share of some total, from `start` up to `start + size`. The coder
 // narrows a 64-bit range to that share, and writes out 32 bits whenever the range gets small.
+import hint
 import masks
 import ./arithmetic { Chance, Coder }
 
@@ -25,9 +26,8 @@ pub trait NibbleCoder {
 }
 
 pub type Encoder {
-  // This wraps around, at most once between words. The carry belongs to the words before.
+  // When this wraps around, the carry belongs to the output.
   low: u64 = 0,
-  low_after_last_word: u64 = 0,
   range: u64 = u64.max_value(),
   output: List<u8> = [],
 }
@@ -37,26 +37,58 @@ pub fn Encoder.new() -> Encoder { Encoder {} }
 // The share mustn't be empty, or end after the total.
 pub inline fn Encoder.put(edit self, start: u32, size: u32, total: u32) {
   unit = @range / total
-  @low = @low +% unit * start
+  @low = raised(@low, unit * start, edit @output)
   @range = unit * size
   if @range < min_range {
-    @write_word()
+    @output.put_be32(u32(@low >> 32))
+    @low = @low <<% 32
     @range <<= 32
   }
 }
 
-inline fn Encoder.write_word(edit self) {
-  if @low < @low_after_last_word { add_one(edit @output) }
-  @output.put_be32(u32(@low >> 32))
-  @low = @low <<% 32
-  @low_after_last_word = @low
+// The total for `put_many`.
+pub const many_total = 1 << 16
+
+// Does what `put` would for each start and size that `share` returns, but with no branch on whether
+// a word is due, which a processor can't predict.
+pub inline fn Encoder.put_many(edit self, count: Size, share: fn(Int) -> (u16, u16)) {
+  var low = @low, range = @range, at = @output.size
+  @output.grow_by(2 * count + 8, 0)
+  edit output = @output[..]
+  for i in 0..count {
+    (start, size) = share(i)
+    unit = range / many_total
+    low = raised(low, unit * start, edit output[..at])
+    range = unit * size
+
+    output.store_be32(at, u32(low >> 32))
+    is_due = Int(range < min_range)
+    at += 4 * is_due
+    low = low <<% (32 * is_due)
+    range = range <<% (32 * is_due)
+  }
+
+  (@low, @range) = (low, range)
+  @output.truncate(at)
 }
 
-fn add_one(edit number: [u8]) {
-  for i in reverse 0..number.size {
-    number[i] = number[i] +% 1
-    if number[i] != 0 { return }
+inline fn raised(low: u64, amount: u64, edit output: [u8]) -> u64 {
+  if low +% amount < amount {
+    hint.cold_path()
+    add_one(edit output)
   }
+
+  low +% amount
+}
+
+inline fn add_one(edit number: [u8]) {
+  var at = number.size - 1
+  while number[at] == 255 {
+    number[at] = 0
+    at -= 1
+  }
+
+  number[at] += 1
 }
 
 pub Encoder is Coder {
@@ -78,8 +110,8 @@ pub Encoder is NibbleCoder {
 
 pub fn Encoder.finish(take self) -> List<u8> {
   // Rounding up stays inside the range, and leaves only zeros after this word.
-  @low = @low +% (min_range - 1)
-  @write_word()
+  last = raised(@low, min_range - 1, edit @output)
+  @output.put_be32(u32(last >> 32))
   take @output
 }
 

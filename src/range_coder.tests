@@ -44,6 +44,15 @@ test "bits read back, whatever their chances" (steps: List<(Bool, Chance)>) {
   expect decoder.is_at_end()
 }
 
+test "putting many is like putting each" (shares: List<(u16, u16)>) {
+  // Each share is cut to fit.
+  fitting = shares.map(((start, size)) => (start, u16(min(max(size, 1), many_total - Int(start)))))
+  var plain = Encoder.new(), fast = Encoder.new()
+  for (start, size) in fitting { plain.put(start, size, many_total) }
+  for batch in fitting.chunks(each(1, 1000)) { fast.put_many(batch.size, i => batch[i]) }
+  expect fast == plain
+}
+
 // The middle third, again and again, closes in on one half from below.
 test "a carry runs through many words" {
   shares = List.filled(200, Share { below: 1, size: 0, above: 2 })

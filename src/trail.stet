@@ -64,7 +64,7 @@ inline fn Trail.include(edit self, low: Point, high: Point) {
 }
 
 // A coordinate that's measured from somewhere close by.
-pub type Nearby = i32 where -100_000_000 < it < 100_000_000
+pub type Nearby = i32 where -1 << 29 < it < 1 << 29
 
 // Adds many points at once. They're measured from any origin, and the first of them has to be the
 // trail's last point, which isn't added again.
