@@ -95,15 +95,19 @@ pub fn RunEncoder.finish(take self) -> List<RunBytes> {
   var parts = List<RunBytes>()
   while @levels.pop() is some(level) {
     LevelEncoder { coder, direct_bits, .. } = take level
-    parts.push(RunBytes { coded: coder.finish(), direct: direct_bits.finish() })
+    parts.push(finish_part(coder, direct_bits))
   }
 
-  parts.push(RunBytes {
-    coded: (take @repeat_coder).finish(),
-    direct: (take @repeat_bits).finish(),
-  })
-
+  parts.push(finish_part(take @repeat_coder, take @repeat_bits))
   parts
+}
+
+// The room that's left over goes to the runs that come next.
+fn finish_part(take coder: Encoder, take direct_bits: low_bits.Writer) -> RunBytes {
+  var part = RunBytes { coded: coder.finish(), direct: direct_bits.finish() }
+  part.coded.shrink_to_fit()
+  part.direct.shrink_to_fit()
+  part
 }
 
 simd fn find_positions(sorted: [Key], edit positions: List<Position>, edit repeats: Repeats) {

@@ -71,5 +71,10 @@ test "impossible contents are refused, even with the right checksum" {
   expect decode_header(good + [0]) is none
   expect decode_header(good[24..48] + good[..24] + good[48..]) is none
   expect decode_header(good[..48] + [0, 0, 0, 0]) is none
-  expect decode_level([2, 0]) fails _
+
+  // A run that's longer than its level, one with no direct bytes, and a size that never ends.
+  level: List<u8> = each([2, 0], [1, 0], List.filled(12, 0x80))
+  var bytes = sample()[..68].list(), checksum = bytes.load_le32(64)
+  write_block([level], edit checksum, piece => bytes.extend(piece))
+  expect from_bytes(bytes, 1) fails Damaged {}
 }

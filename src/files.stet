@@ -20,7 +20,7 @@ const byte_order_mark: [u8] = [0xef, 0xbb, 0xbf]
 pub data OutputIsInput {}
 
 // A large file that can be read anywhere, or anything else, which has to be read in order.
-pub type Input = file(io.File) | stream(io.Reader)
+pub type Input = file(io.File, size: Size) | stream(io.Reader)
 
 // Opens standard input if there's no path. Fails if saving to `output` would replace the input.
 pub fn open_input(input: Path?, output: Path?) -> Input {
@@ -29,7 +29,7 @@ pub fn open_input(input: Path?, output: Path?) -> Input {
 
     found = io.stat(from) catch _ { none }
     is_plain = found is some(stat) and stat.kind is :file and is_large(stat.size)
-    return if is_plain { :file(io.open(from)) } else { :stream(io.reader(from)) }
+    return if is_plain { large_file(io.open(from)) } else { :stream(io.reader(from)) }
   }
 
   redirected = io.open_stdin() else return :stream(io.stdin())
@@ -37,31 +37,36 @@ pub fn open_input(input: Path?, output: Path?) -> Input {
     fail OutputIsInput {}
   }
 
-  if is_large(redirected.size()) { :file(redirected) } else { :stream(redirected.into_reader()) }
+  if is_large(redirected.size()) {
+    large_file(redirected)
+  } else {
+    :stream(redirected.into_reader())
+  }
 }
 
 // A small file gains nothing from more cores, and one in /proc or /sys gives a wrong, small size.
 fn is_large(size: Int) -> Bool { size > standard_piece_bytes }
 
-fn Input.into_reader(take self) -> io.Reader {
-  match take self {
-    :file(file) => file.into_reader()
-    :stream(reader) => reader
-  }
+// As with a Reader, what's added to the file after this is left out.
+fn large_file(take file: io.File) -> Input {
+  size = file.size()
+  :file(file, size)
 }
 
 // Parses a scan on all cores.
 pub fn read_scan(take input: Input, piece_bytes: Size = standard_piece_bytes) -> List<Trail> {
   collector = match take input {
-    :file(file) => parse_file(file, piece_bytes)
+    :file(file, size) => parse_file(file, size, piece_bytes)
     :stream(reader) => parse_stream(reader, piece_bytes)
   }
 
   collector.finish()
 }
 
-fn parse_file(file: io.File, piece_bytes: Size) -> Collector {
-  size = file.size()
+fn parse_file(file: io.File, size: Size, piece_bytes: Size) -> Collector {
+  // Filling small pages takes a tenth of a large scan's time.
+  cores.use_huge_pages()
+
   part_bytes = pieces_per_part * piece_bytes
   cores.fold(
     List.filled_by(size.ceil_div(part_bytes), part => part * part_bytes),
@@ -175,21 +180,19 @@ fn print_listing(edit listing: Listing) {
 }
 
 // A compressed scan that's being read from its start.
-pub unique type Compressed { input: io.Reader, reader: container.Reader }
+pub unique type Compressed { source: Source, reader: container.Reader }
 
-pub fn Compressed.open(take source: Input) -> Compressed {
-  var input = source.into_reader()
-  reader = container.Reader.open(size => next_bytes(edit input, size))
-  Compressed { input, reader }
+pub fn Compressed.open(take input: Input) -> Compressed {
+  var source = Source { input }
+  reader = container.Reader.open(size => source.next(size))
+  Compressed { source, reader }
 }
 
 pub fn Compressed.header(self) -> Header { @reader.header }
 
-pub fn Compressed.bytes_read(self) -> Int { @input.position() }
+pub fn Compressed.bytes_read(self) -> Int { @source.position }
 
-pub fn Compressed.next_level(edit self) -> Level {
-  @reader.next_level(size => next_bytes(edit @input, size))
-}
+pub fn Compressed.next_level(edit self) -> Level { @reader.next_level(size => @source.next(size)) }
 
 // Reads this many levels, from the top.
 pub fn Compressed.read_levels(edit self, count: Size) -> Encoded {
@@ -197,11 +200,25 @@ pub fn Compressed.read_levels(edit self, count: Size) -> Encoded {
   Encoded { version: @reader.version, header: @header(), levels }
 }
 
-pub fn Compressed.expect_end(edit self) {
-  container.expect_end(size => next_bytes(edit @input, size))
+pub fn Compressed.expect_end(edit self) { container.expect_end(size => @source.next(size)) }
+
+type Source { input: Input, position: Size = 0 }
+
+// A damaged file can give any size, so memory is only taken for bytes that are there.
+fn Source.next(edit self, size: Size) -> List<u8> {
+  var bytes = List<u8>()
+  match edit @input {
+    :file(file, file_size) => {
+      bytes = List.filled(min(size, file_size - @position), 0)
+      read_exactly(file, @position, edit bytes)
+    }
+    :stream(reader) => bytes = next_bytes(edit reader, size)
+  }
+
+  @position += bytes.size
+  bytes
 }
 
-// A damaged file can give any size, so memory is only taken as the bytes arrive.
 fn next_bytes(edit input: io.Reader, size: Size) -> List<u8> {
   var bytes = List<u8>()
   while bytes.size < size and input.fill(1) > 0 {

@@ -6,7 +6,12 @@ with Fs, Disk, FileInfo, FileControl = FakeDisk.new()
 // Tries both ways of reading.
 fn points_in(text: [u8], piece_bytes: Size = standard_piece_bytes) -> List<Point> {
   io.save("scan", text)
-  input: Input = if each(true, false) { :file(io.open("scan")) } else { :stream(io.reader("scan")) }
+  input: Input = if each(true, false) {
+    large_file(io.open("scan"))
+  } else {
+    :stream(io.reader("scan"))
+  }
+
   read_scan(input, piece_bytes).flat_map(trail => trail.points())
 }
 
