@@ -9,11 +9,11 @@ import ./trail { Trail }
 import ./tree { Encoded, Header, Level }
 import ./xyz { Collector, Piece }
 
-// Text is parsed in pieces of about this many bytes, so that all of it is never in memory.
-const standard_piece_bytes = 1 << 19
+// Text is read about this many bytes at a time, so that it's parsed while it's still in the cache.
+const standard_read_bytes = 1 << 18
 
-// One core reads this many pieces of a file in a row, into the same buffer.
-const pieces_per_part = 8
+// One core makes this many reads of a file in a row, for one trail.
+const reads_per_part = 32
 
 const byte_order_mark: [u8] = [0xef, 0xbb, 0xbf]
 
@@ -45,7 +45,7 @@ pub fn open_input(input: Path?, output: Path?) -> Input {
 }
 
 // A small file gains nothing from more cores, and one in /proc or /sys gives a wrong, small size.
-fn is_large(size: Int) -> Bool { size > standard_piece_bytes }
+fn is_large(size: Int) -> Bool { size > standard_read_bytes }
 
 // As with a Reader, what's added to the file after this is left out.
 fn large_file(take file: io.File) -> Input {
@@ -54,45 +54,44 @@ fn large_file(take file: io.File) -> Input {
 }
 
 // Parses a scan on all cores.
-pub fn read_scan(take input: Input, piece_bytes: Size = standard_piece_bytes) -> List<Trail> {
+pub fn read_scan(take input: Input, read_bytes: Size = standard_read_bytes) -> List<Trail> {
   collector = match take input {
-    :file(file, size) => parse_file(file, size, piece_bytes)
-    :stream(reader) => parse_stream(reader, piece_bytes)
+    :file(file, size) => parse_file(file, size, read_bytes)
+    :stream(reader) => parse_stream(reader, read_bytes)
   }
 
   collector.finish()
 }
 
-fn parse_file(file: io.File, size: Size, piece_bytes: Size) -> Collector {
+fn parse_file(file: io.File, size: Size, read_bytes: Size) -> Collector {
   // Filling small pages takes a tenth of a large scan's time.
   cores.use_huge_pages()
 
-  part_bytes = pieces_per_part * piece_bytes
+  part_bytes = reads_per_part * read_bytes
   cores.fold(
     List.filled_by(size.ceil_div(part_bytes), part => part * part_bytes),
     :in_order,
     Collector.new(),
-    start => parse_part(file, size, start, min(start + part_bytes, size), piece_bytes),
-    (edit collector, take pieces) => {
-      for piece in take pieces { collector.add(piece) }
-    },
+    start => parse_part(file, size, start, min(start + part_bytes, size), read_bytes),
+    (edit collector, take piece) => collector.add(piece),
   )
 }
 
 // Parses the lines that begin from `start` up to `end`, in the file's first `size` bytes.
-fn parse_part(file: io.File, size: Size, start: Size, end: Size, piece_bytes: Size) -> List<Piece> {
-  var pieces = List<Piece>(), buffer = List<u8>()
-  var at = if start == 0 { 0 } else { find_line(file, start, end) }
-  while at < end {
-    next = find_line(file, min(at + piece_bytes, end), size)
+fn parse_part(file: io.File, size: Size, start: Size, end: Size, read_bytes: Size) -> Piece {
+  first = if start == 0 { 0 } else { find_line(file, start, end) }
+  var piece = xyz.parse([]), buffer = List<u8>(), at = first
+  while at < end and not piece.has_bad_line {
+    next = find_line(file, min(at + read_bytes, end), size)
     buffer.grow_to(next - at, 0)
     edit text = buffer[..next - at]
     read_exactly(file, at, edit text)
-    pieces.push(xyz.parse(if at == 0 { without_mark(text) } else { text }))
+    if at == first { piece = Piece.new(text, end - first) }
+    piece.add(if at == 0 { without_mark(text) } else { text })
     at = next
   }
 
-  pieces
+  piece
 }
 
 // Returns where the first line begins at `from` or after, or `limit` if none begins before that.
@@ -115,13 +114,13 @@ fn read_exactly(file: io.File, at: Int, edit into: [u8]) {
 // Programs on Windows often begin a text file with a mark.
 fn without_mark(text: [u8]) -> [u8] { text.strip_prefix(byte_order_mark) else text }
 
-fn parse_stream(take input: io.Reader, piece_bytes: Size) -> Collector {
+fn parse_stream(take input: io.Reader, read_bytes: Size) -> Collector {
   _ = input.fill(byte_order_mark.size)
   input.skip(input.buffered().size - without_mark(input.buffered()).size)
 
   (collector, _) = cores.fold_stream(
     input,
-    (edit reader) => next_lines(edit reader, piece_bytes),
+    (edit reader) => next_lines(edit reader, read_bytes),
     :in_order,
     Collector.new(),
     (take text) => xyz.parse(text),
@@ -132,8 +131,8 @@ fn parse_stream(take input: io.Reader, piece_bytes: Size) -> Collector {
 }
 
 // Returns whole lines, or all that's left at the end.
-fn next_lines(edit input: io.Reader, piece_bytes: Size) -> List<u8>? {
-  var wanted = piece_bytes
+fn next_lines(edit input: io.Reader, read_bytes: Size) -> List<u8>? {
+  var wanted = read_bytes
   while input.fill(wanted) >= wanted {
     if input.buffered().find_last('\n') is some(newline) {
       return next_bytes(edit input, newline + 1)

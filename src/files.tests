@@ -4,7 +4,7 @@ import ./space { Point }
 with Fs, Disk, FileInfo, FileControl = FakeDisk.new()
 
 // Tries both ways of reading.
-fn points_in(text: [u8], piece_bytes: Size = standard_piece_bytes) -> List<Point> {
+fn points_in(text: [u8], read_bytes: Size = standard_read_bytes) -> List<Point> {
   io.save("scan", text)
   input: Input = if each(true, false) {
     large_file(io.open("scan"))
@@ -12,7 +12,7 @@ fn points_in(text: [u8], piece_bytes: Size = standard_piece_bytes) -> List<Point
     :stream(io.reader("scan"))
   }
 
-  read_scan(input, piece_bytes).flat_map(trail => trail.points())
+  read_scan(input, read_bytes).flat_map(trail => trail.points())
 }
 
 test "a scan reads the same in pieces of any size" {
@@ -22,8 +22,8 @@ test "a scan reads the same in pieces of any size" {
   expect points_in(text, each(1, 70_000, 1 << 23)) == points + [Point { x: 1, y: 2, z: 3 }]
 }
 
-test "what's written reads back, wherever it's cut" (points: List<Point>, piece_bytes: u8) {
-  expect points_in(xyz.format(points, "\n"), Int(piece_bytes) + 1) == points
+test "what's written reads back, wherever it's cut" (points: List<Point>, read_bytes: u8) {
+  expect points_in(xyz.format(points, "\n"), Int(read_bytes) + 1) == points
 }
 
 test "a bad line has the same number, wherever the text is cut" {
@@ -33,7 +33,7 @@ test "a bad line has the same number, wherever the text is cut" {
 }
 
 test "a byte-order mark is skipped, but only at the start" {
-  piece_bytes = each(1, 2, 100)
-  expect points_in("\u{feff}1 2 3\r\n", piece_bytes) == [Point { x: 1, y: 2, z: 3 }]
-  expect points_in("\n\u{feff}1 2 3\r\n", piece_bytes) fails xyz.BadLine { number: 2 }
+  read_bytes = each(1, 2, 100)
+  expect points_in("\u{feff}1 2 3\r\n", read_bytes) == [Point { x: 1, y: 2, z: 3 }]
+  expect points_in("\n\u{feff}1 2 3\r\n", read_bytes) fails xyz.BadLine { number: 2 }
 }

@@ -36,38 +36,46 @@ pub fn Collector.add(edit self, take piece: Piece) fails BadLine {
 
 pub fn Collector.finish(take self) -> List<Trail> { take @trails }
 
-// The text has to stop at the end of a line, or at the end of the scan.
-pub fn parse(text: [u8]) -> Piece {
-  var trail = Trail.new(estimate_lines(text)), good_lines = 0, at: Size = 0, next_try = 0
-  while at < text.size {
-    start = at
-    good_lines += 1
-    skip_blanks(text, edit at)
-    if is_line_end(text, at) {
-      at += 1
-      continue
-    }
-
-    point = parse_point(text, edit at)
-      else return Piece { trail, good_lines: good_lines - 1, has_bad_line: true }
-    trail.add(point)
-    at += 1
-
-    if good_lines >= next_try and at < text.size {
-      alike = Layout.of(text[start..at])?.parse_following(text, at, edit trail) else 0
-      at += alike * (at - start)
-      good_lines += alike
-      if alike < lines_worth_a_try { next_try = good_lines + lines_between_tries }
-    }
-  }
-
-  Piece { trail, good_lines, has_bad_line: false }
+// Makes room for `size` bytes of text that begins like `start`, with a little to spare.
+pub fn Piece.new(start: [u8], size: Size) -> Piece {
+  sample = start.first_items(1 << 14)
+  lines = (sample.count(byte => byte == '\n') + 2) * size.ceil_div(max(sample.size, 1))
+  Piece { trail: Trail.new(lines), good_lines: 0, has_bad_line: false }
 }
 
-// Goes by the start of the text, with a little to spare.
-fn estimate_lines(text: [u8]) -> Size {
-  sample = text.first_items(4096)
-  (sample.count(byte => byte == '\n') + 2) * (text.size / max(sample.size, 1) + 1)
+pub fn parse(text: [u8]) -> Piece {
+  var piece = Piece.new(text, text.size)
+  piece.add(text)
+  piece
+}
+
+// The text has to stop at the end of a line, or at the end of the scan.
+pub fn Piece.add(edit self, text: [u8]) {
+  require not @has_bad_line
+
+  var at: Size = 0, next_try = 0
+  while at < text.size {
+    start = at
+    skip_blanks(text, edit at)
+    is_blank = is_line_end(text, at)
+    if not is_blank {
+      point = parse_point(text, edit at) else {
+        @has_bad_line = true
+        return
+      }
+
+      @trail.add(point)
+    }
+
+    at += 1
+    @good_lines += 1
+    if not is_blank and @good_lines >= next_try and at < text.size {
+      alike = Layout.of(text[start..at])?.parse_following(text, at, edit @trail) else 0
+      at += alike * (at - start)
+      @good_lines += alike
+      if alike < lines_worth_a_try { next_try = @good_lines + lines_between_tries }
+    }
+  }
 }
 
 // Reads up to the end of the line.
