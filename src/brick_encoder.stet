@@ -148,7 +148,33 @@ fn RunEncoder.count_scattered_levels(self) -> BrickDepth {
   }) else @levels.size
 }
 
+// In a brick with so few positions, they'll all have left the tree after a level or two.
+const few_positions = 32
+
+// Codes the levels that aren't scattered.
 fn RunEncoder.add_predicted_levels(edit self, lowest: BrickDepth) {
+  // It's quickest to make each level from the one below, unless few levels will be needed.
+  is_made_ahead = @in_tree.size > few_positions
+  if is_made_ahead { @make_levels(lowest) }
+
+  for shift in reverse lowest..@levels.size {
+    if not is_made_ahead { @cubes[shift].group(@in_tree, 3 * shift + 1) }
+    start = @finished.size
+    @add_predicted_level(shift)
+
+    leaving = @finished[start..]
+    if leaving.size == @in_tree.size { return @in_tree.clear() }
+    cubes.remove(edit @in_tree, indexes_of(@in_tree, leaving, 0))
+    if is_made_ahead {
+      for below in lowest..shift {
+        edit later = @cubes[below]
+        later.remove(indexes_of(later.keys, leaving, 3 * (below + 1) + 1))
+      }
+    }
+  }
+}
+
+fn RunEncoder.make_levels(edit self, lowest: BrickDepth) {
   for shift in lowest..@levels.size {
     if shift == lowest {
       @cubes[shift].group(@in_tree, 3 * shift + 1)
@@ -156,30 +182,22 @@ fn RunEncoder.add_predicted_levels(edit self, lowest: BrickDepth) {
       @cubes.edit_two(shift, shift - 1, (edit level, edit below) => level.group(below.keys, 0))
     }
   }
+}
 
-  for shift in reverse lowest..@levels.size {
-    if @in_tree.is_empty() { return }
-    edit level = @levels[shift]
-    start = @finished.size
-    match edit @clues {
-      :clean(grid) => level.predict(@cubes[shift], @in_tree, edit grid, edit @finished)
-      :noisy(finder) => {
-        _ = level.model.is_scattered.code(edit level.coder, false)
-        finder.find(@cubes[shift].keys)
-        level.mark_leaving(edit @cubes[shift], finder.found, @in_tree, edit @finished)
-        level.tally_by_faces(@cubes[shift].occupancies, finder.found)
-      }
-    }
-
-    leaving = @finished[start..]
-    level.write_directly(leaving)
-
-    cubes.remove(edit @in_tree, indexes_of(@in_tree, leaving, 0))
-    for below in lowest..shift {
-      edit later = @cubes[below]
-      later.remove(indexes_of(later.keys, leaving, 3 * (below + 1) + 1))
+fn RunEncoder.add_predicted_level(edit self, shift: BrickShift) {
+  edit level = @levels[shift]
+  start = @finished.size
+  match edit @clues {
+    :clean(grid) => level.predict(@cubes[shift], @in_tree, edit grid, edit @finished)
+    :noisy(finder) => {
+      _ = level.model.is_scattered.code(edit level.coder, false)
+      finder.find(@cubes[shift].keys)
+      level.mark_leaving(edit @cubes[shift], finder.found, @in_tree, edit @finished)
+      level.tally_by_faces(@cubes[shift].occupancies, finder.found)
     }
   }
+
+  level.write_directly(@finished[start..])
 }
 
 // Codes the cubes, and adds the position of each one that leaves the tree to `finished`.

@@ -124,6 +124,7 @@ inline fn moved(from: Offset, by: Triple, bias: u64) -> Offset {
 // Lists the bricks that hold points, in Morton order.
 pub fn Bricks.list(self) -> List<Brick> {
   var bricks = List<Brick>()
+  bricks.reserve_exact(@piles.size)
   for i, pile in @piles {
     if i == 0 or pile.corner != @piles[i - 1].corner {
       bricks.push(Brick { start: u32(i), end: u32(i), point_count: 0 })

@@ -140,8 +140,11 @@ fn typical_brick(all: [Brick]) -> Brick? {
   }
 
   // Bricks that are within a factor of two count as equal, and the middle one of them is taken.
-  alike = all.filter(brick => brick.point_count.bit_width() == width)
-  try alike.get(alike.size / 2)
+  var alike_left = all.count(brick => brick.point_count.bit_width() == width) / 2
+  all.first_where(brick => {
+    alike_left -= Int(brick.point_count.bit_width() == width)
+    alike_left < 0
+  })
 }
 
 // Returns none if it's meant to be noisy, but has no scattered level.
