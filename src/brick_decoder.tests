@@ -1,5 +1,6 @@
 import random
 import ./brick_encoder { RunEncoder }
+import ./samples
 import ./space { Point }
 
 // Bricks of a scan that has these extents.
@@ -61,6 +62,35 @@ test "the levels so far give precisely the cubes that hold points" (seed: Int, i
     size = u32(8).pow(depth - level_count)
     expect decode(sample.bounds(), levels[..level_count])
       == sample.bricks.map(brick => Set.of(brick.map(key => key - key % size)).keys().sorted())
+  }
+}
+
+// How many cubes apart two positions are along the farthest axis, where a side is 2^halvings_left.
+fn distance(a: Key, b: Key, halvings_left: Int) -> Int {
+  (p, q) = (samples.cell_of(a >> (3 * halvings_left)), samples.cell_of(b >> (3 * halvings_left)))
+  max((p.0 - q.0).abs(), max((p.1 - q.1).abs(), (p.2 - q.2).abs()))
+}
+
+test "an isolated position leaves the tree, and one that shares its cube doesn't" (
+  seed: Int,
+  is_noisy: Bool,
+) {
+  sample = any_sample(seed)
+  (levels, depth) = (sample.encode(is_noisy), sample.bounds().depth())
+  positions = Set.of(sample.bricks[0]).keys()
+  for level_count in 1..=depth {
+    var decoder = RunDecoder.new(sample.bounds(), levels[..level_count], 0), brick = Brick {}
+    decoder.next(edit brick, 1000)
+
+    // A preview leaves them here.
+    written_directly = decoder.in_tree
+    expect written_directly.all(key => positions.has(key))
+    for key in positions {
+      others = positions.filter(other => other != key)
+      nearest = others.map(other => distance(key, other, depth - level_count + 1)).min() else 2
+      if nearest == 0 { expect not written_directly.has(key) }
+      if nearest > 1 { expect written_directly.has(key) }
+    }
   }
 }
 

@@ -1,4 +1,5 @@
 import system { FakeDisk }
+import ./samples
 import ./space { Point }
 
 with Fs, Disk, FileInfo, FileControl = FakeDisk.new()
@@ -12,7 +13,7 @@ fn points_in(text: [u8], read_bytes: Size = standard_read_bytes) -> List<Point> 
     :stream(io.reader("scan"))
   }
 
-  read_scan(input, read_bytes).flat_map(trail => trail.points())
+  read_scan(input, read_bytes).flat_map(trail => samples.points_on(trail))
 }
 
 test "a scan reads the same in pieces of any size" {

@@ -1,3 +1,4 @@
+import crc
 import random
 
 fn encode(bytes: [u8]) -> List<u8> {
@@ -28,4 +29,11 @@ test "the size is close to the entropy" {
   // That's 3 bits each, or 7,500 bytes in all. Learning that the others never come may add 2%.
   var rng = random.new(1)
   expect 7500 < encode(List.filled_by(20_000, _ => u8(1) << rng.below(8))).size < 7650
+}
+
+// Only a large scan gets as far as halving the counts.
+test "the format hasn't changed" {
+  var rng = random.new(1)
+  coded = encode(List.filled_by(70_000, i => u8(rng.below(1 + i / 300))))
+  expect crc.crc32(0, coded) == 0x31363d86
 }

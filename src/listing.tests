@@ -1,7 +1,6 @@
 import random
 import ./compressor { Choices }
 import ./samples { Shapes }
-import ./trail { Trail }
 import ./tree { Header }
 import ./version_1
 
@@ -9,7 +8,7 @@ import ./version_1
 type RunCount = Int where 1 <= it <= 4
 
 fn compress(points: [Point], is_noisy: Bool, run_count: RunCount = 3) -> Encoded {
-  trails = points.chunks(50).map(piece => Trail.of(piece))
+  trails = points.chunks(50).map(piece => samples.trail_of(piece))
   compressor.compress(trails, Choices { run_count, is_noisy })
 }
 
@@ -105,7 +104,7 @@ test "the extreme scans come back, and have the right previews" {
 test "a position that's repeated fills pages of a limited size" {
   points =
     [Point { x: 0, y: 0, z: 0 }] + List.filled(lines_per_round + 5, Point { x: 1, y: 0, z: 0 })
-  scan = compressor.compress([Trail.of(points)])
+  scan = compressor.compress([samples.trail_of(points)])
   var listing = Listing.of_points(scan), sizes = List<Int>()
   listing.write(page => sizes.push(page.size))
   expect sizes.filter(size => size > 0) == [6 * lines_per_round, 6 * 6]
@@ -113,8 +112,8 @@ test "a position that's repeated fills pages of a limited size" {
 
 test "the order of the points doesn't change the file" (seed: Int) {
   points = patch(seed)
-  expect compressor.compress([Trail.of(points)])
-    == compressor.compress(points.reversed().chunks(7).map(piece => Trail.of(piece)))
+  expect compressor.compress([samples.trail_of(points)])
+    == compressor.compress(points.reversed().chunks(7).map(piece => samples.trail_of(piece)))
 }
 
 test "a header that disagrees with the bricks is refused" {

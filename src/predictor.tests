@@ -1,3 +1,4 @@
+import crc
 import random
 import ./range_coder { Decoder, Encoder }
 
@@ -54,4 +55,11 @@ test "any scores give every value a share, and a total that fits" (scores: Row) 
   }
 
   expect ends[15] < 1 << 27
+}
+
+// Only a large scan gets near the final rate.
+test "the format hasn't changed" {
+  var rng = random.new(1)
+  cubes = List.filled_by(150_000, i => after(u8(i % 7), u8(1 + rng.below(1 << (i % 7)))))
+  expect crc.crc32(0, encode(cubes)) == 0xcdab7344
 }

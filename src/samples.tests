@@ -3,6 +3,7 @@ import random
 import ./keys { Key }
 import ./morton
 import ./space { Bounds, Offset, Point }
+import ./trail { Trail }
 
 // Generated points are nearly always far apart, so these shapes make cubes that touch.
 pub type Shape =
@@ -34,6 +35,33 @@ pub fn points_of(shapes: [Shape]) -> List<Point> {
 }
 
 pub fn sorted(points: [Point]) -> List<Point> { points.sorted_by(p => (p.x, p.y, p.z)) }
+
+pub fn trail_of(points: [Point]) -> Trail {
+  var made = Trail.new()
+  for point in points { made.add(point) }
+  made
+}
+
+// Follows the trail a step at a time.
+pub fn points_on(take followed: Trail) -> List<Point> {
+  (steps, jumps) = followed.into_parts()
+  var point = Point { x: 0, y: 0, z: 0 }, jumps_made = 0
+  steps.map(step => {
+    if step == trail.jump {
+      point = jumps[jumps_made]
+      jumps_made += 1
+    } else {
+      (x, y, z) = trail.parts_of(step)
+      point = Point {
+        x: point.x +% (Int(x) - trail.step_bias),
+        y: point.y +% (Int(y) - trail.step_bias),
+        z: point.z +% (Int(z) - trail.step_bias),
+      }
+    }
+
+    point
+  })
+}
 
 // In Morton order.
 pub fn sorted_offsets(points: [Point]) -> List<Offset> {

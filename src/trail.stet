@@ -34,12 +34,6 @@ pub fn Trail.new(expected_size: Size = 0) -> Trail {
   trail
 }
 
-pub fn Trail.of(points: [Point]) -> Trail {
-  var trail = Trail.new(points.size)
-  for point in points { trail.add(point) }
-  trail
-}
-
 pub fn Trail.size(self) -> Size { @steps.size }
 
 pub inline fn Trail.add(edit self, point: Point) {
@@ -101,25 +95,6 @@ inline fn range_of(numbers: [Nearby]) -> (i32, i32) {
 
 fn moved(from: Point, x: Int, y: Int, z: Int) -> Point {
   Point { x: from.x + x, y: from.y + y, z: from.z + z }
-}
-
-pub fn Trail.points(self) -> List<Point> {
-  var point = @last, jumps_made = 0
-  @steps.map(step => {
-    if step == jump {
-      point = @jumps[jumps_made]
-      jumps_made += 1
-    } else {
-      (x, y, z) = parts_of(step)
-      point = Point {
-        x: point.x +% (Int(x) - step_bias),
-        y: point.y +% (Int(y) - step_bias),
-        z: point.z +% (Int(z) - step_bias),
-      }
-    }
-
-    point
-  })
 }
 
 // Returns the steps, and where each jump lands. The first step is a jump.

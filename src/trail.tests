@@ -2,8 +2,8 @@ import ./samples { Shapes }
 
 test "a trail gives back its points, and their bounds" (shapes: Shapes) {
   points = samples.points_of(shapes)
-  expect Trail.of(points).points() == points
-  expect bounds_of([Trail.new(), Trail.of(points)]) == Bounds.around(points)
+  expect samples.points_on(samples.trail_of(points)) == points
+  expect bounds_of([Trail.new(), samples.trail_of(points)]) == Bounds.around(points)
 }
 
 test "steps are kept up to their limit, even from one end of the range to the other" {
@@ -14,8 +14,8 @@ test "steps are kept up to their limit, even from one end of the range to the ot
     Point { ..first, y: start +% length },
     Point { ..first, z: start +% length },
   )
-  trail = Trail.of([first, second])
-  expect trail.points() == [first, second]
+  trail = samples.trail_of([first, second])
+  expect samples.points_on(trail) == [first, second]
   expect trail.jumps.size == if -512 <= length <= 511 { 1 } else { 2 }
 }
 
@@ -26,7 +26,7 @@ test "adding many points is like adding each" (moves: List<(i16, i8, i8)>, far: 
   origin = Point { x: 1 << 40, y: -7, z: 0 }
   points = List.filled_by(xs.size, i => moved(origin, xs[i], ys[i], zs[i]))
 
-  var trail = Trail.of(points[..1])
+  var trail = samples.trail_of(points[..1])
   trail.add_nearby(xs, ys, zs)
-  expect trail == Trail.of(points)
+  expect trail == samples.trail_of(points)
 }

@@ -40,7 +40,7 @@ pub fn Collector.finish(take self) -> List<Trail> { take @trails }
 pub fn Piece.new(start: [u8], size: Size) -> Piece {
   sample = start.first_items(1 << 14)
   lines = (sample.count(byte => byte == '\n') + 2) * size.ceil_div(max(sample.size, 1))
-  Piece { trail: Trail.new(lines), good_lines: 0, has_bad_line: false }
+  Piece { trail: Trail.new(min(lines, size / "0 0 0\n".size)), good_lines: 0, has_bad_line: false }
 }
 
 pub fn parse(text: [u8]) -> Piece {

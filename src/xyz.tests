@@ -1,10 +1,11 @@
 import random
+import ./samples
 
 // Parses each of the texts as a piece.
 fn parse_pieces(texts: [[u8]]) -> List<Point> {
   var collector = Collector.new()
   for text in texts { collector.add(parse(text)) }
-  collector.finish().flat_map(trail => trail.points())
+  collector.finish().flat_map(trail => samples.points_on(trail))
 }
 
 fn points_in(text: [u8]) -> List<Point> { parse_pieces([text]) }
@@ -31,7 +32,7 @@ fn check_against_plain(text: [u8]) {
   bad_line = if piece.has_bad_line { some(piece.good_lines + 1) } else { none }
   (points, expected_bad_line) = plain_parse(text)
   expect bad_line == expected_bad_line
-  expect piece.trail == Trail.of(points)
+  expect piece.trail == samples.trail_of(points)
 }
 
 // Lines as a scanner writes them, in which each number wanders from where it starts.

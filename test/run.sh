@@ -49,7 +49,20 @@ expect_exit 0 "$PROGRAM" compress archived.xyz -o again.fso
 expect_exit 0 "$PROGRAM" decompress again.fso
 test "$(LC_ALL=C sort out | cksum)" = '690192823 33894'
 
+# So do two in version 2, and this processor's vector code writes the same bytes again.
+check_archived() {
+  archived="$(dirname "$0")/$1"
+  expect_exit 0 "$PROGRAM" decompress "$archived" -o archived.xyz
+  test "$(LC_ALL=C sort archived.xyz | cksum)" = "$2"
+  expect_exit 0 "$PROGRAM" compress archived.xyz -o again.fso
+  cmp "$archived" again.fso
+}
+
+check_archived version-2-clean.fso '372204244 171213'
+check_archived version-2-noisy.fso '2344857125 103593'
+
 # Each kind of output gets the same text, and lost output is reported.
+expect_exit 0 "$PROGRAM" decompress again.fso
 "$PROGRAM" decompress again.fso -o plain.xyz
 cmp out plain.xyz
 ln -s target.xyz output-link.xyz
