@@ -2,7 +2,6 @@
 // byte costs just a few lookups.
 //
 // Any change to the shares changes the file format.
-import hint
 import ./range_coder { Decoder, Encoder }
 
 const total = range_coder.many_total
@@ -32,18 +31,13 @@ pub inline fn Histogram.encode(edit self, edit coder: Encoder, bytes: [u8]) {
 
 // Returns the start and size of the byte's share, and counts it.
 pub inline fn Histogram.next_share(edit self, byte: u8) -> (u16, u16) {
-  if @left == 0 {
-    hint.cold_path()
-    @update_shares()
-  }
-
+  if @left == 0 { @update_shares() }
   @count(byte)
   (@starts[byte], @starts[Int(byte) + 1] - @starts[byte])
 }
 
 pub inline fn Histogram.decode(edit self, edit coder: Decoder) -> u8 {
   if @left == 0 {
-    hint.cold_path()
     @update_shares()
     @make_guesses()
   }
@@ -64,8 +58,6 @@ inline fn Histogram.count(edit self, byte: u8) {
 }
 
 fn Histogram.update_shares(edit self) {
-  hint.no_inline()
-
   // Each byte counts as seen a quarter of a time more than it was, and has a share of at least 1.
   weight_total = 4 * @counts.sum(count => Int(count)) + 256
   scale = ((total - 257) << 32) / weight_total
@@ -86,8 +78,6 @@ fn Histogram.update_shares(edit self) {
 
 // Finds the byte whose share holds the lowest number of each step.
 fn Histogram.make_guesses(edit self) {
-  hint.no_inline()
-
   // A store may run into the next byte's steps, which are then stored again.
   for byte in 0..256 {
     var step = Int(@starts[byte]).ceil_div(guess_step)

@@ -2,7 +2,6 @@
 //
 // Each value of a symbol owns a share of some total, from `start` up to `start + size`. The coder
 // narrows a 64-bit range to that share, and writes out 32 bits whenever the range gets small.
-import hint
 import masks
 import ./arithmetic { Chance, Coder }
 
@@ -73,11 +72,7 @@ pub inline fn Encoder.put_many(edit self, count: Size, share: fn(Int) -> (u16, u
 }
 
 inline fn raised(low: u64, amount: u64, edit output: [u8]) -> u64 {
-  if low +% amount < amount {
-    hint.cold_path()
-    add_one(edit output)
-  }
-
+  if low +% amount < amount { add_one(edit output) }
   low +% amount
 }
 
