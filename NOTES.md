@@ -1,6 +1,13 @@
 # Notes
 
 ## Open questions about the spec
+- **How much may a "compact" file grow for the sake of speed?** Taken as a little. Version 2 of the
+  format is 5% larger than version 1 on a season's trackway, and up to 9% on other noisy scans. On
+  a scan with no noise it's 19% larger, at a third of a bit a point. A build from before version 2
+  can't read it.
+- **Is a point "isolated" if it has its cube to itself, but other cubes touch that one?** Taken as
+  yes in a noisy scan, once the cubes are smaller than the gaps between points. Neighbors tell next
+  to nothing there, so such a point is written directly.
 - **Does "exactly the same points" include their order?** Taken as no. A scan is a collection of
   positions, each with a count, so decoding may list the points in another order.
 - **What does a scan look like on disk?** Taken as text, with three integers on each line. A line
@@ -24,5 +31,8 @@
 - The bounding cube starts at the lowest x, y and z, and its side is the smallest power of two that
   holds every point.
 - A preview that's deeper than the tree shows cubes of side 1. Its cubes aren't sorted.
-- The same points make the same file, whatever their order and the number of cores.
+- The same points make the same file, whatever their order and the number of cores. The same file
+  lists its points in the same order.
+- Every checksum that a command needs is checked before it prints anything. A forged file that passes
+  them may be refused only after some lines have been printed, but it never leaves a file behind.
 - `-o` replaces a file that's already there, unless that's the input.

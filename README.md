@@ -5,6 +5,11 @@ and arithmetic-codes which parts hold points, using the neighbors that are alrea
 Isolated points skip the tree and are written directly. Levels are stored from coarse to fine, so the
 start of a file is enough for a preview.
 
+The lowest ten levels hold nearly all of the work. They're coded in *bricks*, which are the cubes of
+side 1024, so that a brick's sorted arrays stay in the cache. A trial on one brick decides whether the
+scan is *clean*, and worth predicting from all 26 neighbors, or *noisy*, and coded more quickly from
+the six that share a face.
+
 ## Using it
 
 A scan is text, with the integers `x y z` on each line. This builds the command, makes up a footprint
@@ -28,46 +33,74 @@ and compresses it:
 
 ## Size and speed
 
-These are made-up scans from test/footprint.awk, timed on four cores. No real scan has been tried.
+These are made-up scans, timed on four cores, with output to a file. No real scan has been tried.
+`slow/trackway.sh out/octscan` times and checks a season's scan of a trackway, which has 20 million
+noisy points. That's 640 MB as text, and 29.5 MB here.
 
-| Scan | Points | Bits a point | Compress | Decompress | Memory |
-|-|-:|-:|-:|-:|-:|
-| `spacing=1 noise=0` | 4 million | 0.27 | 0.6 s | 0.5 s | 0.3 GB |
-| `spacing=20 noise=8` | 4 million | 14.1 | 1.0 s | 1.0 s | 0.4 GB |
-| `spacing=4 noise=1.5` | 10 million | 5.5 | 2.8 s | 2.7 s | 1.0 GB |
-| `spacing=4 noise=1.5` | 41 million | 5.5 | 11 s | 11 s | 3.9 GB |
+| Trackway | Time | Memory |
+|-|-:|-:|
+| `compress` | 0.3 s | 150 MB |
+| `decompress` | 0.46 s | 74 MB |
+| `preview`, cubes of side 256 | 0.01 s | 13 MB |
+| `preview`, cubes of side 8 | 0.38 s | 50 MB |
 
-The third is 216 MB as text, 21.7 MB after `xz`, and 7.1 MB here.
+Just writing 640 MB to that disk takes 0.35 to 0.4 s. The scans below are from test/footprint.awk. In
+the last, most bricks have only one point, which makes it slow for its size.
+
+| Scan | Points | Bits a point | In version 1 | Compress | Decompress | Memory |
+|-|-:|-:|-:|-:|-:|-:|
+| `spacing=1 noise=0` | 4 million | 0.32 | 0.27 | 0.1 s | 0.15 s | 90 MB |
+| `spacing=20 noise=8` | 4 million | 15.3 | 14.1 | 0.1 s | 0.15 s | 50 MB |
+| `spacing=4 noise=1.5` | 10 million | 5.5 | 5.5 | 0.7 s | 1.0 s | 80 MB |
+| `spacing=4 noise=1.5` | 41 million | 5.4 | 5.5 | 2.7 s | 4.3 s | 240 MB |
+| `spacing=1000 noise=400` | 4 million | 31.7 | 30.9 | 1.2 s | 1.0 s | 440 MB |
+
+The third is 216 MB as text, 21.7 MB after `xz`, and 6.9 MB here.
+
+The program writes version 2 of its format, and reads versions 1 and 2. Version 1 is no quicker to
+decode than it was, so decompress an old file and compress it again if you'll use it often.
 
 ## What's proved, and what's tested
 
 **Proved**
-- A point is written directly only if all the points that the encoder found in its cube are at one
-  position. Sorting the points into their cubes is only tested.
-- The bounding cube holds every point, and a cube of half its side wouldn't hold the box around them.
-  Measuring a point from its corner loses nothing, anywhere in the range of 64 bits.
+- Above the bricks, a point is written directly only if all the positions that the encoder was given
+  for its cube are the same. Choosing those positions is only tested, and so is the same rule inside
+  a brick, which is where most points are written.
+- The bounding cube holds the lowest and highest corners that were found in each part of the scan,
+  and a cube of half its side wouldn't hold the box around them. Finding those corners is only tested.
+- Measuring a point from the cube's corner loses nothing, anywhere in the range of 64 bits, and
+  neither does turning a position in a brick into its key. The steps between those are only tested.
 - No file can make the code that reads the header and the blocks overflow or index out of range.
 
 **Only tested**
 - Decoding returns exactly the same points, with duplicates counted.
 - A preview at each depth has precisely the cubes that hold points, and needs just the bytes that
   `info` says. It's compared with cubes that are worked out by plain division.
-- A position leaves the tree exactly when no other is in its cube or in one that touches it.
+- Both are also compared with version 1, whose writer is kept in the tests. The fast ways of parsing
+  and printing lines are compared with plain ones.
+- A position leaves the tree as soon as no other is in its cube or in one that touches it. Inside a
+  brick it may leave sooner, but never while it shares its cube.
 - `decompress` refuses a file that's cut short or has a flipped bit, and `preview` does so for the
   part that it reads. Forged levels don't crash the decoder, whose indexes and sums are checked at run
   time. The checksums are CRC-32s, so they stop accidents and not forgers.
 - The output never replaces the input, and is the old file or the whole new one after a kill, a power
   loss or a disk failure.
-- A file in version 1 of the format still decodes.
+- Files in versions 1 and 2 of the format still decode.
 
 ## Where things are
 
 | In src/ | Job |
 |-|-|
-| main, files, xyz | The commands, their files, and scans as text |
-| container, tree | The file's layout, and what a level holds |
-| encoder, decoder | The walk through the levels |
-| space, morton | The bounding cube, and the sorted order |
-| grid, neighbors | Which cubes touch |
-| model, network, arithmetic | Predicting each bit, and coding it |
+| main, files | The commands, and their files |
+| xyz, layout, stencil | Scans as text, and the fast ways to parse and print it |
+| compressor, listing | From points to levels, and from levels to lines |
+| container, tree, brick_format | The file's layout, and what a level holds |
+| space, morton, keys | The bounding cube, and the sorted order |
+| trail, bricks | Holding the points, and sorting them into bricks |
+| brick_encoder, brick_decoder, cubes | The walk through a brick's levels |
+| surroundings, predictor | A clean scan's clues, and what it learns from them |
+| faces, histogram | The same for a noisy scan |
+| range_coder | The bricks' arithmetic coder |
+| encoder, decoder | The walk through the levels above the bricks, which in version 1 is all of them |
+| grid, neighbors, model, network, arithmetic | Those levels' clues, predictions and arithmetic coder |
 | direct | Isolated points |
