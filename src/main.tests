@@ -1,7 +1,9 @@
 // These tests run the real main on a simulated machine.
+import random
 import server/scenarios { CommandResult, check_all_or_nothing, check_concurrent, run_command }
 import server/scenarios { read_file, read_file_bytes, write_file }
 import ./samples { Shapes }
+import ./space { Point }
 
 // Three positions that touch, and a stray one that was scanned twice.
 const scan = "10 20 -3\n11 20 -3\n25 21 -3\n10 21 -2\n25 21 -3\n"
@@ -137,8 +139,61 @@ test "the output never replaces the input" with scenarios {
 test "whatever fails, the output is the old file or the new one" with scenarios {
   with_tool(() => {
     write_file("out", "an earlier output")
-    check_all_or_nothing(each("compress scan.xyz -o out", "decompress scan.fso -o out"))
+    check_all_or_nothing(
+      each("compress scan.xyz -o out", "decompress scan.fso -o out", "preview scan.fso -d 3 -o out")
+    )
   })
+}
+
+// A file of more than this is read at chosen places, and not as a stream.
+const large_bytes = 1 << 18
+
+test "whatever fails while a large scan is read, the output is the old file or the new one"
+    with scenarios {
+  set_time_limit(120s)
+  with_tool(() => {
+    // There are points in each of two reads, and the blanks cost little to parse.
+    write_file("large.xyz", concat([scan, " ".repeat(large_bytes), "1 2 3\n", scan]))
+    write_file("out", "an earlier output")
+    check_all_or_nothing("compress large.xyz -o out")
+    expect run_command("info out").stdout.starts_with("points 11\n")
+  })
+}
+
+// Points that are scattered over all of space take over 22 bytes each.
+const large_compressed = compress_scattered(12_000)
+
+fn compress_scattered(count: Int) -> List<u8> {
+  var rng = random.new(1), bytes = List<u8>()
+  points = List.filled_by(count, _ => Point {
+    x: rng.below(1 << 62) *% 4,
+    y: rng.below(1 << 62) *% 4,
+    z: rng.below(1 << 62) *% 4,
+  })
+
+  container.write(compressor.compress([samples.trail_of(points)]), piece => bytes.extend(piece))
+  bytes
+}
+
+fn check_large_compressed(command: Str) {
+  expect large_compressed.size > large_bytes
+  with_tool(() => {
+    write_file("large.fso", large_compressed)
+    write_file("out", "an earlier output")
+    check_all_or_nothing(command)
+  })
+}
+
+test "whatever fails while a large file is decoded, the output is the old file or the new one"
+    with scenarios {
+  set_time_limit(120s)
+  check_large_compressed("decompress large.fso -o out")
+}
+
+test "whatever fails while a large file is previewed, the output is the old file or the new one"
+    with scenarios {
+  set_time_limit(120s)
+  check_large_compressed("preview large.fso -d 2 -o out")
 }
 
 test "a file that's being replaced reads as the old scan or the new one" with scenarios {
