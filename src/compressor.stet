@@ -18,10 +18,21 @@ TooManyPoints is Shown {
 }
 
 // Only tests pass these, since a small scan would never get them.
-pub data Choices { run_count: Int? = none, is_noisy: Bool? = none }
+pub data Choices {
+  run_count: Int? = none,
+  is_noisy: Bool? = none,
+  max_points: u32 = u32.max_value(),
+}
 
 pub fn compress(take trails: List<Trail>, choices: Choices = Choices {}) -> Encoded {
-  point_count = u32.of(trails.sum(trail => trail.size())) else fail TooManyPoints {}
+  // Only a scan with too many points is refused, and any other has them all in its header.
+  spec scanned = (old trails).sum(trail => trail.size())
+  claim fails == (scanned > choices.max_points)
+  claim if succeeds { result.header.point_count == scanned }
+
+  total = trails.sum(trail => trail.size())
+  if total > choices.max_points { fail TooManyPoints {} }
+  point_count = u32(total)
   bounds = trail.bounds_of(trails)
   scan = Bricks.of(trails, bounds)
   (upper_levels, in_tree) = encode_upper_levels(scan, bounds)

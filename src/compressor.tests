@@ -44,6 +44,16 @@ test "runs have every brick once, in order" (sizes: List<u16>, wanted: u8) {
   expect runs.size <= Int(wanted) + 1 and runs.all(run => run.size > 0)
 }
 
+// slow/too-many.sh tries the real limit.
+test "a scan is refused if it has too many points, counting duplicates and every trail" {
+  point = Point { x: 1, y: 2, z: 3 }
+  trails = [samples.trail_of([point, point]), Trail.new(), samples.trail_of([point])]
+  expect compress(trails, Choices { max_points: 3 }).header.point_count == 3
+  expect compress(trails, Choices { max_points: 2 }) fails TooManyPoints {}
+  expect "{TooManyPoints {}}"
+    == "a scan can have at most {Int(Choices {}.max_points).with_commas()} points"
+}
+
 test "the largest scan has no more runs than a decoder takes" {
   expect best_run_count(u32.max_value()) <= brick_format.max_runs
 }
