@@ -2,7 +2,7 @@
 import cursor/low_bits
 import sorted/numbers
 import ./brick_format { BrickDepth, BrickShift, Clues, LevelModel, RepeatModel, longer_gap }
-import ./cubes { Cubes, SplitBits }
+import ./cubes { Cubes, SplitBits, ascends, is_alone }
 import ./direct
 import ./faces { Faces }
 import ./keys { Key }
@@ -12,8 +12,18 @@ import ./space { Bounds }
 import ./surroundings { Grid }
 import ./tree { RunBytes }
 
+part proofs/brick_encoder
+
 // A distinct position: twice its key, plus 1 if it was scanned more than once.
 type Position = u32
+
+// A key for each of the brick's points. The code doesn't need them, but its claims do.
+type Points = ProofOnly<List<Key>>
+
+// The rule for direct coding: the brick has this position, and no other in the same cube.
+spec fn has_cube_to_itself(points: [Key], position: Position, shift: BrickShift) -> Bool {
+  points.has(position >> 1) and is_alone(points, position >> 1, 3 * (shift + 1))
+}
 
 // A level is scattered if its cubes average no more than 3 positions for every 2.
 fn is_scattered(position_count: Int, cube_count: Int) -> Bool {
@@ -52,6 +62,7 @@ pub type RunEncoder {
   crowded: List<Position> = [],
   split_bits: SplitBits = [],
 }
+  claim every shift, level in @levels { level.model.shift == shift }
 
 pub fn RunEncoder.new(bounds: Bounds, brick_count: u32, is_noisy: Bool) -> RunEncoder {
   depth = brick_format.brick_depth(bounds)
@@ -70,19 +81,23 @@ pub fn RunEncoder.new(bounds: Bounds, brick_count: u32, is_noisy: Bool) -> RunEn
 // Takes a key for each of the brick's points, and sorts them.
 pub fn RunEncoder.add_brick(edit self, edit points: [Key]) {
   require points.size > 0
+  proved require every key in points { key < 1 << 30 }
 
   numbers.sort_u32s(edit points)
   find_positions(points, edit @in_tree, edit @repeats)
   @finished.clear()
 
   scattered = @count_scattered_levels()
-  @add_predicted_levels(scattered)
+  proof starts_whole(old points, points, @in_tree, @levels.size)
+  @add_predicted_levels(scattered, proof_only(old points))
   if scattered > 0 and not @in_tree.is_empty() {
     @has_scattered_level = true
     edit first = @levels[scattered - 1]
     _ = first.model.is_scattered.code(edit first.coder, true)
     for shift in reverse 0..scattered {
-      if not @in_tree.is_empty() { @add_scattered_level(shift) }
+      invariant has_whole_cubes(@in_tree, old points, shift)
+
+      if not @in_tree.is_empty() { @add_scattered_level(shift, proof_only(old points)) }
     }
   }
 
@@ -111,19 +126,34 @@ fn finish_part(take coder: Encoder, take direct_bits: low_bits.Writer) -> RunByt
 }
 
 simd fn find_positions(sorted: [Key], edit positions: List<Position>, edit repeats: Repeats) {
+  proved require sorted.is_sorted(), every key in sorted { key < 1 << 30 }
+  claim are_positions_of(positions, sorted)
+
   positions.clear()
   repeats.scanned_twice = 0
   repeats.more.clear()
   var start = 0
   while start < sorted.size {
+    invariant 0 <= start <= sorted.size and are_positions_of(positions, sorted[..start])
+    invariant start == 0 or start == sorted.size or sorted[start - 1] < sorted[start]
+
     end = next_repeat(sorted, start + 1)
-    for key in sorted[start..end] { positions.push(key <<% 1) }
+    for i, key in sorted[start..end] {
+      invariant are_positions_of(positions, sorted[..start + i])
+
+      proof adds_position(positions, sorted, start + i)
+      positions.push(key <<% 1)
+    }
 
     if end == sorted.size { return }
+    proof marks_position(positions, sorted[..end])
     positions[positions.size - 1] |= 1
     repeats.scanned_twice += 1
     start = end + 1
     while start < sorted.size and sorted[start] == sorted[end] {
+      invariant end < start <= sorted.size and sorted[start - 1] == sorted[end]
+      invariant are_positions_of(positions, sorted[..start])
+
       repeats.more.push(sorted[end])
       start += 1
     }
@@ -133,6 +163,9 @@ simd fn find_positions(sorted: [Key], edit positions: List<Position>, edit repea
 // Returns where a key first equals the one before it, or the size if none does.
 inline fn next_repeat(sorted: [Key], from: Int) -> Int {
   require 0 < from <= sorted.size
+  claim from <= result <= sorted.size
+  claim every at in from..result { sorted[at] != sorted[at - 1] }
+  claim result == sorted.size or sorted[result] == sorted[result - 1]
 
   for at in from..sorted.size {
     if sorted[at] == sorted[at - 1] { return at }
@@ -142,6 +175,8 @@ inline fn next_repeat(sorted: [Key], from: Int) -> Int {
 }
 
 fn RunEncoder.count_scattered_levels(self) -> BrickDepth {
+  claim result <= @levels.size
+
   if @clues is not :noisy(_) { return 0 }
   @levels.find_where(level => {
     not is_scattered(@in_tree.size, cubes.count(@in_tree, level.model.key_bits() + 1))
@@ -152,19 +187,24 @@ fn RunEncoder.count_scattered_levels(self) -> BrickDepth {
 const few_positions = 32
 
 // Codes the levels that aren't scattered.
-fn RunEncoder.add_predicted_levels(edit self, lowest: BrickDepth) {
+fn RunEncoder.add_predicted_levels(edit self, lowest: BrickDepth, points: Points) {
+  proved require lowest <= @levels.size, has_whole_cubes(@in_tree, points, @levels.size)
+  claim has_whole_cubes(@in_tree, points, lowest)
+
   // It's quickest to make each level from the one below, unless few levels will be needed.
   is_made_ahead = @in_tree.size > few_positions
   if is_made_ahead { @make_levels(lowest) }
 
   for shift in reverse lowest..@levels.size {
+    invariant has_whole_cubes(@in_tree, points, shift)
+
     if not is_made_ahead { @cubes[shift].group(@in_tree, 3 * shift + 1) }
     start = @finished.size
-    @add_predicted_level(shift)
+    @add_predicted_level(shift, points)
 
     leaving = @finished[start..]
     if leaving.size == @in_tree.size { return @in_tree.clear() }
-    cubes.remove(edit @in_tree, indexes_of(@in_tree, leaving, 0))
+    remove_positions(edit @in_tree, leaving, shift, points)
     if is_made_ahead {
       for below in lowest..shift {
         edit later = @cubes[below]
@@ -172,6 +212,23 @@ fn RunEncoder.add_predicted_levels(edit self, lowest: BrickDepth) {
       }
     }
   }
+}
+
+fn remove_positions(
+  edit in_tree: List<Position>,
+  leaving: [Position],
+  shift: BrickShift,
+  points: Points,
+) {
+  proved require has_whole_cubes(in_tree, points, shift + 1)
+  proved require are_isolated(leaving, in_tree, shift)
+  claim has_whole_cubes(in_tree, points, shift)
+
+  indexes = indexes_of(in_tree, leaving, 0)
+  prove every index in indexes { 0 <= index < in_tree.size and leaving.has(in_tree[index]) }
+  proof cubes.removing_keeps_the_rest(in_tree, indexes, in_tree.size)
+  cubes.remove(edit in_tree, indexes)
+  proof stays_whole(old in_tree, in_tree, points, shift)
 }
 
 fn RunEncoder.make_levels(edit self, lowest: BrickDepth) {
@@ -184,7 +241,10 @@ fn RunEncoder.make_levels(edit self, lowest: BrickDepth) {
   }
 }
 
-fn RunEncoder.add_predicted_level(edit self, shift: BrickShift) {
+fn RunEncoder.add_predicted_level(edit self, shift: BrickShift, points: Points) {
+  proved require has_whole_cubes(@in_tree, points, shift + 1)
+  claim @in_tree == old @in_tree and adds_isolated(old @finished, @finished, @in_tree, shift)
+
   edit level = @levels[shift]
   start = @finished.size
   match edit @clues {
@@ -197,7 +257,8 @@ fn RunEncoder.add_predicted_level(edit self, shift: BrickShift) {
     }
   }
 
-  level.write_directly(@finished[start..])
+  proof isolated_in_brick(@finished[start..], @in_tree, points, shift)
+  level.write_directly(@finished[start..], points)
 }
 
 // Codes the cubes, and adds the position of each one that leaves the tree to `finished`.
@@ -208,9 +269,16 @@ simd fn LevelEncoder.predict(
   edit grid: Grid,
   edit finished: List<Position>,
 ) {
+  proved require ascends(in_tree)
+  claim @model.shift == old @model.shift
+  claim adds_isolated(old finished, finished, in_tree, @model.shift)
+
   cube_shift = @model.key_bits() + 1
   var predictor = @model.predictor.take() else Predictor.new()
   grid.for_each_cube(level.keys, (i, around) => {
+    invariant @model.shift == old @model.shift
+    invariant adds_isolated(old finished, finished, in_tree, @model.shift)
+
     cube = level.keys[i]
     if around.is_isolated() {
       position = only_position(in_tree, cube, cube_shift)
@@ -235,8 +303,13 @@ fn LevelEncoder.mark_leaving(
   in_tree: [Position],
   edit finished: List<Position>,
 ) {
+  proved require ascends(in_tree)
+  claim adds_isolated(old finished, finished, in_tree, @model.shift)
+
   var at = 0
   while all_faces[at..].find_where(faces => faces == 0) is some(distance) {
+    invariant adds_isolated(old finished, finished, in_tree, @model.shift)
+
     at += distance
     if only_position(in_tree, level.keys[at], @model.key_bits() + 1) is some(only) {
       finished.push(only)
@@ -256,9 +329,22 @@ simd fn LevelEncoder.tally_by_faces(edit self, occupancies: [u8], all_faces: [Fa
 
 // Returns none if the cube holds several.
 fn only_position(sorted: [Position], cube: Key, cube_shift: cubes.LowBits) -> Position? {
-  first = sorted.partition_point(position => position >> cube_shift < cube)
-  if sorted.get(first + 1) is some(next) and next >> cube_shift == cube { return none }
-  sorted[first]
+  proved require ascends(sorted)
+  claim if result is some(only) { sorted.has(only) and is_alone(sorted, only, cube_shift) }
+  claim every position in sorted {
+    if position >> cube_shift == cube {
+      (result == position) == is_alone(sorted, position, cube_shift)
+    }
+  }
+
+  prove every j in 0..sorted.size {
+    every i in 0..j { sorted[i] >> cube_shift <= sorted[j] >> cube_shift }
+  }
+
+  at = sorted.partition_point(position => position >> cube_shift < cube)
+  first = sorted[at]
+  if sorted.get(at + 1) is some(next) and next >> cube_shift == first >> cube_shift { return none }
+  first
 }
 
 // Where the cube of each of the positions is, in a sorted list that has them all.
@@ -266,15 +352,20 @@ fn indexes_of(sorted: [u32], positions: [Position], cube_shift: cubes.LowBits) -
   positions.map(position => sorted.partition_point(item => item < position >> cube_shift))
 }
 
-fn RunEncoder.add_scattered_level(edit self, shift: BrickShift) {
+fn RunEncoder.add_scattered_level(edit self, shift: BrickShift, points: Points) {
+  proved require has_whole_cubes(@in_tree, points, shift + 1)
+  claim has_whole_cubes(@in_tree, points, shift)
+
   start = @finished.size
   cubes.separate(@in_tree, 3 * shift + 4, edit @finished, edit @crowded, edit @split_bits)
+  proof isolated_in_brick(@finished[start..], @in_tree, points, shift)
+  proof stays_whole(@in_tree, @crowded, points, shift)
   swap(edit @in_tree, edit @crowded)
   @cubes[shift].group(@in_tree, 3 * shift + 1)
 
   edit level = @levels[shift]
   level.tally(@split_bits, @cubes[shift].occupancies)
-  level.write_directly(@finished[start..])
+  level.write_directly(@finished[start..], points)
 }
 
 simd fn LevelEncoder.tally(edit self, split_bits: [u8], occupancies: [u8]) {
@@ -282,7 +373,10 @@ simd fn LevelEncoder.tally(edit self, split_bits: [u8], occupancies: [u8]) {
   @model.occupancies.encode(edit @coder, occupancies)
 }
 
-simd fn LevelEncoder.write_directly(edit self, positions: [Position]) {
+simd fn LevelEncoder.write_directly(edit self, positions: [Position], points: Points) {
+  // Each cube leaves the tree, so a second position in it would be lost.
+  proved require every position in positions { has_cube_to_itself(points, position, @model.shift) }
+
   if @model.is_thin() {
     for position in positions {
       direct.write(edit @direct_bits, [keys.to_offset(position >> 1)], @model.widths)

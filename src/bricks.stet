@@ -144,12 +144,16 @@ fn Bricks.places(self, pile: Pile) -> [Triple] { @points[pile.trail][pile.start.
 
 // Replaces `found` with a key for each of the brick's points, in any order.
 pub simd fn Bricks.find_keys(self, brick: Brick, edit found: List<Key>) {
+  claim every key in found { key < 1 << 30 }
+
   found.clear()
   for pile in @piles[brick.start..brick.end] { found.extend(@places(pile)) }
 
   size = found.size
   found.grow_by(15, 0)
   for at in 0..size by 16 {
+    invariant found.size == size + 15 and every i in 0..min(at, size) { found[i] < 1 << 30 }
+
     edit room = found[at..at + 16]
     var row = [u32(0); 16]
     for k in 0..16 {

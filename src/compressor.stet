@@ -160,6 +160,8 @@ fn typical_brick(all: [Brick]) -> Brick? {
 
 // Returns none if it's meant to be noisy, but has no scattered level.
 fn trial_size(take points: List<Key>, bounds: Bounds, is_noisy: Bool) -> Int? {
+  proved require every key in points { key < 1 << 30 }
+
   var coder = RunEncoder.new(bounds, 1, is_noisy)
   coder.add_brick(edit points)
   if is_noisy and not coder.has_scattered_level { return none }

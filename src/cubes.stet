@@ -3,8 +3,24 @@
 import ./grid { Occupancy }
 import ./keys { Key }
 
+part proofs/cubes
+
 // Shifting an item right by this many bits gives the key of its cube.
 pub type LowBits = Int where 0 <= it < 32
+
+// Each item is above all those before it.
+pub spec fn ascends(items: [u32]) -> Bool {
+  every j in 0..items.size {
+    every i in 0..j { items[i] < items[j] }
+  }
+}
+
+// Whether all of the items that are in this one's cube are the same as it.
+pub spec fn is_alone(items: [u32], item: u32, low_bits: LowBits) -> Bool {
+  every other in items {
+    if other >> low_bits == item >> low_bits { other == item }
+  }
+}
 
 // The cubes of one level, in Morton order.
 pub data Cubes { keys: List<Key> = [], occupancies: List<Occupancy> = [] }
@@ -81,10 +97,35 @@ pub fn Cubes.remove(edit self, indexes: [Int]) {
   remove(edit @occupancies, indexes)
 }
 
-// The indexes have to be in order.
+// The first `count` items, apart from those at these indexes.
+pub spec fn without<T: Exact>(items: [T], indexes: [Int], count: Int) -> [T] {
+  require count <= items.size
+  decreases count
+
+  if count <= 0 { return [] }
+  before = without(items, indexes, count - 1)
+  if indexes.has(count - 1) { before } else { before + [items[count - 1]] }
+}
+
 pub fn remove<T: Plain>(edit items: List<T>, indexes: [Int]) {
+  require every i in 1..indexes.size { indexes[i - 1] < indexes[i] }
+  require every index in indexes { 0 <= index < items.size }
+  claim identical(items, without(old items, indexes, (old items).size))
+
+  proof keeps_between(items, indexes, 0, indexes.get(0) else items.size)
   for i, index in indexes {
+    invariant items.size == (old items).size and i <= (indexes.get(i) else items.size)
+    invariant every at in (indexes.get(i) else items.size)..items.size {
+      identical(items[at], (old items)[at])
+    }
+
+    invariant identical(
+      items[..(indexes.get(i) else items.size) - i],
+      without(old items, indexes, indexes.get(i) else items.size),
+    )
+
     end = indexes.get(i + 1) else items.size
+    proof keeps_between(old items, indexes, index + 1, end)
     items.copy_items(index + 1, index - i, end - index - 1)
   }
 
@@ -104,8 +145,7 @@ pub simd fn count(items: [u32], low_bits: LowBits) -> Int {
 // holds several positions.
 pub type SplitBits = List<u8>
 
-// Adds each item that's alone in its cube to `lone`, and replaces `crowded` with the others. Items
-// have to be below 2^31.
+// Adds each item that's alone in its cube to `lone`, and replaces `crowded` with the others.
 pub simd fn separate(
   items: [u32],
   low_bits: LowBits,
@@ -113,13 +153,31 @@ pub simd fn separate(
   edit crowded: List<u32>,
   edit splits: SplitBits,
 ) {
+  proved require ascends(items), every item in items { item < 1 << 31 }
+  claim (old lone).is_prefix_of(lone)
+  claim every item in lone[(old lone).size..] {
+    items.has(item) and is_alone(items, item, low_bits)
+  }
+
+  claim every item in crowded { items.has(item) and not is_alone(items, item, low_bits) }
+  claim every item in items { lone[(old lone).size..].has(item) or crowded.has(item) }
+  claim ascends(crowded)
+
   crowded.clear()
   splits.grow_to(items.size / 8 + 2, 0)
   var starts = u32(1), cube_count = 0, waiting_bits = u32(0)
+  spec var done = 0
   for_each_block(items, (block, next, in_list) => {
+    invariant done >= 0 and starts == u32(done == 0 or is_last(items, done - 1, low_bits))
+    invariant lone == old lone + items_at(items, lone_indexes(items, low_bits, done))
+    invariant crowded == items_at(items, crowded_indexes(items, low_bits, done))
+
+    prove is_block_at(items, done, block, next, in_list)
     ends = last_items(block, next, low_bits)
     starts |= u32(ends) << 1
     alone = u8.wrap(starts) & ends
+    proof separates_block(items, low_bits, done, block, next, in_list, ends, alone)
+    spec done += 8
     extend_where(edit lone, block, alone)
     extend_where(edit crowded, block, ~alone & in_list)
     starts >>= 8
@@ -132,6 +190,7 @@ pub simd fn separate(
   })
 
   splits.truncate(cube_count.ceil_div(8))
+  proof separates_all(items, low_bits, done)
 }
 
 // Adds each cube that doesn't split to `lone`, and replaces `split` with the others.
@@ -168,6 +227,7 @@ inline fn for_each_block(items: [u32], visit: fn(Block, Block, u8)) {
 
 inline fn block_at(items: [u32], at: Size) -> Block {
   require at + 8 <= items.size
+  claim result == items[at..at + 8]
 
   var block = [u32(0); 8]
   for k in 0..8 { block[k] = items[at + k] }
@@ -176,6 +236,10 @@ inline fn block_at(items: [u32], at: Size) -> Block {
 
 // Which items are the last in their cubes.
 inline fn last_items(block: Block, next: Block, low_bits: LowBits) -> u8 {
+  claim every k in 0..8 {
+    has_bit(result, k) == (block[k] >> low_bits != next[k] >> low_bits)
+  }
+
   var mask = u8(0)
   for k in 0..8 {
     mask |= if (block[k] ^ next[k]) >> low_bits != 0 { u8(1) << k } else { 0 }
@@ -192,6 +256,8 @@ inline fn pick(block: Block, mask: u8) -> Block {
 }
 
 inline fn extend_where(edit list: List<u32>, block: Block, mask: u8) {
+  claim list == old list + picked(block, mask)
+
   extend_by_first(edit list, pick(block, mask), mask.count_ones())
 }
 

@@ -10,7 +10,11 @@ pub const brick_bits = 10
 pub type Key = u32
 
 // Each coordinate has to be below 1024.
-pub inline fn of(x: u32, y: u32, z: u32) -> Key { spread(x) | (spread(y) << 1) | (spread(z) << 2) }
+pub inline fn of(x: u32, y: u32, z: u32) -> Key {
+  claim result < 1 << 30
+
+  spread(x) | (spread(y) << 1) | (spread(z) << 2)
+}
 
 pub inline fn x_of(key: Key) -> u32 { gather(key) }
 pub inline fn y_of(key: Key) -> u32 { gather(key >> 1) }

@@ -1,0 +1,108 @@
+// Why a position that's alone among those in the tree is alone among all of the brick's points.
+part of brick_encoder
+
+spec fn has_key(positions: [Position], key: Key) -> Bool {
+  any position in positions { position >> 1 == key }
+}
+
+// There's one position for each distinct key, in order.
+spec fn are_positions_of(positions: [Position], points: [Key]) -> Bool {
+  (every j in 0..positions.size {
+    every i in 0..j { positions[i] >> 1 < positions[j] >> 1 }
+  })
+    and (every position in positions { points.has(position >> 1) })
+    and every key in points { has_key(positions, key) }
+}
+
+proof fn adds_position(positions: [Position], sorted: [Key], at: Int) {
+  require 0 <= at < sorted.size, sorted[at] < 1 << 30, every i in 0..at { sorted[i] < sorted[at] }
+  require are_positions_of(positions, sorted[..at])
+  claim are_positions_of(positions + [sorted[at] <<% 1], sorted[..at + 1])
+}
+
+proof fn marks_position(positions: [Position], points: [Key]) {
+  require positions.size > 0, are_positions_of(positions, points)
+
+  spec last = positions.size - 1
+  claim are_positions_of(positions.with_item_at(last, positions[last] | 1), points)
+
+  prove every i in 0..positions.size {
+    positions.with_item_at(last, positions[last] | 1)[i] >> 1 == positions[i] >> 1
+  }
+}
+
+// Each of the tree's cubes whose side is 2^halvings_left still has all of its positions.
+spec fn has_whole_cubes(in_tree: [Position], points: [Key], halvings_left: Int) -> Bool {
+  0 <= halvings_left <= 10
+    and ascends(in_tree)
+    and (every position in in_tree { position < 1 << 31 and points.has(position >> 1) })
+    and every position in in_tree {
+      every key in points {
+        if key >> (3 * halvings_left) == position >> 1 >> (3 * halvings_left) {
+          has_key(in_tree, key)
+        }
+      }
+    }
+}
+
+spec fn are_isolated(leaving: [Position], in_tree: [Position], shift: Int) -> Bool {
+  0 <= shift < 10 and every position in leaving {
+    in_tree.has(position) and is_alone(in_tree, position, 3 * shift + 4)
+  }
+}
+
+spec fn adds_isolated(
+  before: [Position],
+  after: [Position],
+  in_tree: [Position],
+  shift: Int,
+) -> Bool {
+  before.size <= after.size and are_isolated(after[before.size..], in_tree, shift)
+}
+
+proof fn starts_whole(points: [Key], sorted: [Key], in_tree: [Position], depth: Int) {
+  require is_permutation(sorted, points), every key in points { key < 1 << 30 }
+  require are_positions_of(in_tree, sorted), 0 <= depth <= 10
+  claim has_whole_cubes(in_tree, points, depth)
+}
+
+proof fn shifts_add(a: u32, b: u32, shift: BrickShift) {
+  claim a >> 1 >> (3 * (shift + 1)) == a >> (3 * shift + 4)
+  claim if a >> (3 * shift) == b >> (3 * shift) { a >> (3 * (shift + 1)) == b >> (3 * (shift + 1)) }
+}
+
+proof fn isolated_in_brick(
+  leaving: [Position],
+  in_tree: [Position],
+  points: [Key],
+  shift: BrickShift,
+) {
+  require has_whole_cubes(in_tree, points, shift + 1), are_isolated(leaving, in_tree, shift)
+  claim every position in leaving { has_cube_to_itself(points, position, shift) }
+
+  prove every position in in_tree {
+    position >> 1 >> (3 * (shift + 1)) == position >> (3 * shift + 4)
+  }
+}
+
+proof fn stays_whole(before: [Position], after: [Position], points: [Key], shift: BrickShift) {
+  require has_whole_cubes(before, points, shift + 1), ascends(after)
+  require every position in after { before.has(position) }
+  require every position in before {
+    after.has(position) or is_alone(before, position, 3 * shift + 4)
+  }
+
+  claim has_whole_cubes(after, points, shift)
+
+  prove every position in before {
+    position >> 1 >> (3 * (shift + 1)) == position >> (3 * shift + 4)
+  }
+
+  prove every position in after {
+    every key in points {
+      if key >> (3 * shift) == position >> 1 >> (3 * shift) { has_key(after, key) }
+    }
+  } by {
+    shifts_add(key, position >> 1, shift)
+  }
+}
