@@ -3,7 +3,7 @@ import random
 import ./keys { Key }
 import ./morton
 import ./space { Bounds, Offset, Point }
-import ./trail { Trail }
+import ./trail { Trail, Triple }
 
 // Generated points are nearly always far apart, so these shapes make cubes that touch.
 pub type Shape =
@@ -40,6 +40,11 @@ pub fn trail_of(points: [Point]) -> Trail {
   var made = Trail.new()
   for point in points { made.add(point) }
   made
+}
+
+// All that a trail stores. It has no `==`, since it has a field for proofs.
+pub fn contents_of(kept: Trail) -> ((List<Triple>, List<Point>), Point, Bounds) {
+  (kept.into_parts(), kept.last, trail.bounds_of([kept]))
 }
 
 // Follows the trail a step at a time.

@@ -64,8 +64,20 @@ pub fn Bounds.around(points: [Point]) -> Bounds {
   Bounds { low, high }
 }
 
-pub spec fn Bounds.contains(self, point: Point) -> Bool {
-  @low.x <= point.x <= @high.x and @low.y <= point.y <= @high.y and @low.z <= point.z <= @high.z
+pub spec fn Bounds.contains(self, point: Point) -> Bool { is_between(@low, point, @high) }
+
+pub spec fn is_between(low: Point, point: Point, high: Point) -> Bool {
+  low.x <= point.x <= high.x and low.y <= point.y <= high.y and low.z <= point.z <= high.z
+}
+
+// Then no smaller box would hold the points.
+pub spec fn touches_every_side(points: [Point], low: Point, high: Point) -> Bool {
+  (any point in points { point.x == low.x })
+    and (any point in points { point.y == low.y })
+    and (any point in points { point.z == low.z })
+    and (any point in points { point.x == high.x })
+    and (any point in points { point.y == high.y })
+    and any point in points { point.z == high.z }
 }
 
 // The offset of the box's highest corner.

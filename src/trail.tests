@@ -28,5 +28,5 @@ test "adding many points is like adding each" (moves: List<(i16, i8, i8)>, far: 
 
   var trail = samples.trail_of(points[..1])
   trail.add_nearby(xs, ys, zs)
-  expect trail == samples.trail_of(points)
+  expect samples.contents_of(trail) == samples.contents_of(samples.trail_of(points))
 }

@@ -32,7 +32,7 @@ fn check_against_plain(text: [u8]) {
   bad_line = if piece.has_bad_line { some(piece.good_lines + 1) } else { none }
   (points, expected_bad_line) = plain_parse(text)
   expect bad_line == expected_bad_line
-  expect piece.trail == samples.trail_of(points)
+  expect samples.contents_of(piece.trail) == samples.contents_of(samples.trail_of(points))
 }
 
 // Lines as a scanner writes them, in which each number wanders from where it starts.
