@@ -3,20 +3,80 @@
 import parallel
 import ./space { Depth, Octant, Offset, Shift }
 
+part proofs/morton
+
 // An Int holds the octants of this many levels.
 const levels_per_key = 21
 
-// Sorts items by their cubes, whose side is 2^halvings_left. Every coordinate has to be below
-// 2^depth.
+// Whether one position's cube comes no later than the other's, among those whose side is
+// 2^halvings_left. The coarsest of the levels below `top` where their octants differ decides.
+pub spec fn is_in_order(a: Offset, b: Offset, halvings_left: Depth, top: Int) -> Bool {
+  decreases top
+
+  if top <= halvings_left { return true }
+  (first, second) = (octant_at(a, top - 1), octant_at(b, top - 1))
+  first < second or (first == second and is_in_order(a, b, halvings_left, top - 1))
+}
+
+pub spec fn is_sorted(offsets: [Offset], halvings_left: Depth) -> Bool {
+  every j in 0..offsets.size {
+    every i in 0..j { is_in_order(offsets[i], offsets[j], halvings_left, 64) }
+  }
+}
+
+// Sorts items by their cubes, whose side is 2^halvings_left.
 pub fn sort<T: Plain>(
   edit items: [T],
   halvings_left: Depth,
   depth: Depth,
   offset_of: pure fn(T) -> Offset,
 ) {
-  // The sort is stable, so a deep tree is sorted by its finest levels first.
-  for shift in halvings_left..depth by levels_per_key {
-    parallel.sort_by_int(edit items, item => key(offset_of(item), shift))
+  proved require every item in items { offset_of(item).fits(depth) }
+  claim is_permutation(items, old items)
+  claim is_sorted(items.map(item => offset_of(item)), halvings_left)
+
+  // A deep tree is sorted by its finest levels first. The later sorts have to be stable, which is
+  // only proved of the sort for one core.
+  var top: Int = halvings_left
+  while top < depth {
+    invariant halvings_left <= top and is_permutation(items, old items)
+    invariant every j in 0..items.size {
+      every i in 0..j {
+        is_in_order(offset_of(items[i]), offset_of(items[j]), halvings_left, top)
+      }
+    }
+
+    shift = top
+    if shift == halvings_left {
+      parallel.sort_by_int(edit items, item => key(offset_of(item), shift))
+    } else {
+      items.sort_by_int(item => key(offset_of(item), shift))
+    }
+
+    top += levels_per_key
+    prove every j in 0..items.size {
+      every i in 0..j {
+        is_in_order(offset_of(items[i]), offset_of(items[j]), halvings_left, top)
+      }
+    } by {
+      keys_give_order(
+        offset_of(items[i]),
+        offset_of(items[j]),
+        halvings_left,
+        shift,
+        levels_per_key,
+      )
+    }
+  }
+
+  prove every item in items { offset_of(item).fits(depth) }
+  prove every j in 0..items.size {
+    every i in 0..j {
+      is_in_order(offset_of(items[i]), offset_of(items[j]), halvings_left, 64)
+    }
+  } by {
+    shared_levels_tie(offset_of(items[i]), offset_of(items[j]), halvings_left, depth, top)
+    shared_levels_tie(offset_of(items[i]), offset_of(items[j]), halvings_left, depth, 64)
   }
 }
 

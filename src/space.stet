@@ -42,6 +42,15 @@ pub fn Offset.cube_corner(self, halvings_left: Depth) -> Offset {
   }
 }
 
+pub spec fn Offset.shares_cube(self, other: Offset, halvings_left: Depth) -> Bool {
+  @cube_corner(halvings_left) == other.cube_corner(halvings_left)
+}
+
+// Whether it's inside a bounding cube whose side is 2^depth.
+pub spec fn Offset.fits(self, depth: Depth) -> Bool {
+  @cube_corner(depth) == Offset { x: 0, y: 0, z: 0 }
+}
+
 fn round_down(number: u64, low_bits: Depth) -> u64 {
   if low_bits == 64 { 0 } else { (number >> low_bits) <<% low_bits }
 }
@@ -124,4 +133,9 @@ fn distance(low: Int, high: Int) -> u64 {
   claim if low <= high { result == high - low }
 
   u64.wrap(i128(high) - low)
+}
+
+pub proof fn point_fits(point: Point, bounds: Bounds) {
+  require bounds.contains(point)
+  claim bounds.offset_of(point).fits(bounds.depth())
 }

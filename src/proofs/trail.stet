@@ -103,3 +103,12 @@ spec fn is_nearby_step(
   step == jump
     or is_step(placed_at(origin, xs, ys, zs, i), step, placed_at(origin, xs, ys, zs, i + 1))
 }
+
+// The next jump that hasn't been made lands on the step's point.
+pub proof fn jump_lands(steps: [Triple], points: [Point], at: Int, count: Int) {
+  require 0 <= at < count <= steps.size, count <= points.size, steps[at] == jump
+  decreases count
+  claim landings(steps, points, count).get(landings(steps, points, at).size) == points[at]
+
+  if at + 1 < count { jump_lands(steps, points, at, count - 1) }
+}
