@@ -39,6 +39,26 @@ pub spec fn Bricks.has_brick(self, brick: Brick) -> Bool {
     }
 }
 
+pub spec fn Bricks.holds(self, brick: Brick, offset: Offset) -> Bool {
+  brick.start < @piles.size and offset.cube_corner(brick_bits) == @piles[brick.start].corner
+}
+
+// Whether these are different bricks of the scan, in Morton order.
+pub spec fn Bricks.has_in_order(self, bricks: [Brick]) -> Bool {
+  (every brick in bricks { @has_brick(brick) }) and every j in 0..bricks.size {
+    every i in 0..j { bricks[i].end <= bricks[j].start }
+  }
+}
+
+// Whether there's a key for each time that a position in the brick was scanned, and no other.
+pub spec fn Bricks.has_keys(self, brick: Brick, found: [Key]) -> Bool {
+  brick.start < @piles.size and (every key in found { key < 1 << 30 }) and every key: Key {
+    if key < 1 << 30 {
+      found.count_of(key) == @scanned.count_of(keys.position_at(@piles[brick.start].corner, key))
+    }
+  }
+}
+
 pub spec fn offsets_of(points: [Point], bounds: Bounds) -> [Offset] {
   points.map(point => bounds.offset_of(point))
 }
@@ -300,9 +320,17 @@ inline fn moved(from: Offset, by: Triple, bias: u64) -> Offset {
 
 // Lists the bricks that hold points, in Morton order.
 pub fn Bricks.list(self) -> List<Brick> {
+  claim @has_in_order(result)
+  claim every offset in @scanned {
+    any brick in result { @holds(brick, offset) }
+  }
+
   var bricks = List<Brick>()
   bricks.reserve_exact(@piles.size)
   for i, pile in @piles {
+    invariant are_bricks_of(bricks, @piles, i)
+
+    spec before = bricks
     if i == 0 or pile.corner != @piles[i - 1].corner {
       bricks.push(Brick { start: u32(i), end: u32(i), point_count: 0 })
     }
@@ -310,8 +338,10 @@ pub fn Bricks.list(self) -> List<Brick> {
     edit brick = bricks[bricks.size - 1]
     brick.end += 1
     brick.point_count += pile.end - pile.start
+    proof extends_bricks(before, bricks, @piles, i)
   }
 
+  proof lists_all(self, bricks)
   bricks
 }
 
@@ -321,37 +351,69 @@ fn Bricks.places(self, pile: Pile) -> [Triple] { @points[pile.trail][pile.start.
 
 // Replaces `found` with a key for each of the brick's points, in any order.
 pub simd fn Bricks.find_keys(self, brick: Brick, edit found: List<Key>) {
-  claim every key in found { key < 1 << 30 }
+  proved require @has_brick(brick)
+  claim @has_keys(brick, found)
 
   found.clear()
-  for pile in @piles[brick.start..brick.end] { found.extend(@places(pile)) }
+  for i, pile in @piles[brick.start..brick.end] {
+    invariant found == all_places(@piles[brick.start..brick.end][..i], @points)
 
+    found.extend(@places(pile))
+  }
+
+  spec places = found
+  proof brick_has_places(self, brick)
   size = found.size
   found.grow_by(15, 0)
   for at in 0..size by 16 {
-    invariant found.size == size + 15 and every i in 0..min(at, size) { found[i] < 1 << 30 }
+    invariant found.size == size + 15
+    invariant every i in 0..size {
+      found[i] == if i < at { key_of(places[i]) } else { places[i] }
+    }
 
     edit room = found[at..at + 16]
     var row = [u32(0); 16]
-    for k in 0..16 {
-      (x, y, z) = trail.parts_of(room[k])
-      row[k] = keys.of(x, y, z)
-    }
-
+    for k in 0..16 { row[k] = key_of(room[k]) }
     for k in 0..16 { room[k] = row[k] }
   }
 
   found.truncate(size)
+  prove found == places.map(place => key_of(place))
+  proof keys_count_places(places, @piles[brick.start].corner)
+}
+
+inline fn key_of(place: Triple) -> Key {
+  (x, y, z) = trail.parts_of(place)
+  keys.of(x, y, z)
 }
 
 // Returns one of the brick's positions, and another if there is one.
 pub fn Bricks.two_positions(self, brick: Brick) -> (Offset, Offset?) {
+  proved require @has_brick(brick)
+  claim @holds(brick, result.0) and @scanned.has(result.0)
+  claim if result.1 is some(other) {
+    @holds(brick, other) and @scanned.has(other) and other != result.0
+  }
+
+  claim if result.1 is none {
+    @scanned.count_of(result.0) == brick.point_count and every offset in @scanned {
+      if @holds(brick, offset) { offset == result.0 }
+    }
+  }
+
   first = @places(@piles[brick.start])[0]
-  for pile in @piles[brick.start..brick.end] {
+  proof place_was_scanned(self, brick, brick.start, first)
+  for i, pile in @piles[brick.start..brick.end] {
+    invariant every place in all_places(@piles[brick.start..brick.end][..i], @points) {
+      place == first
+    }
+
     if @places(pile).first_where(place => place != first) is some(other) {
+      proof place_was_scanned(self, brick, brick.start + i, other)
       return (moved(pile.corner, first, 0), moved(pile.corner, other, 0))
     }
   }
 
+  proof one_place_is_one_position(self, brick, first)
   (moved(@corner(brick), first, 0), none)
 }

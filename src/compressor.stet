@@ -51,6 +51,8 @@ pub fn compress(take trails: List<Trail>, choices: Choices = Choices {}) -> Enco
 
 // Returns the levels above the bricks, and the bricks that are still in the tree after them.
 fn encode_upper_levels(scan: Bricks, bounds: Bounds) -> (List<Level>, List<Brick>) {
+  claim every brick in result.1 { scan.has_brick(brick) }
+
   var all = scan.list()
   stand_ins =
     parallel.map(all.chunks(1024).list(), some_bricks => stand_ins_for(scan, some_bricks)).flatten()
@@ -70,6 +72,8 @@ fn encode_upper_levels(scan: Bricks, bounds: Bounds) -> (List<Level>, List<Brick
 // The upper levels only ask whether a cube holds one position, and if so how many times. So two
 // positions stand in for any more.
 fn stand_ins_for(scan: Bricks, some_bricks: [Brick]) -> List<Offset> {
+  proved require scan.has_in_order(some_bricks)
+
   var positions = List<Offset>()
   for brick in some_bricks {
     match scan.two_positions(brick) {
@@ -92,9 +96,13 @@ fn best_run_count(point_count: Int) -> Int {
 
 // Returns at most `run_count` runs, with about as many points in each.
 fn cut_into_runs(all: [Brick], run_count: Int) -> List<[Brick]> {
+  claim result.flat_map(run => run) == all
+
   total = all.sum(brick => Int(brick.point_count))
   var runs = List<[Brick]>(), start = 0, points_before = 0, last_run = 0
   for i, brick in all {
+    invariant 0 <= start <= i and runs.flat_map(each => each) == all[..start]
+
     run = (points_before + brick.point_count / 2) * run_count / total
     if i > 0 and run != last_run {
       runs.push(all[start..i])
@@ -110,13 +118,22 @@ fn cut_into_runs(all: [Brick], run_count: Int) -> List<[Brick]> {
 }
 
 fn encode_run(scan: Bricks, run: [Brick], bounds: Bounds, is_noisy: Bool) -> List<RunBytes> {
+  proved require every brick in run { scan.has_brick(brick) }
+
   var coder = RunEncoder.new(bounds, u32(run.size), is_noisy), points = List<Key>()
   for brick in run {
     scan.find_keys(brick, edit points)
-    coder.add_brick(edit points)
+    add_whole_brick(edit coder, scan, brick, edit points)
   }
 
   coder.finish()
+}
+
+fn add_whole_brick(edit coder: RunEncoder, scan: Bricks, brick: Brick, edit points: [Key]) {
+  // So a position that's alone among these points is alone in the scan.
+  proved require scan.has_keys(brick, points)
+
+  coder.add_brick(edit points)
 }
 
 // A trial takes no more points than this, and tells nothing with too few.
@@ -128,6 +145,8 @@ const max_percent_larger = 12
 
 // Codes a typical brick both ways.
 fn seems_noisy(scan: Bricks, all: [Brick], bounds: Bounds) -> Bool {
+  proved require every brick in all { scan.has_brick(brick) }
+
   brick = typical_brick(all) else return false
   if brick.point_count < min_trial_points { return false }
 
@@ -141,6 +160,8 @@ fn seems_noisy(scan: Bricks, all: [Brick], bounds: Bounds) -> Bool {
 
 // Half of the points are in bricks that are no larger than this one.
 fn typical_brick(all: [Brick]) -> Brick? {
+  claim if result is some(brick) { all.has(brick) }
+
   var by_width = [0; 33]
   for brick in all { by_width[brick.point_count.bit_width()] += brick.point_count }
 

@@ -22,6 +22,11 @@ pub inline fn z_of(key: Key) -> u32 { gather(key >> 2) }
 
 pub fn to_offset(key: Key) -> Offset { Offset { x: x_of(key), y: y_of(key), z: z_of(key) } }
 
+// The position that a key stands for, in the brick that has this lowest corner.
+pub spec fn position_at(corner: Offset, key: Key) -> Offset {
+  Offset { x: corner.x | x_of(key), y: corner.y | y_of(key), z: corner.z | z_of(key) }
+}
+
 // A *block* is 64 x 64 x 64 of a level's cubes. A cube's clues all come from its own block.
 const block_bits = 6
 
@@ -74,4 +79,39 @@ inline fn gather(number: u32) -> u32 {
 pub proof fn key_holds_position(x: u32, y: u32, z: u32) {
   require x < 1024, y < 1024, z < 1024
   claim x_of(of(x, y, z)) == x and y_of(of(x, y, z)) == y and z_of(of(x, y, z)) == z by bits
+}
+
+// Nor do two keys stand for one position.
+pub proof fn position_holds_key(key: Key) {
+  claim x_of(key) < 1024 and y_of(key) < 1024 and z_of(key) < 1024 by bits
+  claim if key < 1 << 30 { of(x_of(key), y_of(key), z_of(key)) == key } by bits
+}
+
+// Two keys are in the same cube exactly when their positions are.
+pub proof fn keys_match_cubes(corner: Offset, a: Key, b: Key, halvings_left: space.Depth) {
+  require corner.cube_corner(brick_bits) == corner, halvings_left <= brick_bits
+  require a < 1 << 30, b < 1 << 30
+  claim (a >> (3 * halvings_left) == b >> (3 * halvings_left))
+    == position_at(corner, a).shares_cube(position_at(corner, b), halvings_left)
+
+  keys_match_axes(a, b, halvings_left)
+  position_holds_key(a)
+  position_holds_key(b)
+  corner_keeps_axis(corner.x, x_of(a), x_of(b), halvings_left)
+  corner_keeps_axis(corner.y, y_of(a), y_of(b), halvings_left)
+  corner_keeps_axis(corner.z, z_of(a), z_of(b), halvings_left)
+}
+
+proof fn keys_match_axes(a: Key, b: Key, bits: Int) {
+  require 0 <= bits <= brick_bits, a < 1 << 30, b < 1 << 30
+  claim (a >> (3 * bits) == b >> (3 * bits))
+    == (x_of(a) >> bits == x_of(b) >> bits
+      and y_of(a) >> bits == y_of(b) >> bits
+      and z_of(a) >> bits == z_of(b) >> bits) by bits
+}
+
+proof fn corner_keeps_axis(corner: u64, a: u32, b: u32, bits: Int) {
+  require (corner >> 10) <<% 10 == corner, a < 1024, b < 1024, 0 <= bits <= brick_bits
+  claim (((corner | a) >> bits) <<% bits == ((corner | b) >> bits) <<% bits)
+    == (a >> bits == b >> bits) by bits
 }

@@ -377,3 +377,240 @@ proof fn order_is_ignored(sorted: [Pile], piles: [Pile], points: [List<Triple>])
     permutation_sum(sorted, piles, pile => times_in_pile(pile, list_for(pile, points), offset))
   }
 }
+
+// ## One brick
+
+// The bricks cover the first `count` piles, and each but the last ends where the corner changes.
+spec fn are_bricks_of(bricks: [Brick], piles: [Pile], count: Int) -> Bool {
+  0 <= count <= piles.size
+    and count == (if bricks.size == 0 { 0 } else { Int(bricks[bricks.size - 1].end) })
+    and (every brick in bricks { is_stretch(brick, piles, count) })
+    and (every j in 0..bricks.size {
+      every i in 0..j { bricks[i].end <= bricks[j].start }
+    })
+    and every i in 0..count {
+      any brick in bricks { brick.start <= i < brick.end }
+    }
+}
+
+spec fn is_stretch(brick: Brick, piles: [Pile], count: Int) -> Bool {
+  brick.start < brick.end <= count <= piles.size
+    and brick.point_count == piles[brick.start..brick.end].sum(pile => Int(pile.end) - pile.start)
+    and (every i in brick.start..brick.end { piles[i].corner == piles[brick.start].corner })
+    and (brick.start == 0 or piles[brick.start - 1].corner != piles[brick.start].corner)
+    and (brick.end == count or piles[brick.end].corner != piles[brick.start].corner)
+}
+
+proof fn extends_bricks(before: [Brick], after: [Brick], piles: [Pile], at: Int) {
+  require are_bricks_of(before, piles, at), at < piles.size, after.size > 0
+
+  spec last = after[after.size - 1]
+  spec size = Int(piles[at].end) - piles[at].start
+
+  require last.end == at + 1
+  require if at == 0 or piles[at].corner != piles[at - 1].corner {
+    after == before + [last] and last.start == at and last.point_count == size
+  } else {
+    before.size > 0
+      and after == before.with_item_at(before.size - 1, last)
+      and last.start == before[before.size - 1].start
+      and last.point_count == before[before.size - 1].point_count + size
+  }
+
+  claim are_bricks_of(after, piles, at + 1)
+
+  prove before.size == 0 or is_stretch(before[before.size - 1], piles, at)
+  prove is_stretch(last, piles, at + 1)
+  prove every i in 0..after.size - 1 { is_stretch(after[i], piles, at + 1) } by {
+    prove is_stretch(before[i], piles, at)
+  }
+
+  prove every i in 0..before.size {
+    after[i].start == before[i].start and after[i].end >= before[i].end
+  }
+}
+
+proof fn corners_have_no_gap(scan: Bricks, i: Int, j: Int, k: Int) {
+  require 0 <= i <= j <= k < scan.piles.size, scan.piles[i].corner == scan.piles[k].corner
+  claim scan.piles[j].corner == scan.piles[i].corner
+
+  if i < j < k {
+    spec corners = corners_of(scan.piles)
+    morton.cube_has_no_gap(corners[i], corners[j], corners[k], brick_bits, brick_bits)
+  }
+}
+
+proof fn scanned_has_pile(piles: [Pile], points: [List<Triple>], offset: Offset) {
+  require every pile in piles { pile.corner != offset.cube_corner(brick_bits) }
+  claim times_in(piles, points, offset) == 0
+}
+
+proof fn lists_all(scan: Bricks, bricks: [Brick]) {
+  require are_bricks_of(bricks, scan.piles, scan.piles.size)
+  claim scan.has_in_order(bricks)
+  claim every offset in scan.scanned {
+    any brick in bricks { scan.holds(brick, offset) }
+  } by {
+    count_of_positive(scan.scanned, offset)
+    if every pile in scan.piles { pile.corner != offset.cube_corner(brick_bits) } {
+      scanned_has_pile(scan.piles, scan.points, offset)
+    }
+  }
+
+  prove every brick in bricks { scan.has_brick(brick) } by {
+    prove is_stretch(brick, scan.piles, scan.piles.size)
+    prove every i, pile in scan.piles {
+      (brick.start <= i < brick.end) == (pile.corner == scan.piles[brick.start].corner)
+    } by {
+      if pile.corner == scan.piles[brick.start].corner {
+        if i < brick.start { corners_have_no_gap(scan, i, brick.start - 1, brick.start) }
+        if i >= brick.end { corners_have_no_gap(scan, brick.start, brick.end, i) }
+      }
+    }
+  }
+}
+
+// A position in an earlier brick is another position, and comes first.
+pub proof fn bricks_order_positions(
+  scan: Bricks,
+  first: Brick,
+  second: Brick,
+  a: Offset,
+  b: Offset,
+) {
+  require scan.has_brick(first), scan.has_brick(second), first.end <= second.start
+  require scan.holds(first, a), scan.holds(second, b)
+  claim not a.shares_cube(b, brick_bits) and morton.is_in_order(a, b, brick_bits, 64)
+
+  spec corners = corners_of(scan.piles)
+  prove morton.is_in_order(corners[first.start], corners[second.start], brick_bits, 64)
+  morton.order_is_of_cubes(a, b, corners[first.start], corners[second.start], brick_bits, 64)
+}
+
+spec fn all_places(piles: [Pile], points: [List<Triple>]) -> [Triple] {
+  piles.flat_map(pile => part_of(pile, list_for(pile, points)))
+}
+
+proof fn joined_piles_have_places(piles: [Pile], points: [List<Triple>], corner: Offset) {
+  require every pile in piles {
+    is_pile(pile, list_for(pile, points)) and pile.corner == corner
+  }
+
+  decreases piles.size
+
+  spec places = all_places(piles, points)
+  claim places.size == piles.sum(pile => Int(pile.end) - pile.start)
+  claim every place in places { trail.is_triple(place) }
+  claim every offset: Offset {
+    if offset.cube_corner(brick_bits) == corner {
+      places.count_of(place_of(offset)) == times_in(piles, points, offset)
+    }
+  }
+
+  if piles.size > 0 {
+    spec last = piles[piles.size - 1]
+    joined_piles_have_places(piles[..piles.size - 1], points, corner)
+    prove places
+      == all_places(piles[..piles.size - 1], points) + part_of(last, list_for(last, points))
+  }
+}
+
+proof fn brick_has_places(scan: Bricks, brick: Brick) {
+  require scan.has_brick(brick)
+
+  spec places = all_places(scan.piles[brick.start..brick.end], scan.points)
+  claim places.size == brick.point_count and every place in places { trail.is_triple(place) }
+  claim every offset: Offset {
+    if scan.holds(brick, offset) {
+      places.count_of(place_of(offset)) == scan.scanned.count_of(offset)
+    }
+  } by {
+    scanned_has_pile(scan.piles[..brick.start], scan.points, offset)
+    scanned_has_pile(scan.piles[brick.end..], scan.points, offset)
+    prove scan.piles
+      == scan.piles[..brick.start] + scan.piles[brick.start..brick.end] + scan.piles[brick.end..]
+  }
+
+  joined_piles_have_places(
+    scan.piles[brick.start..brick.end],
+    scan.points,
+    scan.piles[brick.start].corner,
+  )
+}
+
+proof fn offset_holds_place(corner: Offset, place: Triple) {
+  require corner.cube_corner(brick_bits) == corner, trail.is_triple(place)
+  claim place_of(moved(corner, place, 0)) == place
+    and moved(corner, place, 0).cube_corner(brick_bits) == corner by bits
+}
+
+proof fn place_was_scanned(scan: Bricks, brick: Brick, index: Int, place: Triple) {
+  require scan.has_brick(brick), brick.start <= index < brick.end
+  require part_of(scan.piles[index], list_for(scan.piles[index], scan.points)).has(place)
+
+  spec offset = moved(scan.piles[brick.start].corner, place, 0)
+  claim scan.holds(brick, offset) and scan.scanned.has(offset) and place_of(offset) == place
+
+  spec places = all_places(scan.piles[brick.start..brick.end], scan.points)
+  brick_has_places(scan, brick)
+  prove scan.piles[brick.start..brick.end][index - brick.start] == scan.piles[index]
+  prove places.has(place)
+  offset_holds_place(scan.piles[brick.start].corner, place)
+  count_of_positive(places, place)
+  count_of_positive(scan.scanned, offset)
+}
+
+proof fn one_place_is_one_position(scan: Bricks, brick: Brick, first: Triple) {
+  require scan.has_brick(brick), trail.is_triple(first)
+
+  spec places = all_places(scan.piles[brick.start..brick.end], scan.points)
+
+  require every place in places { place == first }
+
+  spec only = moved(scan.piles[brick.start].corner, first, 0)
+  claim scan.scanned.count_of(only) == brick.point_count
+  claim every offset in scan.scanned {
+    if scan.holds(brick, offset) { offset == only }
+  } by {
+    count_of_positive(scan.scanned, offset)
+    count_of_positive(places, place_of(offset))
+    place_holds_offset(offset)
+  }
+
+  brick_has_places(scan, brick)
+  offset_holds_place(scan.piles[brick.start].corner, first)
+  prove places.count_of(first) == places.size
+}
+
+proof fn key_matches_place(corner: Offset, key: Key, place: Triple) {
+  require corner.cube_corner(brick_bits) == corner, key < 1 << 30
+  claim keys.position_at(corner, key).cube_corner(brick_bits) == corner by bits
+  claim if trail.is_triple(place) {
+    (key_of(place) == key) == (place == place_of(keys.position_at(corner, key)))
+  }
+
+  (x, y, z) = trail.parts_of(place)
+  prove place_of(keys.position_at(corner, key))
+    == trail.triple(keys.x_of(key), keys.y_of(key), keys.z_of(key)) by bits
+  prove x < 1024 and y < 1024 and z < 1024 by bits
+  prove if trail.is_triple(place) { trail.triple(x, y, z) == place } by bits
+  keys.key_holds_position(x, y, z)
+  keys.position_holds_key(key)
+  trail.triple_holds_parts(keys.x_of(key), keys.y_of(key), keys.z_of(key))
+}
+
+proof fn keys_count_places(places: [Triple], corner: Offset) {
+  require corner.cube_corner(brick_bits) == corner, every place in places { trail.is_triple(place) }
+  decreases places.size
+  claim every key: Key {
+    if key < 1 << 30 {
+      keys.position_at(corner, key).cube_corner(brick_bits) == corner
+        and places.map(place => key_of(place)).count_of(key)
+          == places.count_of(place_of(keys.position_at(corner, key)))
+    }
+  } by {
+    key_matches_place(corner, key, places.last() else 0)
+  }
+
+  if places.size > 0 { keys_count_places(places[..places.size - 1], corner) }
+}

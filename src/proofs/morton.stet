@@ -111,3 +111,24 @@ pub proof fn cube_has_no_gap(a: Offset, b: Offset, c: Offset, halvings_left: Dep
     part_has_octant(a, b, cube)
   }
 }
+
+pub proof fn order_is_of_cubes(
+  a: Offset,
+  b: Offset,
+  c: Offset,
+  d: Offset,
+  halvings_left: Depth,
+  top: Int,
+) {
+  require a.shares_cube(c, halvings_left), b.shares_cube(d, halvings_left), top <= 64
+  decreases top
+  claim is_in_order(a, b, halvings_left, top) == is_in_order(c, d, halvings_left, top)
+
+  if top > halvings_left {
+    order_is_of_cubes(a, b, c, d, halvings_left, top - 1)
+    larger_cube_is_shared(a, c, halvings_left, top - 1)
+    larger_cube_is_shared(b, d, halvings_left, top - 1)
+    part_has_octant(a, c, top - 1)
+    part_has_octant(b, d, top - 1)
+  }
+}
