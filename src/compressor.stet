@@ -6,9 +6,12 @@ import ./brick_format
 import ./bricks { Brick, Bricks }
 import ./encoder
 import ./keys { Key, brick_bits }
+import ./morton
 import ./space { Bounds, Offset }
 import ./trail { Trail }
 import ./tree { Encoded, Header, Level, RunBytes }
+
+part proofs/compressor
 
 // Cubes link to their neighbors by 32-bit positions.
 pub data TooManyPoints {}
@@ -35,6 +38,12 @@ pub fn compress(take trails: List<Trail>, choices: Choices = Choices {}) -> Enco
   point_count = u32(total)
   bounds = trail.bounds_of(trails)
   scan = Bricks.of(trails, bounds)
+  prove every point in trail.points_of(old trails) {
+    bounds.offset_of(point).fits(bounds.depth())
+  } by {
+    space.point_fits(point, bounds)
+  }
+
   (upper_levels, in_tree) = encode_upper_levels(scan, bounds)
 
   is_noisy = choices.is_noisy else seems_noisy(scan, in_tree, bounds)
@@ -51,12 +60,14 @@ pub fn compress(take trails: List<Trail>, choices: Choices = Choices {}) -> Enco
 
 // Returns the levels above the bricks, and the bricks that are still in the tree after them.
 fn encode_upper_levels(scan: Bricks, bounds: Bounds) -> (List<Level>, List<Brick>) {
+  proved require every offset in scan.scanned { offset.fits(bounds.depth()) }
   claim every brick in result.1 { scan.has_brick(brick) }
 
   var all = scan.list()
-  stand_ins =
-    parallel.map(all.chunks(1024).list(), some_bricks => stand_ins_for(scan, some_bricks)).flatten()
-  (levels, cubes) = encoder.encode_levels(stand_ins, bounds, brick_format.brick_depth(bounds))
+  stand_ins = all_stand_ins(scan, all)
+  proof suit_upper_levels(stand_ins, scan, all, bounds)
+  (levels, cubes) =
+    encoder.encode_levels(stand_ins, scan.scanned, bounds, brick_format.brick_depth(bounds))
 
   var found = 0
   all.retain(brick => {
@@ -69,17 +80,43 @@ fn encode_upper_levels(scan: Bricks, bounds: Bounds) -> (List<Level>, List<Brick
   (levels, all)
 }
 
+fn all_stand_ins(scan: Bricks, all: [Brick]) -> List<Offset> {
+  proved require scan.has_in_order(all)
+  claim are_stand_ins(result, scan, all)
+
+  groups = all.chunks(1024).list()
+  prove groups.flat_map(group => group) == all
+  proof groups_are_in_order(scan, groups)
+  by_group = parallel.map(groups, some_bricks => stand_ins_for(scan, some_bricks))
+  proof joins_groups(by_group, scan, groups)
+  by_group.flatten()
+}
+
 // The upper levels only ask whether a cube holds one position, and if so how many times. So two
 // positions stand in for any more.
 fn stand_ins_for(scan: Bricks, some_bricks: [Brick]) -> List<Offset> {
   proved require scan.has_in_order(some_bricks)
+  claim are_stand_ins(result, scan, some_bricks)
 
   var positions = List<Offset>()
-  for brick in some_bricks {
+  for i, brick in some_bricks {
+    invariant are_stand_ins(positions, scan, some_bricks[..i])
+
+    spec before = positions
     match scan.two_positions(brick) {
       (first, some(second)) => positions.extend([first, second])
       (only, none) => positions.grow_by(brick.point_count, only)
     }
+
+    spec added = positions[before.size..]
+    prove every j in 0..added.size {
+      every k in 0..j { morton.is_in_order(added[k], added[j], brick_bits, 64) }
+    } by {
+      morton.shared_levels_tie(added[k], added[j], brick_bits, brick_bits, 64)
+    }
+
+    prove are_stand_ins(added, scan, [brick])
+    proof joins_stand_ins(before, added, scan, some_bricks[..i], [brick])
   }
 
   positions

@@ -105,6 +105,10 @@ inline fn spread(number: u64) -> u64 {
 pub inline fn for_each_part(cube: [Offset], shift: Shift, visit: fn(Octant, Int, Int)) {
   var start = 0
   while start < cube.size {
+    invariant start == 0
+      or start >= cube.size
+      or cube[start - 1].octant(shift) != cube[start].octant(shift)
+
     octant = cube[start].octant(shift)
     end = start + 1 + cube[start + 1..].partition_point(offset => offset.octant(shift) == octant)
     visit(octant, start, end)

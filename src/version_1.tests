@@ -10,7 +10,8 @@ import ./tree { Encoded, Header, RunBytes }
 
 pub fn encode(points: [Point], run_size: u32 = tree.standard_run_size) -> Encoded {
   bounds = Bounds.around(points)
-  (levels, cubes) = encoder.encode_levels(samples.sorted_offsets(points), bounds, 0, run_size)
+  sorted = samples.sorted_offsets(points)
+  (levels, cubes) = encoder.encode_levels(sorted, proof_only(sorted), bounds, 0, run_size)
   spans = neighbors.run_spans(u32(cubes.size), run_size)
   counts = spans.map(span => encode_counts(cubes[span.start..span.end]))
   header = Header { bounds, point_count: u32(points.size) }
