@@ -232,7 +232,13 @@ fn remove_positions(
 }
 
 fn RunEncoder.make_levels(edit self, lowest: BrickDepth) {
+  proved require ascends(@in_tree), every position in @in_tree { position < 1 << 31 }
+
   for shift in lowest..@levels.size {
+    invariant shift == lowest
+      or (shift <= @cubes.size
+        and cubes.lists_cubes(@cubes[shift - 1].keys, @in_tree, 3 * shift + 1))
+
     if shift == lowest {
       @cubes[shift].group(@in_tree, 3 * shift + 1)
     } else {

@@ -22,12 +22,37 @@ pub spec fn is_alone(items: [u32], item: u32, low_bits: LowBits) -> Bool {
   }
 }
 
+// Whether this lists the cube of each item once, in order, and no other cube.
+pub spec fn lists_cubes(found: [Key], items: [u32], low_bits: LowBits) -> Bool {
+  ascends(found)
+    and (every key in found {
+      any item in items { item >> low_bits == key }
+    })
+    and every item in items { found.has(item >> low_bits) }
+}
+
 // The cubes of one level, in Morton order.
 pub data Cubes { keys: List<Key> = [], occupancies: List<Occupancy> = [] }
 
-// Replaces these cubes with the parents of the items' cubes. Items have to be below 2^31.
+// Whether these are the parents of the items' cubes, and each has a bit for precisely the parts
+// that hold an item.
+pub spec fn Cubes.are_parents_of(self, items: [u32], low_bits: LowBits) -> Bool {
+  low_bits <= 28
+    and @occupancies.size == @keys.size
+    and lists_cubes(@keys, items, low_bits + 3)
+    and every i, key in @keys {
+      every octant in 0..8 {
+        has_bit(@occupancies[i], octant)
+          == any item in items { item >> low_bits == 8 * Int(key) + octant }
+      }
+    }
+}
+
+// Replaces these cubes with the parents of the items' cubes.
 pub simd fn Cubes.group(edit self, items: [u32], low_bits: LowBits) {
   require low_bits <= 28
+  proved require ascends(items), every item in items { item < 1 << 31 }
+  claim @are_parents_of(items, low_bits)
 
   // Each part adds its bit to a running total, so a cube's occupancy is what it added in all. The
   // lowest byte of the total is enough for that.
@@ -35,27 +60,64 @@ pub simd fn Cubes.group(edit self, items: [u32], low_bits: LowBits) {
   @occupancies.clear()
   @occupancies.push(0)
   var total = u32(0)
-  for_each_block(items, (block, next, _) => {
+  spec var done = 0
+  for_each_block(items, (block, next, _in_list) => {
+    invariant done >= 0 and total == total_before(items, low_bits, done)
+    invariant @keys == parents_at(items, low_bits, last_indexes(items, low_bits + 3, done))
+    invariant @occupancies
+      == [0] + totals_at(items, low_bits, last_indexes(items, low_bits + 3, done))
+
+    prove is_block_at(items, done, block, next, _in_list)
     var bits = [u32(0); 8], parents = [u32(0); 8]
     for k in 0..8 {
       parents[k] = block[k] >> low_bits >> 3
-      is_last_of_part = (block[k] ^ next[k]) >> low_bits != 0
-      bits[k] = if is_last_of_part { u32(1) << ((block[k] >> low_bits) & 7) } else { 0 }
+      bits[k] = bit_if_last(block[k], next[k], low_bits)
     }
 
-    sums = add_earlier(add_earlier(add_earlier(bits, 1), 2), 4)
+    prove every k in 0..8 { bits[k] == bit_if_last(block[k], next[k], low_bits) }
+    prove every k in 0..8 { bits[k] == part_bit(items, low_bits, done + k) }
+    sums = running_totals(bits)
+    prove every k in 0..8 {
+      sums[k] +% total == total_before(items, low_bits, done + k + 1)
+    }
+
     ends = last_items(block, next, low_bits + 3)
     picked = pick(sums, ends)
     var totals = [u8(0); 8]
     for k in 0..8 { totals[k] = u8.wrap(picked[k] +% total) }
+    proof groups_block(items, low_bits, done, ends, parents, totals)
+    spec done += 8
     total = total +% sums[7]
     extend_by_first(edit @occupancies, totals, ends.count_ones())
     extend_where(edit @keys, parents, ends)
   })
 
   edit totals = @occupancies[..]
-  for i in 0..totals.size - 1 { totals[i] = totals[i + 1] -% totals[i] }
+  spec running = totals
+  for i in 0..totals.size - 1 {
+    invariant every j in 0..totals.size {
+      totals[j] == if j < i { running[j + 1] -% running[j] } else { running[j] }
+    }
+
+    totals[i] = totals[i + 1] -% totals[i]
+  }
+
   @occupancies.pop()
+  proof groups_all(self, items, low_bits, done, running)
+}
+
+// The bit for the item's part, which only the part's last item adds.
+inline fn bit_if_last(item: u32, next: u32, low_bits: LowBits) -> u32 {
+  claim result
+    == if item >> low_bits != next >> low_bits { u32(1) <<% ((item >> low_bits) & 7) } else { 0 }
+
+  if (item ^ next) >> low_bits != 0 { u32(1) << ((item >> low_bits) & 7) } else { 0 }
+}
+
+inline fn running_totals(bits: Block) -> Block {
+  claim result[0] == bits[0] and every k in 1..8 { result[k] == result[k - 1] +% bits[k] }
+
+  add_earlier(add_earlier(add_earlier(bits, 1), 2), 4)
 }
 
 inline fn add_earlier(sums: Block, distance: Int) -> Block {
@@ -71,8 +133,19 @@ inline fn add_earlier(sums: Block, distance: Int) -> Block {
 pub simd fn Cubes.list_parts(self, edit parts: List<Key>) {
   require @occupancies.size == @keys.size
 
+  // It undoes `group`.
+  claim every items: List<u32> {
+    every low_bits: LowBits {
+      if @are_parents_of(items, low_bits) { lists_cubes(parts, items, low_bits) }
+    }
+  } by {
+    parts_undo_grouping(self, items, low_bits)
+  }
+
   parts.clear()
   for i, key in @keys {
+    invariant parts == parts_of(self, i)
+
     var block = [u32(0); 8]
     for k in 0..8 { block[k] = (key <<% 3) | set_bits[@occupancies[i]][k] }
     extend_by_first(edit parts, block, @occupancies[i].count_ones())
@@ -250,6 +323,8 @@ inline fn last_items(block: Block, next: Block, low_bits: LowBits) -> u8 {
 
 // Moves the items that the mask picks to the front.
 inline fn pick(block: Block, mask: u8) -> Block {
+  claim every k in 0..8 { result[k] == block[set_bits[mask][k] & 7] }
+
   var picked = [u32(0); 8]
   for k in 0..8 { picked[k] = block[set_bits[mask][k] & 7] }
   picked

@@ -183,3 +183,274 @@ pub proof fn removing_keeps_the_rest(items: [u32], indexes: [Int], count: Int) {
 
   if count > 0 { removing_keeps_the_rest(items, indexes, count - 1) }
 }
+
+// ## Grouping
+
+spec fn cube_at(items: [u32], low_bits: LowBits, i: Int) -> u32 { padded(items, i) >> low_bits }
+
+spec fn part_bit(items: [u32], low_bits: LowBits, i: Int) -> u32 {
+  bit_if_last(padded(items, i), padded(items, i + 1), low_bits)
+}
+
+spec fn total_before(items: [u32], low_bits: LowBits, count: Int) -> u32 {
+  decreases count
+
+  if count <= 0 {
+    0
+  } else {
+    total_before(items, low_bits, count - 1) +% part_bit(items, low_bits, count - 1)
+  }
+}
+
+spec fn last_indexes(items: [u32], low_bits: LowBits, count: Int) -> [Int] {
+  indexes_where(count, i => is_last(items, i, low_bits))
+}
+
+spec fn parents_at(items: [u32], low_bits: LowBits, indexes: [Int]) -> [Key] {
+  indexes.map(i => cube_at(items, low_bits, i) >> 3)
+}
+
+spec fn totals_at(items: [u32], low_bits: LowBits, indexes: [Int]) -> [u8] {
+  indexes.map(i => u8.wrap(total_before(items, low_bits, i + 1)))
+}
+
+proof fn groups_block(
+  items: [u32],
+  low_bits: LowBits,
+  at: Int,
+  ends: u8,
+  parents: Block,
+  totals: [u8; 8],
+) {
+  require at >= 0, low_bits <= 28
+  require every k in 0..8 { has_bit(ends, k) == is_last(items, at + k, low_bits + 3) }
+  require every k in 0..8 { parents[k] == cube_at(items, low_bits, at + k) >> 3 }
+  require every k in 0..8 {
+    totals[k] == u8.wrap(total_before(items, low_bits, at + (set_bits[ends][k] & 7) + 1))
+  }
+
+  spec before = last_indexes(items, low_bits + 3, at)
+  spec after = last_indexes(items, low_bits + 3, at + 8)
+  claim parents_at(items, low_bits, after)
+    == parents_at(items, low_bits, before) + picked(parents, ends)
+  claim totals_at(items, low_bits, after)
+    == totals_at(items, low_bits, before) + totals[..ends.count_ones()]
+
+  mask_lists_last_items(items, low_bits + 3, at, ends)
+}
+
+proof fn mask_lists_last_items(items: [u32], low_bits: LowBits, at: Int, ends: u8) {
+  require at >= 0, every k in 0..8 { has_bit(ends, k) == is_last(items, at + k, low_bits) }
+  claim last_indexes(items, low_bits, at + 8)
+    == last_indexes(items, low_bits, at)
+      + range_list(0, ends.count_ones()).map(n => at + (set_bits[ends][n & 7] & 7))
+
+  mask_lists_indexes(at, 8, ends, i => is_last(items, i, low_bits))
+}
+
+// Along a sorted list and the filler after it, cubes never go down.
+spec fn cubes_climb(items: [u32], low_bits: LowBits) -> Bool {
+  every j in 0..items.size + 1 {
+    every i in 0..j { cube_at(items, low_bits, i) <= cube_at(items, low_bits, j) }
+  }
+}
+
+proof fn adding_sets_bit(bits: u8, octant: u32) {
+  require octant < 8, not has_bit(bits, octant)
+  claim every k in 0..8 {
+    has_bit(bits +% u8.wrap(u32(1) <<% octant), k) == (has_bit(bits, k) or k == octant)
+  } by bits
+}
+
+// Inside one parent, the total gains the bit of each part that has been passed.
+proof fn total_gains_parts(items: [u32], low_bits: LowBits, parent: Key, start: Int, end: Int) {
+  require cubes_climb(items, low_bits), 0 <= start <= end <= items.size
+  require every i in start..end { cube_at(items, low_bits, i) >> 3 == parent }
+  decreases end
+
+  spec gained =
+    u8.wrap(total_before(items, low_bits, end)) -% u8.wrap(total_before(items, low_bits, start))
+  claim every octant in 0..8 {
+    has_bit(gained, octant)
+      == (8 * Int(parent) + octant < cube_at(items, low_bits, end)
+        and any i in start..end { cube_at(items, low_bits, i) == 8 * Int(parent) + octant })
+  }
+
+  if start < end {
+    total_gains_parts(items, low_bits, parent, start, end - 1)
+    spec before = u8.wrap(total_before(items, low_bits, end - 1))
+      -% u8.wrap(total_before(items, low_bits, start))
+    spec cube = cube_at(items, low_bits, end - 1)
+    prove part_bit(items, low_bits, end - 1)
+      == if is_last(items, end - 1, low_bits) { u32(1) <<% (cube & 7) } else { 0 }
+    prove gained == before +% u8.wrap(part_bit(items, low_bits, end - 1))
+    prove cube == 8 * Int(parent) + (cube & 7)
+    adding_sets_bit(before, cube & 7)
+  }
+}
+
+// Each item's cube has a last item.
+proof fn last_item(items: [u32], low_bits: LowBits, i: Int) {
+  require 0 <= i < items.size, items[items.size - 1] < 1 << 31
+  decreases items.size - i
+  claim any j in i..items.size {
+    is_last(items, j, low_bits) and cube_at(items, low_bits, j) == cube_at(items, low_bits, i)
+  }
+
+  if not is_last(items, i, low_bits) { last_item(items, low_bits, i + 1) }
+}
+
+proof fn last_items_list_cubes(items: [u32], low_bits: LowBits, count: Int) {
+  require cubes_climb(items, low_bits), count >= items.size, every item in items { item < 1 << 31 }
+
+  spec ends = last_indexes(items, low_bits, count)
+  claim every end in ends { 0 <= end < items.size }
+  claim lists_cubes(ends.map(i => cube_at(items, low_bits, i)), items, low_bits)
+  claim every n, end in ends {
+    every i in 0..items.size {
+      (cube_at(items, low_bits, i) == cube_at(items, low_bits, end))
+        == (i <= end and (n == 0 or ends[n - 1] < i))
+    }
+  }
+
+  prove every end in ends {
+    0 <= end < items.size and cube_at(items, low_bits, end) < cube_at(items, low_bits, end + 1)
+  }
+
+  prove every i in 0..items.size {
+    any end in ends {
+      i <= end and cube_at(items, low_bits, end) == cube_at(items, low_bits, i)
+    }
+  } by {
+    last_item(items, low_bits, i)
+  }
+
+  prove every end in ends {
+    every i in end + 1..items.size { cube_at(items, low_bits, end) < cube_at(items, low_bits, i) }
+  }
+}
+
+proof fn groups_all(found: Cubes, items: [u32], low_bits: LowBits, count: Int, totals: [u8]) {
+  require low_bits <= 28, count >= items.size
+
+  spec ends = last_indexes(items, low_bits + 3, count)
+
+  require found.keys == parents_at(items, low_bits, ends),
+    totals == [0] + totals_at(items, low_bits, ends)
+  require found.occupancies.size == ends.size,
+    every n in 0..ends.size { found.occupancies[n] == totals[n + 1] -% totals[n] }
+
+  require ascends(items), every item in items { item < 1 << 31 }
+
+  claim found.are_parents_of(items, low_bits)
+
+  prove cubes_climb(items, low_bits) and cubes_climb(items, low_bits + 3)
+  prove every number: u32 { number >> low_bits >> 3 == number >> (low_bits + 3) }
+  last_items_list_cubes(items, low_bits + 3, count)
+  prove every i in 0..items.size + 1 {
+    cube_at(items, low_bits, i) >> 3 == cube_at(items, low_bits + 3, i)
+  }
+
+  prove found.keys == ends.map(i => cube_at(items, low_bits + 3, i))
+  prove every n, key in found.keys {
+    every octant in 0..8 {
+      has_bit(found.occupancies[n], octant)
+        == any item in items { item >> low_bits == 8 * Int(key) + octant }
+    }
+  } by {
+    spec start = if n == 0 { 0 } else { ends[n - 1] + 1 }
+    spec end = ends[n] + 1
+    prove 0 <= start < end <= items.size
+    prove key == cube_at(items, low_bits + 3, ends[n]) and is_last(items, ends[n], low_bits + 3)
+    prove every i in 0..items.size {
+      (cube_at(items, low_bits, i) >> 3 == key) == (start <= i < end)
+    }
+
+    prove totals[n] == u8.wrap(total_before(items, low_bits, start))
+    prove totals[n + 1] == u8.wrap(total_before(items, low_bits, end))
+    parent_gains_parts(items, low_bits, key, start, end)
+  }
+}
+
+proof fn parent_gains_parts(items: [u32], low_bits: LowBits, parent: Key, start: Int, end: Int) {
+  require cubes_climb(items, low_bits),
+    0 <= start < end <= items.size,
+    cube_at(items, low_bits, end) >> 3 != parent
+  require every i in 0..items.size {
+    (cube_at(items, low_bits, i) >> 3 == parent) == (start <= i < end)
+  }
+
+  spec gained =
+    u8.wrap(total_before(items, low_bits, end)) -% u8.wrap(total_before(items, low_bits, start))
+  claim every octant in 0..8 {
+    has_bit(gained, octant) == any item in items { item >> low_bits == 8 * Int(parent) + octant }
+  }
+
+  total_gains_parts(items, low_bits, parent, start, end)
+  prove cube_at(items, low_bits, end - 1) <= cube_at(items, low_bits, end)
+  prove every i in 0..items.size { items[i] >> low_bits == cube_at(items, low_bits, i) }
+}
+
+// ## Listing parts
+
+// The parts of the first `count` cubes.
+spec fn parts_of(level: Cubes, count: Int) -> [Key] {
+  require count <= level.keys.size, count <= level.occupancies.size
+  decreases count
+
+  if count <= 0 { return [] }
+  parts_of(level, count - 1) + parts_of_cube(level.keys[count - 1], level.occupancies[count - 1])
+}
+
+spec fn parts_of_cube(key: Key, occupancy: u8) -> [Key] {
+  range_list(0, occupancy.count_ones()).map(n => (key <<% 3) | set_bits[occupancy][n & 7])
+}
+
+proof fn cube_lists_parts(key: Key, occupancy: u8) {
+  require key < 1 << 29
+
+  spec parts = parts_of_cube(key, occupancy)
+  claim ascends(parts) and every part in parts { part >> 3 == key and has_bit(occupancy, part & 7) }
+  claim every part: Key {
+    if part >> 3 == key and has_bit(occupancy, part & 7) { parts.has(part) }
+  }
+
+  spec octants = indexes_where(8, k => has_bit(occupancy, k))
+  mask_lists_indexes(0, 8, occupancy, k => has_bit(occupancy, k))
+  prove every n in 0..8 { set_bits[occupancy][n] < 8 }
+  prove parts.size == octants.size
+    and every n in 0..parts.size { parts[n] == 8 * Int(key) + octants[n] }
+}
+
+proof fn level_lists_parts(level: Cubes, count: Int) {
+  require 0 <= count <= level.keys.size, level.occupancies.size == level.keys.size
+  require ascends(level.keys), every key in level.keys { key < 1 << 29 }
+  decreases count
+
+  spec parts = parts_of(level, count)
+  claim ascends(parts)
+  claim every part: Key {
+    parts.has(part) == any i in 0..count {
+      part >> 3 == level.keys[i] and has_bit(level.occupancies[i], part & 7)
+    }
+  }
+
+  if count > 0 {
+    level_lists_parts(level, count - 1)
+    cube_lists_parts(level.keys[count - 1], level.occupancies[count - 1])
+    prove every part in parts_of(level, count - 1) { part >> 3 < level.keys[count - 1] }
+  }
+}
+
+proof fn parts_undo_grouping(level: Cubes, items: [u32], low_bits: LowBits) {
+  require level.occupancies.size == level.keys.size
+  claim if level.are_parents_of(items, low_bits) {
+    lists_cubes(parts_of(level, level.keys.size), items, low_bits)
+  }
+
+  if level.are_parents_of(items, low_bits) {
+    prove every number: u32 { number >> low_bits >> 3 == number >> (low_bits + 3) }
+    level_lists_parts(level, level.keys.size)
+    prove every part: Key { part == 8 * Int(part >> 3) + (part & 7) }
+  }
+}
