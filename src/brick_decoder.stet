@@ -19,6 +19,13 @@ pub data Repeat { index: Int, extra_times: Count }
 // A brick's positions, or for a preview the lowest corners of its cubes.
 pub data Brick { keys: List<Key> = [], repeats: List<Repeat> = [] }
 
+// Each repeat is about one of the positions, and comes after those about earlier ones.
+pub spec fn Brick.has_repeats_in_order(self) -> Bool {
+  (every repeat in @repeats { 0 <= repeat.index < @keys.size }) and every j in 0..@repeats.size {
+    every i in 0..j { @repeats[i].index < @repeats[j].index }
+  }
+}
+
 // One level's bytes.
 type Input { coder: Decoder, direct_bits: low_bits.Reader }
 
@@ -64,6 +71,8 @@ pub fn RunDecoder.new(bounds: Bounds, levels: [Level], run: Int) -> RunDecoder f
 
 // Replaces `brick` with the next one. It's refused if it has more than `max_keys`.
 pub fn RunDecoder.next(edit self, edit brick: Brick, max_keys: Int) fails Damaged {
+  claim brick.has_repeats_in_order()
+
   brick.keys.clear()
   brick.repeats.clear()
   @in_tree.clear()
@@ -195,11 +204,19 @@ simd fn Input.read_directly(edit self, model: LevelModel, edit leaving: [Key]) f
 }
 
 fn RunDecoder.read_repeats(edit self, edit brick: Brick) fails Damaged {
+  proved require brick.repeats.is_empty()
+  claim brick.has_repeats_in_order()
+
   edit coder = @inputs[@models.size].coder
   var index = -1
   for _ in 1..@repeat_model.repeats_plus_one.code(edit coder, 1) {
+    invariant index >= -1 and brick.has_repeats_in_order()
+    invariant every repeat in brick.repeats { repeat.index <= index }
+
     index += 1
     loop {
+      invariant index >= 0 and every repeat in brick.repeats { repeat.index < index }
+
       gap = @repeat_model.gaps.decode(edit coder)
       index += gap
       if index >= brick.keys.size { fail Damaged {} }

@@ -37,6 +37,22 @@ data Repeats {
   more: List<Key> = [],
 }
 
+// Whether the marks and the repeats say how many times each of these points was scanned.
+spec fn Repeats.count(self, positions: [Position], points: [Key]) -> Bool {
+  are_marked(positions, points)
+    and @scanned_twice == positions.count(position => position & 1 == 1)
+    and @has_rest_of(points)
+}
+
+spec fn are_marked(positions: [Position], points: [Key]) -> Bool {
+  every position in positions { (position & 1 == 1) == (points.count_of(position >> 1) > 1) }
+}
+
+spec fn Repeats.has_rest_of(self, points: [Key]) -> Bool {
+  never_descends(@more)
+    and every key: Key { @more.count_of(key) == max(points.count_of(key) - 2, 0) }
+}
+
 type LevelEncoder {
   model: LevelModel,
   coder: Encoder = Encoder.new(),
@@ -89,6 +105,7 @@ pub fn RunEncoder.add_brick(edit self, edit points: [Key]) {
 
   scattered = @count_scattered_levels()
   proof starts_whole(old points, points, @in_tree, @levels.size)
+  proof order_keeps_counts(@repeats, @in_tree, points, old points)
   @add_predicted_levels(scattered, proof_only(old points))
   if scattered > 0 and not @in_tree.is_empty() {
     @has_scattered_level = true
@@ -96,13 +113,14 @@ pub fn RunEncoder.add_brick(edit self, edit points: [Key]) {
     _ = first.model.is_scattered.code(edit first.coder, true)
     for shift in reverse 0..scattered {
       invariant has_whole_cubes(@in_tree, old points, shift)
+      invariant @is_marked_by(old points) and @repeats.has_rest_of(old points)
 
       if not @in_tree.is_empty() { @add_scattered_level(shift, proof_only(old points)) }
     }
   }
 
   @finished.extend(@in_tree)
-  @add_repeats()
+  @add_repeats(proof_only(old points))
 }
 
 // Returns the run's part of each level, from the top.
@@ -128,6 +146,7 @@ fn finish_part(take coder: Encoder, take direct_bits: low_bits.Writer) -> RunByt
 simd fn find_positions(sorted: [Key], edit positions: List<Position>, edit repeats: Repeats) {
   proved require sorted.is_sorted(), every key in sorted { key < 1 << 30 }
   claim are_positions_of(positions, sorted)
+  claim repeats.count(positions, sorted)
 
   positions.clear()
   repeats.scanned_twice = 0
@@ -136,25 +155,34 @@ simd fn find_positions(sorted: [Key], edit positions: List<Position>, edit repea
   while start < sorted.size {
     invariant 0 <= start <= sorted.size and are_positions_of(positions, sorted[..start])
     invariant start == 0 or start == sorted.size or sorted[start - 1] < sorted[start]
+    invariant repeats.count(positions, sorted[..start])
 
     end = next_repeat(sorted, start + 1)
     for i, key in sorted[start..end] {
       invariant are_positions_of(positions, sorted[..start + i])
+      invariant repeats.count(positions, sorted[..start + i])
 
       proof adds_position(positions, sorted, start + i)
+      proof counts_first_time(repeats, positions, sorted, start + i)
       positions.push(key <<% 1)
     }
 
     if end == sorted.size { return }
     proof marks_position(positions, sorted[..end])
+    spec unmarked = positions
+    spec earlier = repeats
     positions[positions.size - 1] |= 1
     repeats.scanned_twice += 1
+    proof counts_second_time(earlier, repeats, unmarked, sorted, end)
     start = end + 1
     while start < sorted.size and sorted[start] == sorted[end] {
       invariant end < start <= sorted.size and sorted[start - 1] == sorted[end]
       invariant are_positions_of(positions, sorted[..start])
+      invariant repeats.count(positions, sorted[..start])
 
+      spec before = repeats
       repeats.more.push(sorted[end])
+      proof counts_later_time(before, repeats, positions, sorted, start)
       start += 1
     }
   }
@@ -190,6 +218,7 @@ const few_positions = 32
 fn RunEncoder.add_predicted_levels(edit self, lowest: BrickDepth, points: Points) {
   proved require lowest <= @levels.size, has_whole_cubes(@in_tree, points, @levels.size)
   claim has_whole_cubes(@in_tree, points, lowest)
+  claim if (old self).is_marked_by(points) { @is_marked_by(points) }
 
   // It's quickest to make each level from the one below, unless few levels will be needed.
   is_made_ahead = @in_tree.size > few_positions
@@ -197,6 +226,7 @@ fn RunEncoder.add_predicted_levels(edit self, lowest: BrickDepth, points: Points
 
   for shift in reverse lowest..@levels.size {
     invariant has_whole_cubes(@in_tree, points, shift)
+    invariant if (old self).is_marked_by(points) { @is_marked_by(points) }
 
     if not is_made_ahead { @cubes[shift].group(@in_tree, 3 * shift + 1) }
     start = @finished.size
@@ -223,6 +253,7 @@ fn remove_positions(
   proved require has_whole_cubes(in_tree, points, shift + 1)
   proved require are_isolated(leaving, in_tree, shift)
   claim has_whole_cubes(in_tree, points, shift)
+  claim every position in in_tree { (old in_tree).has(position) }
 
   indexes = indexes_of(in_tree, leaving, 0)
   prove every index in indexes { 0 <= index < in_tree.size and leaving.has(in_tree[index]) }
@@ -361,6 +392,7 @@ fn indexes_of(sorted: [u32], positions: [Position], cube_shift: cubes.LowBits) -
 fn RunEncoder.add_scattered_level(edit self, shift: BrickShift, points: Points) {
   proved require has_whole_cubes(@in_tree, points, shift + 1)
   claim has_whole_cubes(@in_tree, points, shift)
+  claim if (old self).is_marked_by(points) { @is_marked_by(points) }
 
   start = @finished.size
   cubes.separate(@in_tree, 3 * shift + 4, edit @finished, edit @crowded, edit @split_bits)
@@ -409,8 +441,10 @@ simd fn LevelEncoder.write_directly(edit self, positions: [Position], points: Po
   for position in positions[start..] { @direct_bits.put(position >> 1, width) }
 }
 
-simd fn RunEncoder.add_repeats(edit self) {
-  (twice, more) = (@repeats.scanned_twice, @repeats.more[..])
+simd fn RunEncoder.add_repeats(edit self, points: Points) {
+  proved require are_marked(@finished, points) and @repeats.has_rest_of(points)
+
+  twice = @repeats.scanned_twice
   edit model = @repeat_model
   _ = model.repeats_plus_one.code(edit @repeat_coder, u32(twice + 1))
 
@@ -421,9 +455,19 @@ simd fn RunEncoder.add_repeats(edit self) {
     for _ in 0..gap / longer_gap { model.gaps.encode(edit @repeat_coder, [longer_gap]) }
     model.gaps.encode(edit @repeat_coder, [u8(gap % longer_gap)])
 
-    key = @finished[start + gap] >> 1
-    times = more.partition_point(other => other <= key) - more.partition_point(other => other < key)
-    _ = model.extra_times.code(edit @repeat_coder, u32(times + 1))
+    times = @repeats.times_after_first(@finished[start + gap], points)
+    _ = model.extra_times.code(edit @repeat_coder, u32(times))
     start += gap + 1
   }
+}
+
+inline fn Repeats.times_after_first(self, position: Position, points: Points) -> Int {
+  proved require position & 1 == 1 and are_marked([position], points) and @has_rest_of(points)
+  claim result == points.count_of(position >> 1) - 1
+
+  key = position >> 1
+  start = @more.partition_point(other => other < key)
+  end = @more.partition_point(other => other <= key)
+  proof counts_stretch(@more, key, start, end)
+  end - start + 1
 }

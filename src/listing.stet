@@ -155,6 +155,33 @@ type RunLister {
   next_repeat: Size = 0,
   extra_times: Size = 0,
 }
+  // The repeats that have been used are those of the positions that have been given.
+  claim @brick.has_repeats_in_order()
+  claim @next_key <= @brick.keys.size and @next_repeat <= @brick.repeats.size
+  claim every i, repeat in @brick.repeats { (i < @next_repeat) == (repeat.index < @next_key) }
+
+// A key for each of the brick's lines that hasn't been given yet.
+spec fn RunLister.keys_left(self) -> [Key] {
+  copies(@brick.keys.get(@next_key - 1) else 0, @extra_times) + keys_from(@brick, @next_key)
+}
+
+// Each of the brick's positions from `index` on, once and then as many more times as it repeats.
+spec fn keys_from(brick: Brick, index: Int) -> [Key] {
+  decreases brick.keys.size - index
+
+  key = brick.keys.get(index) else return []
+  [key] + copies(key, extra_times_at(brick, index)) + keys_from(brick, index + 1)
+}
+
+spec fn extra_times_at(brick: Brick, index: Int) -> Int {
+  if brick.repeats.first_where(repeat => repeat.index == index) is some(found) {
+    Int(found.extra_times)
+  } else {
+    0
+  }
+}
+
+spec fn copies(key: Key, count: Int) -> [Key] { range_list(0, max(count, 0)).map(_ => key) }
 
 fn RunLister.next_page(edit self, line_count: Int, edit page: Page) fails Damaged {
   page.clear()
@@ -172,6 +199,11 @@ fn RunLister.next_page(edit self, line_count: Int, edit page: Page) fails Damage
 }
 
 fn RunLister.read_brick(edit self) fails Damaged {
+  // No line of one brick is dropped, and the next starts with all of its own.
+  proved require @keys_left() == []
+  claim if succeeds { @keys_left() == keys_from(@brick, 0) }
+
+  (@next_key, @next_repeat) = (0, 0)
   most_lines = @header.point_count - @lines_given
   @decoder.next(edit @brick, most_lines)
   line_count = @brick.keys.size + @brick.repeats.sum(repeat => Int(repeat.extra_times))
@@ -189,16 +221,23 @@ fn RunLister.read_brick(edit self) fails Damaged {
 
   @bricks_read += 1
   @lines_given += line_count
-  (@next_key, @next_repeat) = (0, 0)
 }
 
 // Replaces the batch with a key for each of the brick's next lines.
 fn RunLister.next_batch(edit self, edit batch: List<Key>) {
+  claim batch + @keys_left() == (old self).keys_left()
+  claim batch.size == stencil.batch_lines or @keys_left() == []
+
   batch.clear()
   loop {
+    invariant batch + @keys_left() == (old self).keys_left()
+    invariant batch.size <= stencil.batch_lines
+
     room = stencil.batch_lines - batch.size
     if @extra_times > 0 and room > 0 {
       count = min(@extra_times, room)
+      spec key = @brick.keys.get(@next_key - 1) else 0
+      prove copies(key, @extra_times) == copies(key, count) + copies(key, @extra_times - count)
       batch.grow_by(count, @brick.keys[@next_key - 1])
       @extra_times -= count
       continue
@@ -209,6 +248,14 @@ fn RunLister.next_batch(edit self, edit batch: List<Key>) {
     count = min(end - @next_key, room)
     if count == 0 { return }
 
+    spec last = @next_key + count - 1
+    proof passes_single_keys(@brick, @next_key, last)
+    prove extra_times_at(@brick, last)
+      == if last + 1 == end and repeat is some(found) { Int(found.extra_times) } else { 0 }
+    prove keys_from(@brick, @next_key)
+      == @brick.keys[@next_key..last + 1]
+        + copies(@brick.keys[last], extra_times_at(@brick, last))
+        + keys_from(@brick, last + 1)
     batch.extend(@brick.keys[@next_key..@next_key + count])
     @next_key += count
     if @next_key == end and repeat is some(found) {
@@ -216,4 +263,13 @@ fn RunLister.next_batch(edit self, edit batch: List<Key>) {
       @next_repeat += 1
     }
   }
+}
+
+proof fn passes_single_keys(brick: Brick, start: Int, end: Int) {
+  require 0 <= start <= end <= brick.keys.size
+  require every repeat in brick.repeats { not (start <= repeat.index < end) }
+  decreases end - start
+  claim keys_from(brick, start) == brick.keys[start..end] + keys_from(brick, end)
+
+  if start < end { passes_single_keys(brick, start + 1, end) }
 }

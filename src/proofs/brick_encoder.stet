@@ -57,7 +57,7 @@ spec fn adds_isolated(
   in_tree: [Position],
   shift: Int,
 ) -> Bool {
-  before.size <= after.size and are_isolated(after[before.size..], in_tree, shift)
+  before.is_prefix_of(after) and are_isolated(after[before.size..], in_tree, shift)
 }
 
 proof fn starts_whole(points: [Key], sorted: [Key], in_tree: [Position], depth: Int) {
@@ -105,4 +105,99 @@ proof fn stays_whole(before: [Position], after: [Position], points: [Key], shift
   } by {
     shifts_add(key, position >> 1, shift)
   }
+}
+
+// ## Repeats
+
+spec fn never_descends(items: [Key]) -> Bool {
+  every j in 0..items.size {
+    every i in 0..j { items[i] <= items[j] }
+  }
+}
+
+spec fn RunEncoder.is_marked_by(self, points: [Key]) -> Bool {
+  are_marked(@in_tree, points) and are_marked(@finished, points)
+}
+
+proof fn counts_one_more(sorted: [Key], at: Int) {
+  require 0 <= at < sorted.size, never_descends(sorted)
+  claim every key: Key {
+    sorted[..at + 1].count_of(key) == sorted[..at].count_of(key) + Int(key == sorted[at])
+  }
+
+  claim (sorted[..at].count_of(sorted[at]) > 0) == (at > 0 and sorted[at - 1] == sorted[at])
+
+  count_of_positive(sorted[..at], sorted[at])
+}
+
+proof fn counts_first_time(repeats: Repeats, positions: [Position], sorted: [Key], at: Int) {
+  require 0 <= at < sorted.size, never_descends(sorted), sorted[at] < 1 << 30
+  require at == 0 or sorted[at - 1] != sorted[at]
+  require are_positions_of(positions, sorted[..at]), repeats.count(positions, sorted[..at])
+  claim repeats.count(positions + [sorted[at] <<% 1], sorted[..at + 1])
+
+  counts_one_more(sorted, at)
+}
+
+proof fn counts_second_time(
+  before: Repeats,
+  after: Repeats,
+  positions: [Position],
+  sorted: [Key],
+  at: Int,
+) {
+  require 0 < at < sorted.size, never_descends(sorted), positions.size > 0
+  require sorted[at - 1] == sorted[at], at == 1 or sorted[at - 2] != sorted[at]
+  require are_positions_of(positions, sorted[..at]), before.count(positions, sorted[..at])
+  require after.more == before.more, after.scanned_twice == before.scanned_twice + 1
+
+  spec last = positions.size - 1
+  claim after.count(positions.with_item_at(last, positions[last] | 1), sorted[..at + 1])
+
+  counts_one_more(sorted, at - 1)
+  counts_one_more(sorted, at)
+  prove sorted[..at].count_of(sorted[at]) == 1
+  prove has_key(positions, sorted[..at][at - 1])
+  prove positions[last] >> 1 == sorted[at] and positions[last] & 1 == 0
+}
+
+proof fn counts_later_time(
+  before: Repeats,
+  after: Repeats,
+  positions: [Position],
+  sorted: [Key],
+  at: Int,
+) {
+  require 1 < at < sorted.size, never_descends(sorted), sorted[at - 2] == sorted[at]
+  require before.count(positions, sorted[..at])
+  require after.more == before.more + [sorted[at]], after.scanned_twice == before.scanned_twice
+  claim after.count(positions, sorted[..at + 1])
+
+  counts_one_more(sorted, at - 1)
+  counts_one_more(sorted, at)
+  prove sorted[..at].count_of(sorted[at]) > 1
+  prove every key in before.more { key <= sorted[at] } by {
+    count_of_positive(before.more, key)
+    count_of_positive(sorted[..at], key)
+  }
+}
+
+proof fn order_keeps_counts(repeats: Repeats, positions: [Position], sorted: [Key], points: [Key]) {
+  require is_permutation(sorted, points), repeats.count(positions, sorted)
+  claim repeats.count(positions, points)
+
+  prove every key: Key { sorted.count_of(key) == points.count_of(key) } by {
+    permutation_count_of(sorted, points, key)
+  }
+}
+
+proof fn counts_stretch(items: [Key], key: Key, start: Int, end: Int) {
+  require 0 <= start <= end <= items.size
+  require every i in 0..items.size { (items[i] == key) == (start <= i < end) }
+  claim items.count_of(key) == end - start
+
+  count_of_positive(items[..start], key)
+  count_of_positive(items[end..], key)
+  prove items[start..end].count_of(key) == end - start
+  prove items == items[..start] + items[start..end] + items[end..]
 }
