@@ -1,6 +1,8 @@
 // A binary arithmetic coder. It narrows a 64-bit interval for each bit, and writes out 32 bits
 // whenever both ends agree on them, so there's never a carry.
 
+part proofs/arithmetic
+
 // The chance that a bit is 1, in 65,536ths. Any chance decodes correctly, and a good one saves
 // space.
 pub type Chance = u16
@@ -48,6 +50,7 @@ inline fn Interval.shift_out_word(edit self) -> u32 {
 }
 
 pub type Encoder { interval: Interval = Interval {}, output: List<u8> = [] }
+  claim @interval.low >> 32 < @interval.high >> 32
 
 pub fn Encoder.new() -> Encoder { Encoder {} }
 
@@ -55,13 +58,37 @@ pub Encoder is Coder {
   fn is_decoder(self) -> Bool { false }
 
   inline fn code(edit self, bit: Bool, chance: Chance) -> Bool {
+    claim result == bit and @state() == (old self).state().after(bit, chance)
+
+    // Whatever is written later, the file will point into this bit's part of the interval.
+    claim every file: List<u8> {
+      if @leads_to(file) {
+        (old self).leads_to(file) and (old self).state().bit_in(file, chance) == bit
+      }
+    }
+
     @interval.narrow(@interval.split(chance), bit)
-    while @interval.has_settled_word() { @output.put_be32(@interval.shift_out_word()) }
+    spec narrowed = @interval
+    while @interval.has_settled_word() {
+      invariant @interval.low <= @interval.high
+      invariant settled(@interval, @output.size) == settled(narrowed, old @output.size)
+      invariant every file: List<u8> {
+        if can_become(@output, @interval, file) { can_become(old @output, narrowed, file) }
+      }
+
+      spec before = @interval
+      spec written = @output
+      @output.put_be32(@interval.shift_out_word())
+      proof word_narrows_files(written, before, @output)
+    }
+
     bit
   }
 }
 
 pub fn Encoder.finish(take self) -> List<u8> {
+  claim @leads_to(result) and result.size == @output.size + 4
+
   // The ends differ in their top words, so this word and then zeros make a number between them.
   @output.put_be32(u32(@interval.low >> 32) + 1)
   take @output
@@ -72,6 +99,8 @@ pub fn Encoder.finish(take self) -> List<u8> {
 pub type Decoder { input: [u8], position: Int, value: u64, interval: Interval = Interval {} }
 
 pub fn Decoder.new(input: [u8]) -> Decoder {
+  claim result.follows(input, first_state())
+
   Decoder { input, position: 8, value: (word_at(input, 0) << 32) | word_at(input, 4) }
 }
 
@@ -79,10 +108,23 @@ pub Decoder is Coder {
   fn is_decoder(self) -> Bool { true }
 
   inline fn code(edit self, _bit: Bool, chance: Chance) -> Bool {
+    claim if (old self).follows(@input, (old self).state()) {
+      result == (old self).state().bit_in(@input, chance)
+        and @follows(@input, (old self).state().after(result, chance))
+    }
+
+    claim @input == old @input
+
     split = @interval.split(chance)
     bit = @value <= split
     @interval.narrow(split, bit)
+    spec narrowed = @interval
     while @interval.has_settled_word() {
+      invariant @interval.low <= @interval.high
+      invariant settled(@interval, @position - 8) == settled(narrowed, old @position - 8)
+      invariant @input == old @input
+      invariant if (old self).follows(@input, (old self).state()) { @follows(@input, @state()) }
+
       _ = @interval.shift_out_word()
       @value = (@value <<% 32) | word_at(@input, @position)
       @position += 4
