@@ -50,7 +50,7 @@ test "putting many is like putting each" (shares: List<(u16, u16)>) {
   var plain = Encoder.new(), fast = Encoder.new()
   for (start, size) in fitting { plain.put(start, size, many_total) }
   for batch in fitting.chunks(each(1, 1000)) { fast.put_many(batch.size, i => batch[i]) }
-  expect fast == plain
+  expect (fast.low, fast.range, fast.output) == (plain.low, plain.range, plain.output)
 }
 
 // The middle third, again and again, closes in on one half from below.
