@@ -88,6 +88,8 @@ inline fn add_to(edit row: Row, other: Row) {
 
 // The curve is a straight line between powers of two.
 inline fn shares_of(scores: Row, first: Int) -> [u32; 16] {
+  claim every share in result { 0 < share < 1 << 23 }
+
   var shares = [u32(0); 16]
   for k in 0..16 {
     score = u32(i32(scores[first + k].clamp(min_score, max_score)) - min_score)
@@ -98,6 +100,9 @@ inline fn shares_of(scores: Row, first: Int) -> [u32; 16] {
 }
 
 inline fn running_totals(shares: [u32; 16]) -> [u32; 16] {
+  proved require every share in shares { share < 1 << 23 }
+  claim range_coder.are_running_totals(shares, result)
+
   add_earlier(add_earlier(add_earlier(add_earlier(shares, 1), 2), 4), 8)
 }
 

@@ -24,12 +24,17 @@ pub trait NibbleCoder {
   // `ends` has the running totals of `shares`. An Encoder writes `nibble` and returns it. A Decoder
   // ignores `nibble`, and returns the one it reads.
   code_nibble(edit self, nibble: Nibble, shares: [u32; 16], ends: [u32; 16]) -> Nibble
+    proved require are_running_totals(shares, ends), every share in shares { share > 0 }
 }
 
 // The share that one symbol was given. Only proofs keep these.
 pub data Step { start: u32, size: u32, total: u32 }
 
 pub spec fn Step.is_valid(self) -> Bool { @size > 0 and Int(@start) + @size <= @total }
+
+pub spec fn Decoder.reads_next(self, progress: Progress, step: Step) -> Bool {
+  @has_made(progress) and progress.next() == step
+}
 
 pub spec fn are_running_totals(shares: [u32; 16], ends: [u32; 16]) -> Bool {
   ends[0] == shares[0] and every k in 1..16 { ends[k] == ends[k - 1] + shares[k] }
@@ -50,6 +55,7 @@ pub type Encoder {
 }
   // With its carries, it does what a coder with unlimited numbers would.
   claim state_of(@output, @output.size, @low, @range) == state_after(@steps, @steps.size)
+  claim every step in @steps { step.is_valid() }
 
 pub fn Encoder.new() -> Encoder {
   claim result.steps == []
@@ -57,8 +63,8 @@ pub fn Encoder.new() -> Encoder {
   Encoder {}
 }
 
-// The share mustn't be empty, or end after the total.
 pub inline fn Encoder.put(edit self, start: u32, size: u32, total: u32) {
+  proved require Step { start, size, total }.is_valid()
   claim @steps == old @steps + [Step { start, size, total }]
 
   unit = @range / total
@@ -93,6 +99,7 @@ pub inline fn Encoder.put_many(edit self, count: Size, share: fn(Int) -> (u16, u
     invariant 0 <= at <= output.size
       and state_of(output, at, low, range) == state_after(steps, steps.size)
     invariant steps.size == old @steps.size + i and (old @steps).is_prefix_of(steps)
+    invariant every step in steps { step.is_valid() }
 
     (start, size) = share(i)
     put_without_branch(start, size, edit low, edit range, edit output, edit at)
@@ -180,7 +187,7 @@ pub Encoder is NibbleCoder {
 }
 
 pub fn Encoder.finish(take self) -> List<u8> {
-  claim if every step in @steps { step.is_valid() } { spells(result, @steps) }
+  claim spells(result, @steps)
 
   // Rounding up stays inside the range, and leaves only zeros after this word.
   last = raised(@low, min_range - 1, edit @output)
@@ -267,7 +274,7 @@ pub Decoder is Coder {
   inline fn code(edit self, _bit: Bool, chance: Chance) -> Bool {
     claim every progress: Progress {
       every bit: Bool {
-        if (old self).has_made(progress) and progress.next() == bit_step(bit, chance) {
+        if (old self).reads_next(progress, bit_step(bit, chance)) {
           result == bit and @has_made(progress.one_more())
         }
       }
@@ -287,9 +294,7 @@ pub Decoder is NibbleCoder {
   inline fn code_nibble(edit self, _nibble: Nibble, shares: [u32; 16], ends: [u32; 16]) -> Nibble {
     claim every progress: Progress {
       every nibble: Nibble {
-        if (old self).has_made(progress)
-            and are_running_totals(shares, ends)
-            and progress.next() == nibble_step(nibble, shares, ends) {
+        if (old self).reads_next(progress, nibble_step(nibble, shares, ends)) {
           result == nibble and @has_made(progress.one_more())
         }
       }

@@ -56,7 +56,7 @@ spec fn Symbol.step(self) -> Step {
 spec fn Symbol.is_valid(self) -> Bool {
   match self {
     :bit(_, _) => true
-    :nibble(nibble, shares, ends) => shares[nibble] > 0 and are_running_totals(shares, ends)
+    :nibble(_, shares, ends) => are_running_totals(shares, ends) and not shares.has(0)
     :other(step) => step.is_valid()
   }
 }
@@ -204,10 +204,12 @@ proof fn ends_inside(file: [u8], steps: [Step]) {
   require file.size == last.size + 4,
     0 <= number_in(file, file.size) * (1 << 32) - last.low < min_range
 
-  claim if every step in steps { step.is_valid() } { spells(file, steps) } by {
-    range_stays_wide(steps, steps.size)
-    reads_word(file, file.size)
-  }
+  require every step in steps { step.is_valid() }
+
+  claim spells(file, steps)
+
+  range_stays_wide(steps, steps.size)
+  reads_word(file, file.size)
 }
 
 // ## The decoder
