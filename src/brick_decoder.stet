@@ -29,10 +29,6 @@ pub spec fn Brick.has_repeats_in_order(self) -> Bool {
 // One level's bytes.
 type Input { coder: Decoder, direct_bits: low_bits.Reader }
 
-inline fn Input.read_bits(edit self, width: Int) -> Int fails Damaged {
-  @direct_bits.unsigned(width) catch _ { fail Damaged {} }
-}
-
 fn Input.is_at_end(self) -> Bool { @coder.is_at_end() and @direct_bits.remaining() < 8 }
 
 pub type RunDecoder {
@@ -63,8 +59,8 @@ pub fn RunDecoder.new(bounds: Bounds, levels: [Level], run: Int) -> RunDecoder f
     inputs.push(Input { coder, direct_bits: low_bits.reader(level[run].direct) })
   }
 
-  brick_count = inputs[0].read_bits(32)
-  clues = Clues.new(inputs[0].read_bits(1) == 1)
+  brick_count = direct.get(edit inputs[0].direct_bits, 32)
+  clues = Clues.new(direct.get(edit inputs[0].direct_bits, 1) == 1)
   models = List.filled_by(min(levels.size, depth), i => LevelModel.new(bounds, depth - 1 - i))
   RunDecoder { brick_count, clues, inputs, halvings_left: depth - models.size, models }
 }
@@ -176,9 +172,17 @@ simd fn Input.read_by_faces(
 
 // Turns the key of each cube into that of its one position.
 simd fn Input.read_directly(edit self, model: LevelModel, edit leaving: [Key]) fails Damaged {
+  claim if succeeds {
+    are_read(old @direct_bits, @direct_bits, old leaving, leaving, leaving.size, model)
+  }
+
+  claim fails == ((old @direct_bits).remaining() < leaving.size * model.direct_width())
+
   width = model.key_bits()
   if model.is_thin() {
-    for edit key in leaving {
+    for i, edit key in leaving {
+      invariant are_read(old @direct_bits, @direct_bits, old leaving, leaving, i, model)
+
       position = direct.read(edit @direct_bits, keys.to_offset(key << width), model.widths)
       key = keys.of(u32(position.x), u32(position.y), u32(position.z))
     }
@@ -190,17 +194,52 @@ simd fn Input.read_directly(edit self, model: LevelModel, edit leaving: [Key]) f
   if width <= brick_format.max_width_in_threes {
     mask = (u32(1) << width) - 1
     while start + 3 <= leaving.size {
-      var three = u32(@read_bits(3 * width))
-      for edit key in leaving[start..start + 3] {
-        key = (key <<% width) | (three & mask)
-        three >>= width
+      invariant are_read(old @direct_bits, @direct_bits, old leaving, leaving, start, model)
+
+      spec at = @direct_bits.position
+      spec file = direct.file_of(@direct_bits)
+      three = direct.get(edit @direct_bits, 3 * width)
+      proof direct.splits_three(file, at, width, three)
+      prove every bits: u32 { bits & mask == direct.low_part(bits, width) }
+      edit next = leaving[start..start + 3]
+      next[0] = (next[0] <<% width) | (three & mask)
+      next[1] = (next[1] <<% width) | ((three >> width) & mask)
+      next[2] = (next[2] <<% width) | (three >> width >> width)
+      prove every i in start..start + 3 {
+        leaving[i] == model.key_in(file, at + (i - start) * width, (old leaving)[i])
       }
 
       start += 3
     }
   }
 
-  for edit key in leaving[start..] { key = (key << width) | u32(@read_bits(width)) }
+  for i in start..leaving.size {
+    invariant are_read(old @direct_bits, @direct_bits, old leaving, leaving, i, model)
+
+    leaving[i] = (leaving[i] << width) | direct.get(edit @direct_bits, width)
+  }
+}
+
+// The first `count` cubes have become the positions that the file's bits stand for.
+spec fn are_read(
+  before: low_bits.Reader,
+  after: low_bits.Reader,
+  given: [Key],
+  found: [Key],
+  count: Int,
+  model: LevelModel,
+) -> Bool {
+  0 <= count <= given.size
+    and found.size == given.size
+    and direct.has_read(before, after, count * model.direct_width())
+    and (every i in count..given.size { found[i] == given[i] })
+    and every i in 0..count {
+      found[i] == model.key_in(
+        direct.file_of(before),
+        before.position + i * model.direct_width(),
+        given[i],
+      )
+    }
 }
 
 fn RunDecoder.read_repeats(edit self, edit brick: Brick) fails Damaged {

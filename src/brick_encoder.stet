@@ -137,7 +137,7 @@ pub fn RunEncoder.finish(take self) -> List<RunBytes> {
 
 // The room that's left over goes to the runs that come next.
 fn finish_part(take coder: Encoder, take direct_bits: low_bits.Writer) -> RunBytes {
-  var part = RunBytes { coded: coder.finish(), direct: direct_bits.finish() }
+  var part = RunBytes { coded: coder.finish(), direct: direct.finish(direct_bits) }
   part.coded.shrink_to_fit()
   part.direct.shrink_to_fit()
   part
@@ -414,10 +414,17 @@ simd fn LevelEncoder.tally(edit self, split_bits: [u8], occupancies: [u8]) {
 simd fn LevelEncoder.write_directly(edit self, positions: [Position], points: Points) {
   // Each cube leaves the tree, so a second position in it would be lost.
   proved require every position in positions { has_cube_to_itself(points, position, @model.shift) }
+  claim are_written(old @direct_bits, @direct_bits, positions, positions.size, @model)
 
   if @model.is_thin() {
-    for position in positions {
+    for i, position in positions {
+      invariant are_written(old @direct_bits, @direct_bits, positions, i, @model)
+
+      spec before = @direct_bits
       direct.write(edit @direct_bits, [keys.to_offset(position >> 1)], @model.widths)
+      proof keys.position_holds_key(position >> 1)
+      prove are_written(before, @direct_bits, positions[i..], 1, @model)
+      proof writes_more(old @direct_bits, before, @direct_bits, positions, i, 1, @model)
     }
 
     return
@@ -426,19 +433,43 @@ simd fn LevelEncoder.write_directly(edit self, positions: [Position], points: Po
   width = @model.key_bits()
   var start = 0
   if width <= brick_format.max_width_in_threes {
-    mask = (u32(1) << width) - 1
     while start + 3 <= positions.size {
-      var three = u32(0)
-      for k in reverse 0..3 {
-        three = (three <<% width) | ((positions[start + k] >> 1) & mask)
-      }
+      invariant 0 <= start <= positions.size
+        and are_written(old @direct_bits, @direct_bits, positions, start, @model)
 
-      @direct_bits.put(three, 3 * width)
+      spec before = @direct_bits
+      direct.put(edit @direct_bits, join_three(positions[start..start + 3], width), 3 * width)
+      proof writes_three(
+        before,
+        @direct_bits,
+        positions[start..],
+        join_three(positions[start..start + 3], width),
+        @model,
+      )
+      proof writes_more(old @direct_bits, before, @direct_bits, positions, start, 3, @model)
       start += 3
     }
   }
 
-  for position in positions[start..] { @direct_bits.put(position >> 1, width) }
+  for i, position in positions[start..] {
+    invariant are_written(old @direct_bits, @direct_bits, positions, start + i, @model)
+
+    spec before = @direct_bits
+    direct.put(edit @direct_bits, position >> 1, width)
+    proof key_has_two_parts(position >> 1, width)
+    prove are_written(before, @direct_bits, positions[start + i..], 1, @model)
+    proof writes_more(old @direct_bits, before, @direct_bits, positions, start + i, 1, @model)
+  }
+}
+
+inline fn join_three(positions: [Position], width: Int) -> u32 {
+  require positions.size == 3, 0 <= width <= brick_format.max_width_in_threes
+  claim are_three(result, positions, width)
+
+  mask = (u32(1) << width) - 1
+  var three = u32(0)
+  for k in reverse 0..3 { three = (three <<% width) | ((positions[k] >> 1) & mask) }
+  three
 }
 
 simd fn RunEncoder.add_repeats(edit self, points: Points) {

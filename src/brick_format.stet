@@ -25,10 +25,10 @@
 import ./direct { Widths }
 import ./faces { FaceFinder }
 import ./histogram { Histogram }
-import ./keys { brick_bits }
+import ./keys { Key, brick_bits }
 import ./model { Counter, Counts }
 import ./predictor { Predictor }
-import ./space { Bounds }
+import ./space { Bounds, Offset, Point }
 import ./surroundings { Grid }
 
 // How many times a brick is halved. A scan that's smaller than a brick is one brick.
@@ -78,6 +78,60 @@ pub inline fn LevelModel.key_bits(self) -> Int { 3 * (@shift + 1) }
 
 // Then a direct position has each coordinate's bits in turn. Otherwise it has its key's.
 pub fn LevelModel.is_thin(self) -> Bool { @widths.x + @widths.y + @widths.z < @key_bits() }
+
+// The bits that each direct position takes.
+pub spec fn LevelModel.direct_width(self) -> Int {
+  if @is_thin() { @widths.total() } else { @key_bits() }
+}
+
+// The key of a cube's one position, by the file's bits from `at` on. The encoder and the decoder
+// are both proved against this.
+pub spec fn LevelModel.key_in(self, file: [u8], at: Int, cube: Key) -> Key {
+  if not @is_thin() {
+    return (cube <<% @key_bits()) | u32.wrap(direct.bits_in(file, at, @key_bits()))
+  }
+
+  position = direct.position_in(file, at, keys.to_offset(cube <<% @key_bits()), @widths)
+  keys.of(u32.wrap(position.x), u32.wrap(position.y), u32.wrap(position.z))
+}
+
+// Whether the bits that a thin scan leaves out are zeros.
+pub spec fn LevelModel.can_write(self, key: Key) -> Bool {
+  key < 1 << 30
+    and @widths.reach(keys.to_offset(key >> @key_bits() <<% @key_bits()), keys.to_offset(key))
+}
+
+// They are, for any point of the scan.
+pub proof fn can_write_any_point(
+  point: Point,
+  bounds: Bounds,
+  corner: Offset,
+  key: Key,
+  shift: BrickShift,
+) {
+  require bounds.contains(point), corner.cube_corner(brick_bits) == corner, key < 1 << 30
+  require keys.position_at(corner, key) == bounds.offset_of(point)
+  claim LevelModel { shift, widths: Widths.new(bounds, shift + 1) }.can_write(key)
+
+  spec widths = Widths.new(bounds, shift + 1)
+  direct.widths_reach_position(point, bounds, shift + 1)
+  keys.position_holds_key(key)
+  prove keys.to_offset(key >> (3 * (shift + 1)) <<% (3 * (shift + 1)))
+    == keys.to_offset(key).cube_corner(shift + 1) by bits
+  corner_is_ignored(corner.x, keys.x_of(key), shift + 1, widths.x)
+  corner_is_ignored(corner.y, keys.y_of(key), shift + 1, widths.y)
+  corner_is_ignored(corner.z, keys.z_of(key), shift + 1, widths.z)
+}
+
+proof fn corner_is_ignored(corner: u64, place: u64, halvings_left: BrickDepth, width: BrickDepth) {
+  require (corner >> 10) <<% 10 == corner, place < 1024
+
+  spec whole = corner | place
+
+  require (whole >> halvings_left <<% halvings_left) | direct.low_part(whole, width) == whole
+
+  claim (place >> halvings_left <<% halvings_left) | direct.low_part(place, width) == place by bits
+}
 
 pub data RepeatModel {
   repeats_plus_one: Counts = Counts.new(),

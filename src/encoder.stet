@@ -131,7 +131,7 @@ simd fn encode_run(
     occupancies.push(model.code_occupancy(edit coder, clues, occupancy))
   })
 
-  bytes = RunBytes { coded: coder.finish(), direct: direct_bits.finish() }
+  bytes = RunBytes { coded: coder.finish(), direct: direct.finish(direct_bits) }
   EncodedRun { bytes, occupancies, parts, model }
 }
 

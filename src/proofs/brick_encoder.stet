@@ -201,3 +201,106 @@ proof fn counts_stretch(items: [Key], key: Key, start: Int, end: Int) {
   prove items[start..end].count_of(key) == end - start
   prove items == items[..start] + items[start..end] + items[end..]
 }
+
+// ## Direct bits
+
+spec fn reads_back(file: [u8], at: Int, position: Position, model: LevelModel) -> Bool {
+  key = position >> 1
+  not model.can_write(key) or model.key_in(file, at, key >> model.key_bits()) == key
+}
+
+// Whatever is written later, the file's bits will stand for the first `count` positions.
+spec fn are_written(
+  before: low_bits.Writer,
+  after: low_bits.Writer,
+  positions: [Position],
+  count: Int,
+  model: LevelModel,
+) -> Bool {
+  0 <= count <= positions.size
+    and after.position() == before.position() + count * model.direct_width()
+    and every file: List<u8> {
+      if direct.leads_to(after, file) {
+        direct.leads_to(before, file) and every i in 0..count {
+          reads_back(file, before.position() + i * model.direct_width(), positions[i], model)
+        }
+      }
+    }
+}
+
+proof fn writes_more(
+  first: low_bits.Writer,
+  before: low_bits.Writer,
+  after: low_bits.Writer,
+  positions: [Position],
+  count: Int,
+  more: Int,
+  model: LevelModel,
+) {
+  require are_written(first, before, positions, count, model),
+    are_written(before, after, positions[count..], more, model)
+  claim are_written(first, after, positions, count + more, model)
+
+  spec width = model.direct_width()
+  prove every file: List<u8> {
+    if direct.leads_to(after, file) {
+      every i in count..count + more {
+        reads_back(file, first.position() + i * width, positions[i], model)
+      }
+    }
+  } by {
+    prove every i in count..count + more {
+      reads_back(file, first.position() + i * width, positions[i], model)
+    } by {
+      prove reads_back(
+        file,
+        before.position() + (i - count) * width,
+        positions[count..][i - count],
+        model,
+      )
+    }
+  }
+}
+
+proof fn key_has_two_parts(key: Key, width: Int) {
+  require 0 <= width <= 30
+  claim (key >> width <<% width) | u32.wrap(direct.low_part(key, width)) == key by bits
+}
+
+spec fn are_three(three: u32, positions: [Position], width: Int) -> Bool {
+  positions.size >= 3
+    and 0 <= width <= 9
+    and direct.low_part(three, width) == direct.low_part(positions[0] >> 1, width)
+    and direct.low_part(three >> width, width) == direct.low_part(positions[1] >> 1, width)
+    and three >> width >> width == direct.low_part(positions[2] >> 1, width)
+}
+
+proof fn writes_three(
+  before: low_bits.Writer,
+  after: low_bits.Writer,
+  positions: [Position],
+  three: u32,
+  model: LevelModel,
+) {
+  spec width = model.key_bits()
+
+  require not model.is_thin(),
+    are_three(three, positions, width),
+    direct.has_written(before, after, three, 3 * width)
+
+  claim are_written(before, after, positions, 3, model)
+
+  prove direct.low_part(three, 3 * width) == three by { cases width }
+  prove every file: List<u8> {
+    if direct.leads_to(after, file) {
+      every i in 0..3 {
+        reads_back(file, before.position() + i * width, positions[i], model)
+      }
+    }
+  } by {
+    direct.splits_three(file, before.position(), width, three)
+    key_has_two_parts(positions[0] >> 1, width)
+    key_has_two_parts(positions[1] >> 1, width)
+    key_has_two_parts(positions[2] >> 1, width)
+  }
+}
