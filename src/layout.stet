@@ -1,7 +1,10 @@
 // Parses many lines at once, when they're laid out alike. Neighboring lines of a scan nearly always
 // are: they differ only in the last few digits of each number.
 import masks
+import ./space { Point }
 import ./trail { Nearby, Trail }
+
+part proofs/layout
 
 // A line has to fit in one vector, with its newline.
 const max_line_bytes = 64
@@ -64,19 +67,43 @@ const digits = ascii_set("0123456789")
 // matching lines that follow it, and returns their number. Lines that are near either end of the
 // text are left for the caller.
 pub simd fn Layout.parse_following(self, text: [u8], start: Size, edit trail: Trail) -> Size {
+  proved require trail.points.size > 0
+  claim has_added(self, text, start - @size, result, (old trail).points, trail.points)
+
   var first = start - @size, total = 0
   if first < varying_digits { return 0 }
 
   var words = [[u8(0); 8 * batch_room]; 3], numbers = [[Nearby(0); batch_room]; 3]
   loop {
+    invariant first == start - @size + total * @size
+    invariant has_added(self, text, start - @size, total, (old trail).points, trail.points)
+
     // Each batch begins with a line that's in the trail already.
     count = @load_words(text, first, edit words)
     if count < 2 { return total }
     for axis in 0..3 {
+      invariant every done in 0..axis {
+        are_values(self, text, first, done, numbers[done][..count])
+      }
+
       @fields[axis].convert(words[axis], count, edit numbers[axis])
+      proof words_have_values(self, text, first, axis, words[axis], numbers[axis][..count])
     }
 
+    spec before = trail.points
     trail.add_nearby(numbers[0][..count], numbers[1][..count], numbers[2][..count])
+    proof adds_batch(
+      self,
+      text,
+      start - @size,
+      total,
+      (old trail).points,
+      before,
+      trail.points,
+      numbers[0][..count],
+      numbers[1][..count],
+      numbers[2][..count],
+    )
 
     total += count - 1
     first += (count - 1) * @size
@@ -91,13 +118,17 @@ inline fn Layout.load_words(
   first: Int,
   edit words: [[u8; 8 * batch_room]; 3],
 ) -> Int {
+  claim 0 <= result <= batch_lines and are_loaded(self, text, first, result, words)
+
   (x_end, y_end, z_end) = (@fields[0].end, @fields[1].end, @fields[2].end)
   var at = first
   for i in 0..batch_lines {
+    invariant at == first + i * @size and are_loaded(self, text, first, i, words)
+
     if at < varying_digits or at > text.size - max_line_bytes or not @matches(text, at) { return i }
-    words[0].store_le64(8 * i, text.load_le64(at + x_end - varying_digits))
-    words[1].store_le64(8 * i, text.load_le64(at + y_end - varying_digits))
-    words[2].store_le64(8 * i, text.load_le64(at + z_end - varying_digits))
+    copy_word(text, at + x_end, edit words[0], i)
+    copy_word(text, at + y_end, edit words[1], i)
+    copy_word(text, at + z_end, edit words[2], i)
     text.prefetch(at + 1024)
     at += @size
   }
@@ -105,8 +136,16 @@ inline fn Layout.load_words(
   batch_lines
 }
 
+inline fn copy_word(text: [u8], end: Int, edit words: [u8; 8 * batch_room], i: Int) {
+  claim has_word(words, i, text, end)
+  claim every k in 0..words.size { 8 * i <= k < 8 * i + 8 or words[k] == (old words)[k] }
+
+  words.store_le64(8 * i, text.load_le64(end - varying_digits))
+}
+
 inline fn Layout.matches(self, text: [u8], at: Size) -> Bool {
   require at + max_line_bytes <= text.size
+  claim if result { @is_layout_at(text, at) }
 
   masks.bitmask_x64(k => text[at + k] -% @lowest[k] > @leeway[k]) == 0
 }
@@ -119,6 +158,7 @@ inline fn Field.convert(
   edit numbers: [Nearby; batch_room],
 ) {
   require count <= batch_room
+  claim every i in 0..count { numbers[i] == @value_before(words, 8 * i + 8) }
 
   var digit_bits = [u8(0); 64]
   for k in 0..64 {
@@ -126,6 +166,9 @@ inline fn Field.convert(
   }
 
   for row in 0..count.ceil_div(8) {
+    invariant every i in 0..8 * row { numbers[i] == @value_before(words, 8 * i + 8) }
+
+    spec earlier = numbers
     var ones = [u8(0); 64], pairs = [i16(0); 32], fours = [i32(0); 16]
     for k in 0..64 { ones[k] = words[64 * row + k] & digit_bits[k] & 15 }
     for k in 0..32 { pairs[k] = 10 * i16(ones[2 * k]) + i16(ones[2 * k + 1]) }
@@ -133,6 +176,14 @@ inline fn Field.convert(
     for k in 0..8 {
       value = 10_000 * fours[2 * k] + fours[2 * k + 1]
       numbers[8 * row + k] = if @is_negative { -value } else { value }
+    }
+
+    prove every i in 0..8 * row { numbers[i] == earlier[i] }
+    prove every k in 0..8 {
+      numbers[8 * row + k] == @value_before(words, 64 * row + 8 * k + 8)
+    } by {
+      cases k
+      sums_digits(self, words, 64 * row + 8 * k)
     }
   }
 }
