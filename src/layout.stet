@@ -1,6 +1,7 @@
 // Parses many lines at once, when they're laid out alike. Neighboring lines of a scan nearly always
 // are: they differ only in the last few digits of each number.
 import masks
+import ./lines
 import ./space { Point }
 import ./trail { Nearby, Trail }
 
@@ -24,7 +25,7 @@ const batch_room = 264
 type LineOffset = Int where 0 <= it <= max_line_bytes
 
 pub type Layout {
-  size: LineOffset,
+  pub readonly size: LineOffset,
   // A line matches if each byte is from `lowest` to `lowest + leeway`.
   lowest: [u8; max_line_bytes],
   leeway: [u8; max_line_bytes],
@@ -37,13 +38,21 @@ data Field { end: LineOffset, unused_bytes: u8, is_negative: Bool }
 
 // Takes a line that's known to hold a point, with its newline. Returns none if it's too long.
 pub fn Layout.of(line: [u8]) -> Layout? {
+  proved require lines.point_at(line, 0) is not none
+  claim if result is some(layout) { layout.describes(line) }
+
   if not (0 < line.size <= max_line_bytes) { return none }
   var lowest = [u8(0); max_line_bytes], leeway = [u8(255); max_line_bytes]
   lowest[..line.size].copy_from(line)
   leeway[..line.size].fill(0)
 
   var fields = [Field { end: 0, unused_bytes: 0, is_negative: false }; 3], end = 0
-  for edit field in fields {
+  for axis, edit field in fields {
+    invariant end == if axis == 0 { 0 } else { number_end(line, axis - 1) }
+    invariant every done in 0..axis { fields[done].describes(line, done) }
+    invariant allows_digits(lowest, leeway, line, axis)
+
+    proof finds_number(line, axis, end)
     start = end + line[end..].find_in_or_end(digits)
     end = line.skip(start, digits)
     if end - start > max_digits { return none }
@@ -67,8 +76,14 @@ const digits = ascii_set("0123456789")
 // matching lines that follow it, and returns their number. Lines that are near either end of the
 // text are left for the caller.
 pub simd fn Layout.parse_following(self, text: [u8], start: Size, edit trail: Trail) -> Size {
-  proved require trail.points.size > 0
-  claim has_added(self, text, start - @size, result, (old trail).points, trail.points)
+  proved require @size <= start <= text.size and @describes(text[start - @size..start])
+  proved require trail.points.last() is some(last)
+    and lines.is_line_of(text[start - @size..start], last)
+  claim trail.points.size == (old trail).points.size + result
+    and (old trail).points.is_prefix_of(trail.points)
+  claim lines.has_lines_of(text, start, @size, trail.points[(old trail).points.size..]) by {
+    added_lines_have_points(self, text, start, result, (old trail).points, trail.points)
+  }
 
   var first = start - @size, total = 0
   if first < varying_digits { return 0 }

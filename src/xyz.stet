@@ -1,6 +1,7 @@
 // Reads and writes scans as text, with a line such as "12 -7 300" for each point.
 import parallel
 import ./layout { Layout }
+import ./lines { Parsed }
 import ./space { Point }
 import ./trail { Trail }
 
@@ -23,6 +24,15 @@ BadLine is Shown {
 // What a piece of text holds, up to its first bad line.
 pub data Piece { trail: Trail, good_lines: Int, has_bad_line: Bool }
 
+pub spec fn Piece.parsed(self) -> Parsed {
+  Parsed { points: @trail.points, good_lines: @good_lines, has_bad_line: @has_bad_line }
+}
+
+// What the piece will hold once it has the lines from `at` on.
+pub spec fn Piece.followed_by(self, text: [u8], at: Int) -> Parsed {
+  lines.parse_from(text, at).after_lines(@trail.points, @good_lines)
+}
+
 // Collects a scan's pieces, which have to come in order.
 pub type Collector { trails: List<Trail> = [], lines_read: Int = 0 }
 
@@ -38,12 +48,20 @@ pub fn Collector.finish(take self) -> List<Trail> { take @trails }
 
 // Makes room for `size` bytes of text that begins like `start`, with a little to spare.
 pub fn Piece.new(start: [u8], size: Size) -> Piece {
+  claim result.parsed() == Parsed { points: [], good_lines: 0, has_bad_line: false }
+
   sample = start.first_items(1 << 14)
-  lines = (sample.count(byte => byte == '\n') + 2) * size.ceil_div(max(sample.size, 1))
-  Piece { trail: Trail.new(min(lines, size / "0 0 0\n".size)), good_lines: 0, has_bad_line: false }
+  line_count = (sample.count(byte => byte == '\n') + 2) * size.ceil_div(max(sample.size, 1))
+  Piece {
+    trail: Trail.new(min(line_count, size / "0 0 0\n".size)),
+    good_lines: 0,
+    has_bad_line: false,
+  }
 }
 
 pub fn parse(text: [u8]) -> Piece {
+  claim result.parsed() == lines.parse_from(text, 0)
+
   var piece = Piece.new(text, text.size)
   piece.add(text)
   piece
@@ -52,25 +70,32 @@ pub fn parse(text: [u8]) -> Piece {
 // The text has to stop at the end of a line, or at the end of the scan.
 pub fn Piece.add(edit self, text: [u8]) {
   require not @has_bad_line
+  claim @parsed() == (old self).followed_by(text, 0)
 
   var at: Size = 0, next_try = 0
   while at < text.size {
+    invariant not @has_bad_line and @followed_by(text, at) == (old self).followed_by(text, 0)
+
     start = at
     skip_blanks(text, edit at)
     is_blank = is_line_end(text, at)
     if not is_blank {
-      point = parse_point(text, edit at) else {
+      point = parse_point(text, edit at, proof_only(start)) else {
         @has_bad_line = true
         return
       }
 
       @trail.add(point)
+      proof lines.passes_point(text, start, point)
     }
 
     at += 1
     @good_lines += 1
     if not is_blank and @good_lines >= next_try and at < text.size {
+      proof lines.line_can_be_cut_out(text, start, @trail.last)
+      spec known = @trail.points.size
       alike = Layout.of(text[start..at])?.parse_following(text, at, edit @trail) else 0
+      proof lines.passes_lines(text, at, at - start, @trail.points[known..])
       at += alike * (at - start)
       @good_lines += alike
       if alike < lines_worth_a_try { next_try = @good_lines + lines_between_tries }
@@ -79,7 +104,11 @@ pub fn Piece.add(edit self, text: [u8]) {
 }
 
 // Reads up to the end of the line.
-inline fn parse_point(text: [u8], edit at: Size) -> Point? {
+inline fn parse_point(text: [u8], edit at: Size, line: ProofOnly<Int>) -> Point? {
+  proved require at <= text.size and at == lines.word_start(text, line, 0)
+  claim result == lines.point_at(text, line)
+  claim result is none or at == lines.word_start(text, line, 3)
+
   x = try parse_integer(text, edit at)
   y = try parse_integer(text, edit at)
   z = try parse_integer(text, edit at)
@@ -88,14 +117,24 @@ inline fn parse_point(text: [u8], edit at: Size) -> Point? {
 
 // Reads a word, and the blanks after it.
 inline fn parse_integer(text: [u8], edit at: Size) -> Int? {
+  claim result == lines.integer_at(text, old at)
+  claim at == lines.blanks_end(text, lines.word_end(text, old at))
+
   start = at
-  while at < text.size and text[at] > ' ' { at += 1 }
+  while at < text.size and text[at] > ' ' {
+    invariant at >= start and lines.word_end(text, at) == lines.word_end(text, start)
+
+    at += 1
+  }
+
   word = text[start..at]
   skip_blanks(text, edit at)
   word.to_int()
 }
 
 fn skip_blanks(text: [u8], edit at: Size) {
+  claim at == lines.blanks_end(text, old at)
+
   while at < text.size and text[at] is ' ' | '\t' | '\r' { at += 1 }
 }
 

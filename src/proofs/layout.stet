@@ -216,3 +216,247 @@ proof fn adds_batch(
     }
   }
 }
+
+// ## What a layout says of its line
+
+spec fn number_end(line: [u8], axis: Int) -> Int {
+  lines.word_end(line, lines.word_start(line, 0, axis))
+}
+
+spec fn digits_start(line: [u8], axis: Int) -> Int {
+  start = lines.word_start(line, 0, axis)
+  start + Int(line.get(start) == '-' or line.get(start) == '+')
+}
+
+spec fn varying_count(line: [u8], axis: Int) -> Int {
+  min(number_end(line, axis) - digits_start(line, axis), varying_digits)
+}
+
+spec fn may_vary(line: [u8], axis: Int, k: Int) -> Bool {
+  number_end(line, axis) - varying_count(line, axis) <= k < number_end(line, axis)
+}
+
+spec fn Field.describes(self, line: [u8], axis: Int) -> Bool {
+  @end == number_end(line, axis)
+    and @unused_bytes == varying_digits - varying_count(line, axis)
+    and @is_negative == (line.get(lines.word_start(line, 0, axis)) == '-')
+}
+
+// The last digits of the first few numbers may be any digits, and every other byte is fixed.
+spec fn allows_digits(lowest: [u8], leeway: [u8], line: [u8], axes: Int) -> Bool {
+  line.size <= lowest.size and line.size <= leeway.size and every k in 0..line.size {
+    if (axes > 0 and may_vary(line, 0, k))
+        or (axes > 1 and may_vary(line, 1, k))
+        or (axes > 2 and may_vary(line, 2, k)) {
+      lowest[k] == '0' and leeway[k] == 9
+    } else {
+      lowest[k] == line[k] and leeway[k] == 0
+    }
+  }
+}
+
+pub spec fn Layout.describes(self, line: [u8]) -> Bool {
+  @size == line.size
+    and allows_digits(@lowest, @leeway, line, 3)
+    and every axis in 0..3 { @fields[axis].describes(line, axis) }
+}
+
+proof fn number_has_digits(line: [u8], axis: Int) {
+  require lines.point_at(line, 0) is not none, 0 <= axis < 3
+
+  spec word = lines.word_start(line, 0, axis)
+  spec start = digits_start(line, axis)
+  spec end = number_end(line, axis)
+  claim 0 <= word <= start < end <= line.size and every k in start..end { lines.is_digit(line[k]) }
+  claim lines.integer_at(line, word)
+    == value_of_digits(line[start..end], 10) * if line[word] == '-' { -1 } else { 1 }
+  claim end <= lines.word_start(line, 0, axis + 1)
+
+  prove lines.integer_at(line, word) is not none by { cases axis }
+  prove word < end <= line.size
+  prove line[word..end][start - word..] == line[start..end]
+  prove every k in start..end { line[start..end][k - start] == line[k] }
+}
+
+// In a line that holds a point, the next run of digits is that of the next number.
+proof fn finds_number(line: [u8], axis: Int, from: Int) {
+  require lines.point_at(line, 0) is not none, 0 <= axis < 3
+  require from == if axis == 0 { 0 } else { number_end(line, axis - 1) }
+
+  spec start = digits_start(line, axis)
+  claim 0 <= from <= start < number_end(line, axis) <= line.size
+  claim from + line[from..].find_in_or_end(digits) == start
+    and line.skip(start, digits) == number_end(line, axis)
+  claim (start > 0 and line[start - 1] == '-') == (line.get(lines.word_start(line, 0, axis)) == '-')
+
+  number_has_digits(line, axis)
+  spec word = lines.word_start(line, 0, axis)
+  prove word == lines.blanks_end(line, from)
+  prove every k in from..word { lines.is_blank(line, k) }
+  prove every k in 0..start - from { not digits.has(line[from..][k]) }
+  prove digits.has(line[from..][start - from])
+  prove not lines.is_in_word(line, number_end(line, axis))
+  if axis > 0 {
+    prove not lines.is_in_word(line, from) and lines.is_in_word(line, word)
+  }
+}
+
+proof fn matching_line_is_alike(layout: Layout, line: [u8], point: Point, text: [u8], at: Int) {
+  require layout.describes(line), lines.is_line_of(line, point), layout.is_layout_at(text, at)
+  claim lines.is_alike(line, text, at)
+  claim every axis in 0..3 {
+    every k in lines.word_start(line, 0, axis)..number_end(line, axis) - varying_count(line, axis) {
+      0 <= k < line.size and text[at + k] == line[k]
+    }
+  } by {
+    cases axis
+  }
+
+  number_has_digits(line, 0)
+  number_has_digits(line, 1)
+  number_has_digits(line, 2)
+}
+
+// Two numbers that start alike differ as their last digits do.
+proof fn last_digits_differ(line: [u8], text: [u8], at: Int, start: Int, end: Int, count: Int) {
+  require 0 <= start, 0 <= count <= end - start, end <= line.size, 0 <= at, at + end <= text.size
+  require every k in start..end { lines.is_digit(line[k]) and lines.is_digit(text[at + k]) }
+  require every k in start..end - count { text[at + k] == line[k] }
+  decreases count
+  claim value_of_digits(text[at + start..at + end], 10) - value_of_digits(line[start..end], 10)
+    == last_digits(text, at + end, count) - last_digits(line, end, count)
+
+  if count == 0 {
+    prove text[at + start..at + end] == line[start..end]
+  } else {
+    last_digits_differ(line, text, at, start, end - 1, count - 1)
+    prove line[start..end][..end - start - 1] == line[start..end - 1]
+    prove text[at + start..at + end][..end - start - 1] == text[at + start..at + end - 1]
+    prove lines.is_digit(line[end - 1]) and lines.is_digit(text[at + (end - 1)])
+  }
+}
+
+proof fn matching_number_parses(
+  layout: Layout,
+  line: [u8],
+  point: Point,
+  text: [u8],
+  at: Int,
+  axis: Int,
+) {
+  require layout.describes(line),
+    lines.is_line_of(line, point),
+    layout.is_layout_at(text, at),
+    0 <= axis < 3
+
+  spec start = lines.word_start(text, at, axis)
+  claim start <= text.size
+    and parsed_int(text[start..lines.word_end(text, start)])
+      == (lines.integer_at(line, lines.word_start(line, 0, axis)) else 0)
+        + layout.value_at(text, at, axis)
+        - layout.value_at(line, 0, axis)
+
+  spec word = lines.word_start(line, 0, axis)
+  spec first = digits_start(line, axis)
+  spec end = number_end(line, axis)
+  matching_line_is_alike(layout, line, point, text, at)
+  number_has_digits(line, axis)
+  lines.words_are_alike(line, text, at, axis)
+  prove layout.fields[axis].describes(line, axis)
+  last_digits_differ(line, text, at, first, end, varying_count(line, axis))
+  prove text[at + word..at + end][first - word..] == text[at + first..at + end]
+  prove every k in 0..end - first { lines.is_digit(text[at + (first + k)]) }
+  prove text[at + word] == line[word]
+    or (lines.is_digit(line[word]) and lines.is_digit(text[at + word]))
+  prove parsed_int(text[at + word..at + end])
+    == value_of_digits(text[at + first..at + end], 10) * if line[word] == '-' { -1 } else { 1 }
+}
+
+proof fn cut_keeps_value(layout: Layout, text: [u8], first: Int, axis: Int) {
+  require 0 <= first, first + layout.size <= text.size, 0 <= axis < 3
+
+  spec line = text[first..first + layout.size]
+
+  require layout.describes(line), lines.point_at(line, 0) is not none
+
+  claim layout.value_at(text, first, axis) == layout.value_at(line, 0, axis)
+
+  number_has_digits(line, axis)
+  prove layout.fields[axis].describes(line, axis)
+  same_last_digits(
+    text,
+    first + number_end(line, axis),
+    line,
+    number_end(line, axis),
+    varying_count(line, axis),
+  )
+}
+
+proof fn matching_line_has_point(
+  layout: Layout,
+  text: [u8],
+  first: Int,
+  first_point: Point,
+  at: Int,
+  point: Point,
+) {
+  require 0 <= first, first + layout.size <= text.size
+
+  spec line = text[first..first + layout.size]
+
+  require layout.describes(line), lines.is_line_of(line, first_point)
+  require is_like_first(layout, text, first, first_point, at, point)
+
+  claim lines.is_line_at(text, at, layout.size, point)
+
+  matching_line_is_alike(layout, line, first_point, text, at)
+  matching_number_parses(layout, line, first_point, text, at, 0)
+  matching_number_parses(layout, line, first_point, text, at, 1)
+  matching_number_parses(layout, line, first_point, text, at, 2)
+  cut_keeps_value(layout, text, first, 0)
+  cut_keeps_value(layout, text, first, 1)
+  cut_keeps_value(layout, text, first, 2)
+  lines.words_are_alike(line, text, at, 3)
+  prove lines.integer_at(text, lines.word_start(text, at, 0)) == point.x
+  prove lines.integer_at(text, lines.word_start(text, at, 1)) == point.y
+  prove lines.integer_at(text, lines.word_start(text, at, 2)) == point.z
+  prove text[at + (line.size - 1)] == '\n'
+}
+
+proof fn added_lines_have_points(
+  layout: Layout,
+  text: [u8],
+  start: Int,
+  count: Int,
+  before: [Point],
+  after: [Point],
+) {
+  spec first = start - layout.size
+
+  require 0 <= first, start <= text.size, layout.describes(text[first..start])
+  require has_added(layout, text, first, count, before, after)
+  require lines.is_line_of(text[first..start], before[before.size - 1])
+
+  claim lines.has_lines_of(text, start, layout.size, after[before.size..])
+
+  prove every i, point in after[before.size..] {
+    lines.is_line_at(text, start + i * layout.size, layout.size, point)
+  } by {
+    prove is_like_first(
+      layout,
+      text,
+      first,
+      before[before.size - 1],
+      first + (i + 1) * layout.size,
+      after[before.size - 1 + (i + 1)],
+    )
+    matching_line_has_point(
+      layout,
+      text,
+      first,
+      before[before.size - 1],
+      start + i * layout.size,
+      point,
+    )
+  }
+}
