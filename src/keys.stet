@@ -47,12 +47,34 @@ pub inline fn place_in_block(cube: Key) -> (u32, u32, u32) {
 
 // The highest coordinate along each axis, or 0 if there are no keys.
 pub simd fn highest(all: [Key]) -> Offset {
+  claim result.x < 1024 and result.y < 1024 and result.z < 1024
+  claim every key in all {
+    x_of(key) <= result.x and y_of(key) <= result.y and z_of(key) <= result.z
+  }
+
   var x = u32(0), y = u32(0), z = u32(0)
-  for key in all {
+  for i, key in all {
+    invariant x & x_bits == x and y & (x_bits << 1) == y and z & (x_bits << 2) == z
+    invariant every earlier in all[..i] {
+      earlier & x_bits <= x and earlier & (x_bits << 1) <= y and earlier & (x_bits << 2) <= z
+    }
+
     (x, y, z) = (max(x, key & x_bits), max(y, key & (x_bits << 1)), max(z, key & (x_bits << 2)))
   }
 
+  prove every key in all {
+    x_of(key) <= x_of(x | y | z) and y_of(key) <= y_of(x | y | z) and z_of(key) <= z_of(x | y | z)
+  } by {
+    masks_keep_order(key, x | y | z)
+  }
+
   to_offset(x | y | z)
+}
+
+proof fn masks_keep_order(a: Key, b: Key) {
+  claim if a & x_bits <= b & x_bits { x_of(a) <= x_of(b) } by bits
+  claim if a & (x_bits << 1) <= b & (x_bits << 1) { y_of(a) <= y_of(b) } by bits
+  claim if a & (x_bits << 2) <= b & (x_bits << 2) { z_of(a) <= z_of(b) } by bits
 }
 
 const x_bits: u32 = 0x0924_9249

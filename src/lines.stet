@@ -73,3 +73,8 @@ pub spec fn is_blank(text: [u8], at: Int) -> Bool {
 }
 
 pub spec fn is_line_end(text: [u8], at: Int) -> Bool { at >= text.size or text.get(at) == '\n' }
+
+// The line that's printed for a point. `ending` includes the newline.
+pub spec fn line_for(x: Int, y: Int, z: Int, ending: [u8]) -> [u8] {
+  signed_decimal(x) + [' '] + signed_decimal(y) + [' '] + signed_decimal(z) + ending
+}

@@ -159,6 +159,7 @@ type RunLister {
   claim @brick.has_repeats_in_order()
   claim @next_key <= @brick.keys.size and @next_repeat <= @brick.repeats.size
   claim every i, repeat in @brick.repeats { (i < @next_repeat) == (repeat.index < @next_key) }
+  claim every key in @brick.keys { @stencil.covers(key) }
 
 // A key for each of the brick's lines that hasn't been given yet.
 spec fn RunLister.keys_left(self) -> [Key] {
@@ -205,20 +206,22 @@ fn RunLister.read_brick(edit self) fails Damaged {
 
   (@next_key, @next_repeat) = (0, 0)
   most_lines = @header.point_count - @lines_given
-  @decoder.next(edit @brick, most_lines)
-  line_count = @brick.keys.size + @brick.repeats.sum(repeat => Int(repeat.extra_times))
+  var brick = replace(edit @brick, Brick {})
+  @decoder.next(edit brick, most_lines)
+  line_count = brick.keys.size + brick.repeats.sum(repeat => Int(repeat.extra_times))
   if line_count > most_lines { fail Damaged {} }
 
   // A brick may reach outside the scan's bounds, but its positions may not.
   corner = @corners[@bricks_read]
-  reach = keys.highest(@brick.keys)
-  high = Offset { x: corner.x | reach.x, y: corner.y | reach.y, z: corner.z | reach.z }
+  reach = keys.highest(brick.keys)
+  high = Offset { x: corner.x + reach.x, y: corner.y + reach.y, z: corner.z + reach.z }
   @stencil.move_to(
     @header.bounds.point_at(corner) else fail Damaged {},
     @header.bounds.point_at(high) else fail Damaged {},
     line_count,
   )
 
+  @brick = brick
   @bricks_read += 1
   @lines_given += line_count
 }
@@ -227,11 +230,12 @@ fn RunLister.read_brick(edit self) fails Damaged {
 fn RunLister.next_batch(edit self, edit batch: List<Key>) {
   claim batch + @keys_left() == (old self).keys_left()
   claim batch.size == stencil.batch_lines or @keys_left() == []
+  claim every key in batch { @brick.keys.has(key) }
 
   batch.clear()
   loop {
     invariant batch + @keys_left() == (old self).keys_left()
-    invariant batch.size <= stencil.batch_lines
+    invariant batch.size <= stencil.batch_lines and every key in batch { @brick.keys.has(key) }
 
     room = stencil.batch_lines - batch.size
     if @extra_times > 0 and room > 0 {

@@ -159,12 +159,16 @@ pub fn Printer.flush<E>(edit self, add: fn([u8]) fails E) fails E {
 
 // Returns a line for each point. `ending` follows its coordinates, and includes the newline.
 pub fn format(points: [Point], ending: [u8]) -> List<u8> {
+  claim result == points.flat_map(point => lines.line_for(point.x, point.y, point.z, ending))
+
   var text = List<u8>()
   for point in points { add_line(edit text, point, ending) }
   text
 }
 
 pub inline fn add_line(edit text: List<u8>, point: Point, ending: [u8]) {
+  claim text == old text + lines.line_for(point.x, point.y, point.z, ending)
+
   text.extend_number(point.x, 10)
   text.push(' ')
   text.extend_number(point.y, 10)
