@@ -33,6 +33,16 @@ pub fn compress(take trails: List<Trail>, choices: Choices = Choices {}) -> Enco
   claim fails == (scanned > choices.max_points)
   claim if succeeds { result.header.point_count == scanned }
 
+  // The header has the smallest box that holds every point.
+  spec points = trail.points_of(old trails)
+  claim if succeeds {
+    every point in points { result.header.bounds.contains(point) }
+  }
+
+  claim if succeeds and points.size > 0 {
+    space.touches_every_side(points, result.header.bounds.low, result.header.bounds.high)
+  }
+
   total = trails.sum(trail => trail.size())
   if total > choices.max_points { fail TooManyPoints {} }
   point_count = u32(total)

@@ -78,3 +78,20 @@ pub spec fn is_line_end(text: [u8], at: Int) -> Bool { at >= text.size or text.g
 pub spec fn line_for(x: Int, y: Int, z: Int, ending: [u8]) -> [u8] {
   signed_decimal(x) + [' '] + signed_decimal(y) + [' '] + signed_decimal(z) + ending
 }
+
+// Printing and then parsing changes no coordinate.
+pub proof fn printed_line_reads_back(point: Point) {
+  spec line = line_for(point.x, point.y, point.z, "\n")
+  claim parse_from(line, 0) == Parsed { points: [point], good_lines: 1, has_bad_line: false }
+
+  spec y_start = signed_decimal(point.x).size + 1
+  spec z_start = y_start + signed_decimal(point.y).size + 1
+  printed_word_reads_back(line, 0, point.x)
+  printed_word_reads_back(line, y_start, point.y)
+  printed_word_reads_back(line, z_start, point.z)
+  prove word_start(line, 0, 0) == 0
+  prove word_start(line, 0, 1) == y_start
+  prove word_start(line, 0, 2) == z_start
+  prove word_start(line, 0, 3) == line.size - 1
+  passes_point(line, 0, point)
+}

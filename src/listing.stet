@@ -203,6 +203,9 @@ fn RunLister.read_brick(edit self) fails Damaged {
   // No line of one brick is dropped, and the next starts with all of its own.
   proved require @keys_left() == []
   claim if succeeds { @keys_left() == keys_from(@brick, 0) }
+  claim if succeeds {
+    @header.bounds.point_at(@corners[old @bricks_read]) == @stencil.corner
+  }
 
   (@next_key, @next_repeat) = (0, 0)
   most_lines = @header.point_count - @lines_given

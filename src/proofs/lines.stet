@@ -101,3 +101,17 @@ pub proof fn passes_lines(text: [u8], start: Int, size: Int, points: [Point]) {
     passes_point(text, start + last * size, points[last])
   }
 }
+
+proof fn printed_word_reads_back(text: [u8], at: Int, number: Int) {
+  spec end = at + signed_decimal(number).size
+
+  require Int.min_value() <= number <= Int.max_value(), 0 <= at, end < text.size
+  require text[at..end] == signed_decimal(number), text[end] <= ' '
+
+  claim is_in_word(text, at) and word_end(text, at) == end and integer_at(text, at) == number
+
+  int_reads_back(number, 0)
+  prove every k in at..end {
+    text[k] == signed_decimal(number)[k - at] and is_in_word(text, k)
+  }
+}
