@@ -218,6 +218,19 @@ pub simd fn count(items: [u32], low_bits: LowBits) -> Int {
 // holds several positions.
 pub type SplitBits = List<u8>
 
+pub spec fn is_split(splits: [u8], cube: Int) -> Bool {
+  cube >= 0 and has_bit(splits.get(cube / 8) else 0, cube % 8)
+}
+
+// Whether there's a bit for each of the items' cubes, which is set if that holds several.
+pub spec fn are_splits_of(splits: [u8], level: [Key], items: [u32], low_bits: LowBits) -> Bool {
+  splits.size == level.size.ceil_div(8) and every i, cube in level {
+    every item in items {
+      if item >> low_bits == cube { is_split(splits, i) == not is_alone(items, item, low_bits) }
+    }
+  }
+}
+
 // Adds each item that's alone in its cube to `lone`, and replaces `crowded` with the others.
 pub simd fn separate(
   items: [u32],
@@ -235,6 +248,9 @@ pub simd fn separate(
   claim every item in crowded { items.has(item) and not is_alone(items, item, low_bits) }
   claim every item in items { lone[(old lone).size..].has(item) or crowded.has(item) }
   claim ascends(crowded)
+  claim every level: List<Key> {
+    if lists_cubes(level, items, low_bits) { are_splits_of(splits, level, items, low_bits) }
+  }
 
   crowded.clear()
   splits.grow_to(items.size / 8 + 2, 0)
@@ -244,6 +260,9 @@ pub simd fn separate(
     invariant done >= 0 and starts == u32(done == 0 or is_last(items, done - 1, low_bits))
     invariant lone == old lone + items_at(items, lone_indexes(items, low_bits, done))
     invariant crowded == items_at(items, crowded_indexes(items, low_bits, done))
+    invariant cube_count == last_indexes(items, low_bits, done).size
+      and is_waiting(waiting_bits, splits, cube_count)
+    invariant marks_crowded(splits, items, low_bits, last_indexes(items, low_bits, done))
 
     prove is_block_at(items, done, block, next, in_list)
     ends = last_items(block, next, low_bits)
@@ -255,28 +274,67 @@ pub simd fn separate(
     extend_where(edit crowded, block, ~alone & in_list)
     starts >>= 8
 
-    // The bits that are waiting are those of the last byte, which isn't full yet.
-    waiting_bits |= pick_bits(~alone, ends) <<% (cube_count & 7)
-    splits.store_le16(cube_count >> 3, u16.wrap(waiting_bits))
-    waiting_bits >>= ((cube_count & 7) + ends.count_ones()) & 8
+    spec earlier = splits
+    add_bits(edit splits, edit waiting_bits, cube_count, pick_bits(~alone, ends), ends.count_ones())
+    proof marks_block(earlier, splits, items, low_bits, done - 8, ends, alone)
     cube_count += ends.count_ones()
   })
 
   splits.truncate(cube_count.ceil_div(8))
   proof separates_all(items, low_bits, done)
+  proof marks_all(splits, items, low_bits, done)
+}
+
+// Puts `count` bits after the first `at`. Those that are waiting are those of the last byte, which
+// isn't full yet.
+inline fn add_bits(edit splits: [u8], edit waiting_bits: u32, at: Int, bits: u32, count: Int) {
+  proved require at >= 0
+    and 0 <= count <= 8
+    and bits >> count == 0
+    and is_waiting(waiting_bits, splits, at)
+  claim is_waiting(waiting_bits, splits, at + count) and at + count <= 8 * splits.size
+  claim every i in 0..at { is_split(splits, i) == is_split(old splits, i) }
+  claim every n in 0..count { is_split(splits, at + n) == has_bit(bits, n) }
+
+  proof joins_bits(waiting_bits, at & 7, bits, count)
+  waiting_bits |= bits <<% (at & 7)
+  splits.store_le16(at >> 3, u16.wrap(waiting_bits))
+  prove every k in 0..16 {
+    is_split(splits, at - (at & 7) + k) == has_bit(waiting_bits, k)
+  } by {
+    cases k
+  }
+
+  waiting_bits >>= ((at & 7) + count) & 8
+}
+
+// Those of the first `count` cubes that split, or those that don't.
+pub spec fn cubes_where(cubes: [Key], splits: [u8], wanted: Bool, count: Int) -> [Key] {
+  items_at(cubes, indexes_where(count, i => i < cubes.size and is_split(splits, i) == wanted))
 }
 
 // Adds each cube that doesn't split to `lone`, and replaces `split` with the others.
 pub simd fn separate_by(cubes: [Key], splits: [u8], edit lone: List<Key>, edit split: List<Key>) {
   require splits.size == cubes.size.ceil_div(8)
+  claim lone == old lone + cubes_where(cubes, splits, false, cubes.size)
+  claim split == cubes_where(cubes, splits, true, cubes.size)
 
   split.clear()
   var blocks_done = 0
-  for_each_block(cubes, (block, _, in_list) => {
+  for_each_block(cubes, (block, _next, in_list) => {
+    invariant blocks_done >= 0
+    invariant lone == old lone + cubes_where(cubes, splits, false, 8 * blocks_done)
+    invariant split == cubes_where(cubes, splits, true, 8 * blocks_done)
+
+    prove is_block_at(cubes, 8 * blocks_done, block, _next, in_list)
+    proof splits_block(cubes, splits, blocks_done, block, _next, in_list)
     extend_where(edit lone, block, ~splits[blocks_done] & in_list)
     extend_where(edit split, block, splits[blocks_done] & in_list)
     blocks_done += 1
   })
+
+  proof filler_is_ignored(cubes, splits, false, 8 * blocks_done)
+  proof filler_is_ignored(cubes, splits, true, 8 * blocks_done)
 }
 
 // One vector. A mask has a bit for each of its items.
@@ -345,8 +403,14 @@ inline fn extend_by_first<T: Plain>(edit list: List<T>, block: [T; 8], wanted: I
 
 // Packs together those of the bits that the mask picks.
 inline fn pick_bits(bits: u8, mask: u8) -> u32 {
+  claim result >> mask.count_ones() == 0
+  claim every n in 0..mask.count_ones() {
+    has_bit(result, n) == has_bit(bits, set_bits[mask][n & 7] & 7)
+  }
+
   low = picked_nibbles[(mask <<% 4) | (bits & 15)]
   high = picked_nibbles[(mask & 0xf0) | (bits >> 4)]
+  proof nibbles_pick_bits(bits, mask, low, high)
   u32(low) | (u32(high) << (mask & 15).count_ones())
 }
 

@@ -111,7 +111,8 @@ proof fn separates_block(
     == items_at(items, lone_indexes(items, low_bits, at)) + picked(block, alone)
   claim items_at(items, crowded_indexes(items, low_bits, at + 8))
     == items_at(items, crowded_indexes(items, low_bits, at)) + picked(block, ~alone & in_list)
-  claim has_bit(ends, 7) == is_last(items, at + 7, low_bits)
+  claim every k in 0..8 { has_bit(ends, k) == is_last(items, at + k, low_bits) }
+  claim every k in 0..8 { has_bit(alone, k) == is_lone(items, at + k, low_bits) }
 
   prove every k in 0..8 { has_bit(ends, k) == is_last(items, at + k, low_bits) }
   prove every k in 1..8 {
@@ -453,4 +454,189 @@ proof fn parts_undo_grouping(level: Cubes, items: [u32], low_bits: LowBits) {
     level_lists_parts(level, level.keys.size)
     prove every part: Key { part == 8 * Int(part >> 3) + (part & 7) }
   }
+}
+
+// ## Split bits
+
+spec fn is_waiting(bits: u32, splits: [u8], count: Int) -> Bool {
+  count >= 0
+    and count <= 8 * splits.size
+    and bits >> (count & 7) == 0
+    and every k in 0..(count & 7) {
+      has_bit(bits, k) == is_split(splits, count - (count & 7) + k)
+    }
+}
+
+proof fn joins_bits(waiting: u32, used: Int, bits: u32, count: Int) {
+  require 0 <= used < 8, 0 <= count <= 8, waiting >> used == 0, bits >> count == 0
+
+  spec joined = waiting | (bits <<% used)
+  claim joined >> ((used + count) & 8) >> ((used + count) & 7) == 0 by bits
+  claim every k in 0..16 {
+    has_bit(joined, k) == if k < used { has_bit(waiting, k) } else { has_bit(bits, k - used) }
+  } by bits
+
+  claim every k in 0..8 { has_bit(joined >> 8, k) == has_bit(joined, k + 8) } by bits
+}
+
+// There's a bit for each cube's last item, which is set unless that's its first too.
+spec fn marks_crowded(splits: [u8], items: [u32], low_bits: LowBits, ends: [Int]) -> Bool {
+  every n, end in ends { is_split(splits, n) == not is_lone(items, end, low_bits) }
+}
+
+proof fn marks_block(
+  before: [u8],
+  after: [u8],
+  items: [u32],
+  low_bits: LowBits,
+  at: Int,
+  ends: u8,
+  alone: u8,
+) {
+  spec earlier = last_indexes(items, low_bits, at)
+
+  require at >= 0, marks_crowded(before, items, low_bits, earlier)
+  require every k in 0..8 { has_bit(ends, k) == is_last(items, at + k, low_bits) }
+  require every k in 0..8 { has_bit(alone, k) == is_lone(items, at + k, low_bits) }
+  require every i in 0..earlier.size { is_split(after, i) == is_split(before, i) }
+  require every n in 0..ends.count_ones() {
+    is_split(after, earlier.size + n) == has_bit(~alone, set_bits[ends][n & 7] & 7)
+  }
+
+  spec all = last_indexes(items, low_bits, at + 8)
+  claim all.size == earlier.size + ends.count_ones() and marks_crowded(after, items, low_bits, all)
+
+  mask_lists_last_items(items, low_bits, at, ends)
+  prove every k in 0..8 { has_bit(~alone, k) == not has_bit(alone, k) }
+  prove every n, end in all { is_split(after, n) == not is_lone(items, end, low_bits) } by {
+    prove n < earlier.size
+      or is_split(after, earlier.size + (n - earlier.size)) == has_bit(~alone, end - at)
+  }
+}
+
+proof fn marks_all(splits: [u8], items: [u32], low_bits: LowBits, count: Int) {
+  spec ends = last_indexes(items, low_bits, count)
+
+  require ascends(items), count >= items.size, every item in items { item < 1 << 31 }
+  require marks_crowded(splits, items, low_bits, ends), splits.size == ends.size.ceil_div(8)
+
+  claim every level: List<Key> {
+    if lists_cubes(level, items, low_bits) { are_splits_of(splits, level, items, low_bits) }
+  } by {
+    same_members_sorted(level, ends.map(i => cube_at(items, low_bits, i)), (a, b) => a < b)
+  }
+
+  prove cubes_climb(items, low_bits)
+  last_items_list_cubes(items, low_bits, count)
+  prove every end in ends {
+    is_lone(items, end, low_bits) == is_alone(items, items[end], low_bits)
+  } by {
+    lone_is_alone(items, end, low_bits)
+  }
+
+  prove are_splits_of(splits, ends.map(i => cube_at(items, low_bits, i)), items, low_bits)
+}
+
+proof fn splits_block(
+  cubes: [Key],
+  splits: [u8],
+  index: Int,
+  block: Block,
+  next: Block,
+  in_list: u8,
+) {
+  require is_block_at(cubes, 8 * index, block, next, in_list), index < splits.size
+  claim cubes_where(cubes, splits, false, 8 * index + 8)
+    == cubes_where(cubes, splits, false, 8 * index) + picked(block, ~splits[index] & in_list)
+  claim cubes_where(cubes, splits, true, 8 * index + 8)
+    == cubes_where(cubes, splits, true, 8 * index) + picked(block, splits[index] & in_list)
+
+  prove every k in 0..8 { has_bit(splits[index], k) == is_split(splits, 8 * index + k) }
+  prove every k in 0..8 {
+    has_bit(~splits[index] & in_list, k) == (not has_bit(splits[index], k) and has_bit(in_list, k))
+  }
+
+  prove every k in 0..8 {
+    has_bit(splits[index] & in_list, k) == (has_bit(splits[index], k) and has_bit(in_list, k))
+  }
+
+  mask_picks_cubes(cubes, splits, false, 8 * index, block, ~splits[index] & in_list)
+  mask_picks_cubes(cubes, splits, true, 8 * index, block, splits[index] & in_list)
+}
+
+proof fn mask_picks_cubes(
+  cubes: [Key],
+  splits: [u8],
+  wanted: Bool,
+  at: Int,
+  block: Block,
+  mask: u8,
+) {
+  require at >= 0, every k in 0..8 { block[k] == padded(cubes, at + k) }
+  require every k in 0..8 {
+    has_bit(mask, k) == (at + k < cubes.size and is_split(splits, at + k) == wanted)
+  }
+
+  claim cubes_where(cubes, splits, wanted, at + 8)
+    == cubes_where(cubes, splits, wanted, at) + picked(block, mask)
+
+  mask_picks_items(cubes, at, block, mask, i => i < cubes.size and is_split(splits, i) == wanted)
+}
+
+proof fn filler_is_ignored(cubes: [Key], splits: [u8], wanted: Bool, count: Int) {
+  require count >= cubes.size
+  decreases count
+  claim cubes_where(cubes, splits, wanted, count) == cubes_where(cubes, splits, wanted, cubes.size)
+
+  if count > cubes.size { filler_is_ignored(cubes, splits, wanted, count - 1) }
+}
+
+// The table's entry for this pair has each bit that the mask picks, at its place among them.
+proof fn table_picks_nibble(pair: u8, k: Int) {
+  require 0 <= k < 4
+  claim picked_nibbles[pair] >> (pair >> 4).count_ones() == 0
+  claim if has_bit(pair >> 4, k) {
+    has_bit(picked_nibbles[pair], ones_below(pair >> 4, k)) == has_bit(pair, k)
+  } by {
+    cases k
+  }
+}
+
+proof fn table_lists_only_set_bits(mask: u8, n: Int) {
+  require 0 <= n < mask.count_ones()
+
+  spec k = Int(set_bits[mask][n & 7] & 7)
+  claim has_bit(mask, k) and ones_below(mask, k) == n by { cases n }
+}
+
+proof fn nibbles_pick_bit(bits: u8, mask: u8, low: u8, high: u8, k: Int) {
+  require 0 <= k < 8, has_bit(mask, k), low >> (mask & 15).count_ones() == 0
+  require k >= 4 or has_bit(low, ones_below(mask & 15, k)) == has_bit(bits, k)
+  require k < 4 or has_bit(high, ones_below(mask >> 4, k - 4)) == has_bit(bits, k)
+  claim has_bit(u32(low) | (u32(high) <<% (mask & 15).count_ones()), ones_below(mask, k))
+      == has_bit(bits, k) by {
+    cases k
+  }
+}
+
+proof fn nibbles_pick_bits(bits: u8, mask: u8, low: u8, high: u8) {
+  spec low_pair = (mask <<% 4) | (bits & 15)
+  spec high_pair = (mask & 0xf0) | (bits >> 4)
+
+  require low == picked_nibbles[low_pair], high == picked_nibbles[high_pair]
+
+  spec joined = u32(low) | (u32(high) <<% (mask & 15).count_ones())
+  claim every n in 0..mask.count_ones() {
+    has_bit(joined, n) == has_bit(bits, set_bits[mask][n & 7] & 7)
+  } by {
+    spec k = Int(set_bits[mask][n & 7] & 7)
+    table_lists_only_set_bits(mask, n)
+    table_picks_nibble(low_pair, k & 3)
+    table_picks_nibble(high_pair, k & 3)
+    prove has_bit(bits, k) == if k < 4 { has_bit(low_pair, k) } else { has_bit(high_pair, k - 4) }
+    prove if k < 4 { has_bit(mask & 15, k) } else { has_bit(mask >> 4, k - 4) }
+    nibbles_pick_bit(bits, mask, low, high, k)
+  }
+
+  prove low_pair >> 4 == mask & 15 and high_pair >> 4 == mask >> 4
 }
