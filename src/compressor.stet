@@ -1,5 +1,6 @@
 // Turns a scan into version 2 of the format: the upper levels of its tree, and then its bricks.
 import parallel
+import cursor/low_bits
 import sorted/numbers
 import ./brick_encoder { RunEncoder }
 import ./brick_format
@@ -42,6 +43,13 @@ pub fn compress(take trails: List<Trail>, choices: Choices = Choices {}) -> Enco
   claim if succeeds and points.size > 0 {
     space.touches_every_side(points, result.header.bounds.low, result.header.bounds.high)
   }
+
+  // No plain bits are written but a run's first 33, and those that keep the rule for direct coding.
+  claim never uses low_bits.Writer.put except [
+    encoder.write_directly,
+    brick_encoder.LevelEncoder.write_directly,
+    RunEncoder.new,
+  ]
 
   total = trails.sum(trail => trail.size())
   if total > choices.max_points { fail TooManyPoints {} }
