@@ -72,9 +72,6 @@ pub Encoder is Coder {
     while @interval.has_settled_word() {
       invariant @interval.low <= @interval.high
       invariant settled(@interval, @output.size) == settled(narrowed, old @output.size)
-      invariant every file: List<u8> {
-        if can_become(@output, @interval, file) { can_become(old @output, narrowed, file) }
-      }
 
       spec before = @interval
       spec written = @output
@@ -122,7 +119,6 @@ pub Decoder is Coder {
     while @interval.has_settled_word() {
       invariant @interval.low <= @interval.high
       invariant settled(@interval, @position - 8) == settled(narrowed, old @position - 8)
-      invariant @input == old @input
       invariant if (old self).follows(@input, (old self).state()) { @follows(@input, @state()) }
 
       _ = @interval.shift_out_word()

@@ -200,7 +200,6 @@ simd fn Input.read_directly(edit self, model: LevelModel, edit leaving: [Key]) f
       spec file = direct.file_of(@direct_bits)
       three = direct.get(edit @direct_bits, 3 * width)
       proof direct.splits_three(file, at, width, three)
-      prove every bits: u32 { bits & mask == direct.low_part(bits, width) }
       edit next = leaving[start..start + 3]
       next[0] = (next[0] <<% width) | (three & mask)
       next[1] = (next[1] <<% width) | ((three >> width) & mask)
@@ -249,13 +248,10 @@ fn RunDecoder.read_repeats(edit self, edit brick: Brick) fails Damaged {
   edit coder = @inputs[@models.size].coder
   var index = -1
   for _ in 1..@repeat_model.repeats_plus_one.code(edit coder, 1) {
-    invariant index >= -1 and brick.has_repeats_in_order()
     invariant every repeat in brick.repeats { repeat.index <= index }
 
     index += 1
     loop {
-      invariant index >= 0 and every repeat in brick.repeats { repeat.index < index }
-
       gap = @repeat_model.gaps.decode(edit coder)
       index += gap
       if index >= brick.keys.size { fail Damaged {} }

@@ -105,14 +105,12 @@ pub fn RunEncoder.add_brick(edit self, edit points: [Key]) {
 
   scattered = @count_scattered_levels()
   proof starts_whole(old points, points, @in_tree, @levels.size)
-  proof order_keeps_counts(@repeats, @in_tree, points, old points)
   @add_predicted_levels(scattered, proof_only(old points))
   if scattered > 0 and not @in_tree.is_empty() {
     @has_scattered_level = true
     edit first = @levels[scattered - 1]
     _ = first.model.is_scattered.code(edit first.coder, true)
     for shift in reverse 0..scattered {
-      invariant has_whole_cubes(@in_tree, old points, shift)
       invariant @is_marked_by(old points) and @repeats.has_rest_of(old points)
 
       if not @in_tree.is_empty() { @add_scattered_level(shift, proof_only(old points)) }
@@ -153,16 +151,13 @@ simd fn find_positions(sorted: [Key], edit positions: List<Position>, edit repea
   repeats.more.clear()
   var start = 0
   while start < sorted.size {
-    invariant 0 <= start <= sorted.size and are_positions_of(positions, sorted[..start])
     invariant start == 0 or start == sorted.size or sorted[start - 1] < sorted[start]
     invariant repeats.count(positions, sorted[..start])
 
     end = next_repeat(sorted, start + 1)
     for i, key in sorted[start..end] {
       invariant are_positions_of(positions, sorted[..start + i])
-      invariant repeats.count(positions, sorted[..start + i])
 
-      proof adds_position(positions, sorted, start + i)
       proof counts_first_time(repeats, positions, sorted, start + i)
       positions.push(key <<% 1)
     }
@@ -176,9 +171,7 @@ simd fn find_positions(sorted: [Key], edit positions: List<Position>, edit repea
     proof counts_second_time(earlier, repeats, unmarked, sorted, end)
     start = end + 1
     while start < sorted.size and sorted[start] == sorted[end] {
-      invariant end < start <= sorted.size and sorted[start - 1] == sorted[end]
       invariant are_positions_of(positions, sorted[..start])
-      invariant repeats.count(positions, sorted[..start])
 
       spec before = repeats
       repeats.more.push(sorted[end])
@@ -225,6 +218,7 @@ fn RunEncoder.add_predicted_levels(edit self, lowest: BrickDepth, points: Points
   if is_made_ahead { @make_levels(lowest) }
 
   for shift in reverse lowest..@levels.size {
+    // So a position that's alone among those in the tree is alone in the brick.
     invariant has_whole_cubes(@in_tree, points, shift)
     invariant if (old self).is_marked_by(points) { @is_marked_by(points) }
 
@@ -256,7 +250,6 @@ fn remove_positions(
   claim every position in in_tree { (old in_tree).has(position) }
 
   indexes = indexes_of(in_tree, leaving, 0)
-  prove every index in indexes { 0 <= index < in_tree.size and leaving.has(in_tree[index]) }
   proof cubes.removing_keeps_the_rest(in_tree, indexes, in_tree.size)
   cubes.remove(edit in_tree, indexes)
   proof stays_whole(old in_tree, in_tree, points, shift)
@@ -266,10 +259,6 @@ fn RunEncoder.make_levels(edit self, lowest: BrickDepth) {
   proved require ascends(@in_tree), every position in @in_tree { position < 1 << 31 }
 
   for shift in lowest..@levels.size {
-    invariant shift == lowest
-      or (shift <= @cubes.size
-        and cubes.lists_cubes(@cubes[shift - 1].keys, @in_tree, 3 * shift + 1))
-
     if shift == lowest {
       @cubes[shift].group(@in_tree, 3 * shift + 1)
     } else {
@@ -313,7 +302,6 @@ simd fn LevelEncoder.predict(
   cube_shift = @model.key_bits() + 1
   var predictor = @model.predictor.take() else Predictor.new()
   grid.for_each_cube(level.keys, (i, around) => {
-    invariant @model.shift == old @model.shift
     invariant adds_isolated(old finished, finished, in_tree, @model.shift)
 
     cube = level.keys[i]
@@ -345,8 +333,6 @@ fn LevelEncoder.mark_leaving(
 
   var at = 0
   while all_faces[at..].find_where(faces => faces == 0) is some(distance) {
-    invariant adds_isolated(old finished, finished, in_tree, @model.shift)
-
     at += distance
     if only_position(in_tree, level.keys[at], @model.key_bits() + 1) is some(only) {
       finished.push(only)
@@ -372,10 +358,6 @@ fn only_position(sorted: [Position], cube: Key, cube_shift: cubes.LowBits) -> Po
     if position >> cube_shift == cube {
       (result == position) == is_alone(sorted, position, cube_shift)
     }
-  }
-
-  prove every j in 0..sorted.size {
-    every i in 0..j { sorted[i] >> cube_shift <= sorted[j] >> cube_shift }
   }
 
   at = sorted.partition_point(position => position >> cube_shift < cube)
@@ -417,14 +399,9 @@ simd fn LevelEncoder.write_directly(edit self, positions: [Position], points: Po
   claim are_written(old @direct_bits, @direct_bits, positions, positions.size, @model)
 
   if @model.is_thin() {
-    for i, position in positions {
-      invariant are_written(old @direct_bits, @direct_bits, positions, i, @model)
-
-      spec before = @direct_bits
+    for position in positions {
       direct.write(edit @direct_bits, [keys.to_offset(position >> 1)], @model.widths)
       proof keys.position_holds_key(position >> 1)
-      prove are_written(before, @direct_bits, positions[i..], 1, @model)
-      proof writes_more(old @direct_bits, before, @direct_bits, positions, i, 1, @model)
     }
 
     return
@@ -434,9 +411,6 @@ simd fn LevelEncoder.write_directly(edit self, positions: [Position], points: Po
   var start = 0
   if width <= brick_format.max_width_in_threes {
     while start + 3 <= positions.size {
-      invariant 0 <= start <= positions.size
-        and are_written(old @direct_bits, @direct_bits, positions, start, @model)
-
       spec before = @direct_bits
       direct.put(edit @direct_bits, join_three(positions[start..start + 3], width), 3 * width)
       proof writes_three(
@@ -454,11 +428,8 @@ simd fn LevelEncoder.write_directly(edit self, positions: [Position], points: Po
   for i, position in positions[start..] {
     invariant are_written(old @direct_bits, @direct_bits, positions, start + i, @model)
 
-    spec before = @direct_bits
     direct.put(edit @direct_bits, position >> 1, width)
     proof key_has_two_parts(position >> 1, width)
-    prove are_written(before, @direct_bits, positions[start + i..], 1, @model)
-    proof writes_more(old @direct_bits, before, @direct_bits, positions, start + i, 1, @model)
   }
 }
 

@@ -129,12 +129,15 @@ fn make_piles(
 
   var at = 0
   while at < steps.size {
-    invariant 0 <= at <= steps.size and places.size == steps.size
     invariant jumps_made == trail.landings(steps, points, at).size
     invariant at == 0 or position == offsets[at - 1]
-    invariant every i in 0..at { places[i] == place_of(offsets[i]) }
-    invariant are_counted(piles, pile_of, trail_index, offsets, at)
     invariant are_visits(visits, corners_of(piles), offsets, at)
+
+    // Each point so far has its place, and is counted in its brick's pile.
+    invariant at <= places.size
+      and places.size == steps.size
+      and every i in 0..at { places[i] == place_of(offsets[i]) }
+    invariant are_counted(piles, pile_of, trail_index, offsets, at)
 
     if steps[at] == trail.jump {
       proof trail.jump_lands(steps, points, at, steps.size)
@@ -152,15 +155,12 @@ fn make_piles(
     proof place_holds_offset(offsets[at + count - 1])
     position = moved(corner, places[at + count - 1], 0)
 
-    spec before = corners_of(piles)
     pile =
       count_visit(edit piles, edit pile_of, trail_index, corner, count, proof_only((offsets, at)))
-    proof adds_visit(visits, before, corners_of(piles), offsets, at, count, pile)
     visits.push(Visit { pile, start: u32(at) })
     at += count
   }
 
-  prove places == offsets.map(offset => place_of(offset))
   spec counted = piles
   fill_piles(edit piles, edit steps, visits, places, proof_only(offsets))
   proof filled_piles_have_all(counted, pile_of, piles, steps, trail_index, offsets)
@@ -235,11 +235,6 @@ fn fill_piles(
 
   var start = u32(0)
   for i, edit pile in piles {
-    invariant every j in 0..piles.size {
-      piles[j].corner == (old piles)[j].corner and piles[j].trail == (old piles)[j].trail
-    }
-
-    invariant every j in i..piles.size { piles[j].end == (old piles)[j].end }
     invariant every j in 0..i {
       piles[j].end == piles[j].start and piles[j].start + (old piles)[j].end <= start
     }
@@ -251,9 +246,7 @@ fn fill_piles(
     (pile.start, pile.end, start) = (start, start, start + pile.end)
   }
 
-  spec empty = piles
   for i, visit in visits {
-    invariant every j in 0..piles.size { piles[j] == Pile { ..empty[j], end: piles[j].end } }
     invariant every pile in piles {
       is_filled(pile, sorted, offsets, visit_start(visits, i, offsets.size))
     }
@@ -300,8 +293,6 @@ fn walk_inside_brick(
   for i in 1..steps.size {
     invariant place == place_of(offsets[i - 1])
       and is_visit(offsets, 0, i, offsets[0].cube_corner(brick_bits))
-    invariant every j in 0..i { places[j] == place_of(offsets[j]) }
-    invariant every j in 1..i { steps[j] != trail.jump }
 
     proof one_sum_moves(offsets[i - 1], steps[i], offsets[i])
     place = place +% (u64(steps[i]) -% bias)
@@ -330,7 +321,6 @@ pub fn Bricks.list(self) -> List<Brick> {
   for i, pile in @piles {
     invariant are_bricks_of(bricks, @piles, i)
 
-    spec before = bricks
     if i == 0 or pile.corner != @piles[i - 1].corner {
       bricks.push(Brick { start: u32(i), end: u32(i), point_count: 0 })
     }
@@ -338,7 +328,6 @@ pub fn Bricks.list(self) -> List<Brick> {
     edit brick = bricks[bricks.size - 1]
     brick.end += 1
     brick.point_count += pile.end - pile.start
-    proof extends_bricks(before, bricks, @piles, i)
   }
 
   proof lists_all(self, bricks)
@@ -366,7 +355,6 @@ pub simd fn Bricks.find_keys(self, brick: Brick, edit found: List<Key>) {
   size = found.size
   found.grow_by(15, 0)
   for at in 0..size by 16 {
-    invariant found.size == size + 15
     invariant every i in 0..size {
       found[i] == if i < at { key_of(places[i]) } else { places[i] }
     }
@@ -404,10 +392,6 @@ pub fn Bricks.two_positions(self, brick: Brick) -> (Offset, Offset?) {
   first = @places(@piles[brick.start])[0]
   proof place_was_scanned(self, brick, brick.start, first)
   for i, pile in @piles[brick.start..brick.end] {
-    invariant every place in all_places(@piles[brick.start..brick.end][..i], @points) {
-      place == first
-    }
-
     if @places(pile).first_where(place => place != first) is some(other) {
       proof place_was_scanned(self, brick, brick.start + i, other)
       return (moved(pile.corner, first, 0), moved(pile.corner, other, 0))

@@ -83,7 +83,6 @@ fn encode_upper_levels(scan: Bricks, bounds: Bounds) -> (List<Level>, List<Brick
 
   var all = scan.list()
   stand_ins = all_stand_ins(scan, all)
-  proof suit_upper_levels(stand_ins, scan, all, bounds)
   (levels, cubes) =
     encoder.encode_levels(stand_ins, scan.scanned, bounds, brick_format.brick_depth(bounds))
 
@@ -104,7 +103,6 @@ fn all_stand_ins(scan: Bricks, all: [Brick]) -> List<Offset> {
 
   groups = all.chunks(1024).list()
   prove groups.flat_map(group => group) == all
-  proof groups_are_in_order(scan, groups)
   by_group = parallel.map(groups, some_bricks => stand_ins_for(scan, some_bricks))
   proof joins_groups(by_group, scan, groups)
   by_group.flatten()

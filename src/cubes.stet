@@ -63,6 +63,8 @@ pub simd fn Cubes.group(edit self, items: [u32], low_bits: LowBits) {
   spec var done = 0
   for_each_block(items, (block, next, _in_list) => {
     invariant done >= 0 and total == total_before(items, low_bits, done)
+
+    // Each parent's last item has given its key, and the total up to there.
     invariant @keys == parents_at(items, low_bits, last_indexes(items, low_bits + 3, done))
     invariant @occupancies
       == [0] + totals_at(items, low_bits, last_indexes(items, low_bits + 3, done))
@@ -74,7 +76,6 @@ pub simd fn Cubes.group(edit self, items: [u32], low_bits: LowBits) {
       bits[k] = bit_if_last(block[k], next[k], low_bits)
     }
 
-    prove every k in 0..8 { bits[k] == bit_if_last(block[k], next[k], low_bits) }
     prove every k in 0..8 { bits[k] == part_bit(items, low_bits, done + k) }
     sums = running_totals(bits)
     prove every k in 0..8 {
@@ -94,13 +95,7 @@ pub simd fn Cubes.group(edit self, items: [u32], low_bits: LowBits) {
 
   edit totals = @occupancies[..]
   spec running = totals
-  for i in 0..totals.size - 1 {
-    invariant every j in 0..totals.size {
-      totals[j] == if j < i { running[j + 1] -% running[j] } else { running[j] }
-    }
-
-    totals[i] = totals[i + 1] -% totals[i]
-  }
+  for i in 0..totals.size - 1 { totals[i] = totals[i + 1] -% totals[i] }
 
   @occupancies.pop()
   proof groups_all(self, items, low_bits, done, running)
@@ -262,7 +257,6 @@ pub simd fn separate(
     invariant crowded == items_at(items, crowded_indexes(items, low_bits, done))
     invariant cube_count == last_indexes(items, low_bits, done).size
       and is_waiting(waiting_bits, splits, cube_count)
-    invariant marks_crowded(splits, items, low_bits, last_indexes(items, low_bits, done))
 
     prove is_block_at(items, done, block, next, in_list)
     ends = last_items(block, next, low_bits)
@@ -296,14 +290,8 @@ inline fn add_bits(edit splits: [u8], edit waiting_bits: u32, at: Int, bits: u32
   claim every i in 0..at { is_split(splits, i) == is_split(old splits, i) }
   claim every n in 0..count { is_split(splits, at + n) == has_bit(bits, n) }
 
-  proof joins_bits(waiting_bits, at & 7, bits, count)
   waiting_bits |= bits <<% (at & 7)
   splits.store_le16(at >> 3, u16.wrap(waiting_bits))
-  prove every k in 0..16 {
-    is_split(splits, at - (at & 7) + k) == has_bit(waiting_bits, k)
-  } by {
-    cases k
-  }
 
   waiting_bits >>= ((at & 7) + count) & 8
 }
@@ -322,11 +310,9 @@ pub simd fn separate_by(cubes: [Key], splits: [u8], edit lone: List<Key>, edit s
   split.clear()
   var blocks_done = 0
   for_each_block(cubes, (block, _next, in_list) => {
-    invariant blocks_done >= 0
     invariant lone == old lone + cubes_where(cubes, splits, false, 8 * blocks_done)
     invariant split == cubes_where(cubes, splits, true, 8 * blocks_done)
 
-    prove is_block_at(cubes, 8 * blocks_done, block, _next, in_list)
     proof splits_block(cubes, splits, blocks_done, block, _next, in_list)
     extend_where(edit lone, block, ~splits[blocks_done] & in_list)
     extend_where(edit split, block, splits[blocks_done] & in_list)

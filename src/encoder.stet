@@ -53,6 +53,7 @@ pub fn encode_levels(
   lowest: ProofOnly<Depth> = proof_only(halvings_left)
   var levels = List<Level>(), runs = neighbors.top_level(), models = List<Model>()
   for shift in reverse halvings_left..bounds.depth() {
+    // Each span has all of one cube's points, and no others.
     invariant every cube in cubes { is_cube(sorted, cube, shift) }
 
     encoded_runs = parallel.filled_by(runs.size, i => {
@@ -65,8 +66,6 @@ pub fn encode_levels(
     models.clear()
 
     for run in take encoded_runs {
-      invariant every cube in cubes { is_cube(sorted, cube, shift) }
-
       occupancies.extend(run.occupancies)
       cubes.extend(run.parts)
       level.push(take run.bytes)
@@ -101,8 +100,6 @@ simd fn encode_run(
   var coder = arithmetic.Encoder.new(), direct_bits = low_bits.Writer.new(), counts = Counts.new()
   var clues = Clues.new(), occupancies = List<Occupancy>(), parts = List<Span>()
   run.for_each_cube((position, neighborhood, links) => {
-    invariant every part in parts { is_cube(sorted, part, shift) }
-
     cube = cubes[position]
     points = sorted[cube.start..cube.end]
     if neighborhood == 0 {
@@ -120,8 +117,6 @@ simd fn encode_run(
     var occupancy = u8(0)
     proof octants_ascend(sorted, cube, halvings_left, shift)
     morton.for_each_part(points, shift, (octant, start, end) => {
-      invariant every part in parts { is_cube(sorted, part, shift) }
-
       proof octant_is_cube(sorted, cube, shift, start, end)
       occupancy |= u8(1) << octant
       parts.push(Span { start: cube.start + u32(start), end: cube.start + u32(end) })

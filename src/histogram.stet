@@ -112,9 +112,6 @@ fn Histogram.update_shares(edit self) {
     invariant @starts[0] == 0
       and weight_below >= 0
       and @starts[byte] == byte + ((weight_below * scale) >> 32)
-    invariant every high in 0..byte + 1 {
-      every low in 0..high { @starts[low] < @starts[high] }
-    }
 
     weight_below += 4 * Int(@counts[byte]) + 1
     @starts[byte + 1] = u16(byte + 1 + ((weight_below * scale) >> 32))

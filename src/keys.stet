@@ -117,8 +117,6 @@ pub proof fn keys_match_cubes(corner: Offset, a: Key, b: Key, halvings_left: spa
     == position_at(corner, a).shares_cube(position_at(corner, b), halvings_left)
 
   keys_match_axes(a, b, halvings_left)
-  position_holds_key(a)
-  position_holds_key(b)
   corner_keeps_axis(corner.x, x_of(a), x_of(b), halvings_left)
   corner_keeps_axis(corner.y, y_of(a), y_of(b), halvings_left)
   corner_keeps_axis(corner.z, z_of(a), z_of(b), halvings_left)

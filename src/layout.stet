@@ -48,7 +48,6 @@ pub fn Layout.of(line: [u8]) -> Layout? {
 
   var fields = [Field { end: 0, unused_bytes: 0, is_negative: false }; 3], end = 0
   for axis, edit field in fields {
-    invariant end == if axis == 0 { 0 } else { number_end(line, axis - 1) }
     invariant every done in 0..axis { fields[done].describes(line, done) }
     invariant allows_digits(lowest, leeway, line, axis)
 
@@ -91,6 +90,8 @@ pub simd fn Layout.parse_following(self, text: [u8], start: Size, edit trail: Tr
   var words = [[u8(0); 8 * batch_room]; 3], numbers = [[Nearby(0); batch_room]; 3]
   loop {
     invariant first == start - @size + total * @size
+
+    // Each line so far matches, and its point differs from the first as their last digits do.
     invariant has_added(self, text, start - @size, total, (old trail).points, trail.points)
 
     // Each batch begins with a line that's in the trail already.
@@ -181,9 +182,6 @@ inline fn Field.convert(
   }
 
   for row in 0..count.ceil_div(8) {
-    invariant every i in 0..8 * row { numbers[i] == @value_before(words, 8 * i + 8) }
-
-    spec earlier = numbers
     var ones = [u8(0); 64], pairs = [i16(0); 32], fours = [i32(0); 16]
     for k in 0..64 { ones[k] = words[64 * row + k] & digit_bits[k] & 15 }
     for k in 0..32 { pairs[k] = 10 * i16(ones[2 * k]) + i16(ones[2 * k + 1]) }
@@ -191,14 +189,6 @@ inline fn Field.convert(
     for k in 0..8 {
       value = 10_000 * fours[2 * k] + fours[2 * k + 1]
       numbers[8 * row + k] = if @is_negative { -value } else { value }
-    }
-
-    prove every i in 0..8 * row { numbers[i] == earlier[i] }
-    prove every k in 0..8 {
-      numbers[8 * row + k] == @value_before(words, 64 * row + 8 * k + 8)
-    } by {
-      cases k
-      sums_digits(self, words, 64 * row + 8 * k)
     }
   }
 }

@@ -92,6 +92,5 @@ pub proof fn printed_line_reads_back(point: Point) {
   prove word_start(line, 0, 0) == 0
   prove word_start(line, 0, 1) == y_start
   prove word_start(line, 0, 2) == z_start
-  prove word_start(line, 0, 3) == line.size - 1
   passes_point(line, 0, point)
 }

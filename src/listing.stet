@@ -237,14 +237,9 @@ fn RunLister.next_batch(edit self, edit batch: List<Key>) {
 
   batch.clear()
   loop {
-    invariant batch + @keys_left() == (old self).keys_left()
-    invariant batch.size <= stencil.batch_lines and every key in batch { @brick.keys.has(key) }
-
     room = stencil.batch_lines - batch.size
     if @extra_times > 0 and room > 0 {
       count = min(@extra_times, room)
-      spec key = @brick.keys.get(@next_key - 1) else 0
-      prove copies(key, @extra_times) == copies(key, count) + copies(key, @extra_times - count)
       batch.grow_by(count, @brick.keys[@next_key - 1])
       @extra_times -= count
       continue
@@ -259,10 +254,6 @@ fn RunLister.next_batch(edit self, edit batch: List<Key>) {
     proof passes_single_keys(@brick, @next_key, last)
     prove extra_times_at(@brick, last)
       == if last + 1 == end and repeat is some(found) { Int(found.extra_times) } else { 0 }
-    prove keys_from(@brick, @next_key)
-      == @brick.keys[@next_key..last + 1]
-        + copies(@brick.keys[last], extra_times_at(@brick, last))
-        + keys_from(@brick, last + 1)
     batch.extend(@brick.keys[@next_key..@next_key + count])
     @next_key += count
     if @next_key == end and repeat is some(found) {

@@ -69,14 +69,12 @@ pub fn sort<T: Plain>(
     }
   }
 
-  prove every item in items { offset_of(item).fits(depth) }
   prove every j in 0..items.size {
     every i in 0..j {
       is_in_order(offset_of(items[i]), offset_of(items[j]), halvings_left, 64)
     }
   } by {
     shared_levels_tie(offset_of(items[i]), offset_of(items[j]), halvings_left, depth, top)
-    shared_levels_tie(offset_of(items[i]), offset_of(items[j]), halvings_left, depth, 64)
   }
 }
 

@@ -78,7 +78,6 @@ pub inline fn Encoder.put(edit self, start: u32, size: u32, total: u32) {
     @range <<= 32
   }
 
-  proof adds_step(@steps, Step { start, size, total }, @steps.size)
   @steps = proof_only(@steps + [Step { start, size, total }])
 }
 
@@ -98,8 +97,6 @@ pub inline fn Encoder.put_many(edit self, count: Size, share: fn(Int) -> (u16, u
   for i in 0..count {
     invariant 0 <= at <= output.size
       and state_of(output, at, low, range) == state_after(steps, steps.size)
-    invariant steps.size == old @steps.size + i and (old @steps).is_prefix_of(steps)
-    invariant every step in steps { step.is_valid() }
 
     (start, size) = share(i)
     put_without_branch(start, size, edit low, edit range, edit output, edit at)
@@ -153,10 +150,6 @@ inline fn add_one(edit number: [u8]) {
 
   var at = number.size - 1
   while number[at] == 255 {
-    invariant at < number.size and every i in 0..number.size {
-      if i <= at { number[i] == (old number)[i] } else { number[i] == 0 and (old number)[i] == 255 }
-    }
-
     number[at] = 0
     at -= 1
   }
@@ -213,7 +206,6 @@ pub fn Decoder.new(input: [u8]) -> Decoder {
     if progress.done == 0 and spells(input, progress.steps) { result.has_made(progress) }
   } by {
     reads_word(input, 0)
-    reads_word(input, 4)
   }
 
   Decoder { input, position: 8, value: (word_at(input, 0) << 32) | word_at(input, 4) }

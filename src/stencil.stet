@@ -176,15 +176,10 @@ pub simd fn Stencil.print(self, positions: [Key], edit page: Page) {
 
     field = @fields[axis]
     for row in 0..positions.size.ceil_div(16) {
-      invariant every done in 0..axis {
-        are_words(words[done], @fields[done], batch, done, positions.size)
-      }
-
       invariant are_words(words[axis], field, batch, axis, 16 * row)
 
       var distances = [u32(0); 16]
       for k in 0..16 { distances[k] = keys.x_of(batch[16 * row + k] >> axis) }
-      prove every k in 0..16 { distances[k] == distance_along(batch[16 * row + k], axis) }
       row_words = field.words(distances)
       for k in 0..16 { words[axis][16 * row + k] = row_words[k] }
     }
@@ -196,14 +191,9 @@ pub simd fn Stencil.print(self, positions: [Key], edit page: Page) {
   page.bytes.grow_to(page.size + positions.size * @line_size + max_line_bytes + 8, 0)
   edit text = page.bytes[page.size..]
   for i in 0..positions.size {
-    invariant i * @line_size <= text.size
-      and text[..i * @line_size] == positions[..i].flat_map(position => @line_for(position))
-
-    spec before = text
     edit room = text[i * @line_size..i * @line_size + max_line_bytes + 8]
     fill_in(edit room, line, starts, (words[0][i], words[1][i], words[2][i]))
     proof filled_line_is_right(self, positions[i], room, line)
-    prove text[..(i + 1) * @line_size] == before[..i * @line_size] + @line_for(positions[i])
   }
 
   page.size += positions.size * @line_size
@@ -237,10 +227,7 @@ fn Stencil.print_plainly(self, positions: [Key], edit page: Page) {
   claim page.text() == (old page).text() + positions.flat_map(position => @line_for(position))
 
   page.bytes.truncate(page.size)
-  for i, key in positions {
-    invariant page.bytes
-      == (old page).text() + positions[..i].flat_map(position => @line_for(position))
-
+  for key in positions {
     (x, y, z) = (@corner.x + keys.x_of(key), @corner.y + keys.y_of(key), @corner.z + keys.z_of(key))
     xyz.add_line(edit page.bytes, Point { x, y, z }, @ending)
   }

@@ -95,7 +95,6 @@ pub inline fn Trail.add(edit self, point: Point) {
   }
 
   @last = point
-  proof joins_corners(@low, @high, @points, point, point, [point])
   (@low, @high) = (lowest(@low, point), highest(@high, point))
   @points = proof_only(@points + [point])
   proof keeps_landings(old @steps, old @points, @steps, @points, old @steps.size)
@@ -132,7 +131,6 @@ pub simd fn Trail.add_nearby(edit self, xs: [Nearby], ys: [Nearby], zs: [Nearby]
   start = @steps.size
   @steps.grow_by(xs.size - 1, 0)
   find_steps(xs, ys, zs, edit @steps[start..start + xs.size - 1], proof_only(origin))
-  proof keeps_landings(old @steps, old @points, @steps, all, start)
   prove every i in start..@steps.size {
     @steps[i] == jump or is_step(all[i - 1], @steps[i], all[i])
   }
@@ -237,7 +235,6 @@ pub fn bounds_of(trails: [Trail]) -> Bounds {
   for i, trail in trails {
     invariant are_corners(low, high, points_of(trails[..i]))
 
-    proof joins_corners(low, high, points_of(trails[..i]), trail.low, trail.high, trail.points)
     (low, high) = (lowest(low, trail.low), highest(high, trail.high))
   }
 

@@ -121,11 +121,7 @@ inline fn parse_integer(text: [u8], edit at: Size) -> Int? {
   claim at == lines.blanks_end(text, lines.word_end(text, old at))
 
   start = at
-  while at < text.size and text[at] > ' ' {
-    invariant at >= start and lines.word_end(text, at) == lines.word_end(text, start)
-
-    at += 1
-  }
+  while at < text.size and text[at] > ' ' { at += 1 }
 
   word = text[start..at]
   skip_blanks(text, edit at)

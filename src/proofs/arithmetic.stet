@@ -17,7 +17,6 @@ pub fn bits_read_back(steps: [(Bool, Chance)]) -> Bool {
   }
 
   file = encoder.finish()
-  prove spells(file, steps, steps.size)
   var decoder = Decoder.new(file)
   for i, (bit, chance) in steps {
     invariant decoder.follows(file, state_after(steps, i))
@@ -104,14 +103,5 @@ proof fn word_narrows_files(output: [u8], interval: Interval, longer: [u8]) {
   require word_in(longer, output.size) == interval.low >> 32
   claim every file: List<u8> {
     if can_become(longer, shifted(interval), file) { can_become(output, interval, file) }
-  } by {
-    prove word_in(file, output.size) == interval.low >> 32
-    words_stay_inside(interval, word_in(file, output.size + 4), word_in(file, output.size + 8))
   }
-}
-
-proof fn words_stay_inside(interval: Interval, second: u64, third: u64) {
-  require interval.has_settled_word(), second < 1 << 32, third < 1 << 32
-  require shifted(interval).low <= (second <<% 32) | third <= shifted(interval).high
-  claim interval.low <= ((interval.low >> 32) <<% 32) | second <= interval.high by bits
 }

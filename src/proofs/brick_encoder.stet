@@ -14,21 +14,11 @@ spec fn are_positions_of(positions: [Position], points: [Key]) -> Bool {
     and every key in points { has_key(positions, key) }
 }
 
-proof fn adds_position(positions: [Position], sorted: [Key], at: Int) {
-  require 0 <= at < sorted.size, sorted[at] < 1 << 30, every i in 0..at { sorted[i] < sorted[at] }
-  require are_positions_of(positions, sorted[..at])
-  claim are_positions_of(positions + [sorted[at] <<% 1], sorted[..at + 1])
-}
-
 proof fn marks_position(positions: [Position], points: [Key]) {
   require positions.size > 0, are_positions_of(positions, points)
 
   spec last = positions.size - 1
   claim are_positions_of(positions.with_item_at(last, positions[last] | 1), points)
-
-  prove every i in 0..positions.size {
-    positions.with_item_at(last, positions[last] | 1)[i] >> 1 == positions[i] >> 1
-  }
 }
 
 // Each of the tree's cubes whose side is 2^halvings_left still has all of its positions.
@@ -66,11 +56,6 @@ proof fn starts_whole(points: [Key], sorted: [Key], in_tree: [Position], depth: 
   claim has_whole_cubes(in_tree, points, depth)
 }
 
-proof fn shifts_add(a: u32, b: u32, shift: BrickShift) {
-  claim a >> 1 >> (3 * (shift + 1)) == a >> (3 * shift + 4)
-  claim if a >> (3 * shift) == b >> (3 * shift) { a >> (3 * (shift + 1)) == b >> (3 * (shift + 1)) }
-}
-
 proof fn isolated_in_brick(
   leaving: [Position],
   in_tree: [Position],
@@ -102,8 +87,6 @@ proof fn stays_whole(before: [Position], after: [Position], points: [Key], shift
     every key in points {
       if key >> (3 * shift) == position >> 1 >> (3 * shift) { has_key(after, key) }
     }
-  } by {
-    shifts_add(key, position >> 1, shift)
   }
 }
 
@@ -126,8 +109,6 @@ proof fn counts_one_more(sorted: [Key], at: Int) {
   }
 
   claim (sorted[..at].count_of(sorted[at]) > 0) == (at > 0 and sorted[at - 1] == sorted[at])
-
-  count_of_positive(sorted[..at], sorted[at])
 }
 
 proof fn counts_first_time(repeats: Repeats, positions: [Position], sorted: [Key], at: Int) {
@@ -135,8 +116,6 @@ proof fn counts_first_time(repeats: Repeats, positions: [Position], sorted: [Key
   require at == 0 or sorted[at - 1] != sorted[at]
   require are_positions_of(positions, sorted[..at]), repeats.count(positions, sorted[..at])
   claim repeats.count(positions + [sorted[at] <<% 1], sorted[..at + 1])
-
-  counts_one_more(sorted, at)
 }
 
 proof fn counts_second_time(
@@ -154,10 +133,8 @@ proof fn counts_second_time(
   spec last = positions.size - 1
   claim after.count(positions.with_item_at(last, positions[last] | 1), sorted[..at + 1])
 
-  counts_one_more(sorted, at - 1)
   counts_one_more(sorted, at)
   prove sorted[..at].count_of(sorted[at]) == 1
-  prove has_key(positions, sorted[..at][at - 1])
   prove positions[last] >> 1 == sorted[at] and positions[last] & 1 == 0
 }
 
@@ -173,33 +150,14 @@ proof fn counts_later_time(
   require after.more == before.more + [sorted[at]], after.scanned_twice == before.scanned_twice
   claim after.count(positions, sorted[..at + 1])
 
-  counts_one_more(sorted, at - 1)
-  counts_one_more(sorted, at)
   prove sorted[..at].count_of(sorted[at]) > 1
-  prove every key in before.more { key <= sorted[at] } by {
-    count_of_positive(before.more, key)
-    count_of_positive(sorted[..at], key)
-  }
-}
-
-proof fn order_keeps_counts(repeats: Repeats, positions: [Position], sorted: [Key], points: [Key]) {
-  require is_permutation(sorted, points), repeats.count(positions, sorted)
-  claim repeats.count(positions, points)
-
-  prove every key: Key { sorted.count_of(key) == points.count_of(key) } by {
-    permutation_count_of(sorted, points, key)
-  }
+  prove every key in before.more { key <= sorted[at] }
 }
 
 proof fn counts_stretch(items: [Key], key: Key, start: Int, end: Int) {
   require 0 <= start <= end <= items.size
   require every i in 0..items.size { (items[i] == key) == (start <= i < end) }
   claim items.count_of(key) == end - start
-
-  count_of_positive(items[..start], key)
-  count_of_positive(items[end..], key)
-  prove items[start..end].count_of(key) == end - start
-  prove items == items[..start] + items[start..end] + items[end..]
 }
 
 // ## Direct bits
@@ -240,26 +198,6 @@ proof fn writes_more(
   require are_written(first, before, positions, count, model),
     are_written(before, after, positions[count..], more, model)
   claim are_written(first, after, positions, count + more, model)
-
-  spec width = model.direct_width()
-  prove every file: List<u8> {
-    if direct.leads_to(after, file) {
-      every i in count..count + more {
-        reads_back(file, first.position() + i * width, positions[i], model)
-      }
-    }
-  } by {
-    prove every i in count..count + more {
-      reads_back(file, first.position() + i * width, positions[i], model)
-    } by {
-      prove reads_back(
-        file,
-        before.position() + (i - count) * width,
-        positions[count..][i - count],
-        model,
-      )
-    }
-  }
 }
 
 proof fn key_has_two_parts(key: Key, width: Int) {

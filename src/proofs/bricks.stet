@@ -7,11 +7,6 @@ spec fn is_jump_or_move(from: Offset, step: Triple, to: Offset) -> Bool {
   step == trail.jump or (trail.is_triple(step) and to == moved(from, step, step_bias))
 }
 
-proof fn measures_step(from: Point, step: Triple, to: Point, bounds: Bounds) {
-  require trail.is_step(from, step, to)
-  claim bounds.offset_of(to) == moved(bounds.offset_of(from), step, step_bias)
-}
-
 proof fn measures_steps(steps: [Triple], points: [Point], bounds: Bounds) {
   require steps.size == points.size
   require every i in 1..steps.size {
@@ -19,9 +14,7 @@ proof fn measures_steps(steps: [Triple], points: [Point], bounds: Bounds) {
   }
 
   spec offsets = offsets_of(points, bounds)
-  claim every i in 1..steps.size { is_jump_or_move(offsets[i - 1], steps[i], offsets[i]) } by {
-    if steps[i] != trail.jump { measures_step(points[i - 1], steps[i], points[i], bounds) }
-  }
+  claim every i in 1..steps.size { is_jump_or_move(offsets[i - 1], steps[i], offsets[i]) }
 }
 
 proof fn place_holds_offset(offset: Offset) {
@@ -77,10 +70,7 @@ proof fn places_count_offsets(offsets: [Offset], corner: Offset, count: Int) {
     if count > 0 { place_holds_offset(offsets[count - 1]) }
   }
 
-  if count > 0 {
-    places_count_offsets(offsets, corner, count - 1)
-    place_holds_offset(offsets[count - 1])
-  }
+  if count > 0 { places_count_offsets(offsets, corner, count - 1) }
 }
 
 spec fn is_visit(offsets: [Offset], start: Int, end: Int, corner: Offset) -> Bool {
@@ -138,21 +128,6 @@ spec fn are_visits(visits: [Visit], corners: [Offset], offsets: [Offset], count:
   }
 }
 
-proof fn adds_visit(
-  visits: [Visit],
-  corners: [Offset],
-  more_corners: [Offset],
-  offsets: [Offset],
-  at: Int,
-  count: Int,
-  pile: u32,
-) {
-  require are_visits(visits, corners, offsets, at), corners.is_prefix_of(more_corners)
-  require pile < more_corners.size, is_visit(offsets, at, at + count, more_corners[pile])
-  claim at >= 1 << 32
-    or are_visits(visits + [Visit { pile, start: u32(at) }], more_corners, offsets, at + count)
-}
-
 spec fn part_of(pile: Pile, places: [Triple]) -> [Triple] {
   if pile.start <= pile.end <= places.size { places[pile.start..pile.end] } else { [] }
 }
@@ -194,13 +169,9 @@ proof fn fills_pile(
 
   claim every j in 0..after.size { is_filled(after[j], places, offsets, end) } by {
     visit_adds_places(offsets, start, end, before[index].corner, before[j].corner)
-    visit_adds_places(offsets, start, end, before[index].corner, before[index].corner)
     places_only_grow(offsets, before[j].corner, end, offsets.size)
     places_only_grow(offsets, before[index].corner, end, offsets.size)
-    prove is_filled(before[j], old_places, offsets, start)
-      and is_filled(before[index], old_places, offsets, start)
     prove j == index or corners_of(before)[j] != corners_of(before)[index]
-    prove j == index or part_of(after[j], places) == part_of(before[j], old_places)
   }
 }
 
@@ -269,10 +240,6 @@ proof fn filled_piles_have_all(
 
   claim are_piles_of(piles, places, trail_index, offsets)
 
-  prove every offset in offsets {
-    offset.cube_corner(brick_bits).cube_corner(brick_bits) == offset.cube_corner(brick_bits)
-  }
-
   prove every pile in piles {
     is_pile(pile, places)
       and any offset in offsets { offset.cube_corner(brick_bits) == pile.corner }
@@ -282,15 +249,12 @@ proof fn filled_piles_have_all(
 
   prove every offset in offsets {
     any pile in piles { pile.corner == offset.cube_corner(brick_bits) }
-  } by {
-    prove piles[pile_of[offset.cube_corner(brick_bits)]].corner == offset.cube_corner(brick_bits)
   }
 
   prove every offset: Offset {
     piles.sum(pile => times_in_pile(pile, places, offset)) == offsets.count_of(offset)
   } by {
     one_pile_has_all(piles, places, offsets, offset)
-    count_of_positive(offsets, offset)
   }
 }
 
@@ -307,8 +271,6 @@ spec fn times_in(piles: [Pile], points: [List<Triple>], offset: Offset) -> Int {
 proof fn brick_fits(point: Point, bounds: Bounds) {
   require bounds.contains(point)
   claim bounds.offset_of(point).cube_corner(brick_bits).fits(bounds.depth())
-
-  space.point_fits(point, bounds)
 }
 
 proof fn joins_trails(
@@ -343,7 +305,6 @@ proof fn joins_trails(
     spec last = count - 1
     spec offsets = offsets_of(trails[last].points, bounds)
     joins_trails(by_trail, points, trails, bounds, last)
-    prove piles == by_trail[..last].flat_map(list => list) + by_trail[last]
     prove are_piles_of(by_trail[last], points[last], last, offsets)
     prove every point in trails[last].points {
       bounds.offset_of(point).cube_corner(brick_bits).fits(bounds.depth())
@@ -351,12 +312,6 @@ proof fn joins_trails(
       brick_fits(point, bounds)
     }
 
-    prove every pile in by_trail[last] {
-      is_pile(pile, list_for(pile, points)) and pile.corner.fits(bounds.depth())
-    }
-
-    prove offsets_of(trail.points_of(trails[..count]), bounds)
-      == offsets_of(trail.points_of(trails[..last]), bounds) + offsets
     prove every offset: Offset {
       times_in(by_trail[last], points, offset) == offsets.count_of(offset)
     } by {
@@ -373,8 +328,6 @@ proof fn order_is_ignored(sorted: [Pile], piles: [Pile], points: [List<Triple>])
   require is_permutation(sorted, piles)
   claim every offset: Offset {
     times_in(sorted, points, offset) == times_in(piles, points, offset)
-  } by {
-    permutation_sum(sorted, piles, pile => times_in_pile(pile, list_for(pile, points), offset))
   }
 }
 
@@ -401,35 +354,6 @@ spec fn is_stretch(brick: Brick, piles: [Pile], count: Int) -> Bool {
     and (brick.end == count or piles[brick.end].corner != piles[brick.start].corner)
 }
 
-proof fn extends_bricks(before: [Brick], after: [Brick], piles: [Pile], at: Int) {
-  require are_bricks_of(before, piles, at), at < piles.size, after.size > 0
-
-  spec last = after[after.size - 1]
-  spec size = Int(piles[at].end) - piles[at].start
-
-  require last.end == at + 1
-  require if at == 0 or piles[at].corner != piles[at - 1].corner {
-    after == before + [last] and last.start == at and last.point_count == size
-  } else {
-    before.size > 0
-      and after == before.with_item_at(before.size - 1, last)
-      and last.start == before[before.size - 1].start
-      and last.point_count == before[before.size - 1].point_count + size
-  }
-
-  claim are_bricks_of(after, piles, at + 1)
-
-  prove before.size == 0 or is_stretch(before[before.size - 1], piles, at)
-  prove is_stretch(last, piles, at + 1)
-  prove every i in 0..after.size - 1 { is_stretch(after[i], piles, at + 1) } by {
-    prove is_stretch(before[i], piles, at)
-  }
-
-  prove every i in 0..before.size {
-    after[i].start == before[i].start and after[i].end >= before[i].end
-  }
-}
-
 proof fn corners_have_no_gap(scan: Bricks, i: Int, j: Int, k: Int) {
   require 0 <= i <= j <= k < scan.piles.size, scan.piles[i].corner == scan.piles[k].corner
   claim scan.piles[j].corner == scan.piles[i].corner
@@ -451,14 +375,12 @@ proof fn lists_all(scan: Bricks, bricks: [Brick]) {
   claim every offset in scan.scanned {
     any brick in bricks { scan.holds(brick, offset) }
   } by {
-    count_of_positive(scan.scanned, offset)
     if every pile in scan.piles { pile.corner != offset.cube_corner(brick_bits) } {
       scanned_has_pile(scan.piles, scan.points, offset)
     }
   }
 
   prove every brick in bricks { scan.has_brick(brick) } by {
-    prove is_stretch(brick, scan.piles, scan.piles.size)
     prove every i, pile in scan.piles {
       (brick.start <= i < brick.end) == (pile.corner == scan.piles[brick.start].corner)
     } by {
@@ -483,7 +405,6 @@ pub proof fn bricks_order_positions(
   claim not a.shares_cube(b, brick_bits) and morton.is_in_order(a, b, brick_bits, 64)
 
   spec corners = corners_of(scan.piles)
-  prove morton.is_in_order(corners[first.start], corners[second.start], brick_bits, 64)
   morton.order_is_of_cubes(a, b, corners[first.start], corners[second.start], brick_bits, 64)
 }
 
@@ -508,10 +429,7 @@ proof fn joined_piles_have_places(piles: [Pile], points: [List<Triple>], corner:
   }
 
   if piles.size > 0 {
-    spec last = piles[piles.size - 1]
     joined_piles_have_places(piles[..piles.size - 1], points, corner)
-    prove places
-      == all_places(piles[..piles.size - 1], points) + part_of(last, list_for(last, points))
   }
 }
 
@@ -553,11 +471,8 @@ proof fn place_was_scanned(scan: Bricks, brick: Brick, index: Int, place: Triple
 
   spec places = all_places(scan.piles[brick.start..brick.end], scan.points)
   brick_has_places(scan, brick)
-  prove scan.piles[brick.start..brick.end][index - brick.start] == scan.piles[index]
   prove places.has(place)
   offset_holds_place(scan.piles[brick.start].corner, place)
-  count_of_positive(places, place)
-  count_of_positive(scan.scanned, offset)
 }
 
 proof fn one_place_is_one_position(scan: Bricks, brick: Brick, first: Triple) {
@@ -573,13 +488,11 @@ proof fn one_place_is_one_position(scan: Bricks, brick: Brick, first: Triple) {
     if scan.holds(brick, offset) { offset == only }
   } by {
     count_of_positive(scan.scanned, offset)
-    count_of_positive(places, place_of(offset))
     place_holds_offset(offset)
   }
 
   brick_has_places(scan, brick)
   offset_holds_place(scan.piles[brick.start].corner, first)
-  prove places.count_of(first) == places.size
 }
 
 proof fn key_matches_place(corner: Offset, key: Key, place: Triple) {
@@ -592,10 +505,7 @@ proof fn key_matches_place(corner: Offset, key: Key, place: Triple) {
   (x, y, z) = trail.parts_of(place)
   prove place_of(keys.position_at(corner, key))
     == trail.triple(keys.x_of(key), keys.y_of(key), keys.z_of(key)) by bits
-  prove x < 1024 and y < 1024 and z < 1024 by bits
-  prove if trail.is_triple(place) { trail.triple(x, y, z) == place } by bits
   keys.key_holds_position(x, y, z)
-  keys.position_holds_key(key)
   trail.triple_holds_parts(keys.x_of(key), keys.y_of(key), keys.z_of(key))
 }
 

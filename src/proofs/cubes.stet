@@ -115,14 +115,6 @@ proof fn separates_block(
   claim every k in 0..8 { has_bit(alone, k) == is_lone(items, at + k, low_bits) }
 
   prove every k in 0..8 { has_bit(ends, k) == is_last(items, at + k, low_bits) }
-  prove every k in 1..8 {
-    has_bit(alone, k) == (has_bit(ends, k) and has_bit(ends, k - 1))
-  }
-
-  prove every k in 0..8 { has_bit(alone, k) == is_lone(items, at + k, low_bits) }
-  prove every k in 0..8 {
-    has_bit(~alone & in_list, k) == (has_bit(in_list, k) and not has_bit(alone, k))
-  }
 
   mask_picks_items(items, at, block, alone, i => is_lone(items, i, low_bits))
   mask_picks_items(
@@ -139,12 +131,6 @@ proof fn lone_is_alone(items: [u32], i: Int, low_bits: LowBits) {
   require ascends(items), every item in items { item < 1 << 31 }
   require 0 <= i < items.size
   claim is_lone(items, i, low_bits) == is_alone(items, items[i], low_bits)
-
-  prove every j in 0..items.size {
-    every k in 0..j { items[k] >> low_bits <= items[j] >> low_bits }
-  }
-
-  prove items[i] >> low_bits != u32.max_value() >> low_bits
 }
 
 proof fn separates_all(items: [u32], low_bits: LowBits, count: Int) {
@@ -284,8 +270,6 @@ proof fn total_gains_parts(items: [u32], low_bits: LowBits, parent: Key, start: 
     spec cube = cube_at(items, low_bits, end - 1)
     prove part_bit(items, low_bits, end - 1)
       == if is_last(items, end - 1, low_bits) { u32(1) <<% (cube & 7) } else { 0 }
-    prove gained == before +% u8.wrap(part_bit(items, low_bits, end - 1))
-    prove cube == 8 * Int(parent) + (cube & 7)
     adding_sets_bit(before, cube & 7)
   }
 }
@@ -325,10 +309,6 @@ proof fn last_items_list_cubes(items: [u32], low_bits: LowBits, count: Int) {
   } by {
     last_item(items, low_bits, i)
   }
-
-  prove every end in ends {
-    every i in end + 1..items.size { cube_at(items, low_bits, end) < cube_at(items, low_bits, i) }
-  }
 }
 
 proof fn groups_all(found: Cubes, items: [u32], low_bits: LowBits, count: Int, totals: [u8]) {
@@ -346,7 +326,6 @@ proof fn groups_all(found: Cubes, items: [u32], low_bits: LowBits, count: Int, t
   claim found.are_parents_of(items, low_bits)
 
   prove cubes_climb(items, low_bits) and cubes_climb(items, low_bits + 3)
-  prove every number: u32 { number >> low_bits >> 3 == number >> (low_bits + 3) }
   last_items_list_cubes(items, low_bits + 3, count)
   prove every i in 0..items.size + 1 {
     cube_at(items, low_bits, i) >> 3 == cube_at(items, low_bits + 3, i)
@@ -361,11 +340,7 @@ proof fn groups_all(found: Cubes, items: [u32], low_bits: LowBits, count: Int, t
   } by {
     spec start = if n == 0 { 0 } else { ends[n - 1] + 1 }
     spec end = ends[n] + 1
-    prove 0 <= start < end <= items.size
     prove key == cube_at(items, low_bits + 3, ends[n]) and is_last(items, ends[n], low_bits + 3)
-    prove every i in 0..items.size {
-      (cube_at(items, low_bits, i) >> 3 == key) == (start <= i < end)
-    }
 
     prove totals[n] == u8.wrap(total_before(items, low_bits, start))
     prove totals[n + 1] == u8.wrap(total_before(items, low_bits, end))
@@ -388,8 +363,6 @@ proof fn parent_gains_parts(items: [u32], low_bits: LowBits, parent: Key, start:
   }
 
   total_gains_parts(items, low_bits, parent, start, end)
-  prove cube_at(items, low_bits, end - 1) <= cube_at(items, low_bits, end)
-  prove every i in 0..items.size { items[i] >> low_bits == cube_at(items, low_bits, i) }
 }
 
 // ## Listing parts
@@ -467,18 +440,6 @@ spec fn is_waiting(bits: u32, splits: [u8], count: Int) -> Bool {
     }
 }
 
-proof fn joins_bits(waiting: u32, used: Int, bits: u32, count: Int) {
-  require 0 <= used < 8, 0 <= count <= 8, waiting >> used == 0, bits >> count == 0
-
-  spec joined = waiting | (bits <<% used)
-  claim joined >> ((used + count) & 8) >> ((used + count) & 7) == 0 by bits
-  claim every k in 0..16 {
-    has_bit(joined, k) == if k < used { has_bit(waiting, k) } else { has_bit(bits, k - used) }
-  } by bits
-
-  claim every k in 0..8 { has_bit(joined >> 8, k) == has_bit(joined, k + 8) } by bits
-}
-
 // There's a bit for each cube's last item, which is set unless that's its first too.
 spec fn marks_crowded(splits: [u8], items: [u32], low_bits: LowBits, ends: [Int]) -> Bool {
   every n, end in ends { is_split(splits, n) == not is_lone(items, end, low_bits) }
@@ -507,11 +468,6 @@ proof fn marks_block(
   claim all.size == earlier.size + ends.count_ones() and marks_crowded(after, items, low_bits, all)
 
   mask_lists_last_items(items, low_bits, at, ends)
-  prove every k in 0..8 { has_bit(~alone, k) == not has_bit(alone, k) }
-  prove every n, end in all { is_split(after, n) == not is_lone(items, end, low_bits) } by {
-    prove n < earlier.size
-      or is_split(after, earlier.size + (n - earlier.size)) == has_bit(~alone, end - at)
-  }
 }
 
 proof fn marks_all(splits: [u8], items: [u32], low_bits: LowBits, count: Int) {
@@ -526,15 +482,12 @@ proof fn marks_all(splits: [u8], items: [u32], low_bits: LowBits, count: Int) {
     same_members_sorted(level, ends.map(i => cube_at(items, low_bits, i)), (a, b) => a < b)
   }
 
-  prove cubes_climb(items, low_bits)
   last_items_list_cubes(items, low_bits, count)
   prove every end in ends {
     is_lone(items, end, low_bits) == is_alone(items, items[end], low_bits)
   } by {
     lone_is_alone(items, end, low_bits)
   }
-
-  prove are_splits_of(splits, ends.map(i => cube_at(items, low_bits, i)), items, low_bits)
 }
 
 proof fn splits_block(
@@ -550,15 +503,6 @@ proof fn splits_block(
     == cubes_where(cubes, splits, false, 8 * index) + picked(block, ~splits[index] & in_list)
   claim cubes_where(cubes, splits, true, 8 * index + 8)
     == cubes_where(cubes, splits, true, 8 * index) + picked(block, splits[index] & in_list)
-
-  prove every k in 0..8 { has_bit(splits[index], k) == is_split(splits, 8 * index + k) }
-  prove every k in 0..8 {
-    has_bit(~splits[index] & in_list, k) == (not has_bit(splits[index], k) and has_bit(in_list, k))
-  }
-
-  prove every k in 0..8 {
-    has_bit(splits[index] & in_list, k) == (has_bit(splits[index], k) and has_bit(in_list, k))
-  }
 
   mask_picks_cubes(cubes, splits, false, 8 * index, block, ~splits[index] & in_list)
   mask_picks_cubes(cubes, splits, true, 8 * index, block, splits[index] & in_list)
@@ -597,8 +541,6 @@ proof fn table_picks_nibble(pair: u8, k: Int) {
   claim picked_nibbles[pair] >> (pair >> 4).count_ones() == 0
   claim if has_bit(pair >> 4, k) {
     has_bit(picked_nibbles[pair], ones_below(pair >> 4, k)) == has_bit(pair, k)
-  } by {
-    cases k
   }
 }
 
@@ -606,7 +548,7 @@ proof fn table_lists_only_set_bits(mask: u8, n: Int) {
   require 0 <= n < mask.count_ones()
 
   spec k = Int(set_bits[mask][n & 7] & 7)
-  claim has_bit(mask, k) and ones_below(mask, k) == n by { cases n }
+  claim has_bit(mask, k) and ones_below(mask, k) == n
 }
 
 proof fn nibbles_pick_bit(bits: u8, mask: u8, low: u8, high: u8, k: Int) {
@@ -634,7 +576,6 @@ proof fn nibbles_pick_bits(bits: u8, mask: u8, low: u8, high: u8) {
     table_picks_nibble(low_pair, k & 3)
     table_picks_nibble(high_pair, k & 3)
     prove has_bit(bits, k) == if k < 4 { has_bit(low_pair, k) } else { has_bit(high_pair, k - 4) }
-    prove if k < 4 { has_bit(mask & 15, k) } else { has_bit(mask >> 4, k - 4) }
     nibbles_pick_bit(bits, mask, low, high, k)
   }
 

@@ -30,7 +30,6 @@ pub fn positions_read_back(points: [space.Point], bounds: Bounds, halvings_left:
   for i, position in positions {
     invariant file_of(input) == file and input.position == i * widths.total()
 
-    prove (i + 1) * widths.total() <= positions.size * widths.total()
     if read(edit input, position.cube_corner(halvings_left), widths) != position { return false }
   }
 
@@ -92,8 +91,6 @@ pub proof fn splits_bits(file: [u8], at: Int, low: Int, high: Int) {
   pow2_is_shift(high)
   pow2_is_shift(low + high)
   prove bits_in(file, at, low + high) == low_bits.number_at(file, at, low + high)
-  prove bits_in(file, at, low) == low_bits.number_at(file, at, low)
-  prove bits_in(file, at + low, high) == low_bits.number_at(file, at + low, high)
   splits_number(
     bits_in(file, at, low + high),
     bits_in(file, at, low),
@@ -104,7 +101,7 @@ pub proof fn splits_bits(file: [u8], at: Int, low: Int, high: Int) {
 
 proof fn splits_number(whole: u64, low: u64, high: u64, width: Int) {
   require 0 <= width < 64, low < 1 << width, whole == low + (1 << width) * high
-  claim low == low_part(whole, width) and high == whole >> width by { cases width }
+  claim low == low_part(whole, width) and high == whole >> width
 }
 
 proof fn joins_halves(file: [u8], at: Int, width: Depth) {

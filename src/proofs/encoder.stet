@@ -16,7 +16,6 @@ proof fn octants_ascend(sorted: [Offset], cube: Span, halvings_left: Depth, shif
   claim every j in 0..points.size {
     every i in 0..j { points[i].octant(shift) <= points[j].octant(shift) }
   } by {
-    prove points[i] == sorted[cube.start + i] and points[j] == sorted[cube.start + j]
     morton.shared_levels_tie(points[i], points[j], halvings_left, shift + 1, 64)
   }
 }
@@ -37,7 +36,6 @@ proof fn octant_is_cube(sorted: [Offset], cube: Span, shift: Shift, start: Int, 
     (part.start <= i < part.end) == sorted[i].shares_cube(sorted[part.start], shift)
   } by {
     morton.part_has_octant(sorted[i], sorted[part.start], shift)
-    prove if cube.start <= i < cube.end { sorted[i] == points[i - cube.start] }
   }
 }
 
@@ -63,11 +61,6 @@ proof fn one_stand_in_is_one_position(
 
   claim scanned.count_of(only) == points.size
 
-  prove every i in cube.start..cube.end { sorted[i] == points[i - cube.start] }
-  prove every a in sorted {
-    if a.shares_cube(only, size) { a == only }
-  }
-
   prove every other in scanned {
     if other.shares_cube(only, size) {
       other == only and sorted.count_of(other) == scanned.count_of(other)
@@ -78,13 +71,7 @@ proof fn one_stand_in_is_one_position(
     } by {
       morton.larger_cube_is_shared(a, other, halvings_left, size)
     }
-
-    count_of_positive(scanned, other)
-    count_of_positive(sorted, other)
   }
 
-  count_of_positive(sorted[..cube.start], only)
-  count_of_positive(sorted[cube.end..], only)
   prove points.count_of(only) == points.size
-  prove sorted == sorted[..cube.start] + points + sorted[cube.end..]
 }

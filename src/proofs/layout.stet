@@ -30,24 +30,6 @@ spec fn Layout.value_at(self, text: [u8], at: Int, axis: Int) -> Int {
   if 0 <= axis < 3 { @fields[axis].value_before(text, at + @fields[axis].end) } else { 0 }
 }
 
-spec fn Field.digit(self, words: [u8], at: Int, k: Int) -> Int {
-  if k < @unused_bytes { 0 } else { Int((words.get(at + k) else 0) & 15) }
-}
-
-proof fn sums_digits(field: Field, words: [u8], at: Int) {
-  claim last_digits(words, at + 8, varying_digits - Int(field.unused_bytes))
-      == 10_000_000 * field.digit(words, at, 0)
-        + 1_000_000 * field.digit(words, at, 1)
-        + 100_000 * field.digit(words, at, 2)
-        + 10_000 * field.digit(words, at, 3)
-        + 1000 * field.digit(words, at, 4)
-        + 100 * field.digit(words, at, 5)
-        + 10 * field.digit(words, at, 6)
-        + field.digit(words, at, 7) by {
-    unfold last_digits(words, at + 8, varying_digits - Int(field.unused_bytes)) 9
-  }
-}
-
 spec fn has_word(words: [u8], i: Int, text: [u8], end: Int) -> Bool {
   0 <= i
     and 8 * i + 8 <= words.size
@@ -77,10 +59,7 @@ proof fn same_last_digits(a: [u8], a_end: Int, b: [u8], b_end: Int, count: Int) 
   decreases count
   claim last_digits(a, a_end, count) == last_digits(b, b_end, count)
 
-  if count > 0 {
-    prove every k in 0..count - 1 { a[a_end - 1 - (k + 1)] == b[b_end - 1 - (k + 1)] }
-    same_last_digits(a, a_end - 1, b, b_end - 1, count - 1)
-  }
+  if count > 0 { same_last_digits(a, a_end - 1, b, b_end - 1, count - 1) }
 }
 
 spec fn are_values(layout: Layout, text: [u8], first: Int, axis: Int, numbers: [Nearby]) -> Bool {
@@ -107,15 +86,6 @@ proof fn words_have_values(
   }
 
   claim are_values(layout, text, first, axis, numbers)
-
-  prove every i, number in numbers {
-    number == layout.value_at(text, first + i * layout.size, axis)
-  } by {
-    spec end = first + i * layout.size + field.end
-    prove has_word(words, i, text, end)
-    prove every k in 0..8 { words[8 * i + (7 - k)] == text[end - 8 + (7 - k)] }
-    same_last_digits(words, 8 * i + 8, text, end, varying_digits - Int(field.unused_bytes))
-  }
 }
 
 // The line at `at` matches, and its point differs from the first line's as their last digits do.
@@ -190,31 +160,6 @@ proof fn adds_batch(
   }
 
   claim has_added(layout, text, first, total + xs.size - 1, original, after)
-
-  spec origin = original[original.size - 1]
-  prove is_like_first(layout, text, first, origin, at, last)
-  prove every i in 1..total + xs.size {
-    is_like_first(
-      layout,
-      text,
-      first,
-      origin,
-      first + i * layout.size,
-      after[original.size - 1 + i],
-    )
-  } by {
-    if i > total {
-      prove first + i * layout.size == at + (i - total) * layout.size
-      prove is_like_first(
-        layout,
-        text,
-        first,
-        origin,
-        at + (i - total) * layout.size,
-        after[before.size - 1 + (i - total)],
-      )
-    }
-  }
 }
 
 // ## What a layout says of its line
@@ -272,10 +217,7 @@ proof fn number_has_digits(line: [u8], axis: Int) {
     == value_of_digits(line[start..end], 10) * if line[word] == '-' { -1 } else { 1 }
   claim end <= lines.word_start(line, 0, axis + 1)
 
-  prove lines.integer_at(line, word) is not none by { cases axis }
-  prove word < end <= line.size
-  prove line[word..end][start - word..] == line[start..end]
-  prove every k in start..end { line[start..end][k - start] == line[k] }
+  prove lines.integer_at(line, word) is not none
 }
 
 // In a line that holds a point, the next run of digits is that of the next number.
@@ -290,15 +232,7 @@ proof fn finds_number(line: [u8], axis: Int, from: Int) {
   claim (start > 0 and line[start - 1] == '-') == (line.get(lines.word_start(line, 0, axis)) == '-')
 
   number_has_digits(line, axis)
-  spec word = lines.word_start(line, 0, axis)
-  prove word == lines.blanks_end(line, from)
-  prove every k in from..word { lines.is_blank(line, k) }
-  prove every k in 0..start - from { not digits.has(line[from..][k]) }
   prove digits.has(line[from..][start - from])
-  prove not lines.is_in_word(line, number_end(line, axis))
-  if axis > 0 {
-    prove not lines.is_in_word(line, from) and lines.is_in_word(line, word)
-  }
 }
 
 proof fn matching_line_is_alike(layout: Layout, line: [u8], point: Point, text: [u8], at: Int) {
@@ -308,8 +242,6 @@ proof fn matching_line_is_alike(layout: Layout, line: [u8], point: Point, text: 
     every k in lines.word_start(line, 0, axis)..number_end(line, axis) - varying_count(line, axis) {
       0 <= k < line.size and text[at + k] == line[k]
     }
-  } by {
-    cases axis
   }
 
   number_has_digits(line, 0)
@@ -326,13 +258,8 @@ proof fn last_digits_differ(line: [u8], text: [u8], at: Int, start: Int, end: In
   claim value_of_digits(text[at + start..at + end], 10) - value_of_digits(line[start..end], 10)
     == last_digits(text, at + end, count) - last_digits(line, end, count)
 
-  if count == 0 {
-    prove text[at + start..at + end] == line[start..end]
-  } else {
+  if count == 0 {} else {
     last_digits_differ(line, text, at, start, end - 1, count - 1)
-    prove line[start..end][..end - start - 1] == line[start..end - 1]
-    prove text[at + start..at + end][..end - start - 1] == text[at + start..at + end - 1]
-    prove lines.is_digit(line[end - 1]) and lines.is_digit(text[at + (end - 1)])
   }
 }
 
@@ -356,7 +283,6 @@ proof fn matching_number_parses(
         + layout.value_at(text, at, axis)
         - layout.value_at(line, 0, axis)
 
-  spec word = lines.word_start(line, 0, axis)
   spec first = digits_start(line, axis)
   spec end = number_end(line, axis)
   matching_line_is_alike(layout, line, point, text, at)
@@ -364,12 +290,6 @@ proof fn matching_number_parses(
   lines.words_are_alike(line, text, at, axis)
   prove layout.fields[axis].describes(line, axis)
   last_digits_differ(line, text, at, first, end, varying_count(line, axis))
-  prove text[at + word..at + end][first - word..] == text[at + first..at + end]
-  prove every k in 0..end - first { lines.is_digit(text[at + (first + k)]) }
-  prove text[at + word] == line[word]
-    or (lines.is_digit(line[word]) and lines.is_digit(text[at + word]))
-  prove parsed_int(text[at + word..at + end])
-    == value_of_digits(text[at + first..at + end], 10) * if line[word] == '-' { -1 } else { 1 }
 }
 
 proof fn cut_keeps_value(layout: Layout, text: [u8], first: Int, axis: Int) {
@@ -381,8 +301,6 @@ proof fn cut_keeps_value(layout: Layout, text: [u8], first: Int, axis: Int) {
 
   claim layout.value_at(text, first, axis) == layout.value_at(line, 0, axis)
 
-  number_has_digits(line, axis)
-  prove layout.fields[axis].describes(line, axis)
   same_last_digits(
     text,
     first + number_end(line, axis),
@@ -417,10 +335,6 @@ proof fn matching_line_has_point(
   cut_keeps_value(layout, text, first, 1)
   cut_keeps_value(layout, text, first, 2)
   lines.words_are_alike(line, text, at, 3)
-  prove lines.integer_at(text, lines.word_start(text, at, 0)) == point.x
-  prove lines.integer_at(text, lines.word_start(text, at, 1)) == point.y
-  prove lines.integer_at(text, lines.word_start(text, at, 2)) == point.z
-  prove text[at + (line.size - 1)] == '\n'
 }
 
 proof fn added_lines_have_points(
@@ -442,14 +356,6 @@ proof fn added_lines_have_points(
   prove every i, point in after[before.size..] {
     lines.is_line_at(text, start + i * layout.size, layout.size, point)
   } by {
-    prove is_like_first(
-      layout,
-      text,
-      first,
-      before[before.size - 1],
-      first + (i + 1) * layout.size,
-      after[before.size - 1 + (i + 1)],
-    )
     matching_line_has_point(
       layout,
       text,

@@ -28,14 +28,10 @@ pub proof fn words_are_alike(line: [u8], text: [u8], at: Int, index: Int) {
   claim word_end(line, start) < line.size
     and word_end(text, at + start) == at + word_end(line, start)
 
-  if index == 0 {
-    runs_end_alike(line, text, at, 0)
-  } else {
+  if index == 0 {} else {
     words_are_alike(line, text, at, index - 1)
     runs_end_alike(line, text, at, word_end(line, word_start(line, 0, index - 1)))
   }
-
-  runs_end_alike(line, text, at, start)
 }
 
 // One line, with its newline, that holds this point.
@@ -50,7 +46,6 @@ proof fn cut_keeps_integer(line: [u8], text: [u8], at: Int, index: Int) {
   claim integer_at(line, start) == integer_at(text, word_start(text, at, index))
 
   words_are_alike(line, text, at, index)
-  prove line[start..word_end(line, start)] == text[at + start..at + word_end(line, start)]
 }
 
 pub proof fn line_can_be_cut_out(text: [u8], at: Int, point: Point) {
@@ -59,10 +54,7 @@ pub proof fn line_can_be_cut_out(text: [u8], at: Int, point: Point) {
   spec line = text[at..word_start(text, at, 3) + 1]
   claim is_line_of(line, point)
 
-  prove is_alike(line, text, at)
   cut_keeps_integer(line, text, at, 0)
-  cut_keeps_integer(line, text, at, 1)
-  cut_keeps_integer(line, text, at, 2)
   words_are_alike(line, text, at, 3)
 }
 
@@ -83,9 +75,6 @@ pub proof fn passes_point(text: [u8], at: Int, point: Point) {
   require at >= 0, point_at(text, at) == point
   claim parse_from(text, at)
     == parse_from(text, word_start(text, at, 3) + 1).after_lines([point], 1)
-
-  spec start = word_start(text, at, 0)
-  prove start < word_end(text, start) and is_in_word(text, start)
 }
 
 pub proof fn passes_lines(text: [u8], start: Int, size: Int, points: [Point]) {
@@ -97,7 +86,6 @@ pub proof fn passes_lines(text: [u8], start: Int, size: Int, points: [Point]) {
   if points.size > 0 {
     spec last = points.size - 1
     passes_lines(text, start, size, points[..last])
-    prove is_line_at(text, start + last * size, size, points[last])
     passes_point(text, start + last * size, points[last])
   }
 }
@@ -109,9 +97,4 @@ proof fn printed_word_reads_back(text: [u8], at: Int, number: Int) {
   require text[at..end] == signed_decimal(number), text[end] <= ' '
 
   claim is_in_word(text, at) and word_end(text, at) == end and integer_at(text, at) == number
-
-  int_reads_back(number, 0)
-  prove every k in at..end {
-    text[k] == signed_decimal(number)[k - at] and is_in_word(text, k)
-  }
 }

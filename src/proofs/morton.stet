@@ -11,9 +11,6 @@ proof fn key_has_octant(offset: Offset, shift: Shift, n: Int) {
   claim (key(offset, shift) >> (3 * n)) & 7 == octant_at(offset, shift + n)
 
   interleaves(offset.x >> shift, offset.y >> shift, offset.z >> shift, n)
-  prove every number: u64 {
-    (number >> shift >> n) & 1 == if shift + n < 64 { (number >> (shift + n)) & 1 } else { 0 }
-  }
 }
 
 proof fn interleaves(x: u64, y: u64, z: u64, n: Int) {
@@ -36,14 +33,10 @@ proof fn compares_by_top_octant(a: Int, b: Int, n: Int) {
   spec first = (a >> (3 * n)) & 7
   spec second = (b >> (3 * n)) & 7
   claim (low_octants(a, n + 1) < low_octants(b, n + 1))
-      == (first < second or (first == second and low_octants(a, n) < low_octants(b, n))) by {
-    cases n
-  }
+    == (first < second or (first == second and low_octants(a, n) < low_octants(b, n)))
 
   claim (low_octants(a, n + 1) == low_octants(b, n + 1))
-      == (first == second and low_octants(a, n) == low_octants(b, n)) by {
-    cases n
-  }
+    == (first == second and low_octants(a, n) == low_octants(b, n))
 }
 
 proof fn keys_give_order(a: Offset, b: Offset, halvings_left: Depth, shift: Shift, count: Int) {
@@ -129,6 +122,5 @@ pub proof fn order_is_of_cubes(
     larger_cube_is_shared(a, c, halvings_left, top - 1)
     larger_cube_is_shared(b, d, halvings_left, top - 1)
     part_has_octant(a, c, top - 1)
-    part_has_octant(b, d, top - 1)
   }
 }

@@ -148,8 +148,6 @@ proof fn reads_word(bytes: [u8], at: Int) {
     number_in(bytes, at + 4)
       == number_in(bytes, at) * (1 << 32)
         + if at < bytes.size { Int(bytes.load_be32(at)) } else { 0 }
-  } by {
-    unfold number_in(bytes, at + 4) 5
   }
 }
 
@@ -161,7 +159,6 @@ proof fn adds_word(before: [u8], after: [u8], at: Int, low: u64) {
     == (number_in(before, at) * (1 << 64) + low) * (1 << 32)
   claim number_in(after, at + 4) == number_in(before, at) * (1 << 32) + (low >> 32)
 
-  same_start(before, after, at)
   reads_word(after, at)
 }
 
@@ -172,11 +169,7 @@ proof fn carries(before: [u8], after: [u8], at: Int, count: Int) {
   decreases count
   claim number_in(after, count) == number_in(before, count) + 1
 
-  if count == at + 1 {
-    same_start(before, after, at)
-  } else {
-    carries(before, after, at, count - 1)
-  }
+  if count == at + 1 {} else { carries(before, after, at, count - 1) }
 }
 
 proof fn share_fits(state: State, step: Step) {
@@ -192,10 +185,7 @@ proof fn range_stays_wide(steps: [Step], count: Int) {
   decreases count
   claim min_range <= state_after(steps, count).range < 1 << 64
 
-  if count > 0 {
-    range_stays_wide(steps, count - 1)
-    share_fits(state_after(steps, count - 1), steps[count - 1])
-  }
+  if count > 0 { range_stays_wide(steps, count - 1) }
 }
 
 proof fn ends_inside(file: [u8], steps: [Step]) {
@@ -209,7 +199,6 @@ proof fn ends_inside(file: [u8], steps: [Step]) {
   claim spells(file, steps)
 
   range_stays_wide(steps, steps.size)
-  reads_word(file, file.size)
 }
 
 // ## The decoder
@@ -231,7 +220,6 @@ proof fn was_always_inside(file: [u8], steps: [Step], count: Int) {
     range_stays_wide(steps, count)
     share_fits(state, steps[count])
     reads_word(file, state.size + 8)
-    prove state_after(steps, count + 1) == state.after(steps[count])
   }
 }
 
@@ -244,8 +232,6 @@ proof fn points_into_share(decoder: Decoder, progress: Progress) {
       and step.start <= decoder.value / unit < Int(step.start) + step.size
   } by {
     was_always_inside(decoder.input, progress.steps, progress.done)
-    range_stays_wide(progress.steps, progress.done)
-    share_fits(state_after(progress.steps, progress.done), progress.steps[progress.done])
   }
 }
 
@@ -272,11 +258,6 @@ proof fn passes_share(before: Decoder, after: Decoder, progress: Progress, unit:
 
   claim after.has_made(progress.one_more())
 
-  spec state = state_after(progress.steps, progress.done)
   points_into_share(before, progress)
   reads_word(before.input, before.position)
-  prove state.unit(step) == unit
-    and state_after(progress.steps, progress.done + 1) == state.after(step)
-  prove number_in(before.input, before.position + 4)
-    == number_in(before.input, before.position) * (1 << 32) + word_at(before.input, before.position)
 }

@@ -42,14 +42,11 @@ proof fn larger_is_no_shorter(a: Int, b: Int) {
 proof fn splits_four_digits(number: Int, place: Int) {
   require number >= 0, place >= 0
   claim digit_at(number, place)
-      == if place < 4 {
-        digit_at(number % 10_000, place)
-      } else {
-        digit_at(number / 10_000, place - 4)
-      } by {
-    unfold digit_at(number, place) 5
-    unfold digit_at(number % 10_000, place) 5
-  }
+    == if place < 4 {
+      digit_at(number % 10_000, place)
+    } else {
+      digit_at(number / 10_000, place - 4)
+    }
 }
 
 spec fn byte_of(word: u64, k: Int) -> u8 {
@@ -58,9 +55,7 @@ spec fn byte_of(word: u64, k: Int) -> u8 {
 
 proof fn four_digits_are_right(number: u32, k: Int) {
   require number < 10_000, 0 <= k < 4
-  claim byte_of(four_digits(number), k) == digit_at(number, 3 - k) by {
-    unfold digit_at(number, 3 - k) 5
-  }
+  claim byte_of(four_digits(number), k) == digit_at(number, 3 - k)
 
   prove (number *% 5243) >> 19 == number / 100
   prove four_digits(number) == digits_of_pairs(number / 100, number % 100)
@@ -109,9 +104,7 @@ spec fn Field.prints(self, low: Int, high: Int, line: [u8], end: Int) -> Bool {
 proof fn joins_fours(upper: u32, lower: u32, k: Int) {
   require 0 <= k < 8
   claim byte_of(u64(upper) | (u64(lower) <<% 32), k)
-      == if k < 4 { byte_of(upper, k) } else { byte_of(lower, k - 4) } by {
-    cases k
-  }
+    == if k < 4 { byte_of(upper, k) } else { byte_of(lower, k - 4) }
 }
 
 proof fn eight_digits_are_right(number: Int, word: u64, k: Int) {
@@ -125,7 +118,6 @@ proof fn eight_digits_are_right(number: Int, word: u64, k: Int) {
   claim byte_of(word, k) == digit_at(number, 7 - k)
 
   joins_fours(four_digits(upper), four_digits(lower), k)
-  splits_four_digits(number, 7 - k)
   if k < 4 {
     splits_four_digits(number / 10_000, 3 - k)
     four_digits_are_right(upper, k)
@@ -139,24 +131,17 @@ proof fn shifts_bytes(digits: u64, next: u64, count: Int, k: Int) {
 
   spec after = if count < 8 { next <<% (8 * count) } else { u64(0) }
   claim byte_of((digits >> (8 * (8 - count))) | after, k)
-      == if k < count { byte_of(digits, k + 8 - count) } else { byte_of(next, k - count) } by {
-    cases count
-  }
+    == if k < count { byte_of(digits, k + 8 - count) } else { byte_of(next, k - count) }
 }
 
 proof fn loads_bytes(line: [u8], at: Int, k: Int) {
   require 0 <= at, at + 8 <= line.size, 0 <= k < 8
-  claim byte_of(line.load_le64(at), k) == line[at + k] by { cases k }
+  claim byte_of(line.load_le64(at), k) == line[at + k]
 }
 
 proof fn upper_digits_agree(a: Int, b: Int, place: Int) {
   require a >= 0, b >= 0, a / varying_range == b / varying_range, place >= 8
   claim digit_at(a, place) == digit_at(b, place)
-
-  splits_four_digits(a, place)
-  splits_four_digits(a / 10_000, place - 4)
-  splits_four_digits(b, place)
-  splits_four_digits(b / 10_000, place - 4)
 }
 
 proof fn field_prints_number(
@@ -193,7 +178,6 @@ proof fn field_prints_number(
   larger_is_no_shorter(min(first, last), number)
   larger_is_no_shorter(number, max(first, last))
   decimal_has_digits(first)
-  decimal_has_digits(number)
   prove number / varying_range == first / varying_range
   prove text.size == sign + size and signed_decimal(low).size == sign + size
   prove every k in sign..sign + size { text[k] == digit_at(number, sign + size - 1 - k) }
@@ -201,14 +185,6 @@ proof fn field_prints_number(
     if k >= sign { upper_digits_agree(number, first, sign + size - 1 - k) }
   }
 
-  spec sum = Int(field.lower) + number - min(first, last)
-  prove sum == field.lower +% if field.is_negative { field.length -% distance } else { distance }
-  prove number % 10_000 == if sum < 10_000 { sum } else { sum - 10_000 }
-  prove number / 10_000 % 10_000
-    == if sum < 10_000 { least / 10_000 } else { (least / 10_000 + 1) % 10_000 }
-  prove field.eight_digits(distance)
-    == u64(four_digits(u32(number / 10_000 % 10_000)))
-      | (u64(four_digits(u32(number % 10_000))) <<% 32)
   prove every k in field.start..field.start + 8 {
     byte_of(field.word(distance), k - field.start)
       == if k < end { text[k - (end - text.size)] } else { line[k] }
@@ -300,14 +276,11 @@ proof fn filled_line_is_right(
   spec y_end = x_end + 1 + signed_decimal(corner.y).size
   spec z_end = y_end + 1 + signed_decimal(corner.z).size
   spec first = lines.line_for(corner.x, corner.y, corner.z, stencil.ending)
-  prove x == keys.x_of(position) and y == keys.y_of(position) and z == keys.z_of(position)
   prove fields[0].prints_one(corner.x, x, stencil.line, x_end)
   prove fields[1].prints_one(corner.y, y, stencil.line, y_end)
   prove fields[2].prints_one(corner.z, z, stencil.line, z_end)
   prove first.size == stencil.line_size and every k in 0..first.size { line[k] == first[k] }
   prove room[..x_end] == signed_decimal(corner.x + x)
-  prove room[x_end + 1..y_end] == signed_decimal(corner.y + y)
   prove room[y_end + 1..z_end] == signed_decimal(corner.z + z)
-  prove room[x_end] == ' ' and room[y_end] == ' '
   prove room[z_end..stencil.line_size] == stencil.ending
 }

@@ -20,18 +20,12 @@ proof fn joins_corners(
 ) {
   require are_corners(low, high, points), are_corners(other_low, other_high, others)
   claim are_corners(lowest(low, other_low), highest(high, other_high), points + others)
-
-  prove every point in points { (points + others).has(point) }
-  prove every point in others { (points + others).has(point) }
 }
 
 proof fn overlap_keeps_corners(low: Point, high: Point, points: [Point], others: [Point]) {
   require points.size > 0, others.size > 0, others[0] == points[points.size - 1]
   require are_corners(low, high, points + others)
   claim are_corners(low, high, points + others[1..])
-
-  prove every point in points + others { (points + others[1..]).has(point) }
-  prove every point in points + others[1..] { (points + others).has(point) }
 }
 
 pub proof fn triple_holds_parts(x: u32, y: u32, z: u32) {
