@@ -45,7 +45,7 @@ pub fn open_input(input: Path?, output: Path?) -> Input {
 }
 
 // A small file gains nothing from more cores, and one in /proc or /sys gives a wrong, small size.
-fn is_large(size: Int) -> Bool { size > standard_read_bytes }
+pub fn is_large(size: Int) -> Bool { size > standard_read_bytes }
 
 // As with a Reader, what's added to the file after this is left out.
 fn large_file(take file: io.File) -> Input {

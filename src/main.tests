@@ -145,15 +145,14 @@ test "whatever fails, the output is the old file or the new one" with scenarios 
   })
 }
 
-// A file of more than this is read at chosen places, and not as a stream.
-const large_bytes = 1 << 18
-
+// A large file is read at chosen places, and not as a stream.
 test "whatever fails while a large scan is read, the output is the old file or the new one"
     with scenarios {
   set_time_limit(120s)
   with_tool(() => {
     // There are points in each of two reads, and the blanks cost little to parse.
-    write_file("large.xyz", concat([scan, " ".repeat(large_bytes), "1 2 3\n", scan]))
+    write_file("large.xyz", concat([scan, " ".repeat(1 << 18), "1 2 3\n", scan]))
+    expect files.is_large(bytes_of("large.xyz").size)
     write_file("out", "an earlier output")
     check_all_or_nothing("compress large.xyz -o out")
     expect run_command("info out").stdout.starts_with("points 11\n")
@@ -176,7 +175,7 @@ fn compress_scattered(count: Int) -> List<u8> {
 }
 
 fn check_large_compressed(command: Str) {
-  expect large_compressed.size > large_bytes
+  expect files.is_large(large_compressed.size)
   with_tool(() => {
     write_file("large.fso", large_compressed)
     write_file("out", "an earlier output")
