@@ -62,29 +62,64 @@ decode than it was, so decompress an old file and compress it again if you'll us
 
 ## What's proved, and what's tested
 
-**Proved**
-- Above the bricks, a point is written directly only if all the positions that the encoder was given
-  for its cube are the same. Choosing those positions is only tested, and so is the same rule inside
-  a brick, which is where most points are written.
-- The bounding cube holds the lowest and highest corners that were found in each part of the scan,
-  and a cube of half its side wouldn't hold the box around them. Finding those corners is only tested.
-- Measuring a point from the cube's corner loses nothing, anywhere in the range of 64 bits, and
-  neither does turning a position in a brick into its key. The steps between those are only tested.
+The proofs cover every input, for calls that return. They don't rule out a panic, except where that's
+said. The whole round trip and the whole preview are **not** proved: their main steps are, and the
+way that those are joined is tested.
+
+**Proved, from text to keys**
+- The parser gets the same points and the same first bad line from a piece of text as a plain reading
+  does (src/lines.stet), even where it takes lines in batches. Cutting a file into pieces, and putting
+  those together, is only tested.
+- A scan is refused for its size exactly when it has more than 4,294,967,295 points. Otherwise the
+  header has their number.
+- The header's box holds every point, and has a point on each side. The bounding cube holds that box,
+  and one of half its side wouldn't.
+- Nothing is lost between a point and its key. Every point is in one of the listed bricks, and a
+  brick's encoder gets a key for each time that a position in it was scanned, and no other.
+
+**Proved, of direct coding**
+- `compress` writes a point directly only if the scan has no other position in its cube, both above
+  the bricks and inside them. It has no other way to write one.
+- Above the bricks, the count that goes with it is how often it was scanned.
+- The bits of a direct position read back as that position, in either place, if the decoder has come
+  to the same cube and the same bit. That holds for a thin scan too, whose higher bits are left out.
+
+**Proved, of the other steps of a round trip and a preview**
+- Grouping a brick's keys finds precisely the cubes that hold them, and the parts of each that do.
+  Listing those parts gives precisely the occupied cubes of the next level, each once.
+- In a scattered level, a cube's bit is set exactly if it holds several positions, and the decoder
+  divides the cubes by those bits.
+- A brick's encoder marks exactly the positions that were scanned more than once, and works out the
+  right count for each. The lister gives each decoded position once, and once more for each repeat.
+- Both arithmetic coders read back what they wrote, and use exactly those bytes, if the decoder is
+  given the same chances. No symbol's share is ever empty, and a histogram's search finds the byte
+  whose share was written.
+- Each line that's printed, with a stencil or without, has its point's coordinates in plain decimal.
+  A point's line parses back to the same point.
 - No file can make the code that reads the header and the blocks overflow or index out of range.
 
 **Only tested**
-- Decoding returns exactly the same points, with duplicates counted.
+- Decoding returns exactly the same points, with duplicates counted. Beyond the proved steps, that
+  takes these:
+  - The two sides walk the levels in step, and work out the same clues and chances.
+  - Every brick and position that hasn't been written directly stays in the tree. That includes the
+    levels that are made ahead, from which the others are removed.
+  - Above the bricks, occupancies are made, coded and turned back into cubes correctly.
+  - Counts, and the gaps between repeats, turn into symbols and back.
+  - Levels go into the file and come out again, and every page of lines is written.
 - A preview at each depth has precisely the cubes that hold points, and needs just the bytes that
   `info` says. It's compared with cubes that are worked out by plain division.
-- Both are also compared with version 1, whose writer is kept in the tests. The fast ways of parsing
-  and printing lines are compared with plain ones.
+- Both are also compared with version 1, whose writer is kept in the tests.
 - A position leaves the tree as soon as no other is in its cube or in one that touches it. Inside a
-  brick it may leave sooner, but never while it shares its cube.
+  brick it may leave sooner.
 - `decompress` refuses a file that's cut short or has a flipped bit, and `preview` does so for the
   part that it reads. Forged levels don't crash the decoder, whose indexes and sums are checked at run
   time. The checksums are CRC-32s, so they stop accidents and not forgers.
 - The output never replaces the input, and is the old file or the whole new one after a kill, a power
-  loss or a disk failure.
+  loss or a disk failure. That's tried for all three commands that write one, on small and large
+  inputs. A usual run tries only some of the faults in decompressing a large file.
+- A scan with too many points exits with 1 and keeps the earlier output. `slow/too-many.sh` tries that
+  at its real size, which takes 18 GB of memory.
 - Files in versions 1 and 2 of the format still decode.
 
 ## Where things are
@@ -104,3 +139,5 @@ decode than it was, so decompress an old file and compress it again if you'll us
 | encoder, decoder | The walk through the levels above the bricks, which in version 1 is all of them |
 | grid, neighbors, model, network, arithmetic | Those levels' clues, predictions and arithmetic coder |
 | direct | Isolated points |
+| lines | What a scan's text means, for the proofs |
+| proofs/ | The lemmas for the module of the same name, and the coders' round trips |
