@@ -90,7 +90,8 @@ way that those are joined is tested.
 - In a scattered level, a cube's bit is set exactly if it holds several positions, and the decoder
   divides the cubes by those bits.
 - A brick's encoder marks exactly the positions that were scanned more than once, and works out the
-  right count for each. The lister gives each decoded position once, and once more for each repeat.
+  right count for each. The lister takes each of a decoded brick's positions once, and once more for
+  each repeat.
 - Both arithmetic coders read back what they wrote, and use exactly those bytes, if the decoder is
   given the same chances. No symbol's share is ever empty, and a histogram's search finds the byte
   whose share was written.

@@ -52,6 +52,9 @@ pub spec fn Offset.fits(self, depth: Depth) -> Bool {
 }
 
 fn round_down(number: u64, low_bits: Depth) -> u64 {
+  // The claims about cubes all rest on this.
+  claim result == number - number % (1 << low_bits) by { cases low_bits }
+
   if low_bits == 64 { 0 } else { (number >> low_bits) <<% low_bits }
 }
 
@@ -122,6 +125,13 @@ pub fn Bounds.offset_of(self, point: Point) -> Offset {
 
 // Returns none for an offset that's outside the box.
 pub fn Bounds.point_at(self, offset: Offset) -> Point? {
+  claim if result is some(point) {
+    @contains(point)
+      and point.x == @low.x + offset.x
+      and point.y == @low.y + offset.y
+      and point.z == @low.z + offset.z
+  }
+
   x = i128(@low.x) + offset.x
   y = i128(@low.y) + offset.y
   z = i128(@low.z) + offset.z
