@@ -35,6 +35,9 @@ expect_exit 2 "$PROGRAM" compress scan.xyz -o link.xyz
 expect_text err 'would replace the input'
 expect_exit 2 "$PROGRAM" compress - -o scan.xyz < scan.xyz
 expect_text err 'would replace the input'
+(echo 3; cat scan.xyz) > counted.xyz
+expect_exit 2 sh -c 'read -r count; "$0" compress - -o counted.xyz' "$PROGRAM" < counted.xyz
+expect_text err 'would replace the input'
 expect_exit 0 "$PROGRAM" compress - -o redirected.fso < scan.xyz
 cmp scan.fso redirected.fso
 
