@@ -35,4 +35,5 @@
   lists its points in the same order.
 - Every checksum that a command needs is checked before it prints anything. A forged file that passes
   them may be refused only after some lines have been printed, but it never leaves a file behind.
-- `-o` replaces a file that's already there, unless that's the input.
+- `-o` replaces a file that's already there. A command is refused if its output, named or redirected,
+  is its input's own file. It can't tell which file a pipe is fed from.

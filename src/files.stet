@@ -3,6 +3,7 @@ import cores
 import file_changes
 import file_details
 import io
+import system { Stat }
 import ./container
 import ./listing { Listing }
 import ./trail { Trail }
@@ -22,26 +23,36 @@ pub data OutputIsInput {}
 // A large file that can be read anywhere, or anything else, which has to be read in order.
 pub type Input = file(io.File, size: Size) | stream(io.Reader)
 
-// Opens standard input if there's no path. Fails if saving to `output` would replace the input.
+// A path that's none means standard input or output. Fails if the output is the input's own file.
 pub fn open_input(input: Path?, output: Path?) -> Input {
-  if input is some(from) {
-    if output is some(to) and io.is_same_file(from, to) { fail OutputIsInput {} }
+  found = describe_input(input)
+  if found is some(source) and would_overwrite(output, source) { fail OutputIsInput {} }
 
-    found = io.stat(from) catch _ { none }
+  if input is some(from) {
     is_plain = found is some(stat) and stat.kind is :file and is_large(stat.size)
     return if is_plain { large_file(io.open(from)) } else { :stream(io.reader(from)) }
   }
 
   redirected = io.open_stdin() else return :stream(io.stdin())
-  if output is some(to) and io.stat(to) is some(target) and target.is_same_file(redirected.stat()) {
-    fail OutputIsInput {}
-  }
-
   if is_large(redirected.size()) {
     large_file(redirected)
   } else {
     :stream(redirected.into_reader())
   }
+}
+
+fn describe_input(input: Path?) -> Stat? {
+  if input is some(path) { return io.stat(path) }
+
+  // The port passes over a file that's partly read, or that's open for writing too.
+  if Stdin.stat_file() is :ok(stat) { stat } else { io.stat("/dev/stdin") }
+}
+
+// A terminal or a socket is often both the input and the output, and stores nothing.
+fn would_overwrite(output: Path?, source: Stat) -> Bool {
+  source.kind is :file | :block_device
+    and io.stat(output else "/dev/stdout") is some(target)
+    and target.is_same_file(source)
 }
 
 // A small file gains nothing from more cores, and one in /proc or /sys gives a wrong, small size.
