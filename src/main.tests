@@ -1,5 +1,6 @@
 // These tests run the real main on a simulated machine.
 import random
+import unix { SignalKind }
 import server/scenarios { CommandResult, check_all_or_nothing, check_concurrent, run_command }
 import server/scenarios { read_file, read_file_bytes, write_file }
 import ./samples { Shapes }
@@ -142,6 +143,32 @@ test "whatever fails, the output is the old file or the new one" with scenarios 
     check_all_or_nothing(
       each("compress scan.xyz -o out", "decompress scan.fso -o out", "preview scan.fso -d 3 -o out")
     )
+  })
+}
+
+fn file_names() -> List<Text> {
+  scenarios.main_host().edit_disk(disk => disk.files.keys().sorted())
+}
+
+// test/interrupt.sh stops a long write.
+test "a command that's asked to stop leaves the old output or the new one, and nothing else"
+    with scenarios {
+  with_tool(() => {
+    command = each("compress scan.xyz", "decompress scan.fso", "preview scan.fso -d 3")
+    expect run_command("{command} -o finished") == CommandResult {}
+    write_file("out", "an earlier output")
+    (names, earlier) = (file_names(), bytes_of("out"))
+
+    // The signal comes while the file is synced, or else while its new name is.
+    scenarios.set_disk_fault(:slow(2s))
+    process = scenarios.start_command("{command} -o out")
+    (delay, expected) = each((1s, earlier), (3s, bytes_of("finished")))
+    scenarios.wait(delay)
+    signal: SignalKind = each(:int, :term, :hup)
+    process.signal(signal)
+
+    expect process.wait_for_exit(10s) == signal.exit_code()
+    expect file_names() == names and bytes_of("out") == expected
   })
 }
 
