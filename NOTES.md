@@ -37,3 +37,5 @@
   them may be refused only after some lines have been printed, but it never leaves a file behind.
 - `-o` replaces a file that's already there. A command is refused if its output, named or redirected,
   is its input's own file. It can't tell which file a pipe is fed from.
+- Ctrl-C, SIGTERM and SIGHUP leave no unfinished file. A power loss, SIGKILL or another signal may leave
+  a hidden one beside the output, which the next save to that name removes.

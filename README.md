@@ -29,7 +29,7 @@ and compresses it:
 - `info` checks the file's checksums, and says how many of its bytes each depth's preview needs.
 - `-` reads standard input. Without `-o`, `decompress` and `preview` print.
 - The exit code is 1 for a bad scan or a damaged file, and 2 for a wrong command line or a file that
-  can't be read or written.
+  can't be read or written. If a pipe's reader stops early, as `head` does, a listing ends with 141.
 
 ## Size and speed
 
@@ -119,6 +119,7 @@ way that those are joined is tested.
 - The output never replaces the input, and is the old file or the whole new one after a kill, a power
   loss or a disk failure. That's tried for all three commands that write one, on small and large
   inputs. A usual run tries only some of the faults in decompressing a large file.
+- Ctrl-C, SIGTERM and SIGHUP stop a command that's writing, and leave no unfinished file.
 - A scan with too many points exits with 1 and keeps the earlier output. `slow/too-many.sh` tries that
   at its real size, which takes 18 GB of memory.
 - Files in versions 1 and 2 of the format still decode.

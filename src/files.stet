@@ -3,7 +3,9 @@ import cores
 import file_changes
 import file_details
 import io
+import sockets
 import system { Stat }
+import tasks
 import ./container
 import ./listing { Listing }
 import ./trail { Trail }
@@ -15,6 +17,10 @@ const standard_read_bytes = 1 << 18
 
 // One core makes this many reads of a file in a row, for one trail.
 const reads_per_part = 32
+
+// A write or a sync that's under way has to end first, and a memory card is slow. A second Ctrl-C
+// doesn't wait.
+const time_to_clean_up = 1m
 
 const byte_order_mark: [u8] = [0xef, 0xbb, 0xbf]
 
@@ -156,19 +162,41 @@ fn next_lines(edit input: io.Reader, read_bytes: Size) -> List<u8>? {
   if input.buffered().is_empty() { none } else { next_bytes(edit input, input.buffered().size) }
 }
 
-// Does what `io.save_or_print` would. That can't write while other cores work, so a plain file and
-// standard output each go another way.
+pub fn write_compressed(path: Path, scan: Encoded) { save(path, add => container.write(scan, add)) }
+
+// `save` can't write while other cores work, so a plain file and standard output each go another
+// way.
 pub fn write_listing(output: Path?, take listing: Listing) {
   path = output else return print_listing(edit listing)
 
-  if is_plain_or_missing(path) {
-    file_changes.save_by_writer(
-      path,
-      (edit writer) => listing.write_ahead(text => writer.add(text)),
-    )
-  } else {
-    io.save_or_print(path, add => listing.write(add))
+  if not is_plain_or_missing(path) { return save(path, add => listing.write(add)) }
+  cancel_at_signal(() => file_changes.save_by_writer(path, (edit writer) => {
+    listing.write_ahead(text => writer.add(text), () => fail_if_canceled(path))
+  }))
+}
+
+fn save<E>(path: Path, fill: fn(fn([u8]) fails io.Error) fails E | io.Error) fails E | io.Error {
+  // A pipe or a device has nothing to clean up, and a write that it blocks wouldn't see a signal.
+  if io.stat(path) is some(found) and found.kind is not :file {
+    return io.save_or_print(path, fill)
   }
+
+  cancel_at_signal(() => io.save_or_print(path, add => fill(bytes => {
+    add(bytes)
+    fail_if_canceled(path)
+  })))
+}
+
+// A save goes to a hidden file first, which it removes if it's canceled. The program still ends by
+// the signal.
+fn cancel_at_signal<E>(work: fn() fails E) fails E {
+  (_, received) = sockets.until_signal([:int, :term, :hup], time_to_clean_up, work)
+  if received is some(signal) { Signals.exit_with_signal(signal) }
+}
+
+// A signal is only noticed at a wait, and writing to a file isn't one.
+fn fail_if_canceled(path: Path) {
+  if not tasks.yield_now() { fail io.error(path, :canceled) }
 }
 
 // Not a link, a pipe or a device.
@@ -182,11 +210,13 @@ data OutputLost {}
 fn print_listing(edit listing: Listing) {
   // This fails, and says why, if any output was lost.
   io.with_stdout(_ => {
-    listing.write_ahead(text => {
-      Stdout.write(text)
-      if Stdout.flush() is :failed(reason) and reason is not :busy { fail OutputLost {} }
-    }) catch OutputLost(_) {}
+    listing.write_ahead(text => print(text), () => {}) catch OutputLost(_) {}
   })
+}
+
+fn print(text: [u8]) {
+  Stdout.write(text)
+  if Stdout.flush() is :failed(reason) and reason is not :busy { fail OutputLost {} }
 }
 
 // A compressed scan that's being read from its start.

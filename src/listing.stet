@@ -104,17 +104,28 @@ pub fn Listing.write<E>(edit self, add: fn([u8]) fails E) fails E | Damaged {
   }
 }
 
-// The same, but the other cores make the next pages while `add` takes these.
-pub fn Listing.write_ahead<E>(edit self, add: nonblocking fn([u8]) fails E) fails E | Damaged {
-  @write_upper_lines(add)
-  var rounds = List.filled(2, List<Page>())
-  _ = rounds.pipeline(
-    Int.max_value(),
-    (_, edit pages) => @next_round(edit pages),
-    (_, edit pages) => {
-      for page in pages { add(page.text()) }
-    },
-  )
+// The same, but the other cores make the next pages while `add` takes these. So that can't wait,
+// and `pause`, which can, is called every few megabytes.
+pub fn Listing.write_ahead<E>(edit self, add: nonblocking fn([u8]) fails E, pause: fn() fails E)
+    fails E | Damaged {
+  @write_upper_lines(text => {
+    add(text)
+    pause()
+  })
+
+  var pages = List<Page>(), next_pages = List<Page>(), has_pages = true
+  while has_pages {
+    (_, has_next) = parallel.both_complete(
+      () => {
+        for page in pages { add(page.text()) }
+      },
+      () => @next_round(edit next_pages),
+    )
+
+    swap(edit pages, edit next_pages)
+    has_pages = has_next
+    pause()
+  }
 }
 
 fn Listing.write_upper_lines<E>(self, add: fn([u8]) fails E) fails E {

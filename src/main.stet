@@ -38,7 +38,7 @@ Print is cli.Cli { out as "-o --out FILE" }
 
 fn compress(input: Path?, output: Path) {
   scan = compressor.compress(files.read_scan(files.open_input(input, output)))
-  io.save_or_print(output, add => container.write(scan, add))
+  files.write_compressed(output, scan)
 }
 
 fn decompress(input: Path?, output: Path?) {
