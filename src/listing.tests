@@ -128,6 +128,13 @@ test "a header that disagrees with the bricks is refused" {
   expect point_lines(Encoded { ..scan, header: wrong }) fails Damaged {}
 }
 
+test "a stray point that's counted more often than the whole scan is refused before it's listed" {
+  stray = Point { x: 1 << 20, y: 0, z: 0 }
+  scan = compress([Point { x: 0, y: 0, z: 0 }] + List.filled(1000, stray), false)
+  forged = Encoded { ..scan, header: Header { ..scan.header, point_count: 2 } }
+  expect Listing.of_points(forged) fails Damaged {}
+}
+
 test "a level of bricks with a run or a byte too many, or too few, is refused" {
   var scan = compress([0, 1, 2, 3].map(x => Point { x, y: 0, z: 0 }), each(false, true))
   edit level = scan.levels[each(0..3)]
