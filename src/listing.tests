@@ -149,6 +149,36 @@ test "a level of bricks with a run or a byte too many, or too few, is refused" {
   expect point_lines(scan) fails Damaged {}
 }
 
+// Counts the lines that are given, even if the scan is then refused.
+fn lines_given(scan: Encoded) -> Int {
+  var count = 0
+  {
+    is_whole = scan.levels.size == scan.header.level_count()
+    var listing = if is_whole { Listing.of_points(scan) } else { Listing.of_cubes(scan) }
+    listing.write(text => count += text.count(byte => byte == '\n'))
+  } catch Damaged(_) {}
+
+  count
+}
+
+// So `info` says how much room a listing can take.
+test "no listing has more lines than the header has points" (
+  shapes: Shapes,
+  seed: Int,
+  is_noisy: Bool,
+  runs: RunCount,
+) {
+  var rng = random.new(seed)
+  points = samples.points_of(shapes) + patch(seed)
+  scan = if rng.below(4) == 0 { version_1.encode(points) } else { compress(points, is_noisy, runs) }
+  levels = scan.levels[..scan.levels.size - min(each(0, 1, 5, 11), scan.levels.size)]
+  honest = lines_given(Encoded { ..scan, levels })
+  for claimed in [honest - 1, rng.below(honest)] {
+    header = Header { ..scan.header, point_count: u32(max(claimed, 1)) }
+    expect lines_given(Encoded { ..scan, header, levels }) <= header.point_count
+  }
+}
+
 // Checksums stop accidents, but anyone can forge one. So the decoder has to cope with any bytes.
 test "forged bricks are refused, or give as many points as the header says" (
   seed: Int,
