@@ -34,7 +34,8 @@
 - The same points make the same file, whatever their order and the number of cores. The same file
   lists its points in the same order.
 - Every checksum that a command needs is checked before it prints anything. A forged file that passes
-  them may be refused only after some lines have been printed, but it never leaves a file behind.
+  them may be refused only after some lines have been printed, but it never leaves a file behind, and
+  never gives more lines than `info` says that it has points.
 - `-o` replaces a file that's already there. A command is refused if its output, named or redirected,
   is its input's own file. It can't tell which file a pipe is fed from.
 - Ctrl-C, SIGTERM and SIGHUP leave no unfinished file. A power loss, SIGKILL or another signal may leave

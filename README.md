@@ -115,7 +115,8 @@ way that those are joined is tested.
   brick it may leave sooner.
 - `decompress` refuses a file that's cut short or has a flipped bit, and `preview` does so for the
   part that it reads. Forged levels don't crash the decoder, whose indexes and sums are checked at run
-  time. The checksums are CRC-32s, so they stop accidents and not forgers.
+  time, or make it list more lines than the header has points. The checksums are CRC-32s, so they stop
+  accidents and not forgers.
 - The output never replaces the input, and is the old file or the whole new one after a kill, a power
   loss or a disk failure. That's tried for all three commands that write one, on small and large
   inputs. A usual run tries only some of the faults in decompressing a large file.

@@ -22,8 +22,10 @@ pub type Listing {
   corners: List<Point> = [],
   spots: List<List<Spot>> = [],
   runs: List<RunLister> = [],
-  // How many lines the runs have to give, if that's known.
-  lines_due: Int? = none,
+  // How many of the header's points are left for the runs. They can't give more lines than that,
+  // and only a preview's may give fewer.
+  points_in_runs: Size = 0,
+  is_preview: Bool = false,
 }
 
 // Lists each point as many times as it was scanned.
@@ -35,8 +37,8 @@ pub fn Listing.of_points(scan: Encoded) -> Listing fails Damaged {
 
   runs = list_runs(scan, upper.corners, "\n")
   spots = upper.into_spots()
-  lines_due = scan.header.point_count - spots.sum(found => found.sum(spot => Int(spot.count)))
-  Listing { ending: "\n", spots, runs, lines_due }
+  upper_points = spots.sum(found => found.sum(spot => i128(spot.count)))
+  Listing { ending: "\n", spots, runs, points_in_runs: points_left(scan, upper_points) }
 }
 
 // Lists the lowest corner and the side of each cube, at the depth that the levels lead to.
@@ -46,11 +48,17 @@ pub fn Listing.of_cubes(scan: Encoded) -> Listing fails Damaged {
   ending = " {scan.header.bounds.cube_side(scan.levels.size)}\n"
   upper = decode_upper_levels(scan)
   if upper_level_count(scan) == scan.levels.size {
-    return Listing { ending, corners: upper.occupied_cubes() }
+    return Listing { ending, corners: upper.occupied_cubes(), is_preview: true }
   }
 
   corners = upper.lone_cubes(scan.header.bounds.depth() - scan.levels.size)
-  Listing { runs: list_runs(scan, upper.corners, ending), corners, ending }
+  points_in_runs = points_left(scan, corners.size)
+  runs = list_runs(scan, upper.corners, ending)
+  Listing { ending, corners, runs, points_in_runs, is_preview: true }
+}
+
+fn points_left(scan: Encoded, used: i128) -> Size fails Damaged {
+  Size.of(scan.header.point_count - used) else fail Damaged {}
 }
 
 fn upper_level_count(scan: Encoded) -> Int {
@@ -146,9 +154,11 @@ fn Listing.next_round(edit self, edit pages: List<Page>) -> Bool fails Damaged {
   pages.grow_to(runs.size, Page.new())
   lines_per_page = lines_per_round / max(runs.size, 1)
   parallel.each_index(runs.size, i => runs[i].next_page(lines_per_page, edit pages[i]))
+  lines_given = runs.sum(run => run.lines_given)
+  if lines_given > @points_in_runs { fail Damaged {} }
   if pages.any(page => not page.text().is_empty()) { return true }
 
-  if @lines_due is some(due) and due != runs.sum(run => run.lines_given) { fail Damaged {} }
+  if lines_given < @points_in_runs and not @is_preview { fail Damaged {} }
   false
 }
 
