@@ -111,10 +111,10 @@ pub proof fn can_write_any_point(
 ) {
   require bounds.contains(point), corner.cube_corner(brick_bits) == corner, key < 1 << 30
   require keys.position_at(corner, key) == bounds.offset_of(point)
-  claim LevelModel { shift, widths: Widths.new(bounds, shift + 1) }.can_write(key)
+  claim LevelModel.new(bounds, shift).can_write(key)
 
   spec widths = Widths.new(bounds, shift + 1)
-  direct.widths_reach_position(point, bounds, shift + 1)
+  direct.widths_reach_position(bounds.offset_of(point), bounds, shift + 1)
   keys.position_holds_key(key)
   prove keys.to_offset(key >> (3 * (shift + 1)) <<% (3 * (shift + 1)))
     == keys.to_offset(key).cube_corner(shift + 1) by bits

@@ -57,7 +57,7 @@ pub fn compress(take trails: List<Trail>, choices: Choices = Choices {}) -> Enco
   bounds = trail.bounds_of(trails)
   scan = Bricks.of(trails, bounds)
   prove every point in trail.points_of(old trails) {
-    bounds.offset_of(point).fits(bounds.depth())
+    bounds.offset_of(point).fits(bounds.depth()) and bounds.has_offset(bounds.offset_of(point))
   } by {
     space.point_fits(point, bounds)
   }
@@ -78,7 +78,10 @@ pub fn compress(take trails: List<Trail>, choices: Choices = Choices {}) -> Enco
 
 // Returns the levels above the bricks, and the bricks that are still in the tree after them.
 fn encode_upper_levels(scan: Bricks, bounds: Bounds) -> (List<Level>, List<Brick>) {
-  proved require every offset in scan.scanned { offset.fits(bounds.depth()) }
+  proved require every offset in scan.scanned {
+    offset.fits(bounds.depth()) and bounds.has_offset(offset)
+  }
+
   claim every brick in result.1 { scan.has_brick(brick) }
 
   var all = scan.list()

@@ -43,7 +43,10 @@ pub fn encode_levels(
   halvings_left: Depth,
   run_size: u32 = tree.standard_run_size,
 ) -> (List<Level>, List<Span>) {
-  proved require every offset in sorted { offset.fits(bounds.depth()) }
+  proved require every offset in sorted {
+    offset.fits(bounds.depth()) and bounds.has_offset(offset)
+  }
+
   proved require bounds.depth() <= halvings_left or stands_for(sorted, scanned, halvings_left)
 
   // Where each of the level's cubes has its points in `sorted`.
@@ -93,6 +96,7 @@ simd fn encode_run(
   halvings_left: ProofOnly<Depth>,
 ) -> EncodedRun {
   proved require halvings_left <= shift and stands_for(sorted, scanned, halvings_left)
+  proved require every offset in sorted { bounds.has_offset(offset) }
   proved require every cube in cubes { is_cube(sorted, cube, shift + 1) }
   claim every part in result.parts { is_cube(sorted, part, shift) }
 
@@ -107,6 +111,7 @@ simd fn encode_run(
       _ = model.code_is_direct(edit coder, is_direct)
       if is_direct {
         proof one_stand_in_is_one_position(sorted, scanned, cube, halvings_left, shift + 1)
+        proof direct.widths_reach_position(points[0], bounds, shift + 1)
         write_directly(edit direct_bits, points, widths, shift, scanned)
         _ = counts.code(edit coder, u32(points.size))
         occupancies.push(0)
@@ -144,6 +149,9 @@ inline fn write_directly(
   }
 
   proved require scanned.count_of(points[0]) == points.size
+
+  // The bits that are left out are those of the cube's corner.
+  proved require widths.reach(points[0].cube_corner(shift + 1), points[0])
 
   direct.write(edit output, points, widths)
 }

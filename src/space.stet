@@ -95,6 +95,10 @@ pub spec fn touches_every_side(points: [Point], low: Point, high: Point) -> Bool
 // The offset of the box's highest corner.
 pub fn Bounds.extent(self) -> Offset { @offset_of(@high) }
 
+pub spec fn Bounds.has_offset(self, offset: Offset) -> Bool {
+  offset.x <= @extent().x and offset.y <= @extent().y and offset.z <= @extent().z
+}
+
 // How many halvings it takes to get from the bounding cube to single positions.
 pub fn Bounds.depth(self) -> Depth {
   // The cube holds the whole box, and one of half its side wouldn't.
@@ -147,5 +151,5 @@ fn distance(low: Int, high: Int) -> u64 {
 
 pub proof fn point_fits(point: Point, bounds: Bounds) {
   require bounds.contains(point)
-  claim bounds.offset_of(point).fits(bounds.depth())
+  claim bounds.offset_of(point).fits(bounds.depth()) and bounds.has_offset(bounds.offset_of(point))
 }

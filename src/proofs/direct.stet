@@ -21,7 +21,7 @@ pub fn positions_read_back(points: [space.Point], bounds: Bounds, halvings_left:
       }
     }
 
-    proof widths_reach_position(points[i], bounds, halvings_left)
+    proof widths_reach_position(position, bounds, halvings_left)
     write(edit output, [position], widths)
   }
 
@@ -119,10 +119,8 @@ proof fn halves_make_number(number: u64, width: Depth) {
 }
 
 // Leaving out a thin scan's higher bits loses nothing.
-pub proof fn widths_reach_position(point: space.Point, bounds: Bounds, halvings_left: Depth) {
-  require bounds.contains(point)
-
-  spec position = bounds.offset_of(point)
+pub proof fn widths_reach_position(position: Offset, bounds: Bounds, halvings_left: Depth) {
+  require bounds.has_offset(position)
   claim Widths.new(bounds, halvings_left).reach(position.cube_corner(halvings_left), position)
 
   width_reaches_number(position.x, bounds.extent().x.bit_width(), halvings_left)
