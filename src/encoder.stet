@@ -4,7 +4,7 @@ import cursor/low_bits
 import ./arithmetic
 import ./direct
 import ./grid { Occupancy }
-import ./model { Clues, Counts, Model }
+import ./model { Clues, Count, Counts, Model }
 import ./morton
 import ./neighbors { Run, Span }
 import ./space { Bounds, Depth, Offset, Shift }
@@ -99,6 +99,7 @@ simd fn encode_run(
   proved require every offset in sorted { bounds.has_offset(offset) }
   proved require every cube in cubes { is_cube(sorted, cube, shift + 1) }
   claim every part in result.parts { is_cube(sorted, part, shift) }
+  claim never uses Counts.code except [write_count]
 
   widths = direct.Widths.new(bounds, shift + 1)
   var coder = arithmetic.Encoder.new(), direct_bits = low_bits.Writer.new(), counts = Counts.new()
@@ -113,7 +114,7 @@ simd fn encode_run(
         proof one_stand_in_is_one_position(sorted, scanned, cube, halvings_left, shift + 1)
         proof direct.widths_reach_position(points[0], bounds, shift + 1)
         write_directly(edit direct_bits, points, widths, shift, scanned)
-        _ = counts.code(edit coder, u32(points.size))
+        write_count(edit counts, edit coder, u32(points.size), points[0], scanned)
         occupancies.push(0)
         return
       }
@@ -142,16 +143,26 @@ inline fn write_directly(
   shift: Shift,
   scanned: ProofOnly<List<Offset>>,
 ) {
-  // The scan has no other position in the cube, and has this one as often as its count will say.
+  // The scan has no other position in the cube.
   proved require points.size > 0 and every point in points { point == points[0] }
   proved require every other in scanned {
     if other.shares_cube(points[0], shift + 1) { other == points[0] }
   }
 
-  proved require scanned.count_of(points[0]) == points.size
-
   // The bits that are left out are those of the cube's corner.
   proved require widths.reach(points[0].cube_corner(shift + 1), points[0])
 
   direct.write(edit output, points, widths)
+}
+
+inline fn write_count(
+  edit counts: Counts,
+  edit coder: arithmetic.Encoder,
+  count: Count,
+  position: Offset,
+  scanned: ProofOnly<List<Offset>>,
+) {
+  proved require count == scanned.count_of(position)
+
+  _ = counts.code(edit coder, count)
 }
