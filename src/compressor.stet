@@ -51,6 +51,9 @@ pub fn compress(take trails: List<Trail>, choices: Choices = Choices {}) -> Enco
     RunEncoder.new,
   ]
 
+  // Only a trial, whose bytes are dropped, may code less than all of a brick.
+  claim never uses RunEncoder.add_brick except [add_whole_brick, trial_size]
+
   total = trails.sum(trail => trail.size())
   if total > choices.max_points { fail TooManyPoints {} }
   point_count = u32(total)
