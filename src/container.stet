@@ -55,6 +55,8 @@ fn write_block<E>(pieces: [[u8]], edit checksum: u32, add: fn([u8]) fails E) fai
 }
 
 fn encode_header(header: Header) -> List<u8> {
+  claim decode_header(result) == header
+
   Bounds { low, high } = header.bounds
   var bytes = List<u8>()
   for number in [low.x, low.y, low.z, high.x, high.y, high.z] { bytes.put_le64(u64.wrap(number)) }
