@@ -26,7 +26,8 @@
 
 ## Other rules
 - A coordinate is any signed 64-bit integer. A scan can be empty, and has at most 4,294,967,295 points.
-- Numbers are separated by spaces or tabs. Blank lines, CR LF and a byte-order mark are accepted.
+- Numbers are separated by spaces or tabs. Blank lines, CR LF and a byte-order mark are accepted. A CR
+  by itself counts as a space, and doesn't end a line.
 - Only the values are kept, so `+007` comes back as `7`.
 - The bounding cube starts at the lowest x, y and z, and its side is the smallest power of two that
   holds every point.

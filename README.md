@@ -57,6 +57,9 @@ the last, most bricks have only one point, which makes it slow for its size.
 
 The third is 216 MB as text, 21.7 MB after `xz`, and 6.9 MB here.
 
+A position that has a brick to itself takes about 28 bytes of memory for each time that it was scanned.
+That adds up if a scanner writes `0 0 0` for every beam that doesn't return.
+
 The program writes version 2 of its format, and reads versions 1 and 2. Version 1 is no quicker to
 decode than it was, so decompress an old file and compress it again if you'll use it often.
 
@@ -73,16 +76,18 @@ way that those are joined is tested.
 - A scan is refused for its size exactly when it has more than 4,294,967,295 points. Otherwise the
   header has their number.
 - The header's box holds every point, and has a point on each side. The bounding cube holds that box,
-  and one of half its side wouldn't.
+  and one of half its side wouldn't. The header's bytes read back as the same box and number.
 - Nothing is lost between a point and its key. Every point is in one of the listed bricks, and a
   brick's encoder gets a key for each time that a position in it was scanned, and no other.
 
 **Proved, of direct coding**
 - `compress` writes a point directly only if the scan has no other position in its cube, both above
-  the bricks and inside them. It has no other way to write one.
+  the bricks and inside them. No other code of its own puts a position in a level's plain bits.
 - Above the bricks, the count that goes with it is how often it was scanned.
 - The bits of a direct position read back as that position, in either place, if the decoder has come
-  to the same cube and the same bit. That holds for a thin scan too, whose higher bits are left out.
+  to the same cube and the same bit, with the same widths. That holds for a thin scan too, whose
+  higher bits are left out. Inside the bricks, it's only tested that each side is given the scan's box
+  to work the widths out from.
 
 **Proved, of the other steps of a round trip and a preview**
 - Grouping a brick's keys finds precisely the cubes that hold them, and the parts of each that do.
@@ -94,10 +99,12 @@ way that those are joined is tested.
   each repeat.
 - Both arithmetic coders read back what they wrote, and use exactly those bytes, if the decoder is
   given the same chances. No symbol's share is ever empty, and a histogram's search finds the byte
-  whose share was written.
+  whose share was written. That a batch of bytes is written with each one's share, in order, is only
+  tested.
 - Each line that's printed, with a stencil or without, has its point's coordinates in plain decimal.
   A point's line parses back to the same point.
-- No file can make the code that reads the header and the blocks overflow or index out of range.
+- No file can make the code that takes the header and the blocks apart (src/container.stet) overflow
+  or index out of range. Fetching their bytes from the file is only tested.
 
 **Only tested**
 - Decoding returns exactly the same points, with duplicates counted. Beyond the proved steps, that
@@ -117,9 +124,10 @@ way that those are joined is tested.
   part that it reads. Forged levels don't crash the decoder, whose indexes and sums are checked at run
   time, or make it list more lines than the header has points. The checksums are CRC-32s, so they stop
   accidents and not forgers.
-- The output never replaces the input, and is the old file or the whole new one after a kill, a power
-  loss or a disk failure. That's tried for all three commands that write one, on small and large
-  inputs. A usual run tries only some of the faults in decompressing a large file.
+- The output is never the input's own file, however either is named or redirected.
+- A file from `-o` is the old one or the whole new one after a kill, a power loss or a disk failure.
+  That's tried for all three commands that write one, on small and large inputs. A usual run tries
+  only some of the faults in decompressing a large file.
 - Ctrl-C, SIGTERM and SIGHUP stop a command that's writing, and leave no unfinished file.
 - A scan with too many points exits with 1 and keeps the earlier output. `slow/too-many.sh` tries that
   at its real size, which takes 18 GB of memory.
