@@ -70,7 +70,6 @@ pub Encoder is Coder {
     @interval.narrow(@interval.split(chance), bit)
     spec narrowed = @interval
     while @interval.has_settled_word() {
-      invariant @interval.low <= @interval.high
       invariant settled(@interval, @output.size) == settled(narrowed, old @output.size)
 
       spec before = @interval

@@ -122,6 +122,7 @@ fn stand_ins_for(scan: Bricks, some_bricks: [Brick]) -> List<Offset> {
 
   var positions = List<Offset>()
   for i, brick in some_bricks {
+    // The positions so far stand in for the bricks so far.
     invariant are_stand_ins(positions, scan, some_bricks[..i])
 
     spec before = positions

@@ -53,7 +53,7 @@ pub spec fn Offset.fits(self, depth: Depth) -> Bool {
 
 fn round_down(number: u64, low_bits: Depth) -> u64 {
   // The claims about cubes all rest on this.
-  claim result == number - number % (1 << low_bits) by { cases low_bits }
+  claim result == number - number % (1 << low_bits)
 
   if low_bits == 64 { 0 } else { (number >> low_bits) <<% low_bits }
 }

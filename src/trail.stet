@@ -97,7 +97,6 @@ pub inline fn Trail.add(edit self, point: Point) {
   @last = point
   (@low, @high) = (lowest(@low, point), highest(@high, point))
   @points = proof_only(@points + [point])
-  proof keeps_landings(old @steps, old @points, @steps, @points, old @steps.size)
 }
 
 inline fn lowest(a: Point, b: Point) -> Point {
@@ -145,7 +144,6 @@ pub simd fn Trail.add_nearby(edit self, xs: [Nearby], ys: [Nearby], zs: [Nearby]
   }
 
   proof passes_steps(@steps, all, start + at, @steps.size)
-  proof joins_corners(@low, @high, @points, low, high, nearby)
   proof overlap_keeps_corners(lowest(@low, low), highest(@high, high), @points, nearby)
   (@low, @high) = (lowest(@low, low), highest(@high, high))
   @last = moved(origin, xs[xs.size - 1], ys[xs.size - 1], zs[xs.size - 1])

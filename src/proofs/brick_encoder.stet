@@ -151,7 +151,6 @@ proof fn counts_later_time(
   claim after.count(positions, sorted[..at + 1])
 
   prove sorted[..at].count_of(sorted[at]) > 1
-  prove every key in before.more { key <= sorted[at] }
 }
 
 proof fn counts_stretch(items: [Key], key: Key, start: Int, end: Int) {

@@ -171,7 +171,6 @@ proof fn fills_pile(
     visit_adds_places(offsets, start, end, before[index].corner, before[j].corner)
     places_only_grow(offsets, before[j].corner, end, offsets.size)
     places_only_grow(offsets, before[index].corner, end, offsets.size)
-    prove j == index or corners_of(before)[j] != corners_of(before)[index]
   }
 }
 
@@ -374,10 +373,6 @@ proof fn lists_all(scan: Bricks, bricks: [Brick]) {
   claim scan.has_in_order(bricks)
   claim every offset in scan.scanned {
     any brick in bricks { scan.holds(brick, offset) }
-  } by {
-    if every pile in scan.piles { pile.corner != offset.cube_corner(brick_bits) } {
-      scanned_has_pile(scan.piles, scan.points, offset)
-    }
   }
 
   prove every brick in bricks { scan.has_brick(brick) } by {

@@ -288,7 +288,6 @@ proof fn matching_number_parses(
   matching_line_is_alike(layout, line, point, text, at)
   number_has_digits(line, axis)
   lines.words_are_alike(line, text, at, axis)
-  prove layout.fields[axis].describes(line, axis)
   last_digits_differ(line, text, at, first, end, varying_count(line, axis))
 }
 

@@ -86,7 +86,6 @@ pub proof fn passes_lines(text: [u8], start: Int, size: Int, points: [Point]) {
   if points.size > 0 {
     spec last = points.size - 1
     passes_lines(text, start, size, points[..last])
-    passes_point(text, start + last * size, points[last])
   }
 }
 

@@ -101,7 +101,6 @@ pub proof fn cube_has_no_gap(a: Offset, b: Offset, c: Offset, halvings_left: Dep
     cube_has_no_gap(a, b, c, halvings_left, cube + 1)
     shared_levels_tie(a, b, halvings_left, cube + 1, 64)
     shared_levels_tie(b, c, halvings_left, cube + 1, 64)
-    part_has_octant(a, b, cube)
   }
 }
 

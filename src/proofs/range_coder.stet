@@ -158,8 +158,6 @@ proof fn adds_word(before: [u8], after: [u8], at: Int, low: u64) {
   claim number_in(after, at + 4) * (1 << 64) + (low <<% 32)
     == (number_in(before, at) * (1 << 64) + low) * (1 << 32)
   claim number_in(after, at + 4) == number_in(before, at) * (1 << 32) + (low >> 32)
-
-  reads_word(after, at)
 }
 
 proof fn carries(before: [u8], after: [u8], at: Int, count: Int) {

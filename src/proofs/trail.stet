@@ -10,18 +10,6 @@ spec fn are_corners(low: Point, high: Point, points: [Point]) -> Bool {
   (every point in points { is_between(low, point, high) }) and touches_every_side(points, low, high)
 }
 
-proof fn joins_corners(
-  low: Point,
-  high: Point,
-  points: [Point],
-  other_low: Point,
-  other_high: Point,
-  others: [Point],
-) {
-  require are_corners(low, high, points), are_corners(other_low, other_high, others)
-  claim are_corners(lowest(low, other_low), highest(high, other_high), points + others)
-}
-
 proof fn overlap_keeps_corners(low: Point, high: Point, points: [Point], others: [Point]) {
   require points.size > 0, others.size > 0, others[0] == points[points.size - 1]
   require are_corners(low, high, points + others)
@@ -46,23 +34,6 @@ proof fn makes_step(from: Point, to: Point) {
 
   prove x < 1024 and y < 1024 and z < 1024
   triple_holds_parts(u32(x), u32(y), u32(z))
-}
-
-proof fn keeps_landings(
-  steps: [Triple],
-  points: [Point],
-  more_steps: [Triple],
-  more_points: [Point],
-  count: Int,
-) {
-  require count <= steps.size, count <= points.size
-  require steps.is_prefix_of(more_steps), points.is_prefix_of(more_points)
-  decreases count
-  claim landings(more_steps, more_points, count) == landings(steps, points, count)
-
-  if count > 0 {
-    keeps_landings(steps, points, more_steps, more_points, count - 1)
-  }
 }
 
 pub proof fn passes_steps(steps: [Triple], points: [Point], start: Int, end: Int) {
