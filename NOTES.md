@@ -1,19 +1,7 @@
 # Notes
 
 ## Open questions about the spec
-- **How much may a "compact" file grow for the sake of speed?** Taken as a little. Version 2 of the
-  format is 5% larger than version 1 on a season's trackway, and up to 9% on other noisy scans. On
-  a scan with no noise it's 19% larger, at a third of a bit a point. A build from before version 2
-  can't read it.
-- **Is a point "isolated" if it has its cube to itself, but other cubes touch that one?** Taken as
-  yes in a noisy scan, once the cubes are smaller than the gaps between points. Neighbors tell next
-  to nothing there, so such a point is written directly.
-- **Does "exactly the same points" include their order?** Taken as no. A scan is a collection of
-  positions, each with a count, so decoding may list the points in another order.
-- **What does a scan look like on disk?** Taken as text, with three integers on each line. A line
-  with anything more, such as a color, is refused, since dropping it would lose data.
-- **Should previews from different seasons share a grid?** Taken as no, since the spec splits "the
-  scan's bounding cube". Two previews line up only if their scans have the same lowest x, y and z.
+None.
 
 ## Rules that must always hold
 1. I get back exactly the points that I put in, each as many times as I put it in.
@@ -23,21 +11,47 @@
 5. A damaged or incomplete file is refused. It never gives me wrong points, or a crash.
 6. A run that fails never harms my scan or an earlier output, and never leaves half a file.
 7. A file from an earlier season still decodes.
+8. In a comparison, every point counts in exactly one square, and a square's line depends only on the
+   points in that square.
+9. Ground that either scan doesn't cover is never reported as a change.
+10. Swapping the scans lists the same squares with each change negated, and the summary always agrees
+    with the listing.
 
 ## Other rules
+- A scan is a collection of positions, each with a count, so decoding may list the points in another
+  order.
+- On disk a scan is text, with three integers on each line. A line with anything more, such as a color,
+  is refused, since dropping it would lose data.
 - A coordinate is any signed 64-bit integer. A scan can be empty, and has at most 4,294,967,295 points.
 - Numbers are separated by spaces or tabs. Blank lines, CR LF and a byte-order mark are accepted. A CR
   by itself counts as a space, and doesn't end a line.
 - Only the values are kept, so `+007` comes back as `7`.
 - The bounding cube starts at the lowest x, y and z, and its side is the smallest power of two that
   holds every point.
+- Previews from different seasons don't share a grid. Two line up only if their scans have the same
+  lowest x, y and z.
 - A preview that's deeper than the tree shows cubes of side 1. Its cubes aren't sorted.
+- In a noisy scan, once the cubes are smaller than the gaps between points, a point that has its cube to
+  itself is isolated even if other cubes touch that one. It's written directly.
+- Files may grow no further for the sake of speed. Version 2 of the format is 5% larger than version 1
+  on a season's trackway, up to 9% on other noisy scans, and 19% on a scan with no noise. A build from
+  before version 2 can't read it.
 - The same points make the same file, whatever their order and the number of cores. The same file
   lists its points in the same order.
 - Every checksum that a command needs is checked before it prints anything. A forged file that passes
   them may be refused only after some lines have been printed, but it never leaves a file behind, and
   never gives more lines than `info` says that it has points.
 - `-o` replaces a file that's already there. A command is refused if its output, named or redirected,
-  is its input's own file. It can't tell which file a pipe is fed from.
+  is an input's own file. It can't tell which file a pipe is fed from.
 - Ctrl-C, SIGTERM and SIGHUP leave no unfinished file. A power loss, SIGKILL or another signal may leave
   a hidden one beside the output, which the next save to that name removes.
+- Two costs are accepted: the time that `-o` takes to be able to clean up after a signal, and the memory
+  that `compress` takes for a position such as `0 0 0` that's repeated far from the rest.
+- `compare` cuts the ground into squares whose corners are the multiples of `--cell`, which is from 1 to
+  1,000,000,000. A square includes its low edges, and not its high ones.
+- A scan covers a square if it has at least `--min-points` there, and its height is their lower median z.
+  Repeated and isolated points all count.
+- `--min-points` and `--threshold` have no upper limit, and every number that `compare` prints is exact.
+- `compare` opens both inputs before it reads either, and decodes both before it prints anything, so
+  even a forged file prints nothing. If both are damaged, the message names just one.
+- Empty ground between points costs `compare` no time or memory.
