@@ -1,4 +1,5 @@
-// Turns a compressed scan's levels into text: all of its points, or a preview's cubes.
+// Turns a compressed scan's levels into text: all of its points, or a preview's cubes. It can also
+// hand over the points themselves, after the same checks.
 //
 // Bricks are decoded only as their lines are wanted, so little is ever in memory. The runs take
 // turns to give a page of lines each, on all cores.
@@ -162,6 +163,25 @@ fn Listing.next_round(edit self, edit pages: List<Page>) -> Bool fails Damaged {
   false
 }
 
+// Gives `digest` each of the scan's positions once, with its count, and joins what it returns. It
+// gets at most a brick or an upper run at a time, on all cores.
+pub fn digest_spots<T: Plain>(scan: Encoded, digest: pure fn([Spot]) -> List<T>) -> List<T>
+    fails Damaged {
+  require scan.levels.size == scan.header.level_count()
+
+  Listing { spots, runs, points_in_runs, .. } = Listing.of_points(scan)
+  var listers = runs, parts = List.filled(listers.size, List<T>())
+  parallel.each_index(listers.size, i => listers[i].digest_bricks(digest, edit parts[i]))
+  if listers.sum(run => run.lines_given) != points_in_runs { fail Damaged {} }
+
+  // Each part is freed as soon as it's copied.
+  parts.append(parallel.map(spots, found => digest(found)))
+  var joined = List<T>()
+  joined.reserve(parts.sum(part => part.size))
+  for part in take parts { joined.append(part) }
+  joined
+}
+
 type RunLister {
   decoder: RunDecoder,
   header: tree.Header,
@@ -248,6 +268,32 @@ fn RunLister.read_brick(edit self) fails Damaged {
   @brick = brick
   @bricks_read += 1
   @lines_given += line_count
+}
+
+fn RunLister.digest_bricks<T: Plain>(
+  edit self,
+  digest: pure fn([Spot]) -> List<T>,
+  edit digested: List<T>,
+) fails Damaged {
+  while @bricks_read < @corners.size {
+    @read_brick()
+    digested.append(digest(@take_spots()))
+  }
+
+  @decoder.expect_end()
+}
+
+// Gives the whole of a brick that has just been read, in place of its lines.
+fn RunLister.take_spots(edit self) -> List<Spot> {
+  corner = @stencil.corner
+  var spots = @brick.keys.map(key => {
+    (x, y, z) = (corner.x + keys.x_of(key), corner.y + keys.y_of(key), corner.z + keys.z_of(key))
+    Spot { point: Point { x, y, z }, count: 1 }
+  })
+
+  for repeat in @brick.repeats { spots[repeat.index].count = 1 + repeat.extra_times }
+  (@next_key, @next_repeat) = (@brick.keys.size, @brick.repeats.size)
+  spots
 }
 
 // Replaces the batch with a key for each of the brick's next lines.

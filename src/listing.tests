@@ -24,8 +24,14 @@ fn cube_lines(scan: Encoded, depth: Int) -> List<Text> {
   sorted_lines(Listing.of_cubes(Encoded { ..scan, levels: scan.levels[..depth] }))
 }
 
+fn digested_points(scan: Encoded) -> List<Point> {
+  spots = digest_spots(scan, found => copy found)
+  samples.sorted(spots.flat_map(spot => List.filled(spot.count, spot.point)))
+}
+
 fn check_round_trip(points: [Point], scan: Encoded) {
   expect point_lines(scan) == points.map(p => "{p.x} {p.y} {p.z}").sorted()
+  expect digested_points(scan) == samples.sorted(points)
 }
 
 // Bricks only come into it at the last ten depths.
@@ -77,6 +83,7 @@ test "both versions list the same points and cubes" (shapes: Shapes, is_noisy: B
   (scan, plain) = (compress(points, is_noisy), version_1.encode(points))
   expect scan.header == plain.header
   expect point_lines(scan) == point_lines(plain)
+  expect digested_points(scan) == digested_points(plain)
 
   wanted = depth % (plain.header.bounds.depth() + 1)
   expect cube_lines(scan, wanted) == cube_lines(plain, wanted)
@@ -126,6 +133,7 @@ test "a header that disagrees with the bricks is refused" {
     Header { ..header, bounds: Bounds { ..header.bounds, high: Point { x: 6, y: 0, z: 0 } } },
   )
   expect point_lines(Encoded { ..scan, header: wrong }) fails Damaged {}
+  expect digested_points(Encoded { ..scan, header: wrong }) fails Damaged {}
 }
 
 test "a stray point that's counted more often than the whole scan is refused before it's listed" {
@@ -147,6 +155,7 @@ test "a level of bricks with a run or a byte too many, or too few, is refused" {
   }
 
   expect point_lines(scan) fails Damaged {}
+  expect digested_points(scan) fails Damaged {}
 }
 
 // Counts the lines that are given, even if the scan is then refused.
@@ -197,6 +206,11 @@ test "forged bricks are refused, or give as many points as the header says" (
   }
 
   _ = cube_lines(forged, min(depth + 1, forged.levels.size - 1)) catch Damaged(_) {}
-  lines = point_lines(forged) catch Damaged(_) { return }
+  lines = point_lines(forged) catch Damaged(_) {
+    expect digested_points(forged) fails Damaged {}
+    return
+  }
+
   expect lines.size == forged.header.point_count
+  check_round_trip(digested_points(forged), forged)
 }
