@@ -1,6 +1,6 @@
 import random
 import ./compressor { Choices }
-import ./samples { Shapes }
+import ./samples { Shapes, patch }
 import ./tree { Header }
 import ./version_1
 
@@ -41,29 +41,6 @@ fn check_previews(points: [Point], scan: Encoded) {
     (corners, side) = samples.plain_preview(points, depth)
     expect cube_lines(scan, depth) == corners.map(p => "{p.x} {p.y} {p.z} {side}").sorted()
   }
-}
-
-// A rough patch across the corner of eight bricks, with repeats and strays. It may be flat.
-fn patch(seed: Int) -> List<Point> {
-  var rng = random.new(seed)
-  (width, height) = (2 << rng.below(8), 1 << rng.below(6))
-  origin = [0, -1000, 43_210_980_000][rng.below(3)]
-  points = List.filled_by(1 + rng.below(200), _ => {
-    (spread_x, spread_z) = if rng.below(30) == 0 {
-      (2000, 60 * height - 59)
-    } else {
-      (width, height)
-    }
-
-    Point {
-      x: origin + 1024 - spread_x / 2 + rng.below(spread_x),
-      y: origin + 1024 - width / 2 + rng.below(width),
-      z: origin + 1024 - spread_z / 2 + rng.below(spread_z),
-    }
-  })
-
-  lowest = Point { x: origin, y: origin, z: origin + 1024 * Int(height == 1) }
-  points + points.first_items(rng.below(5)) + [lowest]
 }
 
 test "any scan comes back, with duplicates" (shapes: Shapes, is_noisy: Bool, runs: RunCount) {

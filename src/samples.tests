@@ -34,6 +34,29 @@ pub fn points_of(shapes: [Shape]) -> List<Point> {
   })
 }
 
+// A rough patch across the corner of eight bricks, with repeats and strays. It may be flat.
+pub fn patch(seed: Int) -> List<Point> {
+  var rng = random.new(seed)
+  (width, height) = (2 << rng.below(8), 1 << rng.below(6))
+  origin = [0, -1000, 43_210_980_000][rng.below(3)]
+  points = List.filled_by(1 + rng.below(200), _ => {
+    (spread_x, spread_z) = if rng.below(30) == 0 {
+      (2000, 60 * height - 59)
+    } else {
+      (width, height)
+    }
+
+    Point {
+      x: origin + 1024 - spread_x / 2 + rng.below(spread_x),
+      y: origin + 1024 - width / 2 + rng.below(width),
+      z: origin + 1024 - spread_z / 2 + rng.below(spread_z),
+    }
+  })
+
+  lowest = Point { x: origin, y: origin, z: origin + 1024 * Int(height == 1) }
+  points + points.first_items(rng.below(5)) + [lowest]
+}
+
 pub fn sorted(points: [Point]) -> List<Point> { points.sorted_by(p => (p.x, p.y, p.z)) }
 
 pub fn trail_of(points: [Point]) -> Trail {
@@ -104,6 +127,22 @@ pub fn plain_preview(points: [Point], depth: Int) -> (List<Point>, i128) {
 
   (sorted(Set.of(corners).keys()), side)
 }
+
+// The height at each covered square's lowest corner, worked out from the ticket's words alone.
+pub fn plain_heights(points: [Point], side: Int, min_points: Int) -> Map<(i128, i128), Int> {
+  var heights = Map<(i128, i128), Int>()
+  for corner, inside in points.group_by(
+    p => (multiple_below(p.x, side), multiple_below(p.y, side))
+  ) {
+    if inside.size >= min_points {
+      heights[corner] = inside.map(p => p.z).sorted()[(inside.size - 1) / 2]
+    }
+  }
+
+  heights
+}
+
+fn multiple_below(number: Int, side: Int) -> i128 { i128(number) - (number % side + side) % side }
 
 // Sorted cubes of a brick, which straddle the edges of cells, of blocks and of the brick.
 pub fn cubes_at_edges(seed: Int) -> List<Key> {
