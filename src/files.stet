@@ -175,6 +175,10 @@ pub fn write_listing(output: Path?, take listing: Listing) {
   }))
 }
 
+pub fn write_text(output: Path?, fill: fn(fn([u8]) fails io.Error) fails io.Error) {
+  if output is some(path) { save(path, fill) } else { io.with_stdout(fill) }
+}
+
 fn save<E>(path: Path, fill: fn(fn([u8]) fails io.Error) fails E | io.Error) fails E | io.Error {
   // A pipe or a device has nothing to clean up, and a write that it blocks wouldn't see a signal.
   if io.stat(path) is some(found) and found.kind is not :file {
@@ -217,6 +221,14 @@ fn print_listing(edit listing: Listing) {
 fn print(text: [u8]) {
   Stdout.write(text)
   if Stdout.flush() is :failed(reason) and reason is not :busy { fail OutputLost {} }
+}
+
+// Reads all of a compressed scan, which nothing may follow.
+pub fn read_compressed(take input: Input) -> Encoded {
+  var file = Compressed.open(input)
+  scan = file.read_levels(file.header().level_count())
+  file.expect_end()
+  scan
 }
 
 // A compressed scan that's being read from its start.

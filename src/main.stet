@@ -1,9 +1,13 @@
 // The octscan command. README.md says how to use it.
+import big
 import cli
 import io
+import system
+import ./comparison { Comparison }
 import ./compressor
 import ./container
-import ./files { Compressed }
+import ./files { Compressed, Input }
+import ./ground { Height, Side }
 import ./listing { Listing }
 import ./tree
 import ./xyz
@@ -15,6 +19,7 @@ type Command =
   | decompress(file: cli.FileOrDash, Print)  // list all of a compressed scan's points
   | preview(file: cli.FileOrDash, Preview)   // list the cubes that hold points, as "x y z side"
   | info(file: cli.FileOrDash)               // show how much of the file each preview needs
+  | compare(Compare)                         // list how the ground changed, as "x y old new change"
 
 data Save {
   out: cli.File,  // the file to write
@@ -29,12 +34,41 @@ data Preview {
   out: cli.File?,       // write this file instead of printing
 }
 
+data Compare {
+  earlier: cli.FileOrDash,  // the earlier season's compressed scan
+  later: cli.FileOrDash,  // the later one's, in the same coordinates
+  cell: Side,  // the side of the squares that the ground is cut into
+  min_points: MinPoints = big.Integer.from_int(1),  // the fewest points that cover a square
+  threshold: Threshold = big.Integer.from_int(0),  // the least change to list, up or down
+  summary: Bool,  // print the totals instead
+  out: cli.File?,  // write this file instead of printing
+}
+
 type PreviewDepth = Int where it >= 0, "can't be negative"
+
+// Neither has an upper limit, and a change may not fit in an Int.
+type MinPoints = big.Integer where it.sign() > 0, "has to be at least 1"
+type Threshold = big.Integer where it.sign() >= 0, "can't be negative"
+
+const damaged_message: LogLine = "the compressed scan is damaged"
+
+// What's wrong with one of a comparison's inputs.
+data BadInput { name: Text, message: LogLine }
+data TwoDashes {}
 
 Command is cli.Cli
 Preview is cli.Cli { depth as "-d --depth N", out as "-o --out FILE" }
 Save is cli.Cli { out as "-o --out FILE" }
 Print is cli.Cli { out as "-o --out FILE" }
+
+Compare is cli.Cli {
+  earlier as "OLD",
+  later as "NEW",
+  cell as "--cell N",
+  min_points as "--min-points K",
+  threshold as "--threshold T",
+  out as "-o --out FILE"
+}
 
 fn compress(input: Path?, output: Path) {
   scan = compressor.compress(files.read_scan(files.open_input(input, output)))
@@ -42,9 +76,7 @@ fn compress(input: Path?, output: Path) {
 }
 
 fn decompress(input: Path?, output: Path?) {
-  var file = Compressed.open(files.open_input(input, output))
-  scan = file.read_levels(file.header().level_count())
-  file.expect_end()
+  scan = files.read_compressed(files.open_input(input, output))
   files.write_listing(output, Listing.of_points(scan))
 }
 
@@ -73,12 +105,41 @@ fn info(input: Path?) {
   io.write_stdout(report)
 }
 
+fn compare(earlier: Path?, later: Path?, output: Path?, options: Compare) {
+  if earlier is none and later is none { fail TwoDashes {} }
+  old_input = files.open_input(earlier, output)
+  new_input = files.open_input(later, output)
+
+  // No count or change comes near these types' limits, so a larger number has the same effect.
+  min_points = options.min_points.to_int() else Int.max_value()
+  threshold = options.threshold.to_i128() else i128.max_value()
+
+  old_heights = read_heights(old_input, options.earlier.text(), options.cell, min_points)
+  new_heights = read_heights(new_input, options.later.text(), options.cell, min_points)
+  compared = Comparison.new(old_heights, new_heights, options.cell, threshold)
+  files.write_text(output, add => {
+    if options.summary { add(compared.summary()) } else { compared.write_listing(add) }
+  })
+}
+
+fn read_heights(take input: Input, name: Str, side: Side, min_points: Int) -> List<Height> {
+  ground.heights(files.read_compressed(input), side, min_points) catch e {
+    match e {
+      container.Problem(problem) => fail BadInput { name, message: problem.message }
+      tree.Damaged(_) => fail BadInput { name, message: damaged_message }
+      io.Error(problem) => fail problem
+    }
+  }
+}
+
 fn run(command: Command) {
   match command {
     :compress(scan, options) => compress(scan.path(), options.out.path())
     :decompress(file, options) => decompress(file.path(), options.out?.path())
     :preview(file, options) => preview(file.path(), options.out?.path(), options.depth)
     :info(file) => info(file.path())
+    :compare(options) =>
+      compare(options.earlier.path(), options.later.path(), options.out?.path(), options)
   }
 }
 
@@ -89,7 +150,9 @@ fn main() -> u8 {
       xyz.BadLine(problem) => io.report(1, "octscan: {problem}")
       compressor.TooManyPoints(problem) => io.report(1, "octscan: {problem}")
       container.Problem(problem) => io.report(1, "octscan: {problem.message}")
-      tree.Damaged(_) => io.report(1, "octscan: the compressed scan is damaged")
+      tree.Damaged(_) => io.report(1, "octscan: {damaged_message}")
+      BadInput(bad) => io.report(1, "octscan: {system.unquoted_line(bad.name)}: {bad.message}")
+      TwoDashes(_) => io.report(2, "octscan: only one of the scans can be -")
       files.OutputIsInput(_) => io.report(2, "octscan: the output would replace the input")
       io.Error(problem) => io.report(2, "octscan: {problem}")
     }

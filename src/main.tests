@@ -130,7 +130,10 @@ test "the output never replaces the input" with scenarios {
       "compress scan.xyz -o ./scan.xyz",
       "decompress scan.fso -o scan.fso",
       "preview scan.fso -d 1 -o scan.fso",
+      "compare scan.fso other.fso --cell 1 -o scan.fso",
+      "compare other.fso scan.fso --cell 1 -o scan.fso",
     )
+    write_file("other.fso", bytes_of("scan.fso"))
     before = bytes_of("scan.fso")
     expect run_command(command) == refusal(2, "the output would replace the input")
     expect read_file("scan.xyz") == scan and bytes_of("scan.fso") == before
@@ -141,7 +144,12 @@ test "whatever fails, the output is the old file or the new one" with scenarios 
   with_tool(() => {
     write_file("out", "an earlier output")
     check_all_or_nothing(
-      each("compress scan.xyz -o out", "decompress scan.fso -o out", "preview scan.fso -d 3 -o out")
+      each(
+        "compress scan.xyz -o out",
+        "decompress scan.fso -o out",
+        "preview scan.fso -d 3 -o out",
+        "compare scan.fso scan.fso --cell 2 -o out",
+      )
     )
   })
 }
@@ -154,7 +162,12 @@ fn file_names() -> List<Text> {
 test "a command that's asked to stop leaves the old output or the new one, and nothing else"
     with scenarios {
   with_tool(() => {
-    command = each("compress scan.xyz", "decompress scan.fso", "preview scan.fso -d 3")
+    command = each(
+      "compress scan.xyz",
+      "decompress scan.fso",
+      "preview scan.fso -d 3",
+      "compare scan.fso scan.fso --cell 2",
+    )
     expect run_command("{command} -o finished") == CommandResult {}
     write_file("out", "an earlier output")
     (names, earlier) = (file_names(), bytes_of("out"))
@@ -222,9 +235,146 @@ test "whatever fails while a large file is previewed, the output is the old file
   check_large_compressed("preview large.fso -d 2 -o out")
 }
 
+test "whatever fails while large files are compared, the output is the old file or the new one"
+    with scenarios {
+  set_time_limit(120s)
+  check_large_compressed("compare scan.fso large.fso --cell 100 --summary -o out")
+}
+
 test "a file that's being replaced reads as the old scan or the new one" with scenarios {
   with_tool(() => {
     write_file("other.xyz", "1 2 3\n")
     check_concurrent("compress other.xyz -o scan.fso", "decompress scan.fso")
+  })
+}
+
+// The ticket's two seasons.
+const old_season = """
+  0 0 100\n3 3 101\n9 9 102\n5 5 9000\n-1 0 50\n-10 9 52\n-5 5 51\n2 10 70\n2 10 70\n2 10 70
+  4 12 90\n5 13 95\n10 -1 30\n12 2 40\n13 2 40\n20 0 5\n21 0 6
+  """
+const new_season = """
+  1 1 95\n2 8 96\n8 2 97\n-3 1 51\n-7 2 51\n1 11 73\n9 19 74\n19 -10 10\n11 -2 12\n15 5 38
+  15 5 38\n-11 -11 0
+  """
+
+const season_changes =
+  "-10 0 51 51 0\n0 0 101 96 -5\n0 10 70 73 3\n10 -10 30 10 -20\n10 0 40 38 -2\n"
+
+// The machine starts with old.xyz and new.xyz, and old.fso and new.fso that are made from them.
+fn with_seasons(old_text: Str, new_text: Str, scene: fn()) {
+  scenarios.run(
+    main,
+    autostart: false,
+    files: [("old.xyz", old_text), ("new.xyz", new_text)],
+    () => {
+      expect run_command("compress old.xyz -o old.fso") == CommandResult {}
+      expect run_command("compress new.xyz -o new.fso") == CommandResult {}
+      scene()
+    },
+  )
+}
+
+const summary_names = [
+  "compared", "only-old", "only-new", "lowered", "raised", "volume-lost", "volume-gained",
+]
+
+fn summary_of<T: Shown>(numbers: [T]) -> Text {
+  List.filled_by(7, i => "{summary_names[i]} {numbers[i]}\n").join("")
+}
+
+test "the ticket's comparisons, printed or in a file" with scenarios {
+  strict = "--cell 10 --min-points 2 --threshold 3"
+  (arguments, expected): (Text, Text) = each(
+    ("old.fso new.fso --cell 10", season_changes),
+    ("new.fso old.fso {strict}", "0 0 96 101 5\n0 10 73 70 -3\n"),
+    (
+      "old.fso new.fso --cell 10 --summary",
+      "compared 5\nonly-old 1\nonly-new 1\nlowered 3\nraised 1\nvolume-lost 2700\nvolume-gained 300\n",
+    ),
+    ("old.fso new.fso {strict} --summary", summary_of([4, 1, 1, 1, 1, 500, 300])),
+  )
+  with_seasons(old_season, new_season, () => {
+    expect run_command("compare {arguments}") == CommandResult { stdout: expected }
+    expect run_command("compare {arguments} -o out") == CommandResult {}
+    expect read_file("out") == expected
+  })
+}
+
+test "either scan may be standard input, and both may be one file" with scenarios {
+  with_seasons(old_season, new_season, () => {
+    expected = CommandResult { stdout: season_changes }
+    expect run_command("compare - new.fso --cell 10", input: bytes_of("old.fso")) == expected
+    expect run_command("compare old.fso - --cell 10", input: bytes_of("new.fso")) == expected
+    expect run_command("compare old.fso old.fso --cell 10 --summary")
+      == CommandResult { stdout: summary_of([6, 0, 0, 0, 0, 0, 0]) }
+  })
+}
+
+test "scans that are empty, or don't overlap, have no changes" with scenarios {
+  (old_text, only_old) = each(("", 0), ("0 0 5\n", 1))
+  (new_text, only_new) = each(("", 0), ("10 0 9\n0 -1 9\n", 2))
+  with_seasons(old_text, new_text, () => {
+    expect run_command("compare old.fso new.fso --cell 10") == CommandResult {}
+    expect run_command("compare old.fso new.fso --cell 10 --summary")
+      == CommandResult { stdout: summary_of([0, only_old, only_new, 0, 0, 0, 0]) }
+  })
+}
+
+test "a threshold and a number of points can be of any size" with scenarios {
+  (low, high, huge) = (Int.min_value(), Int.max_value(), "9".repeat(50))
+  with_seasons("{low} {high} {high}", "{low} {high} {low}", () => {
+    command = "compare old.fso new.fso --cell 1000000000"
+    expect run_command("{command} --threshold 18446744073709551615").stdout
+      == "-9223372037000000000 9223372036000000000 {high} {low} -18446744073709551615\n"
+    expect run_command("{command} --threshold 18446744073709551616") == CommandResult {}
+    expect run_command("{command} --threshold {huge}") == CommandResult {}
+    expect run_command("{command} --min-points {huge}") == CommandResult {}
+  })
+}
+
+test "a comparison names the input that's bad, and writes nothing" with scenarios {
+  with_seasons(old_season, new_season, () => {
+    good = bytes_of("new.fso")
+    var flipped = copy good
+    flipped[flipped.size - 6] ^= 1
+
+    // This one has the right checksums, and is only found out once it's decoded.
+    var forged = List<u8>(), miscounted = compressor.compress([samples.trail_of(samples.patch(1))])
+    miscounted.header = tree.Header { ..miscounted.header, point_count: 1000 }
+    container.write(miscounted, piece => forged.extend(piece))
+
+    (bytes, message): (List<u8>, Str) = each(
+      (flipped, "the compressed scan is damaged"),
+      (forged, "the compressed scan is damaged"),
+      (copy good[..good.size - 1], "the compressed scan ends too soon"),
+      (good + good, "there's more data after the compressed scan"),
+      (bytes_of("new.xyz"), "this isn't a compressed scan"),
+    )
+    write_file("été+2", bytes)
+    write_file("out", "an earlier output")
+    name = each("./été+2", "-")
+    inputs = each("{name} new.fso", "old.fso {name}")
+    expect run_command("compare {inputs} --cell 10 {each("", "-o out")}", input: bytes)
+      == refusal(1, "{name}: {message}")
+    expect read_file("out") == "an earlier output"
+  })
+}
+
+test "a comparison with a wrong command line, or a missing file, exits with 2" with scenarios {
+  (arguments, message) = each(
+    ("old.fso new.fso", "--cell is needed"),
+    ("old.fso new.fso --cell 0", "from 1 to 1,000,000,000"),
+    ("old.fso new.fso --cell 1000000001", "from 1 to 1,000,000,000"),
+    ("old.fso new.fso --cell 1 --min-points 0", "at least 1"),
+    ("old.fso new.fso --cell 1 --threshold -1", "can't be negative"),
+    ("old.fso new.fso --cell 1 --threshold 0.5", "--threshold"),
+    ("- - --cell 1", "only one of the scans can be -"),
+    ("missing new.fso --cell 1", "no such file"),
+    ("old.xyz missing --cell 1", "no such file"),
+  )
+  with_seasons(old_season, new_season, () => {
+    result = run_command("compare {arguments}")
+    expect result.exit_code == 2 and result.stdout == "" and result.stderr.contains(message)
   })
 }
