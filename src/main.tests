@@ -1,4 +1,5 @@
 // These tests run the real main on a simulated machine.
+import big
 import random
 import unix { SignalKind }
 import server/scenarios { CommandResult, check_all_or_nothing, check_concurrent, run_command }
@@ -376,5 +377,99 @@ test "a comparison with a wrong command line, or a missing file, exits with 2" w
   with_seasons(old_season, new_season, () => {
     result = run_command("compare {arguments}")
     expect result.exit_code == 2 and result.stdout == "" and result.stderr.contains(message)
+  })
+}
+
+// Most of the ground is still there a season later, at about the same height.
+fn weathered(points: [Point], seed: Int) -> List<Point> {
+  var rng = random.new(seed)
+  points.filter_map(p => {
+    if rng.below(4) == 0 { return none }
+    Point { ..p, z: if rng.below(20) == 0 { ~p.z } else { p.z ^ rng.below(8) } }
+  })
+}
+
+// What `compare` has to print, without `--summary` and with it, from the ticket's words alone.
+fn plain_comparison(
+  earlier: [Point],
+  later: [Point],
+  side: Int,
+  min_points: Int,
+  threshold: Int,
+) -> (Text, Text) {
+  old_heights = samples.plain_heights(earlier, side, min_points)
+  new_heights = samples.plain_heights(later, side, min_points)
+  var lines = "", compared = 0
+  for (x, y) in old_heights.keys().sorted() {
+    (some(was), some(now)) = (old_heights.get((x, y)), new_heights.get((x, y))) else continue
+    compared += 1
+    change = i128(now) - was
+    if change >= threshold or change <= -threshold { lines.add("{x} {y} {was} {now} {change}\n") }
+  }
+
+  only_old = old_heights.count((corner, _) => not new_heights.has(corner))
+  only_new = new_heights.count((corner, _) => not old_heights.has(corner))
+  (lines, summary_of([compared, only_old, only_new].map(n => "{n}") + totals_of(lines, side)))
+}
+
+// The summary's last four numbers, worked out from a listing's text.
+fn totals_of(lines: Str, side: Int) -> List<Text> {
+  changes = lines.lines().map(line => i128.parse(line.words().list()[4]))
+  groups = [changes.filter(change => change < 0), changes.filter(change => change > 0)]
+  volumes = groups.map(group => {
+    var volume = big.Integer.from_int(0)
+    for change in group {
+      volume = volume.add(big.Integer.from_i128(change.abs() * side * side))
+    }
+
+    "{volume}"
+  })
+
+  groups.map(group => "{group.size}") + volumes
+}
+
+fn swapped(line: Str) -> Text {
+  [x, y, was, now, change] = line.words().list() else panic("a line has five numbers")
+  "{x} {y} {now} {was} {-i128.parse(change)}\n"
+}
+
+fn as_text(points: [Point]) -> Text { xyz.format(points, "\n").utf8_lossy() }
+
+test "any two seasons compare as in a plain model, and swapping them negates each change" (
+  shapes: Shapes,
+  added: Shapes,
+  seed: Int,
+  any_side: ground.Side,
+) with scenarios {
+  var rng = random.new(seed)
+  earlier = samples.points_of(shapes) + samples.patch(seed)
+  later = weathered(earlier, seed) + samples.points_of(added)
+  side = if rng.below(3) == 0 { any_side } else { 1 + rng.below(40) }
+  (min_points, threshold) = (1 + rng.below(3), rng.below(4))
+  (lines, summary) = plain_comparison(earlier, later, side, min_points, threshold)
+  options = "--cell {side} --min-points {min_points} --threshold {threshold}"
+  with_seasons(as_text(earlier), as_text(later), () => {
+    expect run_command("compare old.fso new.fso {options}") == CommandResult { stdout: lines }
+    expect run_command("compare old.fso new.fso {options} --summary").stdout == summary
+    expect run_command("compare new.fso old.fso {options}").stdout
+      == lines.lines().map(line => swapped(line)).join("")
+  })
+}
+
+// The other points move the bounding cube and the bricks, and change which points are isolated.
+test "a square's line is the same whatever lies outside it" (outside: Shapes, seed: Int, side: u8)
+    with scenarios {
+  var rng = random.new(seed)
+  size = Int(side) + 1
+  inside = List.filled_by(2 + rng.below(20), _ => {
+    Point { x: -1 - rng.below(size), y: rng.below(size), z: rng.below(2 << rng.below(20)) }
+  })
+
+  (earlier, later) = (inside[..inside.size / 2], inside[inside.size / 2..])
+  others = samples.points_of(outside).filter(p => not (-size <= p.x < 0 and 0 <= p.y < size))
+  (line, _) = plain_comparison(earlier, later, size, 1, 0)
+  with_seasons(as_text(others + earlier), as_text(weathered(others, seed) + later), () => {
+    lines = run_command("compare old.fso new.fso --cell {size}").stdout.lines()
+    expect lines.filter(each => each.starts_with("{-size} 0 ")) == [line.trim()]
   })
 }
