@@ -54,4 +54,5 @@ None.
 - `--min-points` and `--threshold` have no upper limit, and every number that `compare` prints is exact.
 - `compare` opens both inputs before it reads either, and decodes both before it prints anything, so
   even a forged file prints nothing. If both are damaged, the message names just one.
+- A pipe that's named as both of `compare`'s inputs is read once, and compared with itself.
 - Empty ground between points costs `compare` no time or memory.

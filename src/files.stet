@@ -47,6 +47,12 @@ pub fn open_input(input: Path?, output: Path?) -> Input {
   }
 }
 
+// Whether both are the same pipe or the like, which can only be read once.
+pub fn are_one_stream(first: Path?, second: Path?) -> Bool {
+  (some(a), some(b)) = (describe_input(first), describe_input(second)) else return false
+  a.kind is not :file and a.is_same_file(b)
+}
+
 fn describe_input(input: Path?) -> Stat? {
   if input is some(path) { return io.stat(path) }
 

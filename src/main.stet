@@ -115,7 +115,12 @@ fn compare(earlier: Path?, later: Path?, output: Path?, options: Compare) {
   threshold = options.threshold.to_i128() else i128.max_value()
 
   old_heights = read_heights(old_input, options.earlier.text(), options.cell, min_points)
-  new_heights = read_heights(new_input, options.later.text(), options.cell, min_points)
+  new_heights = if files.are_one_stream(earlier, later) {
+    copy old_heights
+  } else {
+    read_heights(new_input, options.later.text(), options.cell, min_points)
+  }
+
   compared = Comparison.new(old_heights, new_heights, options.cell, threshold)
   files.write_text(output, add => {
     if options.summary { add(compared.summary()) } else { compared.write_listing(add) }

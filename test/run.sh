@@ -80,3 +80,27 @@ cmp piped.xyz plain.xyz
 if [ -e /dev/full ]; then
   expect_exit 2 sh -c '"$0" decompress again.fso > /dev/full' "$PROGRAM"
 fi
+
+# A scan is no different from itself in the other version, or in a pipe that's named twice.
+archived="$(dirname "$0")/version-1.fso"
+"$PROGRAM" decompress "$archived" | "$PROGRAM" compress - -o renewed.fso
+"$PROGRAM" compare renewed.fso renewed.fso --cell 7 -o unchanged
+test -s unchanged
+expect_exit 0 "$PROGRAM" compare "$archived" renewed.fso --cell 7
+cmp unchanged out
+cat renewed.fso > pipe &
+expect_exit 0 "$PROGRAM" compare pipe pipe --cell 7
+wait
+cmp unchanged out
+cat renewed.fso | "$PROGRAM" compare - /dev/stdin --cell 7 | cmp unchanged -
+
+# Two pipes are two scans.
+cat scan.fso > pipe &
+cat renewed.fso | "$PROGRAM" compare - pipe --cell 7 --summary > piped
+wait
+"$PROGRAM" compare renewed.fso scan.fso --cell 7 --summary | cmp piped -
+
+expect_exit 2 "$PROGRAM" compare renewed.fso . --cell 7
+if [ -e /dev/full ]; then
+  expect_exit 2 sh -c '"$0" compare scan.fso scan.fso --cell 7 > /dev/full' "$PROGRAM"
+fi

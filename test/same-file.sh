@@ -31,16 +31,18 @@ check_both() {
   check "$1" other 0 "$2"
 }
 
-# Takes a command, its input's contents, and then each way to give it an output.
+# Takes a command, its input's contents, and then each way to give it an output. `after` has any
+# operand that follows the input.
+after=
 check_command() {
   run="\"\$PROGRAM\" $1" contents=$2
   shift 2
   for output in "$@"; do
     for input in in in-link '- < in' '- <> in' '/dev/stdin < in'; do
-      check_both "$contents" "$run $input $output"
+      check_both "$contents" "$run $input $after $output"
     done
 
-    check_both "counted-$contents" "{ read -r count; $run - $output; } < in"
+    check_both "counted-$contents" "{ read -r count; $run - $after $output; } < in"
   done
 }
 
@@ -49,6 +51,9 @@ check_command compress scan.xyz "$@"
 check_command decompress scan.fso "$@" '>> $out' '1<> $out'
 check_command 'preview -d 1' scan.fso "$@" '>> $out' '1<> $out'
 check_command info scan.fso '>> $out' '1<> $out'
+check_command 'compare --cell 1 ../scan.fso' scan.fso "$@" '>> $out' '1<> $out'
+after=../scan.fso
+check_command 'compare --cell 1' scan.fso "$@" '>> $out' '1<> $out'
 
 # A terminal is usually both, and holds nothing that could be lost. /dev/null stands in for one.
 "$PROGRAM" compress - -o /dev/stdout < /dev/null > /dev/null
