@@ -1,5 +1,6 @@
 #!/bin/sh
 # Times a season's scan of 20 million points through the built program, and checks what comes back.
+# Then it does the same for a comparison with a later season.
 # It takes a few minutes, and 3 GB in the temporary folder.
 #
 #   slow/trackway.sh tmp/main
@@ -7,7 +8,8 @@ set -eu
 export LC_ALL=C
 
 program=$(realpath "$1")
-generator=$(realpath "$(dirname "$0")/../test/trackway.awk")
+tests=$(realpath "$(dirname "$0")/../test")
+. "$tests/plain-compare.sh"
 folder=$(mktemp -d)
 trap 'rm -rf "$folder"' EXIT
 cd "$folder"
@@ -17,7 +19,7 @@ timed() {
   env time -f "%e s, %M KB: $*" "$program" "$@"
 }
 
-awk -v lines=3300 -f "$generator" > scan.xyz
+awk -v lines=3300 -f "$tests/trackway.awk" > scan.xyz
 timed compress scan.xyz -o scan.fso
 timed decompress scan.fso -o decoded.xyz
 timed preview scan.fso --depth 8 -o side-256
@@ -38,4 +40,10 @@ for side in 256 8; do
   test "$expected" = "$(sort "side-$side" | cksum)"
 done
 
-echo "The points and both previews are right."
+rm decoded.xyz side-8
+awk -v lines=3300 -v wear=30 -f "$tests/trackway.awk" > later.xyz
+"$program" compress later.xyz -o later.fso
+timed compare scan.fso later.fso --cell 100 -o changes
+plain_compare scan.xyz later.xyz 100 1 0 | cmp changes -
+
+echo "The points, both previews and the comparison are right."

@@ -5,6 +5,8 @@
 #
 # Each station has `lines` scan lines of 2,000 points. 3,300 make 6 m, and 20 million points. They're
 # 1 mm apart, with 0.5 mm of noise. One in 100 is repeated, and one in 1,000 is a stray.
+#
+# For a later season, add `-v wear=30`. Its footprints are that much deeper, and its noise is new.
 
 # Park and Miller's generator, so that every awk prints the same scan. Returns from 0 to 1.
 function luck() {
@@ -17,11 +19,11 @@ function height(x, y,    step, along, across, distance) {
   along = (x - 3750 - 7500 * step) / 1500
   across = (y - 7500 - 5000 * (step % 2)) / 1200
   distance = along * along + across * across
-  return 0.12 * x + 0.05 * y + 60 * sin(x / 130 + y / 400) - (distance > 9 ? 0 : 500 * exp(-distance))
+  return 0.12 * x + 0.05 * y + 60 * sin(x / 130 + y / 400) - (distance > 9 ? 0 : (500 + wear) * exp(-distance))
 }
 
 BEGIN {
-  seed = 1
+  seed = 1 + wear
   for (station = 0; station < 3; station++) {
     for (row = 0; row < lines; row++) {
       for (column = 0; column < 2000; column++) {
