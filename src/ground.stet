@@ -6,6 +6,8 @@ import ./listing
 import ./space { Point }
 import ./tree { Damaged, Encoded }
 
+part proofs/ground
+
 pub type Side = Int where 1 <= it <= 1_000_000_000, "has to be from 1 to 1,000,000,000"
 
 // Its lowest corner is these numbers times the side, which may not fit in an Int.
@@ -13,33 +15,112 @@ pub data Square { column: Int, row: Int }
 
 Square is Ordered
 
+pub spec fn Square.holds(self, point: Point, side: Side) -> Bool {
+  @column * side <= point.x < @column * side + side and @row * side <= point.y < @row * side + side
+}
+
+pub spec fn Square.is_before(self, other: Square) -> Bool {
+  @column < other.column or (@column == other.column and @row < other.row)
+}
+
 pub data Height { square: Square, z: Int }
+
+// By x and then y, with no square twice.
+pub spec fn are_in_order(all: [Height]) -> Bool {
+  every j in 0..all.size {
+    every i in 0..j { all[i].square.is_before(all[j].square) }
+  }
+}
 
 // This many points of one square have this z.
 data Tally { square: Square, z: Int, count: Size }
 
+// How many of the square's points are no higher than `top`.
+spec fn count_up_to(tallies: [Tally], square: Square, top: Int) -> Int {
+  tallies.sum(each => if each.square == square and each.z <= top { each.count } else { 0 })
+}
+
+// The same, from the positions themselves.
+spec fn count_spots(spots: [Spot], side: Side, square: Square, top: Int) -> Int {
+  spots.sum(spot => if square.holds(spot.point, side) and spot.point.z <= top {
+    Int(spot.count)
+  } else {
+    0
+  })
+}
+
+spec fn count_in(tallies: [Tally], square: Square) -> Int {
+  count_up_to(tallies, square, Int.max_value())
+}
+
+// Fewer than half of the square's points are below it, and at least half are no higher.
+spec fn is_lower_median(tallies: [Tally], square: Square, z: Int) -> Bool {
+  2 * count_up_to(tallies, square, z - 1) < count_in(tallies, square)
+    and count_in(tallies, square) <= 2 * count_up_to(tallies, square, z)
+}
+
 // Returns the height of each square that has at least `min_points`, in the order of the squares.
 pub fn heights(scan: Encoded, side: Side, min_points: Int) -> List<Height> fails Damaged {
   require scan.levels.size == scan.header.level_count()
+  require min_points >= 1
+  claim if succeeds { are_in_order(result) }
 
   medians(listing.digest_spots(scan, spots => tally(spots, side)), min_points)
 }
 
 fn square_under(point: Point, side: Side) -> Square {
+  // A point is in exactly one square.
+  claim every square: Square { square.holds(point, side) == (square == result) }
+
   Square { column: point.x.floor_div(side), row: point.y.floor_div(side) }
 }
 
 // Many of a square's points have the same z, so a scan's tallies take far less room than its spots.
 fn tally(spots: [Spot], side: Side) -> List<Tally> {
+  // Each point counts in the square that holds it, as often as it was scanned, and in no other.
+  claim every square: Square {
+    every top: Int {
+      count_up_to(result, square, top) == count_spots(spots, side, square, top)
+    }
+  }
+
   var singles = spots.map(spot => Tally {
     square: square_under(spot.point, side),
     z: spot.point.z,
     count: spot.count,
   })
 
+  spec unsorted = singles
   singles.sort_by(single => (single.square, single.z))
+  merged = merge_neighbors(singles)
+  prove every square: Square {
+    every top: Int {
+      count_up_to(merged, square, top) == count_spots(spots, side, square, top)
+    }
+  } by {
+    order_is_ignored(singles, unsorted, square, top)
+    singles_count_spots(unsorted, spots, side, square, top)
+  }
+
+  merged
+}
+
+// Adds together the tallies that are next to each other and have the same square and z.
+fn merge_neighbors(singles: [Tally]) -> List<Tally> {
+  claim every square: Square {
+    every top: Int {
+      count_up_to(result, square, top) == count_up_to(singles, square, top)
+    }
+  }
+
   var merged = List<Tally>()
-  for single in singles {
+  for i, single in singles {
+    invariant every square: Square {
+      every top: Int {
+        count_up_to(merged, square, top) == count_up_to(singles[..i], square, top)
+      }
+    }
+
     if edit merged.last() is some(last) and last.square == single.square and last.z == single.z {
       last.count += single.count
     } else {
@@ -52,21 +133,71 @@ fn tally(spots: [Spot], side: Side) -> List<Tally> {
 
 // A square may have tallies from several bricks, even for one z.
 fn medians(take tallies: List<Tally>, min_points: Int) -> List<Height> {
+  require min_points >= 1
+
+  // Just the covered squares have heights, and only a square's own points count toward either.
+  claim are_in_order(result)
+  claim every height in result {
+    count_in(old tallies, height.square) >= min_points
+      and is_lower_median(old tallies, height.square, height.z)
+  }
+
+  claim every square: Square {
+    if count_in(old tallies, square) >= min_points {
+      any height in result { height.square == square }
+    }
+  }
+
   parallel.sort_by(edit tallies, each => (each.square, each.z))
+  prove is_sorted(tallies)
   var found = List<Height>(), start = 0
   while start < tallies.size {
+    invariant 0 <= start <= tallies.size and are_in_order(found)
+    invariant start == 0
+      or start == tallies.size
+      or tallies[start - 1].square < tallies[start].square
+    invariant every height in found { start > 0 and height.square <= tallies[start - 1].square }
+    invariant every height in found {
+      count_in(old tallies, height.square) >= min_points
+        and is_lower_median(old tallies, height.square, height.z)
+    }
+
+    invariant every i in 0..start {
+      if count_in(old tallies, tallies[i].square) >= min_points {
+        any height in found { height.square == tallies[i].square }
+      }
+    }
+
     square = tallies[start].square
-    var end = start, total = 0
+    var end = start + 1
     while end < tallies.size and tallies[end].square == square {
-      total += tallies[end].count
+      invariant start < end <= tallies.size
+        and every i in start..end { tallies[i].square == square }
+
       end += 1
     }
 
+    own = tallies[start..end]
+    total = own.sum(each => each.count)
+    proof only_own_count(old tallies, tallies, start, end, square, Int.max_value())
+    proof counts_all(own, square, Int.max_value())
     if total >= min_points {
-      found.push(Height { square, z: lower_median(tallies[start..end], total) })
+      z = lower_median(own, total)
+      proof only_own_count(old tallies, tallies, start, end, square, z)
+      proof only_own_count(old tallies, tallies, start, end, square, z - 1)
+      found.push(Height { square, z })
     }
 
     start = end
+  }
+
+  prove every square: Square {
+    if count_in(old tallies, square) >= min_points {
+      any each in tallies { each.square == square }
+    }
+  } by {
+    order_is_ignored(tallies, old tallies, square, Int.max_value())
+    counts_none(tallies, square, Int.max_value())
   }
 
   found
@@ -74,11 +205,19 @@ fn medians(take tallies: List<Tally>, min_points: Int) -> List<Height> {
 
 // Takes one square's tallies from the lowest up, and their total count.
 fn lower_median(tallies: [Tally], total: Int) -> Int {
+  proved require total == tallies.sum(each => each.count) and total > 0 and is_sorted(tallies)
+  proved require every each in tallies { each.square == tallies[0].square }
+  claim is_lower_median(tallies, tallies[0].square, result)
+
   var at = 0, so_far: Int = tallies[0].count
   while so_far < total - so_far {
+    invariant 0 <= at < tallies.size and so_far == tallies[..at + 1].sum(each => each.count)
+    invariant 2 * tallies[..at].sum(each => each.count) < total
+
     at += 1
     so_far += tallies[at].count
   }
 
+  proof middle_is_median(tallies, at)
   tallies[at].z
 }

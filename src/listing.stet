@@ -32,6 +32,9 @@ pub type Listing {
 // Lists each point as many times as it was scanned.
 pub fn Listing.of_points(scan: Encoded) -> Listing fails Damaged {
   require scan.levels.size == scan.header.level_count()
+  claim if succeeds {
+    every run in result.runs { run.keys_left() == [] }
+  }
 
   upper = decode_upper_levels(scan)
   if scan.version is :linked { return Listing { ending: "\n", spots: upper.finish() } }
@@ -79,6 +82,9 @@ fn decode_upper_levels(scan: Encoded) -> Decoder fails Damaged {
 // `corners` has every brick's lowest corner.
 fn list_runs(scan: Encoded, corners: [Offset], ending: Str) -> List<RunLister> fails Damaged {
   from scan
+  claim if succeeds {
+    every run in result { run.keys_left() == [] }
+  }
 
   levels = scan.levels[upper_level_count(scan)..]
   run_count = levels[0].size
@@ -171,7 +177,12 @@ pub fn digest_spots<T: Plain>(scan: Encoded, digest: pure fn([Spot]) -> List<T>)
 
   Listing { spots, runs, points_in_runs, .. } = Listing.of_points(scan)
   var listers = runs, parts = List.filled(listers.size, List<T>())
-  parallel.each_index(listers.size, i => listers[i].digest_bricks(digest, edit parts[i]))
+  parallel.each_index(listers.size, i => {
+    invariant every later in i..listers.size { listers[later].keys_left() == [] }
+
+    listers[i].digest_bricks(digest, edit parts[i])
+  })
+
   if listers.sum(run => run.lines_given) != points_in_runs { fail Damaged {} }
 
   // Each part is freed as soon as it's copied.
@@ -275,7 +286,11 @@ fn RunLister.digest_bricks<T: Plain>(
   digest: pure fn([Spot]) -> List<T>,
   edit digested: List<T>,
 ) fails Damaged {
+  proved require @keys_left() == []
+
   while @bricks_read < @corners.size {
+    invariant @keys_left() == []
+
     @read_brick()
     digested.append(digest(@take_spots()))
   }
@@ -285,6 +300,15 @@ fn RunLister.digest_bricks<T: Plain>(
 
 // Gives the whole of a brick that has just been read, in place of its lines.
 fn RunLister.take_spots(edit self) -> List<Spot> {
+  claim @keys_left() == []
+  claim result.size == @brick.keys.size
+  claim every i, key in @brick.keys {
+    result[i].point.x == @stencil.corner.x + keys.x_of(key)
+      and result[i].point.y == @stencil.corner.y + keys.y_of(key)
+      and result[i].point.z == @stencil.corner.z + keys.z_of(key)
+      and result[i].count == 1 + extra_times_at(@brick, i)
+  }
+
   corner = @stencil.corner
   var spots = @brick.keys.map(key => {
     (x, y, z) = (corner.x + keys.x_of(key), corner.y + keys.y_of(key), corner.z + keys.z_of(key))
@@ -292,7 +316,7 @@ fn RunLister.take_spots(edit self) -> List<Spot> {
   })
 
   for repeat in @brick.repeats { spots[repeat.index].count = 1 + repeat.extra_times }
-  (@next_key, @next_repeat) = (@brick.keys.size, @brick.repeats.size)
+  (@next_key, @next_repeat, @extra_times) = (@brick.keys.size, @brick.repeats.size, 0)
   spots
 }
 
