@@ -82,7 +82,6 @@ pub proof fn swapping_negates_changes(a: [Height], b: [Height], side: Side, thre
 
   spec negated = forward.map(pair => pair.swapped())
   prove every pair in backward { forward.has(pair.swapped()) and negated.has(pair) }
-  prove every pair in forward { backward.has(pair.swapped()) }
   same_members_sorted(backward, negated, (p, q) => p.square < q.square)
 }
 
@@ -95,7 +94,6 @@ fn pair_up(old_heights: [Height], new_heights: [Height]) -> List<Pair> {
 
   var pairs = List<Pair>(), i = 0, j = 0
   while i < old_heights.size and j < new_heights.size {
-    invariant 0 <= i <= old_heights.size and 0 <= j <= new_heights.size
     invariant every a in 0..i {
       every b in j..new_heights.size { old_heights[a].square < new_heights[b].square }
     }

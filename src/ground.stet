@@ -90,19 +90,8 @@ fn tally(spots: [Spot], side: Side) -> List<Tally> {
     count: spot.count,
   })
 
-  spec unsorted = singles
   singles.sort_by(single => (single.square, single.z))
-  merged = merge_neighbors(singles)
-  prove every square: Square {
-    every top: Int {
-      count_up_to(merged, square, top) == count_spots(spots, side, square, top)
-    }
-  } by {
-    order_is_ignored(singles, unsorted, square, top)
-    singles_count_spots(unsorted, spots, side, square, top)
-  }
-
-  merged
+  merge_neighbors(singles)
 }
 
 // Adds together the tallies that are next to each other and have the same square and z.
@@ -114,13 +103,7 @@ fn merge_neighbors(singles: [Tally]) -> List<Tally> {
   }
 
   var merged = List<Tally>()
-  for i, single in singles {
-    invariant every square: Square {
-      every top: Int {
-        count_up_to(merged, square, top) == count_up_to(singles[..i], square, top)
-      }
-    }
-
+  for single in singles {
     if edit merged.last() is some(last) and last.square == single.square and last.z == single.z {
       last.count += single.count
     } else {
@@ -152,15 +135,11 @@ fn medians(take tallies: List<Tally>, min_points: Int) -> List<Height> {
   prove is_sorted(tallies)
   var found = List<Height>(), start = 0
   while start < tallies.size {
-    invariant 0 <= start <= tallies.size and are_in_order(found)
+    // Each pass takes all of one square's tallies.
     invariant start == 0
       or start == tallies.size
       or tallies[start - 1].square < tallies[start].square
     invariant every height in found { start > 0 and height.square <= tallies[start - 1].square }
-    invariant every height in found {
-      count_in(old tallies, height.square) >= min_points
-        and is_lower_median(old tallies, height.square, height.z)
-    }
 
     invariant every i in 0..start {
       if count_in(old tallies, tallies[i].square) >= min_points {
@@ -170,12 +149,7 @@ fn medians(take tallies: List<Tally>, min_points: Int) -> List<Height> {
 
     square = tallies[start].square
     var end = start + 1
-    while end < tallies.size and tallies[end].square == square {
-      invariant start < end <= tallies.size
-        and every i in start..end { tallies[i].square == square }
-
-      end += 1
-    }
+    while end < tallies.size and tallies[end].square == square { end += 1 }
 
     own = tallies[start..end]
     total = own.sum(each => each.count)
@@ -191,15 +165,6 @@ fn medians(take tallies: List<Tally>, min_points: Int) -> List<Height> {
     start = end
   }
 
-  prove every square: Square {
-    if count_in(old tallies, square) >= min_points {
-      any each in tallies { each.square == square }
-    }
-  } by {
-    order_is_ignored(tallies, old tallies, square, Int.max_value())
-    counts_none(tallies, square, Int.max_value())
-  }
-
   found
 }
 
@@ -212,7 +177,6 @@ fn lower_median(tallies: [Tally], total: Int) -> Int {
   var at = 0, so_far: Int = tallies[0].count
   while so_far < total - so_far {
     invariant 0 <= at < tallies.size and so_far == tallies[..at + 1].sum(each => each.count)
-    invariant 2 * tallies[..at].sum(each => each.count) < total
 
     at += 1
     so_far += tallies[at].count

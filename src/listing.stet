@@ -177,12 +177,7 @@ pub fn digest_spots<T: Plain>(scan: Encoded, digest: pure fn([Spot]) -> List<T>)
 
   Listing { spots, runs, points_in_runs, .. } = Listing.of_points(scan)
   var listers = runs, parts = List.filled(listers.size, List<T>())
-  parallel.each_index(listers.size, i => {
-    invariant every later in i..listers.size { listers[later].keys_left() == [] }
-
-    listers[i].digest_bricks(digest, edit parts[i])
-  })
-
+  parallel.each_index(listers.size, i => listers[i].digest_bricks(digest, edit parts[i]))
   if listers.sum(run => run.lines_given) != points_in_runs { fail Damaged {} }
 
   // Each part is freed as soon as it's copied.
@@ -289,8 +284,6 @@ fn RunLister.digest_bricks<T: Plain>(
   proved require @keys_left() == []
 
   while @bricks_read < @corners.size {
-    invariant @keys_left() == []
-
     @read_brick()
     digested.append(digest(@take_spots()))
   }

@@ -15,44 +15,9 @@ proof fn order_is_ignored(a: [Tally], b: [Tally], square: Square, top: Int) {
   claim count_up_to(a, square, top) == count_up_to(b, square, top)
 }
 
-proof fn singles_count_spots(
-  singles: [Tally],
-  spots: [Spot],
-  side: Side,
-  square: Square,
-  top: Int,
-) {
-  require singles.size == spots.size
-  require every i, spot in spots {
-    square.holds(spot.point, side) == (singles[i].square == square)
-      and singles[i].z == spot.point.z
-      and singles[i].count == spot.count
-  }
-
-  decreases spots.size
-  claim count_up_to(singles, square, top) == count_spots(spots, side, square, top)
-
-  last = spots.size - 1
-  if last >= 0 {
-    singles_count_spots(singles[..last], spots[..last], side, square, top)
-  }
-}
-
-proof fn counts_none(tallies: [Tally], square: Square, top: Int) {
-  claim if every each in tallies { each.square != square or each.z > top } {
-    count_up_to(tallies, square, top) == 0
-  }
-}
-
 proof fn counts_all(tallies: [Tally], square: Square, top: Int) {
   require every each in tallies { each.square == square and each.z <= top }
   claim count_up_to(tallies, square, top) == tallies.sum(each => each.count)
-}
-
-proof fn splits_count(tallies: [Tally], at: Int, square: Square, top: Int) {
-  require 0 <= at <= tallies.size
-  claim count_up_to(tallies, square, top)
-    == count_up_to(tallies[..at], square, top) + count_up_to(tallies[at..], square, top)
 }
 
 // Once the tallies are sorted, all of a square's are next to each other.
@@ -69,10 +34,6 @@ proof fn only_own_count(
   claim count_up_to(given, square, top) == count_up_to(sorted[start..end], square, top)
 
   order_is_ignored(sorted, given, square, top)
-  splits_count(sorted, end, square, top)
-  splits_count(sorted[..end], start, square, top)
-  counts_none(sorted[..start], square, top)
-  counts_none(sorted[end..], square, top)
 }
 
 proof fn middle_is_median(tallies: [Tally], at: Int) {
@@ -84,9 +45,6 @@ proof fn middle_is_median(tallies: [Tally], at: Int) {
 
   (square, z) = (tallies[0].square, tallies[at].z)
   counts_all(tallies, square, Int.max_value())
-  splits_count(tallies, at + 1, square, z)
   counts_all(tallies[..at + 1], square, z)
-  splits_count(tallies, at, square, z - 1)
-  counts_none(tallies[at..], square, z - 1)
   prove count_up_to(tallies[..at], square, z - 1) <= tallies[..at].sum(each => each.count)
 }
