@@ -3,7 +3,8 @@
 A lossless compressor for laser scans. It splits a scan's bounding cube into eight, again and again,
 and arithmetic-codes which parts hold points, using the neighbors that are already decoded as clues.
 Isolated points skip the tree and are written directly. Levels are stored from coarse to fine, so the
-start of a file is enough for a preview.
+start of a file is enough for a preview. It can also compare two seasons' scans, to show where the
+ground has worn away.
 
 The lowest ten levels hold nearly all of the work. They're coded in *bricks*, which are the cubes of
 side 1024, so that a brick's sorted arrays stay in the cache. A trial on one brick decides whether the
@@ -27,33 +28,84 @@ and compresses it:
 - `preview` prints `x y z side` for each cube that holds points, where `x y z` is its lowest corner.
   Depth 0 is the bounding cube, and each depth after it halves the side.
 - `info` checks the file's checksums, and says how many of its bytes each depth's preview needs.
-- `-` reads standard input. Without `-o`, `decompress` and `preview` print.
+- `-` reads standard input. Without `-o`, `decompress`, `preview` and `compare` print.
 - The exit code is 1 for a bad scan or a damaged file, and 2 for a wrong command line or a file that
   can't be read or written. If a pipe's reader stops early, as `head` does, a listing ends with 141.
 
+## Comparing two seasons
+
+`octscan compare OLD NEW --cell N` reads two compressed scans, of either version. Seen from above, it
+cuts the ground into squares of side N, whose corners are the multiples of N. A scan *covers* a square
+if it has at least `--min-points` there (1 by default), and its *height* is their median z, or the lower
+of two middle values. Repeated and isolated points all count.
+
+This makes up two seasons of a trackway, with 20 million points each, in tenths of a millimeter. The
+footprints are up to 3 mm deeper in the second. It lists each square centimeter that moved by 1 mm or
+more:
+
+    awk -v lines=3300 -f test/trackway.awk | out/octscan compress - -o out/old.fso
+    awk -v lines=3300 -v wear=30 -f test/trackway.awk | out/octscan compress - -o out/new.fso
+
+    $ out/octscan compare out/old.fso out/new.fso --cell 100 --min-points 20 --threshold 10
+    5123452000 43210987100 12340532 12340522 -10
+    5123452000 43210987800 12340476 12340466 -10
+    5123452100 43210987100 12340486 12340476 -10
+    ...
+
+    $ out/octscan compare out/old.fso out/new.fso --cell 100 --min-points 20 --threshold 10 --summary
+    compared 120000
+    only-old 0
+    only-new 0
+    lowered 5241
+    raised 0
+    volume-lost 932280000
+    volume-gained 0
+
+Each comparison takes 0.8 s and 440 MB. The volume is in the scans' units, cubed, so that's 0.93 liters.
+
+- A line is `x y old new change`, where `x y` is the square's lowest corner, and the change is the new
+  height minus the old. There's one for each square that both scans cover, if its change is at least
+  `--threshold` either way (0 by default). They're sorted by x, then y.
+- In the summary, `compared` counts the squares that both scans cover, whatever the threshold, and
+  `only-old` and `only-new` those that just one does. The other four add up the listing's lines.
+- **The scans aren't aligned for you.** They have to be surveyed in the same coordinates, since a shift
+  or a tilt between them shows up as change.
+- **An overhang gets one height,** the median of all the points above and below it in that square.
+- One input may be `-`, and the output may be neither. If an input is damaged, nothing is printed, and
+  the message names it.
+
 ## Size and speed
 
-These are made-up scans, timed on four cores, with output to a file. No real scan has been tried.
+These are made-up scans, timed on four cores, with output to a new file by `-o`. Each time is the
+median of seven runs, and includes the cost of being ready for Ctrl-C. No real scan has been tried.
 `slow/trackway.sh out/octscan` times and checks a season's scan of a trackway, which has 20 million
 noisy points. That's 640 MB as text, and 29.5 MB here.
 
 | Trackway | Time | Memory |
 |-|-:|-:|
-| `compress` | 0.3 s | 150 MB |
-| `decompress` | 0.46 s | 74 MB |
-| `preview`, cubes of side 256 | 0.01 s | 13 MB |
-| `preview`, cubes of side 8 | 0.38 s | 50 MB |
+| `compress` | 0.1 s | 150 MB |
+| `decompress` | 0.22 s | 74 MB |
+| `preview`, cubes of side 256 | under 0.01 s | 14 MB |
+| `preview`, cubes of side 8 | 0.18 s | 52 MB |
+| `compare` two, `--cell 1000000000` | 0.5 s | 110 MB |
+| `compare` two, `--cell 100` | 0.8 s | 440 MB |
+| `compare` two, `--cell 10` | 2.3 s | 1.5 GB |
+| `compare` two, `--cell 1` | 2.1 s | 1.8 GB |
 
-Just writing 640 MB to that disk takes 0.35 to 0.4 s. The scans below are from test/footprint.awk. In
-the last, most bricks have only one point, which makes it slow for its size.
+Just writing 640 MB to that disk takes about 0.16 s, and when it's busy, `decompress` can take 0.6 s.
+`compare` needs 65 to 90 bytes for each distinct z in each square of the larger scan, and nothing for
+empty ground. From two files in version 1, `--cell 100` takes 5.7 s and 2.2 GB.
+
+The scans below are from test/footprint.awk. In the last, most bricks have only one point, which makes
+it slow for its size.
 
 | Scan | Points | Bits a point | In version 1 | Compress | Decompress | Memory |
 |-|-:|-:|-:|-:|-:|-:|
-| `spacing=1 noise=0` | 4 million | 0.32 | 0.27 | 0.1 s | 0.15 s | 90 MB |
-| `spacing=20 noise=8` | 4 million | 15.3 | 14.1 | 0.1 s | 0.15 s | 50 MB |
-| `spacing=4 noise=1.5` | 10 million | 5.5 | 5.5 | 0.7 s | 1.0 s | 80 MB |
-| `spacing=4 noise=1.5` | 41 million | 5.4 | 5.5 | 2.7 s | 4.3 s | 240 MB |
-| `spacing=1000 noise=400` | 4 million | 31.7 | 30.9 | 1.2 s | 1.0 s | 440 MB |
+| `spacing=1 noise=0` | 4 million | 0.32 | 0.27 | 0.04 s | 0.07 s | 100 MB |
+| `spacing=20 noise=8` | 4 million | 15.3 | 14.1 | 0.03 s | 0.06 s | 56 MB |
+| `spacing=4 noise=1.5` | 10 million | 5.5 | 5.5 | 0.3 s | 0.6 s | 83 MB |
+| `spacing=4 noise=1.5` | 41 million | 5.4 | 5.5 | 1.2 s | 2.7 s | 240 MB |
+| `spacing=1000 noise=400` | 4 million | 31.7 | 30.9 | 0.4 s | 0.4 s | 450 MB |
 
 The third is 216 MB as text, 21.7 MB after `xz`, and 6.9 MB here.
 
@@ -106,7 +158,22 @@ way that those are joined is tested.
 - No file can make the code that takes the header and the blocks apart (src/container.stet) overflow
   or index out of range. Fetching their bytes from the file is only tested.
 
+**Proved, of a comparison**
+- A point is in exactly one square. Among the positions that are counted together, which are at most a
+  brick's or a run's, each counts in that square as often as it was scanned, and in no other.
+- From those counts, a square gets a height exactly if it has enough points. That's the lower median of
+  its own points.
+- From two scans' heights, a square is listed exactly if both cover it and its change reaches the
+  threshold. It's listed once, with those two heights, in order of x and then y.
+- Swapping the two scans' heights lists the same squares, each with its old and new height swapped.
+- A square's line has its exact corner, heights and change, in plain decimal.
+- The summary's first three numbers count the squares that both scans cover, and that just one does.
+  The other four are the exact counts and volumes of the listed squares that went down, and up.
+
 **Only tested**
+- `compare` as a whole agrees with a plain model, and on large scans with one in awk. Beyond the proved
+  steps, that takes decoding every position, joining the bricks' counts, passing on the options, writing
+  every line, and putting each of the summary's numbers beside its name.
 - Decoding returns exactly the same points, with duplicates counted. Beyond the proved steps, that
   takes these:
   - The two sides walk the levels in step, and work out the same clues and chances.
@@ -120,14 +187,14 @@ way that those are joined is tested.
 - Both are also compared with version 1, whose writer is kept in the tests.
 - A position leaves the tree as soon as no other is in its cube or in one that touches it. Inside a
   brick it may leave sooner.
-- `decompress` refuses a file that's cut short or has a flipped bit, and `preview` does so for the
-  part that it reads. Forged levels don't crash the decoder, whose indexes and sums are checked at run
-  time, or make it list more lines than the header has points. The checksums are CRC-32s, so they stop
-  accidents and not forgers.
-- The output is never the input's own file, however either is named or redirected.
+- `decompress` and `compare` refuse a file that's cut short or has a flipped bit, and `preview` does so
+  for the part that it reads. Forged levels don't crash the decoder, whose indexes and sums are checked
+  at run time, or make it list more lines than the header has points. The checksums are CRC-32s, so they
+  stop accidents and not forgers.
+- The output is never an input's own file, however either is named or redirected.
 - A file from `-o` is the old one or the whole new one after a kill, a power loss or a disk failure.
-  That's tried for all three commands that write one, on small and large inputs. A usual run tries
-  only some of the faults in decompressing a large file.
+  That's tried for all four commands that write one, on small and large inputs. A usual run tries
+  only some of the faults in decompressing or comparing a large file.
 - Ctrl-C, SIGTERM and SIGHUP stop a command that's writing, and leave no unfinished file.
 - A scan with too many points exits with 1 and keeps the earlier output. `slow/too-many.sh` tries that
   at its real size, which takes 18 GB of memory.
@@ -140,6 +207,7 @@ way that those are joined is tested.
 | main, files | The commands, and their files |
 | xyz, layout, stencil | Scans as text, and the fast ways to parse and print it |
 | compressor, listing | From points to levels, and from levels to lines |
+| ground, comparison | From points to the heights of squares, and from two scans' heights to changes |
 | container, tree, brick_format | The file's layout, and what a level holds |
 | space, morton, keys | The bounding cube, and the sorted order |
 | trail, bricks | Holding the points, and sorting them into bricks |
