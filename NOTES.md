@@ -1,7 +1,10 @@
 # Notes
 
 ## Open questions about the spec
-None.
+- **What does `--within` do with a square that the rectangle's edge cuts through?** Taken as leaving it
+  out, even if all of its points are inside. A line and a volume stand for a whole square, so keeping
+  it would count ground outside the rectangle (rule 11). The cost is that a strip narrower than `--cell`
+  goes uncounted along each edge that isn't on a multiple of it. The ticket's cases cut no square.
 
 ## Rules that must always hold
 1. I get back exactly the points that I put in, each as many times as I put it in.
@@ -16,6 +19,7 @@ None.
 9. Ground that either scan doesn't cover is never reported as a change.
 10. Swapping the scans lists the same squares with each change negated, and the summary always agrees
     with the listing.
+11. With `--within`, no ground outside the rectangle is ever listed or counted.
 
 ## Other rules
 - A scan is a collection of positions, each with a count, so decoding may list the points in another
@@ -56,3 +60,6 @@ None.
   even a forged file prints nothing. If both are damaged, the message names just one.
 - A pipe that's named as both of `compare`'s inputs is read once, and compared with itself.
 - Empty ground between points costs `compare` no time or memory.
+- `--within` only chooses squares. It doesn't move them or change their heights, so each line is one that
+  `compare` prints without it. A rectangle that holds no whole square lists nothing, and exits with 0.
+- Damage to a scan is refused even if it's outside the rectangle.
