@@ -23,6 +23,30 @@ pub spec fn Square.is_before(self, other: Square) -> Bool {
   @column < other.column or (@column == other.column and @row < other.row)
 }
 
+// It includes its low edges, and not its high ones.
+pub data Rectangle { low_x: Int, low_y: Int, high_x: Int, high_y: Int }
+
+Rectangle is Shown {
+  fn text(self) -> Text { "{@low_x},{@low_y},{@high_x},{@high_y}" }
+}
+
+pub Rectangle is FromText {
+  misfit = "has to be four 64-bit integers X1,Y1,X2,Y2, with X1 < X2 and Y1 < Y2"
+
+  fn read(text: Str) -> Rectangle? {
+    [some(low_x), some(low_y), some(high_x), some(high_y)] =
+      text.split(',').map(number => number.to_int()) else return none
+    if low_x >= high_x or low_y >= high_y { return none }
+    Rectangle { low_x, low_y, high_x, high_y }
+  }
+}
+
+// A square that an edge cuts isn't enclosed, since its line and its volume stand for all of it.
+fn Rectangle.encloses(self, square: Square, side: Side) -> Bool {
+  (x, y) = (i128(square.column) * side, i128(square.row) * side)
+  @low_x <= x and x + side <= @high_x and @low_y <= y and y + side <= @high_y
+}
+
 pub data Height { square: Square, z: Int }
 
 // By x and then y, with no square twice.
@@ -60,12 +84,22 @@ spec fn is_lower_median(tallies: [Tally], square: Square, z: Int) -> Bool {
 }
 
 // Returns the height of each square that has at least `min_points`, in the order of the squares.
-pub fn heights(scan: Encoded, side: Side, min_points: Int) -> List<Height> fails Damaged {
+// Given a rectangle, it leaves out those that aren't wholly inside.
+pub fn heights(scan: Encoded, side: Side, min_points: Int, within: Rectangle?) -> List<Height>
+    fails Damaged {
   require scan.levels.size == scan.header.level_count()
   require min_points >= 1
   claim if succeeds { are_in_order(result) }
 
-  medians(listing.digest_spots(scan, spots => tally(spots, side)), min_points)
+  crop(medians(listing.digest_spots(scan, spots => tally(spots, side)), min_points), side, within)
+}
+
+fn crop(take all: List<Height>, side: Side, within: Rectangle?) -> List<Height> {
+  if within is some(rectangle) {
+    all.retain(height => rectangle.encloses(height.square, side))
+  }
+
+  all
 }
 
 fn square_under(point: Point, side: Side) -> Square {

@@ -7,7 +7,7 @@ import ./comparison { Comparison }
 import ./compressor
 import ./container
 import ./files { Compressed, Input }
-import ./ground { Height, Side }
+import ./ground { Height, Rectangle, Side }
 import ./listing { Listing }
 import ./tree
 import ./xyz
@@ -40,6 +40,7 @@ data Compare {
   cell: Side,  // the side of the squares that the ground is cut into
   min_points: MinPoints = big.Integer.from_int(1),  // the fewest points that cover a square
   threshold: Threshold = big.Integer.from_int(0),  // the least change to list, up or down
+  within: Rectangle?,  // compare only the squares that are wholly inside this rectangle
   summary: Bool,  // print the totals instead
   out: cli.File?,  // write this file instead of printing
 }
@@ -67,6 +68,7 @@ Compare is cli.Cli {
   cell as "--cell N",
   min_points as "--min-points K",
   threshold as "--threshold T",
+  within as "--within X1,Y1,X2,Y2",
   out as "-o --out FILE"
 }
 
@@ -114,11 +116,12 @@ fn compare(earlier: Path?, later: Path?, output: Path?, options: Compare) {
   min_points = options.min_points.to_int() else Int.max_value()
   threshold = options.threshold.to_i128() else i128.max_value()
 
-  old_heights = read_heights(old_input, options.earlier.text(), options.cell, min_points)
+  old_heights =
+    read_heights(old_input, options.earlier.text(), options.cell, min_points, options.within)
   new_heights = if files.are_one_stream(earlier, later) {
     copy old_heights
   } else {
-    read_heights(new_input, options.later.text(), options.cell, min_points)
+    read_heights(new_input, options.later.text(), options.cell, min_points, options.within)
   }
 
   compared = Comparison.new(old_heights, new_heights, options.cell, threshold)
@@ -127,8 +130,14 @@ fn compare(earlier: Path?, later: Path?, output: Path?, options: Compare) {
   })
 }
 
-fn read_heights(take input: Input, name: Str, side: Side, min_points: Int) -> List<Height> {
-  ground.heights(files.read_compressed(input), side, min_points) catch e {
+fn read_heights(
+  take input: Input,
+  name: Str,
+  side: Side,
+  min_points: Int,
+  within: Rectangle?,
+) -> List<Height> {
+  ground.heights(files.read_compressed(input), side, min_points, within) catch e {
     match e {
       container.Problem(problem) => fail BadInput { name, message: problem.message }
       tree.Damaged(_) => fail BadInput { name, message: damaged_message }

@@ -380,6 +380,93 @@ test "a comparison with a wrong command line, or a missing file, exits with 2" w
   })
 }
 
+// The seasons from the ticket for `--within`.
+const spring = """
+  0 0 100\n4 4 102\n9 9 101\n10 0 80\n19 9 82\n0 10 60\n5 19 61\n12 12 40\n20 0 30\n29 5 31\n3 20 20
+  -1 0 50\n-10 5 52\n-5 -5 70\n-11 -1 10\n35 35 7
+  """
+const autumn = """
+  1 1 96\n8 8 97\n11 1 83\n18 2 84\n2 12 59\n20 9 10\n21 0 11\n9 20 25\n-2 3 44\n-9 9 45\n-10 -10 72
+  5 -1 33\n-20 -10 0
+  """
+
+test "the ticket's rectangles, printed or in a file" with scenarios {
+  (arguments, expected): (Str, Text) = each(
+    ("0,0,20,20", "0 0 101 96 -5\n0 10 60 59 -1\n10 0 80 83 3\n"),
+    ("0,0,20,20 --summary", summary_of([3, 1, 0, 2, 1, 600, 300])),
+    ("-10,-10,20,10 --min-points 2 --threshold 4", "-10 0 50 44 -6\n0 0 101 96 -5\n"),
+    ("100,100,200,200", ""),
+    ("100,100,200,200 --summary", summary_of([0, 0, 0, 0, 0, 0, 0])),
+  )
+  with_seasons(spring, autumn, () => {
+    command = "compare old.fso new.fso --cell 10 --within {arguments}"
+    expect run_command(command) == CommandResult { stdout: expected }
+    expect run_command("{command} -o out") == CommandResult {}
+    expect read_file("out") == expected
+  })
+}
+
+test "a square that the rectangle cuts is left out, even if its points are inside" with scenarios {
+  (within, count) = each(
+    ("-10,0,0,10", 1),
+    ("-19,-9,9,19", 1),
+    ("-9,0,0,10", 0),
+    ("-10,1,0,10", 0),
+    ("-10,0,-1,10", 0),
+    ("-10,0,0,9", 0),
+    ("-5,5,-4,6", 0),
+  )
+  with_seasons("-5 5 9\n5 5 1\n", "-5 5 7\n-5 -5 1\n", () => {
+    command = "compare old.fso new.fso --cell 10 --within {within}"
+    expect run_command(command) == CommandResult { stdout: "-10 0 9 7 -2\n".repeat(count) }
+    expect run_command("{command} --summary")
+      == CommandResult { stdout: summary_of([count, 0, 0, count, 0, 200 * count, 0]) }
+  })
+}
+
+test "a rectangle has the range of the coordinates, and a square may reach past that"
+    with scenarios {
+  (low, high) = (Int.min_value(), Int.max_value())
+  text = "{low} {low} 1\n0 0 2\n{high - 1} {high - 1} 3\n{high} 0 4\n0 {high} 5\n"
+  with_seasons(text, text, () => {
+    command = "compare old.fso new.fso --within {low},{low},{high},{high}"
+    expect run_command("{command} --cell 1").stdout
+      == "{low} {low} 1 1 0\n0 0 2 2 0\n{high - 1} {high - 1} 3 3 0\n"
+    expect run_command("{command} --cell 1000000000").stdout == "0 0 2 2 0\n"
+  })
+}
+
+test "a wrong rectangle exits with 2, and the message names the option" with scenarios {
+  within = each(
+    "20,0,20,10",
+    "0,10,20,10",
+    "20,0,0,10",
+    "0,10,20,0",
+    "0,0,20",
+    "0,0,20,20,20",
+    "0,0,20,20,",
+    "0,,20,20",
+    "0,0,20,2.5",
+    "0,0,20,0x20",
+    "0, 0,20,20",
+    "0,0,20,20 ",
+    "-x,0,20,20",
+    "",
+    "0,0,9223372036854775808,20",
+    "0,-9223372036854775809,20,20",
+  )
+  with_seasons(spring, autumn, () => {
+    result = run_command("compare old.fso new.fso --cell 10 --within '{within}'")
+    expect result.exit_code == 2 and result.stdout == "" and result.stderr.contains("--within")
+  })
+}
+
+test "the help has the rectangle" with scenarios {
+  with_tool(() => {
+    expect run_command("compare --help").stdout.contains("--within X1,Y1,X2,Y2")
+  })
+}
+
 // Most of the ground is still there a season later, at about the same height.
 fn weathered(points: [Point], seed: Int) -> List<Point> {
   var rng = random.new(seed)
