@@ -46,4 +46,9 @@ awk -v lines=3300 -v wear=30 -f "$tests/trackway.awk" > later.xyz
 timed compare scan.fso later.fso --cell 100 -o changes
 plain_compare scan.xyz later.xyz 100 1 0 | cmp changes -
 
-echo "The points, both previews and the comparison are right."
+footprint=5123451000,43210985000,5123456500,43210990000
+timed compare scan.fso later.fso --cell 100 --within "$footprint" -o footprint
+test -s footprint
+plain_within 100 "$footprint" < changes | cmp footprint -
+
+echo "The points, both previews and both comparisons are right."

@@ -356,7 +356,8 @@ test "a comparison names the input that's bad, and writes nothing" with scenario
     write_file("out", "an earlier output")
     name = each("./été+2", "-")
     inputs = each("{name} new.fso", "old.fso {name}")
-    expect run_command("compare {inputs} --cell 10 {each("", "-o out")}", input: bytes)
+    options = each("", "-o out", "--within -900,-900,-800,-800")
+    expect run_command("compare {inputs} --cell 10 {options}", input: bytes)
       == refusal(1, "{name}: {message}")
     expect read_file("out") == "an earlier output"
   })
@@ -558,5 +559,58 @@ test "a square's line is the same whatever lies outside it" (outside: Shapes, se
   with_seasons(as_text(others + earlier), as_text(weathered(others, seed) + later), () => {
     lines = run_command("compare old.fso new.fso --cell {size}").stdout.lines()
     expect lines.filter(each => each.starts_with("{-size} 0 ")) == [line.trim()]
+  })
+}
+
+// Its edges pass near two of the points, and run between squares or cut through them.
+fn rectangle_among(points: [Point], side: Int, edit rng: random.Rng) -> Rectangle {
+  ends = List.filled_by(2, _ => points[rng.below(points.size)])
+  [(low_x, high_x), (low_y, high_y)] = [ends.map(p => p.x), ends.map(p => p.y)].map(places => {
+    edges = places.sorted().map(at => {
+      i128(at)
+        - at.floor_mod(side) * rng.below(2)
+        + side * (rng.below(3) - 1)
+        + [0, 0, -1, 1][rng.below(4)]
+    })
+
+    low = Int(edges[0].clamp(Int.min_value(), Int.max_value() - 1))
+    (low, Int(edges[1].clamp(low + 1, Int.max_value())))
+  }) else panic("there are two axes")
+
+  Rectangle { low_x, low_y, high_x, high_y }
+}
+
+// The points of the squares that have no ground outside the rectangle.
+fn plain_crop(points: [Point], side: Int, within: Rectangle) -> List<Point> {
+  points.filter(p => {
+    (x, y) = (i128(p.x) - p.x.floor_mod(side), i128(p.y) - p.y.floor_mod(side))
+    [x, x + side - 1].all(at => within.low_x <= at < within.high_x)
+      and [y, y + side - 1].all(at => within.low_y <= at < within.high_y)
+  })
+}
+
+test "within any rectangle, two seasons compare as if nothing outside it had been scanned" (
+  shapes: Shapes,
+  added: Shapes,
+  seed: Int,
+  any_side: ground.Side,
+) with scenarios {
+  var rng = random.new(seed)
+  earlier = samples.points_of(shapes) + samples.patch(seed)
+  later = weathered(earlier, seed) + samples.points_of(added)
+  side = if rng.below(6) == 0 { any_side } else { 1 + rng.below(1 << rng.below(6)) }
+  (min_points, threshold) = (1 + rng.below(2), rng.below(4))
+  options = "--cell {side} --min-points {min_points} --threshold {threshold}"
+  with_seasons(as_text(earlier), as_text(later), () => {
+    for _ in 0..4 {
+      within = rectangle_among(earlier + later, side, edit rng)
+      (was, now) = (plain_crop(earlier, side, within), plain_crop(later, side, within))
+      (lines, summary) = plain_comparison(was, now, side, min_points, threshold)
+      all_options = "{options} --within {within}"
+      expect run_command("compare old.fso new.fso {all_options}") == CommandResult { stdout: lines }
+      expect run_command("compare old.fso new.fso {all_options} --summary").stdout == summary
+      expect run_command("compare new.fso old.fso {all_options}").stdout
+        == lines.lines().map(line => swapped(line)).join("")
+    }
   })
 }

@@ -24,3 +24,11 @@ plain_compare() {
     }
   ' old-heights -
 }
+
+# Takes the side, and a rectangle as X1,Y1,X2,Y2. Keeps a listing's lines for the squares inside it.
+plain_within() {
+  awk -v side="$1" -v within="$2" '
+    BEGIN { split(within, edge, ",") }
+    $1 >= edge[1] && $2 >= edge[2] && $1 + side <= edge[3] && $2 + side <= edge[4]
+  '
+}

@@ -23,6 +23,13 @@ check() {
 }
 
 check 7 1 0
+
+# Two of this rectangle's edges run between squares, and two cut through them.
+within=5123450297,43210986003,5123451000,43210988996
+"$PROGRAM" compare old.fso new.fso --cell 7 --within "$within" > inside
+test -s inside
+plain_within 7 "$within" < changes | cmp inside -
+
 check 100 150 3
 check 1000000000 1 0
 
