@@ -23,8 +23,18 @@ pub spec fn Square.is_before(self, other: Square) -> Bool {
   @column < other.column or (@column == other.column and @row < other.row)
 }
 
-// It includes its low edges, and not its high ones.
 pub data Rectangle { low_x: Int, low_y: Int, high_x: Int, high_y: Int }
+
+// It includes its low edges, and not its high ones. A square's ground may reach past an Int's
+// range.
+pub spec fn Rectangle.holds(self, x: i128, y: i128) -> Bool {
+  @low_x <= x < @high_x and @low_y <= y < @high_y
+}
+
+pub spec fn Rectangle.holds_all(self, square: Square, side: Side) -> Bool {
+  @holds(square.column * side, square.row * side)
+    and @holds(square.column * side + side - 1, square.row * side + side - 1)
+}
 
 Rectangle is Shown {
   fn text(self) -> Text { "{@low_x},{@low_y},{@high_x},{@high_y}" }
@@ -43,6 +53,8 @@ pub Rectangle is FromText {
 
 // A square that an edge cuts isn't enclosed, since its line and its volume stand for all of it.
 fn Rectangle.encloses(self, square: Square, side: Side) -> Bool {
+  claim result == @holds_all(square, side)
+
   (x, y) = (i128(square.column) * side, i128(square.row) * side)
   @low_x <= x and x + side <= @high_x and @low_y <= y and y + side <= @high_y
 }
@@ -91,10 +103,28 @@ pub fn heights(scan: Encoded, side: Side, min_points: Int, within: Rectangle?) -
   require min_points >= 1
   claim if succeeds { are_in_order(result) }
 
+  // No ground outside the rectangle has a height, so none can be listed or counted.
+  claim if succeeds and within is some(rectangle) {
+    every height in result {
+      every point: Point {
+        if height.square.holds(point, side) { rectangle.holds(point.x, point.y) }
+      }
+    }
+  }
+
   crop(medians(listing.digest_spots(scan, spots => tally(spots, side)), min_points), side, within)
 }
 
 fn crop(take all: List<Height>, side: Side, within: Rectangle?) -> List<Height> {
+  proved require are_in_order(all)
+  claim are_in_order(result)
+  claim result
+    == if within is some(rectangle) {
+      (old all).filter(height => rectangle.holds_all(height.square, side))
+    } else {
+      old all
+    }
+
   if within is some(rectangle) {
     all.retain(height => rectangle.encloses(height.square, side))
   }
