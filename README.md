@@ -74,6 +74,28 @@ Each comparison takes 0.8 s and 440 MB. The volume is in the scans' units, cubed
 - One input may be `-`, and the output may be neither. If an input is damaged, nothing is printed, and
   the message names it.
 
+### One footprint's volume
+
+`--within X1,Y1,X2,Y2` compares only the ground with X1 ≤ x < X2 and Y1 ≤ y < Y2, in the scans' own
+coordinates and at any z. The rest is left out of the listing, and of all seven numbers of the summary.
+This rectangle goes around the first footprint above, which lost 0.12 liters:
+
+    $ out/octscan compare out/old.fso out/new.fso --cell 100 --min-points 20 --threshold 10 \
+        --within 5123451000,43210985000,5123456500,43210990000 --summary
+    compared 2750
+    only-old 0
+    only-new 0
+    lowered 669
+    raised 0
+    volume-lost 117790000
+    volume-gained 0
+
+- **Put the edges on multiples of `--cell`.** A square that an edge cuts through is left out, since its
+  volume would include ground outside the rectangle. So `--cell 10 --within 5,5,35,35` compares only
+  the ground from 10 to 30, and a rectangle that holds no whole square gives a summary of zeros.
+- The four numbers are 64-bit integers, with no spaces. X1 has to be less than X2, and Y1 less than Y2.
+- Both scans are still decoded in full, so it takes about the same time and memory as the whole site.
+
 ## Size and speed
 
 These are made-up scans, timed on four cores, with output to a new file by `-o`. Each time is the
@@ -163,6 +185,8 @@ way that those are joined is tested.
   brick's or a run's, each counts in that square as often as it was scanned, and in no other.
 - From those counts, a square gets a height exactly if it has enough points. That's the lower median of
   its own points.
+- With a rectangle, a scan's heights cover no ground outside it. Of the squares that got a height, just
+  those that are wholly inside are kept, unchanged. Without a rectangle, they all are.
 - From two scans' heights, a square is listed exactly if both cover it and its change reaches the
   threshold. It's listed once, with those two heights, in order of x and then y.
 - Swapping the two scans' heights lists the same squares, each with its old and new height swapped.
@@ -172,8 +196,9 @@ way that those are joined is tested.
 
 **Only tested**
 - `compare` as a whole agrees with a plain model, and on large scans with one in awk. Beyond the proved
-  steps, that takes decoding every position, joining the bricks' counts, passing on the options, writing
-  every line, and putting each of the summary's numbers beside its name.
+  steps, that takes decoding every position, joining the bricks' counts, reading the options and passing
+  them on (the rectangle too), writing every line, and putting each of the summary's numbers beside its
+  name.
 - Decoding returns exactly the same points, with duplicates counted. Beyond the proved steps, that
   takes these:
   - The two sides walk the levels in step, and work out the same clues and chances.
