@@ -139,54 +139,48 @@ decode than it was, so decompress an old file and compress it again if you'll us
 
 ## What's proved, and what's tested
 
-The proofs cover every input, for calls that return. They don't rule out a panic, except where that's
-said. The whole round trip and the whole preview are **not** proved: their main steps are, and the
-way that those are joined is tested.
+**No command is proved from end to end.** The steps below are proved one by one, and the way that they're
+joined is only tested. A proof covers every input to its step, but doesn't rule out a crash or a hang,
+except where that's said.
 
-**Proved, from text to keys**
-- The parser gets the same points and the same first bad line from a piece of text as a plain reading
-  does (src/lines.stet), even where it takes lines in batches. Cutting a file into pieces, and putting
-  those together, is only tested.
-- A scan is refused for its size exactly when it has more than 4,294,967,295 points. Otherwise the
-  header has their number.
-- The header's box holds every point, and has a point on each side. The bounding cube holds that box,
-  and one of half its side wouldn't. The header's bytes read back as the same box and number.
-- Nothing is lost between a point and its key. Every point is in one of the listed bricks, and a
-  brick's encoder gets a key for each time that a position in it was scanned, and no other.
+**Proved, of reading a scan**
+- The fast parser gets the same points and the same first bad line from a piece of text as a plain
+  reading does (src/lines.stet). Cutting a file into pieces, and putting those together, is only tested.
+- A scan is refused for its size exactly when it has more points than the limit. That the limit is
+  4,294,967,295 is only tested.
+- The file's header has the number of points, and the smallest box that holds them all. Its bytes read
+  back as that number and box. The bounding cube holds the box, and one of half its side wouldn't.
+- Sorting the points into bricks loses none. A brick that's coded is given just its own points, each as
+  often as it was scanned.
 
-**Proved, of direct coding**
-- `compress` writes a point directly only if the scan has no other position in its cube, both above
-  the bricks and inside them. No other code of its own puts a position in a level's plain bits.
+**Proved, of isolated points**
+- `compress` writes a point directly only if the scan has no other position in its cube.
 - Above the bricks, the count that goes with it is how often it was scanned.
-- The bits of a direct position read back as that position, in either place, if the decoder has come
-  to the same cube and the same bit, with the same widths. That holds for a thin scan too, whose
-  higher bits are left out. Inside the bricks, it's only tested that each side is given the scan's box
-  to work the widths out from.
+- Its bits read back as the same position, if the decoder has come to the same cube and the same place in
+  the file, and expects as many bits for each coordinate. That it does is only tested.
 
-**Proved, of the other steps of a round trip and a preview**
-- Grouping a brick's keys finds precisely the cubes that hold them, and the parts of each that do.
-  Listing those parts gives precisely the occupied cubes of the next level, each once.
-- In a scattered level, a cube's bit is set exactly if it holds several positions, and the decoder
-  divides the cubes by those bits.
-- A brick's encoder marks exactly the positions that were scanned more than once, and works out the
-  right count for each. The lister takes each of a decoded brick's positions once, and once more for
-  each repeat.
-- Both arithmetic coders read back what they wrote, and use exactly those bytes, if the decoder is
-  given the same chances. No symbol's share is ever empty, and a histogram's search finds the byte
-  whose share was written. That a batch of bytes is written with each one's share, in order, is only
-  tested.
-- Each line that's printed, with a stencil or without, has its point's coordinates in plain decimal.
-  A point's line parses back to the same point.
-- No file can make the code that takes the header and the blocks apart (src/container.stet) overflow
-  or index out of range. Fetching their bytes from the file is only tested.
+**Proved, of coding and printing**
+- Inside a brick, grouping positions finds precisely the cubes that hold them, and which of each cube's
+  eight parts do. Listing those parts gives precisely the next level's cubes, each once.
+- At a noisy scan's finest levels, a cube is marked for splitting exactly if it holds several positions,
+  and the decoder divides the cubes by those marks.
+- Inside a brick, just the positions that were scanned more than once are marked as repeated, each with
+  the right count. A decoded brick gives each position once, and once more for each repeat.
+- Both arithmetic coders (one above the bricks, and one inside them) read back what they wrote, and use
+  exactly those bytes, if the decoder makes the same predictions. Even the least likely value can be
+  coded. That a batch of bytes is coded in order, each by its own prediction, is only tested.
+- The line that's printed for a decoded point has its coordinates in plain decimal, and parses back to
+  the same point.
+- No file can make the code that takes the header and the levels apart (src/container.stet) overflow
+  or index out of range. Fetching their bytes, and decoding the levels safely, is only tested.
 
 **Proved, of a comparison**
-- A point is in exactly one square. Among the positions that are counted together, which are at most a
-  brick's or a run's, each counts in that square as often as it was scanned, and in no other.
+- A point is in exactly one square. When a batch of decoded positions is counted, each counts in its
+  square as often as it was scanned, and in no other.
 - From those counts, a square gets a height exactly if it has enough points. That's the lower median of
   its own points.
-- With a rectangle, a scan's heights cover no ground outside it. Of the squares that got a height, just
-  those that are wholly inside are kept, unchanged. Without a rectangle, they all are.
+- With a rectangle, no ground outside it has a height. Of the squares that got one, just those that are
+  wholly inside are kept, unchanged. Without a rectangle, they all are.
 - From two scans' heights, a square is listed exactly if both cover it and its change reaches the
   threshold. It's listed once, with those two heights, in order of x and then y.
 - Swapping the two scans' heights lists the same squares, each with its old and new height swapped.
@@ -195,28 +189,31 @@ way that those are joined is tested.
   The other four are the exact counts and volumes of the listed squares that went down, and up.
 
 **Only tested**
+- `decompress` returns exactly the same points, with duplicates counted. Beyond the proved steps, that
+  takes these:
+  - The encoder and the decoder walk the levels in step, and make the same predictions.
+  - Every brick and position that hasn't been written directly stays in the tree, at every level.
+  - Above the bricks, the occupied cubes are found, coded and decoded correctly.
+  - The counts, and which positions they belong to, are coded and decoded correctly.
+  - The header and the levels go into the file and come out again, and every line is written.
+- `preview` shows precisely the cubes that hold points, at each depth, and needs just the bytes that
+  `info` says. It's compared with cubes that are worked out by plain division. It shares the proved steps
+  of decoding, but none of its own is proved: stopping at the right depth, finding an isolated point's
+  cube, and working out the side.
+- Both are also compared with version 1, whose writer is kept in the tests.
 - `compare` as a whole agrees with a plain model, and on large scans with one in awk. Beyond the proved
-  steps, that takes decoding every position, joining the bricks' counts, reading the options and passing
+  steps, that takes decoding every position, joining the batches' counts, reading the options and passing
   them on (the rectangle too), writing every line, and putting each of the summary's numbers beside its
   name.
-- Decoding returns exactly the same points, with duplicates counted. Beyond the proved steps, that
-  takes these:
-  - The two sides walk the levels in step, and work out the same clues and chances.
-  - Every brick and position that hasn't been written directly stays in the tree. That includes the
-    levels that are made ahead, from which the others are removed.
-  - Above the bricks, occupancies are made, coded and turned back into cubes correctly.
-  - Counts, and the gaps between repeats, turn into symbols and back.
-  - Levels go into the file and come out again, and every page of lines is written.
-- A preview at each depth has precisely the cubes that hold points, and needs just the bytes that
-  `info` says. It's compared with cubes that are worked out by plain division.
-- Both are also compared with version 1, whose writer is kept in the tests.
 - A position leaves the tree as soon as no other is in its cube or in one that touches it. Inside a
   brick it may leave sooner.
 - `decompress` and `compare` refuse a file that's cut short or has a flipped bit, and `preview` does so
   for the part that it reads. Forged levels don't crash the decoder, whose indexes and sums are checked
   at run time, or make it list more lines than the header has points. The checksums are CRC-32s, so they
   stop accidents and not forgers.
-- The output is never an input's own file, however either is named or redirected.
+- The output is never an input's own file, however either is named or redirected. **A pipe hides its
+  source:** if `decompress` fails in `octscan decompress F | octscan compress - -o F`, F is still
+  replaced, by an empty or partial scan.
 - A file from `-o` is the old one or the whole new one after a kill, a power loss or a disk failure.
   That's tried for all four commands that write one, on small and large inputs. A usual run tries
   only some of the faults in decompressing or comparing a large file.
