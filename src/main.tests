@@ -141,6 +141,22 @@ test "the output never replaces the input" with scenarios {
   })
 }
 
+fn empty_refusal() -> CommandResult {
+  refusal(1, "the scan is empty, so it won't replace a file that has something in it")
+}
+
+test "a pipe that brings nothing doesn't wipe out a scan" with scenarios {
+  with_tool(() => {
+    whole = bytes_of("scan.fso")
+    write_file("old.fso", whole[..whole.size - 1])
+    decoded = run_command("decompress old.fso")
+    expect decoded == refusal(1, "the compressed scan ends too soon")
+    expect run_command("compress - -o old.fso", input: decoded.stdout) == empty_refusal()
+    expect bytes_of("old.fso") == whole[..whole.size - 1]
+    expect run_command("compress - -o nothing.fso", input: "\n \n") == CommandResult {}
+  })
+}
+
 test "whatever fails, the output is the old file or the new one" with scenarios {
   with_tool(() => {
     write_file("out", "an earlier output")
