@@ -157,6 +157,65 @@ test "a pipe that brings nothing doesn't wipe out a scan" with scenarios {
   })
 }
 
+fn blank_text(choices: [u8]) -> List<u8> { choices.map(choice => " \t\r\n".bytes[choice % 4]) }
+
+// test/empty.sh tries links, pipes and devices.
+test "a scan is written unless it has no points and the file has something in it" (
+  blanks: List<u8>,
+  points: List<Point>,
+  contents: List<u8>,
+) with scenarios {
+  scanned = each(points, [])
+  text = concat([each("", "\u{feff}"), xyz.format(scanned, "\n"), blank_text(blanks)])
+  earlier: List<u8>? = each(none, some([]), some(contents))
+  with_tool(() => {
+    write_file("in.xyz", text)
+    expect run_command("compress in.xyz -o in.fso") == CommandResult {}
+    (command, written) = each(
+      ("compress in.xyz", bytes_of("in.fso")),
+      ("compress -", bytes_of("in.fso")),
+      ("decompress in.fso", run_command("decompress in.fso").stdout.into_bytes()),
+    )
+    if earlier is some(bytes) { write_file("out", bytes) }
+    names = file_names()
+
+    result = run_command("{command} -o out", input: text)
+    if scanned.is_empty() and earlier is some(bytes) and not bytes.is_empty() {
+      expect result == empty_refusal() and bytes_of("out") == bytes and file_names() == names
+    } else {
+      expect result == CommandResult {} and bytes_of("out") == written
+    }
+  })
+}
+
+test "an empty scan doesn't replace one that another run saves meanwhile" with scenarios {
+  with_tool(() => {
+    expect run_command("compress - -o empty.fso") == CommandResult {}
+    if each(true, false) { write_file("out", "") }
+    (empty, full) =
+      (each("compress - -o out", "decompress empty.fso -o out"), "compress scan.xyz -o out")
+    (first, second) = each((empty, full), (full, empty))
+    check_concurrent(first, second, busy: ["busy"])
+  })
+}
+
+test "whatever fails, an empty scan is saved whole or not at all" with scenarios {
+  with_tool(() => {
+    if each(true, false) { write_file("out", "") }
+    check_all_or_nothing("compress - -o out")
+  })
+}
+
+test "a preview or a comparison with no lines isn't a scan, and replaces its output"
+    with scenarios {
+  with_tool(() => {
+    expect run_command("compress - -o empty.fso") == CommandResult {}
+    command = each("preview empty.fso -d 1", "compare empty.fso scan.fso --cell 1")
+    write_file("out", "an earlier output")
+    expect run_command("{command} -o out") == CommandResult {} and read_file("out") == ""
+  })
+}
+
 test "whatever fails, the output is the old file or the new one" with scenarios {
   with_tool(() => {
     write_file("out", "an earlier output")
