@@ -1,6 +1,9 @@
 # Notes
 
 ## Open questions about the spec
+- **May `decompress -o` replace a file with a scan that has no points?** Taken as no, since its output
+  is a scan too (rule 12), though the ticket only says what `compress` does. It exits with 1 in the same
+  way. A preview or a comparison with no lines isn't a scan, and replaces its output.
 - **What does `--within` do with a square that the rectangle's edge cuts through?** Taken as leaving it
   out, even if all of its points are inside. A line and a volume stand for a whole square, so keeping
   it would count ground outside the rectangle (rule 11). The cost is that a strip narrower than `--cell`
@@ -20,6 +23,7 @@
 10. Swapping the scans lists the same squares with each change negated, and the summary always agrees
     with the listing.
 11. With `--within`, no ground outside the rectangle is ever listed or counted.
+12. A scan with no points never replaces a file that has anything in it.
 
 ## Other rules
 - A scan is a collection of positions, each with a count, so decoding may list the points in another
@@ -47,6 +51,9 @@
   never gives more lines than `info` says that it has points.
 - `-o` replaces a file that's already there. A command is refused if its output, named or redirected,
   is an input's own file. It can't tell which file a pipe is fed from.
+- For rule 12, `-o /dev/stdout` is a link to the file that it's redirected to, even by `>>`.
+- If two runs save to one name at once and one scan is empty, either may be refused. Through a link, a
+  file that's filled after the empty scan's save has begun isn't noticed.
 - Ctrl-C, SIGTERM and SIGHUP leave no unfinished file. A power loss, SIGKILL or another signal may leave
   a hidden one beside the output, which the next save to that name removes.
 - Two costs are accepted: the time that `-o` takes to be able to clean up after a signal, and the memory

@@ -29,8 +29,25 @@ and compresses it:
   Depth 0 is the bounding cube, and each depth after it halves the side.
 - `info` checks the file's checksums, and says how many of its bytes each depth's preview needs.
 - `-` reads standard input. Without `-o`, `decompress`, `preview` and `compare` print.
-- The exit code is 1 for a bad scan or a damaged file, and 2 for a wrong command line or a file that
-  can't be read or written. If a pipe's reader stops early, as `head` does, a listing ends with 141.
+- **A scan with no points never replaces a file that has anything in it,** even through a link. Blank
+  lines count as empty. It may still go to a new name, a file of no bytes, a pipe or a device.
+- The exit code is 1 for a bad scan, a damaged file or an empty scan that's refused, and 2 for a wrong
+  command line or a file that can't be read or written. If a pipe's reader stops early, as `head` does,
+  a listing ends with 141.
+
+### Renewing an old file
+
+The program writes version 2 of its format, and reads versions 1 and 2. Version 1 is slower to decode,
+so renew an old file if you'll use it often. Go through a text file, and join the commands by `&&`, so
+that the second runs only if the first succeeds:
+
+    out/octscan decompress out/track.fso -o out/renewing.xyz &&
+        out/octscan compress out/renewing.xyz -o out/track.fso &&
+        rm out/renewing.xyz
+
+**Don't use a pipe for this. A pipe that stops partway can't be detected.** If `decompress` fails or is
+killed after it has printed some points, `octscan decompress F | octscan compress - -o F` replaces F
+with just those.
 
 ## Comparing two seasons
 
@@ -134,9 +151,6 @@ The third is 216 MB as text, 21.7 MB after `xz`, and 6.9 MB here.
 A position that has a brick to itself takes about 28 bytes of memory for each time that it was scanned.
 That adds up if a scanner writes `0 0 0` for every beam that doesn't return.
 
-The program writes version 2 of its format, and reads versions 1 and 2. Version 1 is no quicker to
-decode than it was, so decompress an old file and compress it again if you'll use it often.
-
 ## What's proved, and what's tested
 
 **No command is proved from end to end.** The steps below are proved one by one, and the way that they're
@@ -211,9 +225,9 @@ except where that's said.
   for the part that it reads. Forged levels don't crash the decoder, whose indexes and sums are checked
   at run time, or make it list more lines than the header has points. The checksums are CRC-32s, so they
   stop accidents and not forgers.
-- The output is never an input's own file, however either is named or redirected. **A pipe hides its
-  source:** if `decompress` fails in `octscan decompress F | octscan compress - -o F`, F is still
-  replaced, by an empty or partial scan.
+- The output is never an input's own file, however either is named or redirected. A pipe hides its
+  source, so that isn't covered.
+- A scan with no points never replaces a file that has anything in it, by `compress` or `decompress`.
 - A file from `-o` is the old one or the whole new one after a kill, a power loss or a disk failure.
   That's tried for all four commands that write one, on small and large inputs. A usual run tries
   only some of the faults in decompressing or comparing a large file.

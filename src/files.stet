@@ -26,6 +26,9 @@ const byte_order_mark: [u8] = [0xef, 0xbb, 0xbf]
 
 pub data OutputIsInput {}
 
+// A scan with no points would have replaced a file that has something in it.
+pub data EmptyScan {}
+
 // A large file that can be read anywhere, or anything else, which has to be read in order.
 pub type Input = file(io.File, size: Size) | stream(io.Reader)
 
@@ -168,7 +171,39 @@ fn next_lines(edit input: io.Reader, read_bytes: Size) -> List<u8>? {
   if input.buffered().is_empty() { none } else { next_bytes(edit input, input.buffered().size) }
 }
 
-pub fn write_compressed(path: Path, scan: Encoded) { save(path, add => container.write(scan, add)) }
+pub fn write_compressed(path: Path, scan: Encoded) {
+  if scan.header.point_count > 0 { return save(path, add => container.write(scan, add)) }
+
+  var bytes = List<u8>()
+  container.write(scan, piece => bytes.extend(piece))
+  save_empty_scan(path, bytes)
+}
+
+pub fn write_points(output: Path?, scan: Encoded) {
+  var listing = Listing.of_points(scan)
+  if output is some(path) and scan.header.point_count == 0 {
+    // Listing it is what finds out a forged file.
+    var text = List<u8>()
+    listing.write(lines => text.extend(lines))
+    return save_empty_scan(path, text)
+  }
+
+  write_listing(output, listing)
+}
+
+// A scan with no points is often what a failed pipe leaves, so it never replaces anything.
+fn save_empty_scan(path: Path, bytes: [u8]) {
+  if io.stat(path) is some(found) and found.kind is :file and found.size > 0 { fail EmptyScan {} }
+
+  // A link may lead to a standard stream, which can't be updated.
+  if not is_plain_or_missing(path) { return save(path, add => add(bytes)) }
+
+  // An update notices if another run fills the file while this one is writing.
+  cancel_at_signal(() => io.update(path, earlier => {
+    if earlier is some(contents) and not contents.is_empty() { fail EmptyScan {} }
+    copy bytes
+  }))
+}
 
 // `save` can't write while other cores work, so a plain file and standard output each go another
 // way.

@@ -79,7 +79,7 @@ fn compress(input: Path?, output: Path) {
 
 fn decompress(input: Path?, output: Path?) {
   scan = files.read_compressed(files.open_input(input, output))
-  files.write_listing(output, Listing.of_points(scan))
+  files.write_points(output, scan)
 }
 
 fn preview(input: Path?, output: Path?, requested_depth: PreviewDepth) {
@@ -166,6 +166,10 @@ fn main() -> u8 {
       container.Problem(problem) => io.report(1, "octscan: {problem.message}")
       tree.Damaged(_) => io.report(1, "octscan: {damaged_message}")
       BadInput(bad) => io.report(1, "octscan: {system.unquoted_line(bad.name)}: {bad.message}")
+      files.EmptyScan(_) => io.report(
+        1,
+        "octscan: the scan is empty, so it won't replace a file that has something in it",
+      )
       TwoDashes(_) => io.report(2, "octscan: only one of the scans can be -")
       files.OutputIsInput(_) => io.report(2, "octscan: the output would replace the input")
       io.Error(problem) => io.report(2, "octscan: {problem}")

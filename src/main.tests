@@ -206,6 +206,20 @@ test "whatever fails, an empty scan is saved whole or not at all" with scenarios
   })
 }
 
+test "an empty scan that's asked to stop leaves nothing unfinished" with scenarios {
+  with_tool(() => {
+    write_file("blank.xyz", "\n")
+    write_file("out", "")
+    names = file_names()
+    scenarios.set_disk_fault(:slow(2s))
+    process = scenarios.start_command("compress blank.xyz -o out")
+    scenarios.wait(1s)
+    process.signal(:int)
+    expect process.wait_for_exit(10s) == SignalKind.int.exit_code()
+    expect file_names() == names and read_file("out") == ""
+  })
+}
+
 test "a preview or a comparison with no lines isn't a scan, and replaces its output"
     with scenarios {
   with_tool(() => {

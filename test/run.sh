@@ -52,7 +52,18 @@ expect_exit 0 "$PROGRAM" compress archived.xyz -o again.fso
 expect_exit 0 "$PROGRAM" decompress again.fso
 test "$(LC_ALL=C sort out | cksum)" = '690192823 33894'
 
-# So do two in version 2, and this processor's vector code writes the same bytes again.
+# The read-me's way to renew a file does so, and leaves one that's cut short as it was.
+renew=$(sed -n '/^### Renewing/,/^## /s/^    //p' "$(dirname "$0")/../README.md")
+mkdir -p renewal/out
+ln -s "$PROGRAM" renewal/out/octscan
+cp "$archived" renewal/out/track.fso
+expect_exit 0 sh -c "cd renewal; $renew"
+cmp again.fso renewal/out/track.fso
+head -c $(($(wc -c < "$archived") - 1)) "$archived" | tee cut.fso > renewal/out/track.fso
+expect_exit 1 sh -c "cd renewal; $renew"
+cmp cut.fso renewal/out/track.fso
+
+# Two in version 2 decode too, and this processor's vector code writes the same bytes again.
 check_archived() {
   archived="$(dirname "$0")/$1"
   expect_exit 0 "$PROGRAM" decompress "$archived" -o archived.xyz
