@@ -69,16 +69,7 @@ more:
     5123452100 43210987100 12340486 12340476 -10
     ...
 
-    $ out/octscan compare out/old.fso out/new.fso --cell 100 --min-points 20 --threshold 10 --summary
-    compared 120000
-    only-old 0
-    only-new 0
-    lowered 5241
-    raised 0
-    volume-lost 932280000
-    volume-gained 0
-
-Each comparison takes 0.8 s and 440 MB. The volume is in the scans' units, cubed, so that's 0.93 liters.
+Each comparison takes 0.8 s and 440 MB.
 
 - A line is `x y old new change`, where `x y` is the square's lowest corner, and the change is the new
   height minus the old. There's one for each square that both scans cover, if its change is at least
@@ -91,21 +82,57 @@ Each comparison takes 0.8 s and 440 MB. The volume is in the scans' units, cubed
 - One input may be `-`, and the output may be neither. If an input is damaged, nothing is printed, and
   the message names it.
 
+### How much has worn away
+
+**Use `--summary` with no threshold, and take `volume-lost` minus `volume-gained`.**
+
+    $ out/octscan compare out/old.fso out/new.fso --cell 100 --min-points 20 --summary
+    compared 120000
+    only-old 0
+    only-new 0
+    lowered 46412
+    raised 29060
+    volume-lost 1715050000
+    volume-gained 369650000
+
+Volumes are in the scans' units, cubed, so here a liter is 1,000,000,000. The site lost
+1,715,050,000 − 369,650,000 = 1,345,400,000, or 1.35 liters.
+
+**A threshold leaves shallow wear out.** It's good for finding where the ground moved, but not how much.
+`--threshold 10` drops all wear that's under 1 mm deep, and gives only 0.93 liters.
+
+**Noise adds to both volumes,** so neither means much by itself. Two scans of the unworn site give 0.44
+liters each way, which cancel:
+
+    awk -v lines=3300 -v seed=77 -f test/trackway.awk | out/octscan compress - -o out/again.fso
+
+    $ out/octscan compare out/old.fso out/again.fso --cell 100 --min-points 20 --summary
+    compared 120000
+    only-old 0
+    only-new 0
+    lowered 34638
+    raised 34709
+    volume-lost 442810000
+    volume-gained 444440000
+
 ### One footprint's volume
 
 `--within X1,Y1,X2,Y2` compares only the ground with X1 ≤ x < X2 and Y1 ≤ y < Y2, in the scans' own
 coordinates and at any z. The rest is left out of the listing, and of all seven numbers of the summary.
-This rectangle goes around the first footprint above, which lost 0.12 liters:
+This rectangle goes around the first footprint above:
 
-    $ out/octscan compare out/old.fso out/new.fso --cell 100 --min-points 20 --threshold 10 \
+    $ out/octscan compare out/old.fso out/new.fso --cell 100 --min-points 20 \
         --within 5123451000,43210985000,5123456500,43210990000 --summary
     compared 2750
     only-old 0
     only-new 0
-    lowered 669
-    raised 0
-    volume-lost 117790000
-    volume-gained 0
+    lowered 2194
+    raised 223
+    volume-lost 168450000
+    volume-gained 2840000
+
+It lost 168,450,000 − 2,840,000 = 165,610,000, or 0.166 liters. By the formula that made the ground, it
+lost 0.167.
 
 - **Put the edges on multiples of `--cell`.** A square that an edge cuts through is left out, since its
   volume would include ground outside the rectangle. So `--cell 10 --within 5,5,35,35` compares only
@@ -219,6 +246,8 @@ except where that's said.
   steps, that takes decoding every position, joining the batches' counts, reading the options and passing
   them on (the rectangle too), writing every line, and putting each of the summary's numbers beside its
   name.
+- Lost minus gained, in the two examples of wear above, is within 2% of what the made-up ground lost.
+  `slow/readme.sh` runs this page's examples, and checks that they print what's shown.
 - A position leaves the tree as soon as no other is in its cube or in one that touches it. Inside a
   brick it may leave sooner.
 - `decompress` and `compare` refuse a file that's cut short or has a flipped bit, and `preview` does so

@@ -7,6 +7,7 @@
 # 1 mm apart, with 0.5 mm of noise. One in 100 is repeated, and one in 1,000 is a stray.
 #
 # For a later season, add `-v wear=30`. Its footprints are that much deeper, and its noise is new.
+# For new noise alone, add `-v seed=77`.
 
 # Park and Miller's generator, so that every awk prints the same scan. Returns from 0 to 1.
 function luck() {
@@ -23,7 +24,7 @@ function height(x, y,    step, along, across, distance) {
 }
 
 BEGIN {
-  seed = 1 + wear
+  if (!seed) seed = 1 + wear
   for (station = 0; station < 3; station++) {
     for (row = 0; row < lines; row++) {
       for (column = 0; column < 2000; column++) {
