@@ -496,6 +496,40 @@ test "the ticket's rectangles, printed or in a file" with scenarios {
   })
 }
 
+// The seasons from the ticket for the warnings.
+const june = """
+  6 6 90\n12 12 80\n18 15 82\n25 11 70\n14 27 60\n22 22 50\n32 32 40\n-3 -3 30\n-12 -4 20\n2 -2 10\n
+  """
+const october = """
+  7 7 85\n13 13 76\n26 12 73\n15 28 60\n33 33 31\n-4 -9 24\n-13 -5 11\n3 -1 1\n21 29 41\n
+  """
+
+fn cut_warning(compared: Str) -> Text {
+  "octscan: warning: --within cuts through squares, so only {compared} was compared\n"
+}
+
+const no_square_warning =
+  "octscan: warning: --within holds no whole square, so nothing was compared\n"
+
+test "a rectangle that cuts squares gets a warning, which says what was compared" with scenarios {
+  (arguments, stdout, stderr): (Str, Text, Text) = each(
+    (
+      "5,5,35,35",
+      "10 10 80 76 -4\n10 20 60 60 0\n20 10 70 73 3\n20 20 50 41 -9\n",
+      cut_warning("10,10,30,30"),
+    ),
+    ("-15,-10,5,0 --summary", summary_of([1, 0, 0, 1, 0, 600, 0]), cut_warning("-10,-10,0,0")),
+    ("500,500,600,601", "", cut_warning("500,500,600,600")),
+    ("5,0,15,40", "", no_square_warning),
+  )
+  with_seasons(june, october, () => {
+    command = "compare old.fso new.fso --cell 10 --within {arguments}"
+    expect run_command(command) == CommandResult { stdout, stderr }
+    expect run_command("{command} -o out") == CommandResult { stderr }
+    expect read_file("out") == stdout
+  })
+}
+
 test "a square that the rectangle cuts is left out, even if its points are inside" with scenarios {
   (within, count) = each(
     ("-10,0,0,10", 1),
