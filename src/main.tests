@@ -445,7 +445,7 @@ test "a comparison names the input that's bad, and writes nothing" with scenario
     write_file("out", "an earlier output")
     name = each("./été+2", "-")
     inputs = each("{name} new.fso", "old.fso {name}")
-    options = each("", "-o out", "--within -900,-900,-800,-800")
+    options = each("", "-o out", "--within -900,-900,-800,-800", "--within 5,5,35,35")
     expect run_command("compare {inputs} --cell 10 {options}", input: bytes)
       == refusal(1, "{name}: {message}")
     expect read_file("out") == "an earlier output"
@@ -530,21 +530,29 @@ test "a rectangle that cuts squares gets a warning, which says what was compared
   })
 }
 
+test "a comparison that can't be saved gives no warning" with scenarios {
+  with_seasons(june, october, () => {
+    within = each("5,5,35,35", "1,1,2,2")
+    expect run_command("compare old.fso new.fso --cell 10 --within {within} -o missing/out")
+      == refusal(2, "\"missing/out\": no such file or folder")
+  })
+}
+
 test "a square that the rectangle cuts is left out, even if its points are inside" with scenarios {
-  (within, count) = each(
-    ("-10,0,0,10", 1),
-    ("-19,-9,9,19", 1),
-    ("-9,0,0,10", 0),
-    ("-10,1,0,10", 0),
-    ("-10,0,-1,10", 0),
-    ("-10,0,0,9", 0),
-    ("-5,5,-4,6", 0),
+  (within, count, stderr): (Str, Int, Text) = each(
+    ("-10,0,0,10", 1, ""),
+    ("-19,-9,9,19", 1, cut_warning("-10,0,0,10")),
+    ("-9,0,0,10", 0, no_square_warning),
+    ("-10,1,0,10", 0, no_square_warning),
+    ("-10,0,-1,10", 0, no_square_warning),
+    ("-10,0,0,9", 0, no_square_warning),
+    ("-5,5,-4,6", 0, no_square_warning),
   )
   with_seasons("-5 5 9\n5 5 1\n", "-5 5 7\n-5 -5 1\n", () => {
     command = "compare old.fso new.fso --cell 10 --within {within}"
-    expect run_command(command) == CommandResult { stdout: "-10 0 9 7 -2\n".repeat(count) }
+    expect run_command(command) == CommandResult { stdout: "-10 0 9 7 -2\n".repeat(count), stderr }
     expect run_command("{command} --summary")
-      == CommandResult { stdout: summary_of([count, 0, 0, count, 0, 200 * count, 0]) }
+      == CommandResult { stdout: summary_of([count, 0, 0, count, 0, 200 * count, 0]), stderr }
   })
 }
 
@@ -556,7 +564,16 @@ test "a rectangle has the range of the coordinates, and a square may reach past 
     command = "compare old.fso new.fso --within {low},{low},{high},{high}"
     expect run_command("{command} --cell 1").stdout
       == "{low} {low} 1 1 0\n0 0 2 2 0\n{high - 1} {high - 1} 3 3 0\n"
-    expect run_command("{command} --cell 1000000000").stdout == "0 0 2 2 0\n"
+    edge = 9_223_372_036_000_000_000
+    expect run_command("{command} --cell 1000000000") == CommandResult {
+      stdout: "0 0 2 2 0\n",
+      stderr: cut_warning("{-edge},{-edge},{edge},{edge}"),
+    }
+
+    // The nearest multiples don't fit in 64 bits.
+    sliver = each("{high - 1},0,{high},10", "0,{low},10,{low + 1}")
+    expect run_command("compare old.fso new.fso --cell 10 --within {sliver}")
+      == CommandResult { stderr: no_square_warning }
   })
 }
 
@@ -712,6 +729,16 @@ fn plain_crop(points: [Point], side: Int, within: Rectangle) -> List<Point> {
   })
 }
 
+// Each edge moves inward to the nearest multiple of the side.
+fn plain_warning(within: Rectangle, side: Int) -> Text {
+  (lows, highs) = ([within.low_x, within.low_y], [within.high_x, within.high_y])
+  if lows.all(at => at % side == 0) and highs.all(at => at % side == 0) { return "" }
+  from_here = lows.map(at => i128(at) + (side - at.floor_mod(side)) % side)
+  up_to = highs.map(at => i128(at) - at.floor_mod(side))
+  if up_to[0] - from_here[0] < side or up_to[1] - from_here[1] < side { return no_square_warning }
+  cut_warning("{from_here[0]},{from_here[1]},{up_to[0]},{up_to[1]}")
+}
+
 test "within any rectangle, two seasons compare as if nothing outside it had been scanned" (
   shapes: Shapes,
   added: Shapes,
@@ -730,8 +757,11 @@ test "within any rectangle, two seasons compare as if nothing outside it had bee
       (was, now) = (plain_crop(earlier, side, within), plain_crop(later, side, within))
       (lines, summary) = plain_comparison(was, now, side, min_points, threshold)
       all_options = "{options} --within {within}"
-      expect run_command("compare old.fso new.fso {all_options}") == CommandResult { stdout: lines }
-      expect run_command("compare old.fso new.fso {all_options} --summary").stdout == summary
+      stderr = plain_warning(within, side)
+      expect run_command("compare old.fso new.fso {all_options}")
+        == CommandResult { stdout: lines, stderr }
+      expect run_command("compare old.fso new.fso {all_options} --summary")
+        == CommandResult { stdout: summary, stderr }
       expect run_command("compare new.fso old.fso {all_options}").stdout
         == lines.lines().map(line => swapped(line)).join("")
     }
