@@ -4,10 +4,6 @@
 - **May `decompress -o` replace a file with a scan that has no points?** Taken as no, since its output
   is a scan too (rule 12), though the ticket only says what `compress` does. It exits with 1 in the same
   way. A preview or a comparison with no lines isn't a scan, and replaces its output.
-- **What does `--within` do with a square that the rectangle's edge cuts through?** Taken as leaving it
-  out, even if all of its points are inside. A line and a volume stand for a whole square, so keeping
-  it would count ground outside the rectangle (rule 11). The cost is that a strip narrower than `--cell`
-  goes uncounted along each edge that isn't on a multiple of it. The ticket's cases cut no square.
 
 ## Rules that must always hold
 1. I get back exactly the points that I put in, each as many times as I put it in.
@@ -22,8 +18,11 @@
 9. Ground that either scan doesn't cover is never reported as a change.
 10. Swapping the scans lists the same squares with each change negated, and the summary always agrees
     with the listing.
-11. With `--within`, no ground outside the rectangle is ever listed or counted.
+11. With `--within`, no ground outside the rectangle is ever listed or counted. So a square that an edge
+    cuts is left out, even if all of its points are inside.
 12. A scan with no points never replaces a file that has anything in it.
+13. I'm warned exactly when an edge of `--within` isn't on a multiple of `--cell`. A warning never changes
+    the output or the exit code, and a run that fails gives none.
 
 ## Other rules
 - A scan is a collection of positions, each with a count, so decoding may list the points in another

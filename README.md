@@ -135,8 +135,9 @@ It lost 168,450,000 − 2,840,000 = 165,610,000, or 0.166 liters. By the formula
 lost 0.167.
 
 - **Put the edges on multiples of `--cell`.** A square that an edge cuts through is left out, since its
-  volume would include ground outside the rectangle. So `--cell 10 --within 5,5,35,35` compares only
-  the ground from 10 to 30, and a rectangle that holds no whole square gives a summary of zeros.
+  volume would include ground outside the rectangle. If any of the four numbers isn't a multiple, a
+  warning on standard error gives the rectangle that was really compared, such as `10,10,30,30` for
+  `--cell 10 --within 5,5,35,35`, or says that no whole square is left. The exit code is still 0.
 - The four numbers are 64-bit integers, with no spaces. X1 has to be less than X2, and Y1 less than Y2.
 - Both scans are still decoded in full, so it takes about the same time and memory as the whole site.
 
@@ -222,6 +223,9 @@ except where that's said.
   its own points.
 - With a rectangle, no ground outside it has a height. Of the squares that got one, just those that are
   wholly inside are kept, unchanged. Without a rectangle, they all are.
+- The rectangle that's worked out for the warning has just the ground of the squares that are wholly
+  inside, and there's none if no square is. It differs from the given one exactly if an edge isn't on a
+  multiple of the side. Printing the warning is only tested.
 - From two scans' heights, a square is listed exactly if both cover it and its change reaches the
   threshold. It's listed once, with those two heights, in order of x and then y.
 - Swapping the two scans' heights lists the same squares, each with its old and new height swapped.

@@ -59,6 +59,34 @@ fn Rectangle.encloses(self, square: Square, side: Side) -> Bool {
   @low_x <= x and x + side <= @high_x and @low_y <= y and y + side <= @high_y
 }
 
+// The ground of the squares that it encloses, or none if there aren't any.
+pub fn Rectangle.trimmed(self, side: Side) -> Rectangle? {
+  // It has all the ground of each square that's compared, and none of any other.
+  claim every square: Square {
+    every point: Point {
+      if square.holds(point, side) {
+        @holds_all(square, side) == (result is some(inner) and inner.holds(point.x, point.y))
+      }
+    }
+  }
+
+  claim if result is some(inner) { inner.low_x < inner.high_x and inner.low_y < inner.high_y }
+  claim if @low_x < @high_x and @low_y < @high_y {
+    (result == self)
+      == (@low_x % side == 0 and @low_y % side == 0 and @high_x % side == 0 and @high_y % side == 0)
+  }
+
+  (low_x, high_x) = try trim_span(@low_x, @high_x, side)
+  (low_y, high_y) = try trim_span(@low_y, @high_y, side)
+  Rectangle { low_x, low_y, high_x, high_y }
+}
+
+// Moves each end inward to a multiple of the side. Returns none if that leaves nothing.
+fn trim_span(low: Int, high: Int, side: Side) -> (Int, Int)? {
+  (first, end) = (low.ceil_div(side), high.floor_div(side))
+  if first < end { (first * side, end * side) } else { none }
+}
+
 pub data Height { square: Square, z: Int }
 
 // By x and then y, with no square twice.

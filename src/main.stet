@@ -128,7 +128,20 @@ fn compare(earlier: Path?, later: Path?, output: Path?, options: Compare) {
   files.write_text(output, add => {
     if options.summary { add(compared.summary()) } else { compared.write_listing(add) }
   })
+
+  if options.within is some(rectangle) { warn_of_cut_squares(rectangle, options.cell) }
 }
+
+fn warn_of_cut_squares(within: Rectangle, side: Side) {
+  trimmed =
+    within.trimmed(side) else return warn("--within holds no whole square, so nothing was compared")
+  if trimmed != within {
+    warn("--within cuts through squares, so only {system.unquoted_line("{trimmed}")} was compared")
+  }
+}
+
+// This has to come last, since a run that fails gives no warning.
+fn warn(message: LogLine) { Log.line("octscan: warning: {message}") }
 
 fn read_heights(
   take input: Input,

@@ -111,6 +111,16 @@ cat renewed.fso | "$PROGRAM" compare - pipe --cell 7 --summary > piped
 wait
 "$PROGRAM" compare renewed.fso scan.fso --cell 7 --summary | cmp piped -
 
+# A warning that can't be printed changes nothing, and lost output gets no warning.
+cut='"$0" compare scan.fso scan.fso --cell 7 --within -1,0,7,7'
+expect_exit 0 sh -c "$cut 2>&-" "$PROGRAM"
+test "$(cat out)" = '0 0 3 3 0'
+if [ -e /dev/full ]; then
+  expect_exit 0 sh -c "$cut 2> /dev/full" "$PROGRAM"
+  expect_exit 2 sh -c "$cut > /dev/full" "$PROGRAM"
+  if grep warning err; then exit 1; fi
+fi
+
 expect_exit 2 "$PROGRAM" compare renewed.fso . --cell 7
 if [ -e /dev/full ]; then
   expect_exit 2 sh -c '"$0" compare scan.fso scan.fso --cell 7 > /dev/full' "$PROGRAM"
