@@ -602,6 +602,39 @@ test "a wrong rectangle exits with 2, and the message names the option" with sce
   })
 }
 
+test "an option that takes a value is refused if it's given twice" with scenarios {
+  comparison = "compare old.fso new.fso --cell 10"
+  outs: List<Text> = ["--out a", "--out=b", "-o a", "-ob"]
+  (command, name, uses): (Text, Str, List<Text>) = each(
+    ("compress old.xyz", "--out", outs),
+    ("decompress old.fso", "--out", outs),
+    ("preview old.fso -d 1", "--out", outs),
+    ("preview old.fso -o a", "--depth", ["--depth 1", "--depth=2", "-d 1", "-d2"]),
+    (comparison, "--out", outs),
+    ("compare old.fso new.fso", "--cell", ["--cell 10", "--cell=5"]),
+    (comparison, "--min-points", ["--min-points 1", "--min-points=2"]),
+    (comparison, "--threshold", ["--threshold 0", "--threshold=2"]),
+    (comparison, "--within", ["--within 10,10,20,20", "--within=5,5,35,35"]),
+  )
+  with_seasons(june, october, () => {
+    names = file_names()
+    for first in uses {
+      for second in uses {
+        expect run_command("{command} {first} {second}")
+          == refusal(2, "{name} was given twice (see --help)")
+        expect file_names() == names
+      }
+    }
+  })
+}
+
+test "a flag may be given twice" with scenarios {
+  with_tool(() => {
+    expect run_command("compare scan.fso scan.fso --cell 100 --summary --summary")
+      == CommandResult { stdout: summary_of([1, 0, 0, 0, 0, 0, 0]) }
+  })
+}
+
 test "the help has the rectangle" with scenarios {
   with_tool(() => {
     expect run_command("compare --help").stdout.contains("--within X1,Y1,X2,Y2")
