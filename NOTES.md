@@ -50,6 +50,7 @@
   never gives more lines than `info` says that it has points.
 - `-o` replaces a file that's already there. A command is refused if its output, named or redirected,
   is an input's own file. It can't tell which file a pipe is fed from.
+- A flag such as `--summary` may be given twice. A message names an option by its long spelling.
 - For rule 12, `-o /dev/stdout` is a link to the file that it's redirected to, even by `>>`.
 - If two runs save to one name at once and one scan is empty, either may be refused. Through a link, a
   file that's filled after the empty scan's save has begun isn't noticed.

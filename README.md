@@ -29,6 +29,7 @@ and compresses it:
   Depth 0 is the bounding cube, and each depth after it halves the side.
 - `info` checks the file's checksums, and says how many of its bytes each depth's preview needs.
 - `-` reads standard input. Without `-o`, `decompress`, `preview` and `compare` print.
+- An option that takes a value is refused if it's given twice, by either spelling.
 - **A scan with no points never replaces a file that has anything in it,** even through a link. Blank
   lines count as empty. It may still go to a new name, a file of no bytes, a pipe or a device.
 - The exit code is 1 for a bad scan, a damaged file or an empty scan that's refused, and 2 for a wrong

@@ -171,7 +171,7 @@ fn run(command: Command) {
 }
 
 fn main() -> u8 {
-  command = cli.read<Command>("octscan") catch e { return cli.report(e) }
+  command = cli.read<Command>("octscan", reject_repeats: true) catch e { return cli.report(e) }
   run(command) catch e {
     return match e {
       xyz.BadLine(problem) => io.report(1, "octscan: {problem}")
