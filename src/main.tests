@@ -118,6 +118,22 @@ test "bad input is refused, and the earlier output is kept" with scenarios {
   })
 }
 
+const newline_warning =
+  "octscan: warning: the last line's newline is missing, so the scan may be cut short\n"
+
+test "a scan that stops in the middle of a line gets a warning, and the same file" with scenarios {
+  with_tool(() => {
+    expect run_command("compress - -o whole.fso", input: "1 2 12345\n1 2 12\n") == CommandResult {}
+    expect run_command("compress - -o cut.fso", input: "1 2 12345\n1 2 12")
+      == CommandResult { stderr: newline_warning }
+    expect bytes_of("cut.fso") == bytes_of("whole.fso")
+
+    write_file("october.xyz", october.trim_end())
+    expect run_command("compress october.xyz -o october.fso")
+      == CommandResult { stderr: newline_warning }
+  })
+}
+
 test "a block that claims to be huge takes no memory" with scenarios {
   with_tool(() => {
     write_file("huge.fso", bytes_of("scan.fso")[..68] + (u64(1) << 47).le_bytes())
