@@ -134,6 +134,39 @@ test "a scan that stops in the middle of a line gets a warning, and the same fil
   })
 }
 
+test "wherever a scan is cut, it's refused, or warned of, or has only whole lines" (
+  points: List<Point>,
+  blanks: List<u8>,
+  cut: u16,
+) with scenarios {
+  whole = points.flat_map(p => xyz.format([p], blank_text(blanks) + ['\n']))
+  start = whole[..whole.size - cut % (whole.size + 1)]
+  last_words = start.cut_last('\n').1 else start
+  numbers = last_words.words().map(word => word.to_int())
+
+  // A large file is read in another way.
+  text = concat([each("", "\u{feff}", " ".repeat(1 << 18) + "\n"), start])
+  with_tool(() => {
+    write_file("cut.xyz", text)
+    result = run_command("compress {each("cut.xyz", "-")} -o cut.fso", input: text)
+    match numbers {
+      [] => expect result == CommandResult {}
+      [some(_), some(_), some(_)] => expect result == CommandResult { stderr: newline_warning }
+      else => {
+        line = text.count(byte => byte == '\n') + 1
+        expect result == refusal(1, "line {line}: expected three integers that each fit in 64 bits")
+      }
+    }
+  })
+}
+
+test "a scan that can't be saved gives no warning" with scenarios {
+  with_tool(() => {
+    expect run_command("compress - -o missing/out", input: "1 2 3")
+      == refusal(2, "\"missing/out\": no such file or folder")
+  })
+}
+
 test "a block that claims to be huge takes no memory" with scenarios {
   with_tool(() => {
     write_file("huge.fso", bytes_of("scan.fso")[..68] + (u64(1) << 47).le_bytes())

@@ -13,6 +13,16 @@ sort decoded.xyz | cmp expected -
 cat scan.xyz | "$PROGRAM" compress - -o piped.fso
 cmp scan.fso piped.fso
 
+# Without its last newline, either gets one warning and the same file.
+head -c $(($(wc -c < scan.xyz) - 1)) scan.xyz > cut.xyz
+for line in '"$0" compress cut.xyz' '"$0" compress - < cut.xyz' 'cat cut.xyz | "$0" compress -'; do
+  sh -c "$line -o cut.fso" "$PROGRAM" 2> warning
+  test "$(wc -l < warning)" -eq 1
+  grep -q 'newline is missing' warning
+  cmp scan.fso cut.fso
+  rm cut.fso
+done
+
 # The scan takes under 6 bits a point.
 test "$(wc -c < scan.fso)" -lt $(($(wc -l < scan.xyz) * 6 / 8))
 
