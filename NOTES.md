@@ -21,8 +21,9 @@
 11. With `--within`, no ground outside the rectangle is ever listed or counted. So a square that an edge
     cuts is left out, even if all of its points are inside.
 12. A scan with no points never replaces a file that has anything in it.
-13. I'm warned exactly when an edge of `--within` isn't on a multiple of `--cell`. A warning never changes
-    the output or the exit code, and a run that fails gives none.
+13. I'm warned exactly when an edge of `--within` isn't on a multiple of `--cell`, or a scan's last line
+    holds a point and has no newline. A warning never changes the output or the exit code, and a run that
+    fails gives none.
 
 ## Other rules
 - A scan is a collection of positions, each with a count, so decoding may list the points in another

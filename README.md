@@ -32,6 +32,8 @@ and compresses it:
 - An option that takes a value is refused if it's given twice, by either spelling.
 - **A scan with no points never replaces a file that has anything in it,** even through a link. Blank
   lines count as empty. It may still go to a new name, a file of no bytes, a pipe or a device.
+- If a scan's last line holds a point and has no newline, `compress` keeps the point, and warns on standard
+  error that the scan may be cut short. **A cut between lines can't be detected.**
 - The exit code is 1 for a bad scan, a damaged file or an empty scan that's refused, and 2 for a wrong
   command line or a file that can't be read or written. If a pipe's reader stops early, as `head` does,
   a listing ends with 141.
@@ -262,6 +264,8 @@ except where that's said.
 - The output is never an input's own file, however either is named or redirected. A pipe hides its
   source, so that isn't covered.
 - A scan with no points never replaces a file that has anything in it, by `compress` or `decompress`.
+- An option that's given twice is refused. Each warning appears exactly when this page says, never in a
+  run that fails, and never changes the output or the exit code.
 - A file from `-o` is the old one or the whole new one after a kill, a power loss or a disk failure.
   That's tried for all four commands that write one, on small and large inputs. A usual run tries
   only some of the faults in decompressing or comparing a large file.

@@ -8,7 +8,6 @@ import system { Stat }
 import tasks
 import ./container
 import ./listing { Listing }
-import ./trail { Trail }
 import ./tree { Encoded, Header, Level }
 import ./xyz { Collector, Piece }
 
@@ -80,13 +79,11 @@ fn large_file(take file: io.File) -> Input {
 }
 
 // Parses a scan on all cores.
-pub fn read_scan(take input: Input, read_bytes: Size = standard_read_bytes) -> List<Trail> {
-  collector = match take input {
+pub fn read_scan(take input: Input, read_bytes: Size = standard_read_bytes) -> Collector {
+  match take input {
     :file(file, size) => parse_file(file, size, read_bytes)
     :stream(reader) => parse_stream(reader, read_bytes)
   }
-
-  collector.finish()
 }
 
 fn parse_file(file: io.File, size: Size, read_bytes: Size) -> Collector {

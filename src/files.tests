@@ -5,7 +5,7 @@ import ./space { Point }
 with Fs, Disk, FileInfo, FileControl = FakeDisk.new()
 
 // Tries both ways of reading.
-fn points_in(text: [u8], read_bytes: Size = standard_read_bytes) -> List<Point> {
+fn read_text(text: [u8], read_bytes: Size) -> Collector {
   io.save("scan", text)
   input: Input = if each(true, false) {
     large_file(io.open("scan"))
@@ -13,7 +13,11 @@ fn points_in(text: [u8], read_bytes: Size = standard_read_bytes) -> List<Point> 
     :stream(io.reader("scan"))
   }
 
-  read_scan(input, read_bytes).flat_map(trail => samples.points_on(trail))
+  read_scan(input, read_bytes)
+}
+
+fn points_in(text: [u8], read_bytes: Size = standard_read_bytes) -> List<Point> {
+  read_text(text, read_bytes).finish().flat_map(trail => samples.points_on(trail))
 }
 
 test "a scan reads the same in pieces of any size" {
@@ -31,6 +35,21 @@ test "a bad line has the same number, wherever the text is cut" {
   expect points_in("1 2 3\n\n1 2 3\n\n\n4 5\n4 5 6\nbad\n", each(1..30)) fails xyz.BadLine {
     number: 6,
   }
+}
+
+test "a point's missing newline is noticed, wherever the text is cut" {
+  (ending, lacks_newline): (Text, Bool) = each(
+    ("", true),
+    ("\r", true),
+    (" ".repeat(200), true),
+    ("\n", false),
+    ("\r\n \t\r", false),
+    ("\n" + " ".repeat(200), false),
+  )
+
+  // Many lines that are laid out alike are parsed in another way.
+  text = "1 2 345\n".repeat(each(0, 1, 100)) + "1 2 345" + ending
+  expect read_text(text, each(1, 2, 7, 8, 9, 4096)).lacks_newline == lacks_newline
 }
 
 test "a byte-order mark is skipped, but only at the start" {

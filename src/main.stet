@@ -73,8 +73,12 @@ Compare is cli.Cli {
 }
 
 fn compress(input: Path?, output: Path) {
-  scan = compressor.compress(files.read_scan(files.open_input(input, output)))
-  files.write_compressed(output, scan)
+  parsed = files.read_scan(files.open_input(input, output))
+  lacks_newline = parsed.lacks_newline
+  files.write_compressed(output, compressor.compress(parsed.finish()))
+  if lacks_newline {
+    warn("the last line's newline is missing, so the scan may be cut short")
+  }
 }
 
 fn decompress(input: Path?, output: Path?) {

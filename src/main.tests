@@ -390,11 +390,11 @@ test "a file that's being replaced reads as the old scan or the new one" with sc
 // The ticket's two seasons.
 const old_season = """
   0 0 100\n3 3 101\n9 9 102\n5 5 9000\n-1 0 50\n-10 9 52\n-5 5 51\n2 10 70\n2 10 70\n2 10 70
-  4 12 90\n5 13 95\n10 -1 30\n12 2 40\n13 2 40\n20 0 5\n21 0 6
+  4 12 90\n5 13 95\n10 -1 30\n12 2 40\n13 2 40\n20 0 5\n21 0 6\n
   """
 const new_season = """
   1 1 95\n2 8 96\n8 2 97\n-3 1 51\n-7 2 51\n1 11 73\n9 19 74\n19 -10 10\n11 -2 12\n15 5 38
-  15 5 38\n-11 -11 0
+  15 5 38\n-11 -11 0\n
   """
 
 const season_changes =
@@ -462,7 +462,7 @@ test "scans that are empty, or don't overlap, have no changes" with scenarios {
 
 test "a threshold and a number of points can be of any size" with scenarios {
   (low, high, huge) = (Int.min_value(), Int.max_value(), "9".repeat(50))
-  with_seasons("{low} {high} {high}", "{low} {high} {low}", () => {
+  with_seasons("{low} {high} {high}\n", "{low} {high} {low}\n", () => {
     command = "compare old.fso new.fso --cell 1000000000"
     expect run_command("{command} --threshold 18446744073709551615").stdout
       == "-9223372037000000000 9223372036000000000 {high} {low} -18446744073709551615\n"
@@ -522,11 +522,11 @@ test "a comparison with a wrong command line, or a missing file, exits with 2" w
 // The seasons from the ticket for `--within`.
 const spring = """
   0 0 100\n4 4 102\n9 9 101\n10 0 80\n19 9 82\n0 10 60\n5 19 61\n12 12 40\n20 0 30\n29 5 31\n3 20 20
-  -1 0 50\n-10 5 52\n-5 -5 70\n-11 -1 10\n35 35 7
+  -1 0 50\n-10 5 52\n-5 -5 70\n-11 -1 10\n35 35 7\n
   """
 const autumn = """
   1 1 96\n8 8 97\n11 1 83\n18 2 84\n2 12 59\n20 9 10\n21 0 11\n9 20 25\n-2 3 44\n-9 9 45\n-10 -10 72
-  5 -1 33\n-20 -10 0
+  5 -1 33\n-20 -10 0\n
   """
 
 test "the ticket's rectangles, printed or in a file" with scenarios {

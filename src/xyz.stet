@@ -22,7 +22,12 @@ BadLine is Shown {
 }
 
 // What a piece of text holds, up to its first bad line.
-pub data Piece { trail: Trail, good_lines: Int, has_bad_line: Bool }
+pub data Piece {
+  trail: Trail,
+  good_lines: Int,
+  has_bad_line: Bool,
+  lacks_newline: Bool = false,  // The text ends on a point's line, which may have been cut short.
+}
 
 pub spec fn Piece.parsed(self) -> Parsed {
   Parsed { points: @trail.points, good_lines: @good_lines, has_bad_line: @has_bad_line }
@@ -34,13 +39,20 @@ pub spec fn Piece.followed_by(self, text: [u8], at: Int) -> Parsed {
 }
 
 // Collects a scan's pieces, which have to come in order.
-pub type Collector { trails: List<Trail> = [], lines_read: Int = 0 }
+pub type Collector {
+  trails: List<Trail> = [],
+  lines_read: Int = 0,
+  pub readonly lacks_newline: Bool = false,
+}
 
 pub fn Collector.new() -> Collector { Collector {} }
 
 pub fn Collector.add(edit self, take piece: Piece) fails BadLine {
   @lines_read += piece.good_lines
   if piece.has_bad_line { fail BadLine { number: @lines_read + 1 } }
+
+  // A piece in which no line begins may follow the one that has the last line.
+  if piece.lacks_newline { @lacks_newline = true }
   @trails.push(take piece.trail)
 }
 
@@ -86,6 +98,7 @@ pub fn Piece.add(edit self, text: [u8]) {
       }
 
       @trail.add(point)
+      if at == text.size { @lacks_newline = true }
       proof lines.passes_point(text, start, point)
     }
 
