@@ -1,5 +1,6 @@
 // These tests run the real main on a simulated machine.
 import big
+import file_details
 import random
 import unix { SignalKind }
 import server/scenarios { CommandResult, check_all_or_nothing, check_concurrent, run_command }
@@ -237,12 +238,22 @@ test "a scan is written unless it has no points and the file has something in it
   })
 }
 
+fn make_link(target: Path, at: Path) {
+  scenarios.main_host().edit_disk(disk => {
+    with Fs, Disk, FileInfo, FileControl = edit disk {
+      file_details.make_symlink(target, at) catch e { panic("{e}") }
+    }
+  })
+}
+
 test "an empty scan doesn't replace one that another run saves meanwhile" with scenarios {
   with_tool(() => {
     expect run_command("compress - -o empty.fso") == CommandResult {}
     if each(true, false) { write_file("out", "") }
+    make_link("out", "link")
+    name = each("out", "link")
     (empty, full) =
-      (each("compress - -o out", "decompress empty.fso -o out"), "compress scan.xyz -o out")
+      (each("compress - -o {name}", "decompress empty.fso -o {name}"), "compress scan.xyz -o out")
     (first, second) = each((empty, full), (full, empty))
     check_concurrent(first, second, busy: ["busy"])
   })
