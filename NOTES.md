@@ -53,8 +53,8 @@
   is an input's own file. It can't tell which file a pipe is fed from.
 - A flag such as `--summary` may be given twice. A message names an option by its long spelling.
 - For rule 12, `-o /dev/stdout` is a link to the file that it's redirected to, even by `>>`.
-- If two runs save to one name at once and one scan is empty, either may be refused. Through a link, a
-  file that's filled after the empty scan's save has begun isn't noticed.
+- If two runs save to one file at once and one scan is empty, either may be refused. Only a write in the
+  instant before the empty scan takes the file's place can go unnoticed.
 - Ctrl-C, SIGTERM and SIGHUP leave no unfinished file. A power loss, SIGKILL or another signal may leave
   a hidden one beside the output, which the next save to that name removes.
 - Two costs are accepted: the time that `-o` takes to be able to clean up after a signal, and the memory

@@ -190,16 +190,19 @@ pub fn write_points(output: Path?, scan: Encoded) {
 
 // A scan with no points is often what a failed pipe leaves, so it never replaces anything.
 fn save_empty_scan(path: Path, bytes: [u8]) {
-  if io.stat(path) is some(found) and found.kind is :file and found.size > 0 { fail EmptyScan {} }
-
-  // A link may lead to a standard stream, which can't be updated.
-  if not is_plain_or_missing(path) { return save(path, add => add(bytes)) }
+  if io.stat(path) is some(found) {
+    if found.kind is not :file { return save(path, add => add(bytes)) }
+    if found.size > 0 { fail EmptyScan {} }
+  }
 
   // An update notices if another run fills the file while this one is writing.
   cancel_at_signal(() => io.update(path, earlier => {
     if earlier is some(contents) and not contents.is_empty() { fail EmptyScan {} }
     copy bytes
-  }))
+  })) catch io.Error { reason: :denied | :invalid, .. } {
+    // A name such as /dev/stdout can be written, but not updated.
+    save(path, add => add(bytes))
+  }
 }
 
 // `save` can't write while other cores work, so a plain file and standard output each go another
