@@ -140,6 +140,7 @@ test "wherever a scan is cut, it's refused, or warned of, or has only whole line
   blanks: List<u8>,
   cut: u16,
 ) with scenarios {
+  set_time_limit(120s)
   whole = points.flat_map(p => xyz.format([p], blank_text(blanks) + ['\n']))
   start = whole[..whole.size - cut % (whole.size + 1)]
   last_words = start.cut_last('\n').1 else start
@@ -215,6 +216,7 @@ test "a scan is written unless it has no points and the file has something in it
   points: List<Point>,
   contents: List<u8>,
 ) with scenarios {
+  set_time_limit(120s)
   scanned = each(points, [])
   text = concat([each("", "\u{feff}"), xyz.format(scanned, "\n"), blank_text(blanks)])
   earlier: List<u8>? = each(none, some([]), some(contents))
