@@ -278,7 +278,9 @@ except where that's said.
 
 | In src/ | Job |
 |-|-|
-| main, files | The commands, and their files |
+| main | The commands |
+| inputs, text_file, compressed_file | Opening a command's inputs, and reading each kind |
+| outputs | Printing or saving what a command writes |
 | xyz, layout, stencil | Scans as text, and the fast ways to parse and print it |
 | compressor, listing | From points to levels, and from levels to lines |
 | ground, comparison | From points to the heights of squares, and from two scans' heights to changes |

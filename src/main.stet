@@ -4,11 +4,14 @@ import cli
 import io
 import system
 import ./comparison { Comparison }
+import ./compressed_file { Compressed }
 import ./compressor
 import ./container
-import ./files { Compressed, Input }
 import ./ground { Height, Rectangle, Side }
+import ./inputs { Input }
 import ./listing { Listing }
+import ./outputs
+import ./text_file
 import ./tree
 import ./xyz
 
@@ -73,30 +76,30 @@ Compare is cli.Cli {
 }
 
 fn compress(input: Path?, output: Path) {
-  parsed = files.read_scan(files.open_input(input, output))
+  parsed = text_file.read(inputs.open(input, output))
   lacks_newline = parsed.lacks_newline
-  files.write_compressed(output, compressor.compress(parsed.finish()))
+  outputs.write_compressed(output, compressor.compress(parsed.finish()))
   if lacks_newline {
     warn("the last line's newline is missing, so the scan may be cut short")
   }
 }
 
 fn decompress(input: Path?, output: Path?) {
-  scan = files.read_compressed(files.open_input(input, output))
-  files.write_points(output, scan)
+  scan = compressed_file.read(inputs.open(input, output))
+  outputs.write_points(output, scan)
 }
 
 fn preview(input: Path?, output: Path?, requested_depth: PreviewDepth) {
-  var file = Compressed.open(files.open_input(input, output))
+  var file = Compressed.open(inputs.open(input, output))
 
   // A single position can't be split any further.
   scan = file.read_levels(min(requested_depth, file.header().bounds.depth()))
-  files.write_listing(output, Listing.of_cubes(scan))
+  outputs.write_listing(output, Listing.of_cubes(scan))
 }
 
 // Checks every checksum, but decodes nothing.
 fn info(input: Path?) {
-  var file = Compressed.open(files.open_input(input, none))
+  var file = Compressed.open(inputs.open(input, none))
   tree.Header { bounds, point_count } = file.header()
   var report = "points {point_count}\n"
   report.add("lowest {bounds.low.x} {bounds.low.y} {bounds.low.z}\n")
@@ -113,8 +116,8 @@ fn info(input: Path?) {
 
 fn compare(earlier: Path?, later: Path?, output: Path?, options: Compare) {
   if earlier is none and later is none { fail TwoDashes {} }
-  old_input = files.open_input(earlier, output)
-  new_input = files.open_input(later, output)
+  old_input = inputs.open(earlier, output)
+  new_input = inputs.open(later, output)
 
   // No count or change comes near these types' limits, so a larger number has the same effect.
   min_points = options.min_points.to_int() else Int.max_value()
@@ -122,14 +125,14 @@ fn compare(earlier: Path?, later: Path?, output: Path?, options: Compare) {
 
   old_heights =
     read_heights(old_input, options.earlier.text(), options.cell, min_points, options.within)
-  new_heights = if files.are_one_stream(earlier, later) {
+  new_heights = if inputs.are_one_stream(earlier, later) {
     copy old_heights
   } else {
     read_heights(new_input, options.later.text(), options.cell, min_points, options.within)
   }
 
   compared = Comparison.new(old_heights, new_heights, options.cell, threshold)
-  files.write_text(output, add => {
+  outputs.write_text(output, add => {
     if options.summary { add(compared.summary()) } else { compared.write_listing(add) }
   })
 
@@ -154,7 +157,7 @@ fn read_heights(
   min_points: Int,
   within: Rectangle?,
 ) -> List<Height> {
-  ground.heights(files.read_compressed(input), side, min_points, within) catch e {
+  ground.heights(compressed_file.read(input), side, min_points, within) catch e {
     match e {
       container.Problem(problem) => fail BadInput { name, message: problem.message }
       tree.Damaged(_) => fail BadInput { name, message: damaged_message }
@@ -183,12 +186,12 @@ fn main() -> u8 {
       container.Problem(problem) => io.report(1, "octscan: {problem.message}")
       tree.Damaged(_) => io.report(1, "octscan: {damaged_message}")
       BadInput(bad) => io.report(1, "octscan: {system.unquoted_line(bad.name)}: {bad.message}")
-      files.EmptyScan(_) => io.report(
+      outputs.EmptyScan(_) => io.report(
         1,
         "octscan: the scan is empty, so it won't replace a file that has something in it",
       )
       TwoDashes(_) => io.report(2, "octscan: only one of the scans can be -")
-      files.OutputIsInput(_) => io.report(2, "octscan: the output would replace the input")
+      inputs.OutputIsInput(_) => io.report(2, "octscan: the output would replace the input")
       io.Error(problem) => io.report(2, "octscan: {problem}")
     }
   }

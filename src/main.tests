@@ -344,7 +344,7 @@ test "whatever fails while a large scan is read, the output is the old file or t
   with_tool(() => {
     // There are points in each of two reads, and the blanks cost little to parse.
     write_file("large.xyz", concat([scan, " ".repeat(1 << 18), "1 2 3\n", scan]))
-    expect files.is_large(bytes_of("large.xyz").size)
+    expect inputs.is_large(bytes_of("large.xyz").size)
     write_file("out", "an earlier output")
     check_all_or_nothing("compress large.xyz -o out")
     expect run_command("info out").stdout.starts_with("points 11\n")
@@ -367,7 +367,7 @@ fn compress_scattered(count: Int) -> List<u8> {
 }
 
 fn check_large_compressed(command: Str) {
-  expect files.is_large(large_compressed.size)
+  expect inputs.is_large(large_compressed.size)
   with_tool(() => {
     write_file("large.fso", large_compressed)
     write_file("out", "an earlier output")

@@ -8,12 +8,12 @@ with Fs, Disk, FileInfo, FileControl = FakeDisk.new()
 fn read_text(text: [u8], read_bytes: Size) -> Collector {
   io.save("scan", text)
   input: Input = if each(true, false) {
-    large_file(io.open("scan"))
+    :file(io.open("scan"), text.size)
   } else {
     :stream(io.reader("scan"))
   }
 
-  read_scan(input, read_bytes)
+  read(input, read_bytes)
 }
 
 fn points_in(text: [u8], read_bytes: Size = standard_read_bytes) -> List<Point> {
