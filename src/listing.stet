@@ -61,6 +61,10 @@ pub fn Listing.of_cubes(scan: Encoded) -> Listing fails Damaged {
   Listing { ending, corners, runs, points_in_runs, is_preview: true }
 }
 
+pub fn Listing.is_empty_scan(self) -> Bool {
+  not @is_preview and @points_in_runs == 0 and @spots.all(found => found.is_empty())
+}
+
 fn points_left(scan: Encoded, used: i128) -> Size fails Damaged {
   Size.of(scan.header.point_count - used) else fail Damaged {}
 }

@@ -78,7 +78,7 @@ Compare is cli.Cli {
 fn compress(input: Path?, output: Path) {
   parsed = text_file.read(inputs.open(input, output))
   lacks_newline = parsed.lacks_newline
-  outputs.write_compressed(output, compressor.compress(parsed.finish()))
+  outputs.write(output, :compressed(compressor.compress(parsed.finish())))
   if lacks_newline {
     warn("the last line's newline is missing, so the scan may be cut short")
   }
@@ -86,7 +86,7 @@ fn compress(input: Path?, output: Path) {
 
 fn decompress(input: Path?, output: Path?) {
   scan = compressed_file.read(inputs.open(input, output))
-  outputs.write_points(output, scan)
+  outputs.write(output, :listing(Listing.of_points(scan)))
 }
 
 fn preview(input: Path?, output: Path?, requested_depth: PreviewDepth) {
@@ -94,7 +94,7 @@ fn preview(input: Path?, output: Path?, requested_depth: PreviewDepth) {
 
   // A single position can't be split any further.
   scan = file.read_levels(min(requested_depth, file.header().bounds.depth()))
-  outputs.write_listing(output, Listing.of_cubes(scan))
+  outputs.write(output, :listing(Listing.of_cubes(scan)))
 }
 
 // Checks every checksum, but decodes nothing.
@@ -132,9 +132,10 @@ fn compare(earlier: Path?, later: Path?, output: Path?, options: Compare) {
   }
 
   compared = Comparison.new(old_heights, new_heights, options.cell, threshold)
-  outputs.write_text(output, add => {
-    if options.summary { add(compared.summary()) } else { compared.write_listing(add) }
-  })
+  outputs.write(
+    output,
+    if options.summary { :bytes(compared.summary().into_bytes()) } else { :changes(compared) },
+  )
 
   if options.within is some(rectangle) { warn_of_cut_squares(rectangle, options.cell) }
 }
