@@ -282,7 +282,8 @@ except where that's said.
 | inputs, text_file, compressed_file | Opening a command's inputs, and reading each kind |
 | outputs | Printing or saving what a command writes |
 | xyz, layout, stencil | Scans as text, and the fast ways to parse and print it |
-| compressor, listing | From points to levels, and from levels to lines |
+| compressor, scan_decoder | From points to levels, and back |
+| listing | From decoded points or cubes to lines |
 | ground, comparison | From points to the heights of squares, and from two scans' heights to changes |
 | container, tree, brick_format | The file's layout, and what a level holds |
 | space, morton, keys | The bounding cube, and the sorted order |

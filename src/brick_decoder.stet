@@ -26,6 +26,14 @@ pub spec fn Brick.has_repeats_in_order(self) -> Bool {
   }
 }
 
+pub spec fn extra_times_at(brick: Brick, index: Int) -> Int {
+  if brick.repeats.first_where(repeat => repeat.index == index) is some(found) {
+    Int(found.extra_times)
+  } else {
+    0
+  }
+}
+
 // One level's bytes.
 type Input { coder: Decoder, direct_bits: low_bits.Reader }
 

@@ -2,7 +2,7 @@
 // Only squares that hold points are ever named, so the empty ground between them costs nothing.
 import parallel
 import ./decoder { Spot }
-import ./listing
+import ./scan_decoder
 import ./space { Point }
 import ./tree { Damaged, Encoded }
 
@@ -140,7 +140,11 @@ pub fn heights(scan: Encoded, side: Side, min_points: Int, within: Rectangle?) -
     }
   }
 
-  crop(medians(listing.digest_spots(scan, spots => tally(spots, side)), min_points), side, within)
+  crop(
+    medians(scan_decoder.digest_spots(scan, spots => tally(spots, side)), min_points),
+    side,
+    within,
+  )
 }
 
 fn crop(take all: List<Height>, side: Side, within: Rectangle?) -> List<Height> {

@@ -1,6 +1,9 @@
+// These test scan_decoder too, since its positions and a listing's lines have to agree.
 import random
 import ./compressor { Choices }
+import ./keys { brick_bits }
 import ./samples { Shapes, patch }
+import ./space { Bounds }
 import ./tree { Header }
 import ./version_1
 
@@ -25,7 +28,7 @@ fn cube_lines(scan: Encoded, depth: Int) -> List<Text> {
 }
 
 fn digested_points(scan: Encoded) -> List<Point> {
-  spots = digest_spots(scan, found => copy found)
+  spots = scan_decoder.digest_spots(scan, found => copy found)
   samples.sorted(spots.flat_map(spot => List.filled(spot.count, spot.point)))
 }
 
