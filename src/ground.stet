@@ -123,28 +123,26 @@ spec fn is_lower_median(tallies: [Tally], square: Square, z: Int) -> Bool {
     and count_in(tallies, square) <= 2 * count_up_to(tallies, square, z)
 }
 
-// Returns the height of each square that has at least `min_points`, in the order of the squares.
-// Given a rectangle, it leaves out those that aren't wholly inside.
-pub fn heights(scan: Encoded, side: Side, min_points: Int, within: Rectangle?) -> List<Height>
-    fails Damaged {
+// Which squares get a height: those of this side that have at least `min_points`, and that are
+// wholly inside the rectangle, if there is one.
+pub data Survey { side: Side, min_points: Int, within: Rectangle? = none } where min_points >= 1
+
+// Returns the heights in the order of their squares.
+pub fn heights(scan: Encoded, survey: Survey) -> List<Height> fails Damaged {
   require scan.levels.size == scan.header.level_count()
-  require min_points >= 1
   claim if succeeds { are_in_order(result) }
 
   // No ground outside the rectangle has a height, so none can be listed or counted.
-  claim if succeeds and within is some(rectangle) {
+  claim if succeeds and survey.within is some(rectangle) {
     every height in result {
       every point: Point {
-        if height.square.holds(point, side) { rectangle.holds(point.x, point.y) }
+        if height.square.holds(point, survey.side) { rectangle.holds(point.x, point.y) }
       }
     }
   }
 
-  crop(
-    medians(scan_decoder.digest_spots(scan, spots => tally(spots, side)), min_points),
-    side,
-    within,
-  )
+  tallies = scan_decoder.digest_spots(scan, spots => tally(spots, survey.side))
+  crop(medians(tallies, survey.min_points), survey.side, survey.within)
 }
 
 fn crop(take all: List<Height>, side: Side, within: Rectangle?) -> List<Height> {

@@ -6,7 +6,7 @@ fn compress(points: [Point]) -> Encoded { compressor.compress([samples.trail_of(
 
 // As (x, y, z), where x and y are a square's lowest corner.
 fn found_heights(scan: Encoded, side: Side, min_points: Int = 1) -> List<(i128, i128, Int)> {
-  heights(scan, side, min_points, none).map(height => {
+  heights(scan, Survey { side, min_points }).map(height => {
     (i128(height.square.column) * side, i128(height.square.row) * side, height.z)
   })
 }

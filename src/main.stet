@@ -7,7 +7,7 @@ import ./comparison { Comparison }
 import ./compressed_file { Compressed }
 import ./compressor
 import ./container
-import ./ground { Height, Rectangle, Side }
+import ./ground { Height, Rectangle, Side, Survey }
 import ./inputs { Input }
 import ./listing { Listing }
 import ./outputs
@@ -18,24 +18,29 @@ import ./xyz
 // Compresses laser scans without loss. A scan is text, with the integers "x y z" on each line. To
 // read standard input, give - as the file.
 type Command =
-  | compress(scan: cli.FileOrDash, Save)     // compress a scan
-  | decompress(file: cli.FileOrDash, Print)  // list all of a compressed scan's points
-  | preview(file: cli.FileOrDash, Preview)   // list the cubes that hold points, as "x y z side"
-  | info(file: cli.FileOrDash)               // show how much of the file each preview needs
-  | compare(Compare)                         // list how the ground changed, as "x y old new change"
+  | compress(Compress)      // compress a scan
+  | decompress(Decompress)  // list all of a compressed scan's points
+  | preview(Preview)        // list the cubes that hold points, as "x y z side"
+  | info(Info)              // show how much of the file each preview needs
+  | compare(Compare)        // list how the ground changed, as "x y old new change"
 
-data Save {
+data Compress {
+  scan: cli.FileOrDash,
   out: cli.File,  // the file to write
 }
 
-data Print {
+data Decompress {
+  file: cli.FileOrDash,
   out: cli.File?,  // write this file instead of printing
 }
 
 data Preview {
+  file: cli.FileOrDash,
   depth: PreviewDepth,  // how many times to halve the bounding cube
   out: cli.File?,       // write this file instead of printing
 }
+
+data Info { file: cli.FileOrDash }
 
 data Compare {
   earlier: cli.FileOrDash,  // the earlier season's compressed scan
@@ -61,9 +66,14 @@ data BadInput { name: Text, message: LogLine }
 data TwoDashes {}
 
 Command is cli.Cli
-Preview is cli.Cli { depth as "-d --depth N", out as "-o --out FILE" }
-Save is cli.Cli { out as "-o --out FILE" }
-Print is cli.Cli { out as "-o --out FILE" }
+Compress is cli.Cli { scan as "SCAN", out as "-o --out FILE" }
+Decompress is cli.Cli { file as "FILE", out as "-o --out FILE" }
+
+Preview is cli.Cli {
+  file as "FILE", depth as "-d --depth N", out as "-o --out FILE"
+}
+
+Info is cli.Cli { file as "FILE" }
 
 Compare is cli.Cli {
   earlier as "OLD",
@@ -75,8 +85,9 @@ Compare is cli.Cli {
   out as "-o --out FILE"
 }
 
-fn compress(input: Path?, output: Path) {
-  parsed = text_file.read(inputs.open(input, output))
+fn compress(options: Compress) {
+  output = options.out.path()
+  parsed = text_file.read(inputs.open(options.scan.path(), output))
   lacks_newline = parsed.lacks_newline
   outputs.write(output, :compressed(compressor.compress(parsed.finish())))
   if lacks_newline {
@@ -84,22 +95,24 @@ fn compress(input: Path?, output: Path) {
   }
 }
 
-fn decompress(input: Path?, output: Path?) {
-  scan = compressed_file.read(inputs.open(input, output))
+fn decompress(options: Decompress) {
+  output = options.out?.path()
+  scan = compressed_file.read(inputs.open(options.file.path(), output))
   outputs.write(output, :listing(Listing.of_points(scan)))
 }
 
-fn preview(input: Path?, output: Path?, requested_depth: PreviewDepth) {
-  var file = Compressed.open(inputs.open(input, output))
+fn preview(options: Preview) {
+  output = options.out?.path()
+  var file = Compressed.open(inputs.open(options.file.path(), output))
 
   // A single position can't be split any further.
-  scan = file.read_levels(min(requested_depth, file.header().bounds.depth()))
+  scan = file.read_levels(min(options.depth, file.header().bounds.depth()))
   outputs.write(output, :listing(Listing.of_cubes(scan)))
 }
 
 // Checks every checksum, but decodes nothing.
-fn info(input: Path?) {
-  var file = Compressed.open(inputs.open(input, none))
+fn info(options: Info) {
+  var file = Compressed.open(inputs.open(options.file.path(), none))
   tree.Header { bounds, point_count } = file.header()
   var report = "points {point_count}\n"
   report.add("lowest {bounds.low.x} {bounds.low.y} {bounds.low.z}\n")
@@ -114,7 +127,8 @@ fn info(input: Path?) {
   io.write_stdout(report)
 }
 
-fn compare(earlier: Path?, later: Path?, output: Path?, options: Compare) {
+fn compare(options: Compare) {
+  (earlier, later, output) = (options.earlier.path(), options.later.path(), options.out?.path())
   if earlier is none and later is none { fail TwoDashes {} }
   old_input = inputs.open(earlier, output)
   new_input = inputs.open(later, output)
@@ -123,12 +137,12 @@ fn compare(earlier: Path?, later: Path?, output: Path?, options: Compare) {
   min_points = options.min_points.to_int() else Int.max_value()
   threshold = options.threshold.to_i128() else i128.max_value()
 
-  old_heights =
-    read_heights(old_input, options.earlier.text(), options.cell, min_points, options.within)
+  survey = Survey { side: options.cell, min_points, within: options.within }
+  old_heights = read_heights(old_input, options.earlier.text(), survey)
   new_heights = if inputs.are_one_stream(earlier, later) {
     copy old_heights
   } else {
-    read_heights(new_input, options.later.text(), options.cell, min_points, options.within)
+    read_heights(new_input, options.later.text(), survey)
   }
 
   compared = Comparison.new(old_heights, new_heights, options.cell, threshold)
@@ -151,14 +165,8 @@ fn warn_of_cut_squares(within: Rectangle, side: Side) {
 // This has to come last, since a run that fails gives no warning.
 fn warn(message: LogLine) { Log.line("octscan: warning: {message}") }
 
-fn read_heights(
-  take input: Input,
-  name: Str,
-  side: Side,
-  min_points: Int,
-  within: Rectangle?,
-) -> List<Height> {
-  ground.heights(compressed_file.read(input), side, min_points, within) catch e {
+fn read_heights(take input: Input, name: Str, survey: Survey) -> List<Height> {
+  ground.heights(compressed_file.read(input), survey) catch e {
     match e {
       container.Problem(problem) => fail BadInput { name, message: problem.message }
       tree.Damaged(_) => fail BadInput { name, message: damaged_message }
@@ -169,12 +177,11 @@ fn read_heights(
 
 fn run(command: Command) {
   match command {
-    :compress(scan, options) => compress(scan.path(), options.out.path())
-    :decompress(file, options) => decompress(file.path(), options.out?.path())
-    :preview(file, options) => preview(file.path(), options.out?.path(), options.depth)
-    :info(file) => info(file.path())
-    :compare(options) =>
-      compare(options.earlier.path(), options.later.path(), options.out?.path(), options)
+    :compress(options) => compress(options)
+    :decompress(options) => decompress(options)
+    :preview(options) => preview(options)
+    :info(options) => info(options)
+    :compare(options) => compare(options)
   }
 }
 
