@@ -293,7 +293,7 @@ except where that's said.
 | faces, histogram | The same for a noisy scan |
 | range_coder | The bricks' arithmetic coder |
 | encoder, decoder | The walk through the levels above the bricks, which in version 1 is all of them |
-| grid, neighbors, model, network, arithmetic | Those levels' clues, predictions and arithmetic coder |
+| cube_sets, neighbors, model, network, arithmetic | Those levels' clues, predictions and arithmetic coder |
 | direct | Isolated points |
 | lines | What a scan's text means, for the proofs |
 | proofs/ | The lemmas for the module of the same name, and the coders' round trips |

@@ -17,16 +17,16 @@ import ./tree { Damaged, Level }
 pub data Repeat { index: Int, extra_times: Count }
 
 // A brick's positions, or for a preview the lowest corners of its cubes.
-pub data Brick { keys: List<Key> = [], repeats: List<Repeat> = [] }
+pub data DecodedBrick { keys: List<Key> = [], repeats: List<Repeat> = [] }
 
 // Each repeat is about one of the positions, and comes after those about earlier ones.
-pub spec fn Brick.has_repeats_in_order(self) -> Bool {
+pub spec fn DecodedBrick.has_repeats_in_order(self) -> Bool {
   (every repeat in @repeats { 0 <= repeat.index < @keys.size }) and every j in 0..@repeats.size {
     every i in 0..j { @repeats[i].index < @repeats[j].index }
   }
 }
 
-pub spec fn extra_times_at(brick: Brick, index: Int) -> Int {
+pub spec fn extra_times_at(brick: DecodedBrick, index: Int) -> Int {
   if brick.repeats.first_where(repeat => repeat.index == index) is some(found) {
     Int(found.extra_times)
   } else {
@@ -74,7 +74,7 @@ pub fn RunDecoder.new(bounds: Bounds, levels: [Level], run: Int) -> RunDecoder f
 }
 
 // Replaces `brick` with the next one. It's refused if it has more than `max_keys`.
-pub fn RunDecoder.next(edit self, edit brick: Brick, max_keys: Int) fails Damaged {
+pub fn RunDecoder.next(edit self, edit brick: DecodedBrick, max_keys: Int) fails Damaged {
   claim brick.has_repeats_in_order()
 
   brick.keys.clear()
@@ -249,7 +249,7 @@ spec fn are_read(
     }
 }
 
-fn RunDecoder.read_repeats(edit self, edit brick: Brick) fails Damaged {
+fn RunDecoder.read_repeats(edit self, edit brick: DecodedBrick) fails Damaged {
   proved require brick.repeats.is_empty()
   claim brick.has_repeats_in_order()
 

@@ -37,7 +37,7 @@ fn Sample.encode(self, is_noisy: Bool) -> List<Level> {
 
 // Returns each brick's keys, sorted, and as many times as they were scanned.
 fn decode(bounds: Bounds, levels: [Level]) -> List<List<Key>> {
-  var decoder = RunDecoder.new(bounds, levels, 0), brick = Brick {}
+  var decoder = RunDecoder.new(bounds, levels, 0), brick = DecodedBrick {}
   bricks = List.filled_by(decoder.brick_count, _ => {
     decoder.next(edit brick, 1000)
     extras =
@@ -79,7 +79,7 @@ test "an isolated position leaves the tree, and one that shares its cube doesn't
   (levels, depth) = (sample.encode(is_noisy), sample.bounds().depth())
   positions = Set.of(sample.bricks[0]).keys()
   for level_count in 1..=depth {
-    var decoder = RunDecoder.new(sample.bounds(), levels[..level_count], 0), brick = Brick {}
+    var decoder = RunDecoder.new(sample.bounds(), levels[..level_count], 0), brick = DecodedBrick {}
     decoder.next(edit brick, 1000)
 
     // A preview leaves them here.
@@ -97,6 +97,6 @@ test "an isolated position leaves the tree, and one that shares its cube doesn't
 test "a brick with more positions than the scan is refused" {
   sample = Sample { extent: [7, 7, 7], bricks: [[0, 1, 2, 500]] }
   levels = sample.encode(each(false, true))
-  var decoder = RunDecoder.new(sample.bounds(), levels, 0), brick = Brick {}
+  var decoder = RunDecoder.new(sample.bounds(), levels, 0), brick = DecodedBrick {}
   expect decoder.next(edit brick, 3) fails Damaged {}
 }

@@ -1,6 +1,6 @@
 // Passes over a brick's sorted keys, which go from one level of its tree to the next. None of them
 // branches on the keys, since a processor can't predict noise.
-import ./grid { Occupancy }
+import ./cube_sets { Occupancy }
 import ./keys { Key }
 
 part proofs/cubes
@@ -421,7 +421,7 @@ fn set_bits_table() -> [[u32; 8]; 256] {
   var positions = [[u32(0); 8]; 256]
   for byte in 0..256 {
     var found = 0
-    grid.for_each_bit(u64(byte), bit => {
+    cube_sets.for_each_bit(u64(byte), bit => {
       positions[byte][found] = u32(bit)
       found += 1
     })

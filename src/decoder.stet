@@ -1,9 +1,11 @@
-// Rebuilds points from the levels of an octree, one level at a time.
+// Rebuilds points from the levels of an octree, one level at a time. Version 2 of the format uses
+// this only for the levels above the bricks, and brick_decoder for the rest. Version 1 uses it for
+// all.
 import parallel
 import cursor/low_bits
 import ./arithmetic
+import ./cube_sets { Occupancy }
 import ./direct
-import ./grid { Occupancy }
 import ./model { Clues, Count, Counts, Model }
 import ./neighbors { Run }
 import ./space { Bounds, Depth, Offset, Point, Shift }
@@ -132,7 +134,7 @@ simd fn decode_run(
     clues.gather(neighborhood, links, occupancies, run.span.start)
     occupancy = model.code_occupancy(edit coder, clues, 0)
     occupancies.push(occupancy)
-    grid.for_each_bit(occupancy, octant => parts.push(corner.part(octant, shift)))
+    cube_sets.for_each_bit(occupancy, octant => parts.push(corner.part(octant, shift)))
   })
 
   if not coder.is_at_end() or direct_bits.remaining() >= 8 { fail Damaged {} }

@@ -2,8 +2,8 @@
 import parallel
 import cursor/low_bits
 import ./arithmetic
+import ./cube_sets { Occupancy }
 import ./direct
-import ./grid { Occupancy }
 import ./model { Clues, Count, Counts, Model }
 import ./morton
 import ./neighbors { Run, Span }

@@ -3,7 +3,7 @@
 // A brick is asked for only when its lines are wanted, so little is ever in memory. The runs take
 // turns to give a page of lines each, on all cores.
 import parallel
-import ./brick_decoder { Brick, extra_times_at }
+import ./brick_decoder { DecodedBrick, extra_times_at }
 import ./decoder { Spot }
 import ./keys { Key }
 import ./scan_decoder { BrickRuns, Quota, RunReader }
@@ -123,7 +123,7 @@ fn Listing.next_round(edit self, edit pages: List<Page>) -> Bool fails Damaged {
 type RunLister {
   reader: RunReader,
   stencil: Stencil,
-  brick: Brick = Brick {},
+  brick: DecodedBrick = DecodedBrick {},
   // The brick's next position and repeat, and how many more lines the position before needs.
   next_key: Size = 0,
   next_repeat: Size = 0,
@@ -141,7 +141,7 @@ spec fn RunLister.keys_left(self) -> [Key] {
 }
 
 // Each of the brick's positions from `index` on, once and then as many more times as it repeats.
-spec fn keys_from(brick: Brick, index: Int) -> [Key] {
+spec fn keys_from(brick: DecodedBrick, index: Int) -> [Key] {
   decreases brick.keys.size - index
 
   key = brick.keys.get(index) else return []
@@ -172,7 +172,7 @@ fn RunLister.read_brick(edit self) fails Damaged {
   claim if succeeds { (old @reader).next_corner() == @stencil.corner }
 
   (@next_key, @next_repeat) = (0, 0)
-  var brick = replace(edit @brick, Brick {})
+  var brick = replace(edit @brick, DecodedBrick {})
   extent = @reader.next(edit brick)
   @stencil.move_to(extent.corner, extent.high, extent.point_count)
   @brick = brick
@@ -212,7 +212,7 @@ fn RunLister.next_batch(edit self, edit batch: List<Key>) {
   }
 }
 
-proof fn passes_single_keys(brick: Brick, start: Int, end: Int) {
+proof fn passes_single_keys(brick: DecodedBrick, start: Int, end: Int) {
   require 0 <= start <= end <= brick.keys.size
   require every repeat in brick.repeats { not (start <= repeat.index < end) }
   decreases end - start

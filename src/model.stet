@@ -3,7 +3,7 @@
 //
 // Any change to a prediction changes the file format.
 import ./arithmetic { Chance, Coder }
-import ./grid { Neighborhood, Occupancy }
+import ./cube_sets { Neighborhood, Occupancy }
 import ./network { Clue, Network }
 
 // Each slot of a neighborhood has 16 clues for the lower half of its cube's occupancy, 16 for the
@@ -28,7 +28,7 @@ pub inline fn Clues.gather(
 ) {
   require links.size <= 26
 
-  @items[0] = grid.center * clues_per_slot
+  @items[0] = cube_sets.center * clues_per_slot
   var slots = neighborhood
   for i, link in links {
     first = slots.trailing_zeros() * clues_per_slot

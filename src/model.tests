@@ -7,7 +7,7 @@ data Cube { neighbor: Occupancy, is_neighbor_coded: Bool, occupancy: Occupied, c
 fn clues_of(cube: Cube) -> Clues {
   coded: List<Occupancy> = if cube.is_neighbor_coded { [cube.neighbor] } else { [] }
   var clues = Clues.new()
-  clues.gather(1 << (grid.center - 1), [0], coded, 0)
+  clues.gather(1 << (cube_sets.center - 1), [0], coded, 0)
   clues
 }
 

@@ -3,7 +3,7 @@
 //
 // A level lists its cubes in Morton order, and is cut into *runs* that different cores can work on.
 import parallel
-import ./grid { Neighborhood, Occupancy, Window }
+import ./cube_sets { Neighborhood, Occupancy, Window }
 
 // The positions from `start` up to `end` in a list.
 pub data Span { start: u32, end: u32 }
@@ -76,16 +76,17 @@ simd fn link_run(level: [Run], parents: [Parent], span: Span) -> Run {
       parent = parents[position]
       if parent.first_part >= span.end or parent.parts_end() <= span.start { return }
 
-      nearby[grid.center] = parent
-      var window = grid.parts_in_window(grid.center, parent.occupancy), slots = neighborhood
+      nearby[cube_sets.center] = parent
+      var window = cube_sets.parts_in_window(cube_sets.center, parent.occupancy)
+      var slots = neighborhood
       for link in links {
         slot = slots.trailing_zeros()
         slots &= slots - 1
         nearby[slot] = parents[link]
-        window |= grid.parts_in_window(slot, nearby[slot].occupancy)
+        window |= cube_sets.parts_in_window(slot, nearby[slot].occupancy)
       }
 
-      grid.for_each_bit(parent.occupancy, octant => {
+      cube_sets.for_each_bit(parent.occupancy, octant => {
         if span.start <= parent.position_of_part(octant) < span.end {
           run.add_part(octant, window, nearby)
         }
@@ -97,10 +98,10 @@ simd fn link_run(level: [Run], parents: [Parent], span: Span) -> Run {
 }
 
 inline fn Run.add_part(edit self, octant: Int, window: Window, nearby: [Parent; 64]) {
-  neighborhood = grid.around_part(window, octant)
+  neighborhood = cube_sets.around_part(window, octant)
   @neighborhoods.push(neighborhood)
-  grid.for_each_bit(neighborhood, slot => {
-    owner = grid.owners[grid.window_slot(octant, slot)]
+  cube_sets.for_each_bit(neighborhood, slot => {
+    owner = cube_sets.owners[cube_sets.window_slot(octant, slot)]
     @links.push(nearby[owner.slot].position_of_part(owner.octant))
   })
 }

@@ -6,7 +6,7 @@
 // held. A row is one vector, so each of those takes only a few instructions.
 //
 // It's all whole numbers, so every processor agrees. Any change to a share changes the file format.
-import ./grid { Occupancy }
+import ./cube_sets { Occupancy }
 import ./range_coder { Nibble, NibbleCoder }
 import ./space { Octant }
 import ./surroundings { Surroundings }

@@ -1,7 +1,7 @@
 // Decodes a compressed scan of either version, and checks it against its header. The upper levels
 // are decoded at once, and the bricks only as they're asked for, so few are ever in memory.
 import parallel
-import ./brick_decoder { Brick, RunDecoder, extra_times_at }
+import ./brick_decoder { DecodedBrick, RunDecoder, extra_times_at }
 import ./brick_format
 import ./decoder { Decoder, Spot }
 import ./keys
@@ -107,7 +107,7 @@ pub spec fn RunReader.next_corner(self) -> Point? {
 pub fn RunReader.has_next(self) -> Bool { @bricks_read < @corners.size }
 
 // Replaces `brick` with the next one.
-pub fn RunReader.next(edit self, edit brick: Brick) -> Extent fails Damaged {
+pub fn RunReader.next(edit self, edit brick: DecodedBrick) -> Extent fails Damaged {
   claim brick.has_repeats_in_order()
   claim if succeeds { (old self).next_corner() == result.corner }
   claim if succeeds {
@@ -171,7 +171,7 @@ fn RunReader.digest_bricks<T: Plain>(
   digest: pure fn([Spot]) -> List<T>,
   edit digested: List<T>,
 ) fails Damaged {
-  var brick = Brick {}
+  var brick = DecodedBrick {}
   while @has_next() {
     extent = @next(edit brick)
     digested.append(digest(spots_in(brick, extent.corner)))
@@ -180,7 +180,7 @@ fn RunReader.digest_bricks<T: Plain>(
   @expect_end()
 }
 
-fn spots_in(brick: Brick, corner: Point) -> List<Spot> {
+fn spots_in(brick: DecodedBrick, corner: Point) -> List<Spot> {
   proved require brick.has_repeats_in_order()
   claim result.size == brick.keys.size
   claim every i, key in brick.keys {

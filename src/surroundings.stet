@@ -1,7 +1,7 @@
 // Finds what's around each cube of a brick's level, by marking the cubes in a dense grid.
 //
 // The grid holds one block at a time. Any change to what a cube sees changes the file format.
-import ./grid { Occupancy }
+import ./cube_sets { Occupancy }
 import ./keys { Key }
 
 // The 3 x 3 cubes at one height, with a bit for each that holds points.
@@ -30,7 +30,7 @@ type Place = u32
   where 8 * (y_stride + x_stride + 1) <= it < 8 * (cell_count - y_stride - x_stride - 1)
 
 pub type Grid {
-  // Each cell has 16 bits. Bits 1 to 8 say which of its cubes hold points, and bits 0 and 9 repeat
+  // Each cell has 16 bits. Bits 1 to 8 say which of its cubes hold points, and bits 0 and 9 copy
   // those of the cubes on either side. So one load has a row of three cubes, at three heights. The
   // last load runs over by a cell.
   marks: Box<[u8; 2 * cell_count + 2]>,
@@ -63,9 +63,9 @@ simd fn Grid.mark(edit self, block: [Key]) {
     at = 2 * Int(place / 8)
     @marks.store_le16(at, @marks.load_le16(at) | (u16(2) << (place % 8)))
 
-    repeat = repeats[place % 8]
-    other = at + repeat.offset
-    @marks.store_le16(other, @marks.load_le16(other) | repeat.bit)
+    edge_copy = edge_copies[place % 8]
+    other = at + edge_copy.offset
+    @marks.store_le16(other, @marks.load_le16(other) | edge_copy.bit)
   }
 }
 
@@ -73,19 +73,19 @@ simd fn Grid.clear(edit self) {
   for place in @places {
     at = 2 * Int(place / 8)
     @marks.store_le16(at, 0)
-    @marks.store_le16(at + repeats[place % 8].offset, 0)
+    @marks.store_le16(at + edge_copies[place % 8].offset, 0)
     @occupancies[place] = 0
   }
 }
 
 // Where else each of a cell's cubes is marked. Those in the middle mark nothing, without a branch.
-data Repeat { offset: i16, bit: u16 } where -2 * x_stride <= offset <= 2 * x_stride
+data EdgeCopy { offset: i16, bit: u16 } where -2 * x_stride <= offset <= 2 * x_stride
 
-const repeats: [Repeat; 8] = repeat_table()
+const edge_copies: [EdgeCopy; 8] = edge_copy_table()
 
-fn repeat_table() -> [Repeat; 8] {
-  var found = [Repeat { offset: 2 * x_stride, bit: 0 }; 8]
-  found[0] = Repeat { offset: -2 * x_stride, bit: 1 << 9 }
+fn edge_copy_table() -> [EdgeCopy; 8] {
+  var found = [EdgeCopy { offset: 2 * x_stride, bit: 0 }; 8]
+  found[0] = EdgeCopy { offset: -2 * x_stride, bit: 1 << 9 }
   found[7].bit = 1
   found
 }
