@@ -2,7 +2,7 @@
 import cursor/low_bits
 import sorted/numbers
 import ./brick_format { BrickDepth, BrickShift, Clues, LevelModel, RepeatModel, longer_gap }
-import ./cubes { Cubes, SplitBits, ascends, is_alone }
+import ./cubes { Cubes, LowBits, SplitBits, ascends, is_alone }
 import ./direct
 import ./faces { Faces }
 import ./keys { Key }
@@ -14,8 +14,22 @@ import ./tree { RunBytes }
 
 part proofs/brick_encoder
 
-// A distinct position: twice its key, plus 1 if it was scanned more than once.
+// A distinct position: its key, and below that a *mark*, which is one bit that's set if it was
+// scanned more than once. The claims spell this out, so that they check the functions below.
 type Position = u32
+
+const mark_bits = 1
+const repeat_mark = 1
+
+inline fn unmarked_position(key: Key) -> Position { key <<% mark_bits }
+inline fn key_of(position: Position) -> Key { position >> mark_bits }
+inline fn is_repeated(position: Position) -> Bool { position & repeat_mark != 0 }
+
+// Shifting a position right by this many bits gives the key of its cube, at the level for `shift`.
+inline fn bits_below_cube(shift: BrickShift) -> LowBits { 3 * (shift + 1) + mark_bits }
+
+// The same for the part of that cube that holds it.
+inline fn bits_below_part(shift: BrickShift) -> LowBits { 3 * shift + mark_bits }
 
 // A key for each of the brick's points. The code doesn't need them, but its claims do.
 type Points = ProofOnly<List<Key>>
@@ -159,14 +173,14 @@ simd fn find_positions(sorted: [Key], edit positions: List<Position>, edit repea
       invariant are_positions_of(positions, sorted[..start + i])
 
       proof counts_first_time(repeats, positions, sorted, start + i)
-      positions.push(key <<% 1)
+      positions.push(unmarked_position(key))
     }
 
     if end == sorted.size { return }
     proof marks_position(positions, sorted[..end])
     spec unmarked = positions
     spec earlier = repeats
-    positions[positions.size - 1] |= 1
+    positions[positions.size - 1] |= repeat_mark
     repeats.scanned_twice += 1
     proof counts_second_time(earlier, repeats, unmarked, sorted, end)
     start = end + 1
@@ -200,7 +214,7 @@ fn RunEncoder.count_scattered_levels(self) -> BrickDepth {
 
   if @clues is not :noisy(_) { return 0 }
   @levels.find_where(level => {
-    not is_scattered(@in_tree.size, cubes.count(@in_tree, level.model.key_bits() + 1))
+    not is_scattered(@in_tree.size, cubes.count(@in_tree, bits_below_cube(level.model.shift)))
   }) else @levels.size
 }
 
@@ -222,7 +236,7 @@ fn RunEncoder.add_predicted_levels(edit self, lowest: BrickDepth, points: Points
     invariant has_whole_cubes(@in_tree, points, shift)
     invariant if (old self).is_marked_by(points) { @is_marked_by(points) }
 
-    if not is_made_ahead { @cubes[shift].group(@in_tree, 3 * shift + 1) }
+    if not is_made_ahead { @cubes[shift].group(@in_tree, bits_below_part(shift)) }
     start = @finished.size
     @add_predicted_level(shift, points)
 
@@ -232,7 +246,7 @@ fn RunEncoder.add_predicted_levels(edit self, lowest: BrickDepth, points: Points
     if is_made_ahead {
       for below in lowest..shift {
         edit later = @cubes[below]
-        later.remove(indexes_of(later.keys, leaving, 3 * (below + 1) + 1))
+        later.remove(indexes_of(later.keys, leaving, bits_below_cube(below)))
       }
     }
   }
@@ -260,7 +274,7 @@ fn RunEncoder.make_levels(edit self, lowest: BrickDepth) {
 
   for shift in lowest..@levels.size {
     if shift == lowest {
-      @cubes[shift].group(@in_tree, 3 * shift + 1)
+      @cubes[shift].group(@in_tree, bits_below_part(shift))
     } else {
       @cubes.edit_two(shift, shift - 1, (edit level, edit below) => level.group(below.keys, 0))
     }
@@ -299,14 +313,14 @@ simd fn LevelEncoder.predict(
   claim @model.shift == old @model.shift
   claim adds_isolated(old finished, finished, in_tree, @model.shift)
 
-  cube_shift = @model.key_bits() + 1
+  bits_below = bits_below_cube(@model.shift)
   var predictor = @model.predictor.take() else Predictor.new()
   grid.for_each_cube(level.keys, (i, around) => {
     invariant adds_isolated(old finished, finished, in_tree, @model.shift)
 
     cube = level.keys[i]
     if around.is_isolated() {
-      position = only_position(in_tree, cube, cube_shift)
+      position = only_position(in_tree, cube, bits_below)
       _ = @model.is_direct.code(edit @coder, position is not none)
       if position is some(only) {
         finished.push(only)
@@ -334,7 +348,7 @@ fn LevelEncoder.mark_leaving(
   var at = 0
   while all_faces[at..].find_where(faces => faces == 0) is some(distance) {
     at += distance
-    if only_position(in_tree, level.keys[at], @model.key_bits() + 1) is some(only) {
+    if only_position(in_tree, level.keys[at], bits_below_cube(@model.shift)) is some(only) {
       finished.push(only)
       level.occupancies[at] = 0
     }
@@ -351,24 +365,24 @@ simd fn LevelEncoder.tally_by_faces(edit self, occupancies: [u8], all_faces: [Fa
 }
 
 // Returns none if the cube holds several.
-fn only_position(sorted: [Position], cube: Key, cube_shift: cubes.LowBits) -> Position? {
+fn only_position(sorted: [Position], cube: Key, bits_below: LowBits) -> Position? {
   proved require ascends(sorted)
-  claim if result is some(only) { sorted.has(only) and is_alone(sorted, only, cube_shift) }
+  claim if result is some(only) { sorted.has(only) and is_alone(sorted, only, bits_below) }
   claim every position in sorted {
-    if position >> cube_shift == cube {
-      (result == position) == is_alone(sorted, position, cube_shift)
+    if position >> bits_below == cube {
+      (result == position) == is_alone(sorted, position, bits_below)
     }
   }
 
-  at = sorted.partition_point(position => position >> cube_shift < cube)
+  at = sorted.partition_point(position => position >> bits_below < cube)
   first = sorted[at]
-  if sorted.get(at + 1) is some(next) and next >> cube_shift == first >> cube_shift { return none }
+  if sorted.get(at + 1) is some(next) and next >> bits_below == first >> bits_below { return none }
   first
 }
 
 // Where the cube of each of the positions is, in a sorted list that has them all.
-fn indexes_of(sorted: [u32], positions: [Position], cube_shift: cubes.LowBits) -> List<Int> {
-  positions.map(position => sorted.partition_point(item => item < position >> cube_shift))
+fn indexes_of(sorted: [u32], positions: [Position], bits_below: LowBits) -> List<Int> {
+  positions.map(position => sorted.partition_point(item => item < position >> bits_below))
 }
 
 fn RunEncoder.add_scattered_level(edit self, shift: BrickShift, points: Points) {
@@ -377,11 +391,11 @@ fn RunEncoder.add_scattered_level(edit self, shift: BrickShift, points: Points) 
   claim if (old self).is_marked_by(points) { @is_marked_by(points) }
 
   start = @finished.size
-  cubes.separate(@in_tree, 3 * shift + 4, edit @finished, edit @crowded, edit @split_bits)
+  cubes.separate(@in_tree, bits_below_cube(shift), edit @finished, edit @crowded, edit @split_bits)
   proof isolated_in_brick(@finished[start..], @in_tree, points, shift)
   proof stays_whole(@in_tree, @crowded, points, shift)
   swap(edit @in_tree, edit @crowded)
-  @cubes[shift].group(@in_tree, 3 * shift + 1)
+  @cubes[shift].group(@in_tree, bits_below_part(shift))
 
   edit level = @levels[shift]
   level.tally(@split_bits, @cubes[shift].occupancies)
@@ -400,7 +414,7 @@ simd fn LevelEncoder.write_directly(edit self, positions: [Position], points: Po
 
   if @model.is_thin() {
     for position in positions {
-      direct.write(edit @direct_bits, [keys.to_offset(position >> 1)], @model.widths)
+      direct.write(edit @direct_bits, [keys.to_offset(key_of(position))], @model.widths)
       proof keys.position_holds_key(position >> 1)
     }
 
@@ -428,7 +442,7 @@ simd fn LevelEncoder.write_directly(edit self, positions: [Position], points: Po
   for i, position in positions[start..] {
     invariant are_written(old @direct_bits, @direct_bits, positions, start + i, @model)
 
-    direct.put(edit @direct_bits, position >> 1, width)
+    direct.put(edit @direct_bits, key_of(position), width)
     proof key_has_two_parts(position >> 1, width)
   }
 }
@@ -439,7 +453,7 @@ inline fn join_three(positions: [Position], width: Int) -> u32 {
 
   mask = (u32(1) << width) - 1
   var three = u32(0)
-  for k in reverse 0..3 { three = (three <<% width) | ((positions[k] >> 1) & mask) }
+  for k in reverse 0..3 { three = (three <<% width) | (key_of(positions[k]) & mask) }
   three
 }
 
@@ -452,7 +466,7 @@ simd fn RunEncoder.add_repeats(edit self, points: Points) {
 
   var start = 0
   for _ in 0..twice {
-    gap = @finished[start..].find_where(position => position & 1 == 1)
+    gap = @finished[start..].find_where(position => is_repeated(position))
       else panic("every position leaves the tree")
     for _ in 0..gap / longer_gap { model.gaps.encode(edit @repeat_coder, [longer_gap]) }
     model.gaps.encode(edit @repeat_coder, [u8(gap % longer_gap)])
@@ -467,7 +481,7 @@ inline fn Repeats.times_after_first(self, position: Position, points: Points) ->
   proved require position & 1 == 1 and are_marked([position], points) and @has_rest_of(points)
   claim result == points.count_of(position >> 1) - 1
 
-  key = position >> 1
+  key = key_of(position)
   start = @more.partition_point(other => other < key)
   end = @more.partition_point(other => other <= key)
   proof counts_stretch(@more, key, start, end)

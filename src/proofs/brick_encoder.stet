@@ -1,6 +1,10 @@
 // Why a position that's alone among those in the tree is alone among all of the brick's points.
 part of brick_encoder
 
+// The bits of a position that vary inside one cube: three for each halving that's left, and the
+// mark.
+spec fn bits_inside(shift: Int) -> Int { 3 * (shift + 1) + 1 }
+
 spec fn has_key(positions: [Position], key: Key) -> Bool {
   any position in positions { position >> 1 == key }
 }
@@ -37,7 +41,7 @@ spec fn has_whole_cubes(in_tree: [Position], points: [Key], halvings_left: Int) 
 
 spec fn are_isolated(leaving: [Position], in_tree: [Position], shift: Int) -> Bool {
   0 <= shift < 10 and every position in leaving {
-    in_tree.has(position) and is_alone(in_tree, position, 3 * shift + 4)
+    in_tree.has(position) and is_alone(in_tree, position, bits_inside(shift))
   }
 }
 
@@ -66,7 +70,7 @@ proof fn isolated_in_brick(
   claim every position in leaving { has_cube_to_itself(points, position, shift) }
 
   prove every position in in_tree {
-    position >> 1 >> (3 * (shift + 1)) == position >> (3 * shift + 4)
+    position >> 1 >> (3 * (shift + 1)) == position >> bits_inside(shift)
   }
 }
 
@@ -74,13 +78,13 @@ proof fn stays_whole(before: [Position], after: [Position], points: [Key], shift
   require has_whole_cubes(before, points, shift + 1), ascends(after)
   require every position in after { before.has(position) }
   require every position in before {
-    after.has(position) or is_alone(before, position, 3 * shift + 4)
+    after.has(position) or is_alone(before, position, bits_inside(shift))
   }
 
   claim has_whole_cubes(after, points, shift)
 
   prove every position in before {
-    position >> 1 >> (3 * (shift + 1)) == position >> (3 * shift + 4)
+    position >> 1 >> (3 * (shift + 1)) == position >> bits_inside(shift)
   }
 
   prove every position in after {
