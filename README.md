@@ -296,4 +296,5 @@ except where that's said.
 | cube_sets, neighbors, model, network, arithmetic | Those levels' clues, predictions and arithmetic coder |
 | direct | Isolated points |
 | lines | What a scan's text means, for the proofs |
+| plain_bounds | The box around some points, for the tests |
 | proofs/ | The lemmas for the module of the same name, and the coders' round trips |

@@ -1,7 +1,8 @@
+import ./plain_bounds
 import ./samples { Shapes }
 
 fn check_bricks(points: [Point], trail_size: Int) {
-  bounds = Bounds.around(points)
+  bounds = plain_bounds.around(points)
   bricks = Bricks.of(points.chunks(trail_size).map(piece => samples.trail_of(piece)), bounds)
   expected = samples.sorted_offsets(points)
     .chunks_by(offset => offset.cube_corner(brick_bits))

@@ -1,3 +1,4 @@
+import ./plain_bounds
 import ./samples
 import ./space { Bounds, Point }
 
@@ -16,7 +17,7 @@ test "the sort is right on either side of the depth that one key holds" {
   values = [top, 0, top / 2 + 1, 1, top / 2]
   points =
     List.filled_by(250, i => Point { x: values[i % 5], y: values[i / 5 % 5], z: values[i / 50] })
-  bounds = Bounds.around(points)
+  bounds = plain_bounds.around(points)
   expect samples.sorted_offsets(points)
     == points.map(point => bounds.offset_of(point)).sorted_by(offset => path(offset))
 }

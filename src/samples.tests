@@ -2,6 +2,7 @@
 import random
 import ./keys { Key }
 import ./morton
+import ./plain_bounds
 import ./space { Bounds, Offset, Point }
 import ./trail { Trail, Triple }
 
@@ -93,7 +94,7 @@ pub fn points_on(take followed: Trail) -> List<Point> {
 
 // In Morton order.
 pub fn sorted_offsets(points: [Point]) -> List<Offset> {
-  bounds = Bounds.around(points)
+  bounds = plain_bounds.around(points)
   var offsets = points.map(point => bounds.offset_of(point))
   morton.sort(edit offsets, 0, bounds.depth(), offset => offset)
   offsets

@@ -62,18 +62,9 @@ fn round_down(number: u64, low_bits: Depth) -> u64 {
 pub data Bounds { low: Point, high: Point }
   where low.x <= high.x and low.y <= high.y and low.z <= high.z
 
-// An empty scan gets a box around the origin.
-pub fn Bounds.around(points: [Point]) -> Bounds {
-  claim every point in points { result.contains(point) }
-
-  var low = points.first() else Point { x: 0, y: 0, z: 0 }
-  var high = low
-  for point in points {
-    low = Point { x: min(low.x, point.x), y: min(low.y, point.y), z: min(low.z, point.z) }
-    high = Point { x: max(high.x, point.x), y: max(high.y, point.y), z: max(high.z, point.z) }
-  }
-
-  Bounds { low, high }
+pub fn Bounds.of_empty_scan() -> Bounds {
+  origin = Point { x: 0, y: 0, z: 0 }
+  Bounds { low: origin, high: origin }
 }
 
 pub spec fn Bounds.contains(self, point: Point) -> Bool { is_between(@low, point, @high) }

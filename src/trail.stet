@@ -237,5 +237,5 @@ pub fn bounds_of(trails: [Trail]) -> Bounds {
   }
 
   // With no points, the corners are still the wrong way round.
-  if low.x > high.x { Bounds.around([]) } else { Bounds { low, high } }
+  if low.x > high.x { Bounds.of_empty_scan() } else { Bounds { low, high } }
 }

@@ -1,9 +1,10 @@
+import ./plain_bounds
 import ./samples { Shapes }
 
 test "a trail gives back its points, and their bounds" (shapes: Shapes) {
   points = samples.points_of(shapes)
   expect samples.points_on(samples.trail_of(points)) == points
-  expect bounds_of([Trail.new(), samples.trail_of(points)]) == Bounds.around(points)
+  expect bounds_of([Trail.new(), samples.trail_of(points)]) == plain_bounds.around(points)
 }
 
 test "steps are kept up to their limit, even from one end of the range to the other" {

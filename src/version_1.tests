@@ -4,12 +4,13 @@ import ./arithmetic
 import ./encoder
 import ./model { Counts }
 import ./neighbors { Span }
+import ./plain_bounds
 import ./samples
 import ./space { Bounds, Point }
 import ./tree { Encoded, Header, RunBytes }
 
 pub fn encode(points: [Point], run_size: u32 = tree.standard_run_size) -> Encoded {
-  bounds = Bounds.around(points)
+  bounds = plain_bounds.around(points)
   sorted = samples.sorted_offsets(points)
   (levels, cubes) = encoder.encode_levels(sorted, proof_only(sorted), bounds, 0, run_size)
   spans = neighbors.run_spans(u32(cubes.size), run_size)
