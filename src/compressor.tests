@@ -1,5 +1,4 @@
 import random
-import ./container
 import ./decoder { Decoder, Spot }
 import ./samples
 import ./space { Point }
@@ -62,11 +61,7 @@ test "the largest scan has no more runs than a decoder takes" {
 test "version 2 of the format hasn't changed" {
   (is_noisy, size, checksum) = each((false, 9300, 0x14e930eb), (true, 10_792, 0x3ef25b8e))
   points = slope(20, 12) + slope(1, 1) + List.filled(6, Point { x: -1 << 40, y: 77, z: 5 })
-  var bytes = List<u8>()
-  container.write(
-    compress_points(points, Choices { is_noisy, run_count: 2 }),
-    piece => bytes.extend(piece),
-  )
+  bytes = samples.file_bytes(compress_points(points, Choices { is_noisy, run_count: 2 }))
 
   // The last checksum covers every block.
   expect bytes.size == size and bytes.load_le32(bytes.size - 4) == checksum

@@ -1,7 +1,7 @@
+import ./samples
+
 fn to_bytes(header: Header, levels: [Level]) -> List<u8> {
-  var bytes = List<u8>()
-  write(Encoded { version: each(Version.all), header, levels }, piece => bytes.extend(piece))
-  bytes
+  samples.file_bytes(Encoded { version: each(Version.all), header, levels })
 }
 
 fn take_bytes(bytes: [u8], edit position: Int, size: Size) -> List<u8> {

@@ -1,13 +1,9 @@
-import ./container
 import ./samples
 import ./space { Point }
 import ./version_1
 
 fn file_of(points: [Point], run_size: u32) -> List<u8> {
-  encoded = version_1.encode(points, run_size)
-  var bytes = List<u8>()
-  container.write(encoded, piece => bytes.extend(piece))
-  bytes
+  samples.file_bytes(version_1.encode(points, run_size))
 }
 
 test "the order of the points doesn't change the file" (shapes: samples.Shapes) {

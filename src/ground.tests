@@ -37,7 +37,7 @@ test "a height is the lower median, with repeats and isolated points counted" {
   expect found_heights(scan, 10, zs.size + 1) == []
 }
 
-test "any scan has the heights that the ticket's words give" (
+test "any scan has the same heights as in a plain model" (
   shapes: Shapes,
   side: Side,
   min_points: u8,

@@ -11,12 +11,23 @@ import ./space { Point }
 // Three positions that touch, and a stray one that was scanned twice.
 const scan = "10 20 -3\n11 20 -3\n25 21 -3\n10 21 -2\n25 21 -3\n"
 
-// The machine starts with scan.xyz, and scan.fso that's made from it.
-fn with_tool(scene: fn()) {
-  scenarios.run(main, autostart: false, files: [("scan.xyz", scan)], () => {
-    expect run_command("compress scan.xyz -o scan.fso") == CommandResult {}
+// For each name and text, the machine starts with NAME.xyz, and NAME.fso that's made from it.
+fn with_scans(scans: [(Str, Str)], scene: fn()) {
+  paths = scans.map(((name, _)) => "{name}.xyz")
+  files = List.filled_by(scans.size, i => (paths[i][..], scans[i].1.bytes))
+  scenarios.run(main, autostart: false, files: files, () => {
+    for (name, _) in scans {
+      expect run_command("compress {name}.xyz -o {name}.fso") == CommandResult {}
+    }
+
     scene()
   })
+}
+
+fn with_small_scan(scene: fn()) { with_scans([("scan", scan)], scene) }
+
+fn with_seasons(old_text: Str, new_text: Str, scene: fn()) {
+  with_scans([("old", old_text), ("new", new_text)], scene)
 }
 
 fn bytes_of(name: Str) -> List<u8> { read_file_bytes(name) else panic("{name} is missing") }
@@ -27,7 +38,7 @@ fn refusal(exit_code: Int, message: Str) -> CommandResult {
 }
 
 test "a scan comes back, on standard output or in a file" with scenarios {
-  with_tool(() => {
+  with_small_scan(() => {
     printed = "25 21 -3\n25 21 -3\n10 20 -3\n11 20 -3\n10 21 -2\n"
     expect run_command("decompress scan.fso") == CommandResult { stdout: printed }
     expect run_command("decompress - -o back", input: bytes_of("scan.fso")) == CommandResult {}
@@ -37,7 +48,7 @@ test "a scan comes back, on standard output or in a file" with scenarios {
 
 test "any scan comes back with the same lines" (shapes: Shapes) with scenarios {
   text = samples.points_of(shapes).map(p => "{p.x} {p.y} {p.z}\n").join("")
-  with_tool(() => {
+  with_small_scan(() => {
     expect run_command("compress - -o new.fso", input: text) == CommandResult {}
     result = run_command("decompress new.fso")
     expect result.exit_code == 0 and sorted_lines(result.stdout) == sorted_lines(text)
@@ -45,7 +56,7 @@ test "any scan comes back with the same lines" (shapes: Shapes) with scenarios {
 }
 
 test "previews, worked by hand" with scenarios {
-  with_tool(() => {
+  with_small_scan(() => {
     expect run_command("preview scan.fso --depth 0") == CommandResult { stdout: "10 20 -3 16\n" }
     expect run_command("preview scan.fso -d 1").stdout == "10 20 -3 8\n18 20 -3 8\n"
     expect run_command("preview scan.fso -d 3").stdout == "10 20 -3 2\n24 20 -3 2\n"
@@ -56,7 +67,7 @@ test "previews, worked by hand" with scenarios {
 }
 
 test "a cube's side can be 2^64" with scenarios {
-  with_tool(() => {
+  with_small_scan(() => {
     wide = "{Int.min_value()} 0 0\n{Int.max_value()} 0 0\n"
     expect run_command("compress - -o wide.fso", input: wide) == CommandResult {}
     expect run_command("preview wide.fso -d 0").stdout
@@ -76,7 +87,7 @@ test "a preview is right, and needs just the bytes that info says" (shapes: Shap
   points = samples.points_of(shapes)
   (corners, side) = samples.plain_preview(points, depth)
   expected = corners.map(p => "{p.x} {p.y} {p.z} {side}").sorted()
-  with_tool(() => {
+  with_small_scan(() => {
     expect run_command("compress - -o new.fso", input: xyz.format(points, "\n")).exit_code == 0
     sizes = preview_sizes("new.fso")
     start = bytes_of("new.fso")[..sizes[min(depth, sizes.size - 1)]]
@@ -88,7 +99,7 @@ test "a preview is right, and needs just the bytes that info says" (shapes: Shap
 }
 
 test "info describes the scan" with scenarios {
-  with_tool(() => {
+  with_small_scan(() => {
     lines = sorted_lines(run_command("info scan.fso").stdout)
     expect lines.size == 9
     expect lines.has("points 5") and lines.has("lowest 10 20 -3") and lines.has("highest 25 21 -2")
@@ -98,7 +109,7 @@ test "info describes the scan" with scenarios {
 }
 
 test "bad input is refused, and the earlier output is kept" with scenarios {
-  with_tool(() => {
+  with_small_scan(() => {
     good = bytes_of("scan.fso")
     expect run_command("compress - -o scan.fso", input: "1 2 3\n4 5\n")
       == refusal(1, "line 2: expected three integers that each fit in 64 bits")
@@ -123,7 +134,7 @@ const newline_warning =
   "octscan: warning: the last line's newline is missing, so the scan may be cut short\n"
 
 test "a scan that stops in the middle of a line gets a warning, and the same file" with scenarios {
-  with_tool(() => {
+  with_small_scan(() => {
     expect run_command("compress - -o whole.fso", input: "1 2 12345\n1 2 12\n") == CommandResult {}
     expect run_command("compress - -o cut.fso", input: "1 2 12345\n1 2 12")
       == CommandResult { stderr: newline_warning }
@@ -148,7 +159,7 @@ test "wherever a scan is cut, it's refused, or warned of, or has only whole line
 
   // A large file is read in another way.
   text = concat([each("", "\u{feff}", " ".repeat(1 << 18) + "\n"), start])
-  with_tool(() => {
+  with_small_scan(() => {
     write_file("cut.xyz", text)
     result = run_command("compress {each("cut.xyz", "-")} -o cut.fso", input: text)
     match numbers {
@@ -163,21 +174,21 @@ test "wherever a scan is cut, it's refused, or warned of, or has only whole line
 }
 
 test "a scan that can't be saved gives no warning" with scenarios {
-  with_tool(() => {
+  with_small_scan(() => {
     expect run_command("compress - -o missing/out", input: "1 2 3")
       == refusal(2, "\"missing/out\": no such file or folder")
   })
 }
 
 test "a block that claims to be huge takes no memory" with scenarios {
-  with_tool(() => {
+  with_small_scan(() => {
     write_file("huge.fso", bytes_of("scan.fso")[..68] + (u64(1) << 47).le_bytes())
     expect run_command("decompress huge.fso") == refusal(1, "the compressed scan ends too soon")
   })
 }
 
 test "the output never replaces the input" with scenarios {
-  with_tool(() => {
+  with_small_scan(() => {
     command = each(
       "compress scan.xyz -o ./scan.xyz",
       "decompress scan.fso -o scan.fso",
@@ -197,7 +208,7 @@ fn empty_refusal() -> CommandResult {
 }
 
 test "a pipe that brings nothing doesn't wipe out a scan" with scenarios {
-  with_tool(() => {
+  with_small_scan(() => {
     whole = bytes_of("scan.fso")
     write_file("old.fso", whole[..whole.size - 1])
     decoded = run_command("decompress old.fso")
@@ -220,7 +231,7 @@ test "a scan is written unless it has no points and the file has something in it
   scanned = each(points, [])
   text = concat([each("", "\u{feff}"), xyz.format(scanned, "\n"), blank_text(blanks)])
   earlier: List<u8>? = each(none, some([]), some(contents))
-  with_tool(() => {
+  with_small_scan(() => {
     write_file("in.xyz", text)
     expect run_command("compress in.xyz -o in.fso") == CommandResult {}
     (command, written) = each(
@@ -249,7 +260,7 @@ fn make_link(target: Path, at: Path) {
 }
 
 test "an empty scan doesn't replace one that another run saves meanwhile" with scenarios {
-  with_tool(() => {
+  with_small_scan(() => {
     expect run_command("compress - -o empty.fso") == CommandResult {}
     if each(true, false) { write_file("out", "") }
     make_link("out", "link")
@@ -262,14 +273,14 @@ test "an empty scan doesn't replace one that another run saves meanwhile" with s
 }
 
 test "whatever fails, an empty scan is saved whole or not at all" with scenarios {
-  with_tool(() => {
+  with_small_scan(() => {
     if each(true, false) { write_file("out", "") }
     check_all_or_nothing("compress - -o out")
   })
 }
 
 test "an empty scan that's asked to stop leaves nothing unfinished" with scenarios {
-  with_tool(() => {
+  with_small_scan(() => {
     write_file("blank.xyz", "\n")
     write_file("out", "")
     names = file_names()
@@ -284,7 +295,7 @@ test "an empty scan that's asked to stop leaves nothing unfinished" with scenari
 
 test "a preview or a comparison with no lines isn't a scan, and replaces its output"
     with scenarios {
-  with_tool(() => {
+  with_small_scan(() => {
     expect run_command("compress - -o empty.fso") == CommandResult {}
     command = each("preview empty.fso -d 1", "compare empty.fso scan.fso --cell 1")
     write_file("out", "an earlier output")
@@ -293,7 +304,7 @@ test "a preview or a comparison with no lines isn't a scan, and replaces its out
 }
 
 test "whatever fails, the output is the old file or the new one" with scenarios {
-  with_tool(() => {
+  with_small_scan(() => {
     write_file("out", "an earlier output")
     check_all_or_nothing(
       each(
@@ -313,7 +324,7 @@ fn file_names() -> List<Text> {
 // test/interrupt.sh stops a long write.
 test "a command that's asked to stop leaves the old output or the new one, and nothing else"
     with scenarios {
-  with_tool(() => {
+  with_small_scan(() => {
     command = each(
       "compress scan.xyz",
       "decompress scan.fso",
@@ -341,7 +352,7 @@ test "a command that's asked to stop leaves the old output or the new one, and n
 test "whatever fails while a large scan is read, the output is the old file or the new one"
     with scenarios {
   set_time_limit(120s)
-  with_tool(() => {
+  with_small_scan(() => {
     // There are points in each of two reads, and the blanks cost little to parse.
     write_file("large.xyz", concat([scan, " ".repeat(1 << 18), "1 2 3\n", scan]))
     expect inputs.is_large(bytes_of("large.xyz").size)
@@ -355,20 +366,19 @@ test "whatever fails while a large scan is read, the output is the old file or t
 const large_compressed = compress_scattered(12_000)
 
 fn compress_scattered(count: Int) -> List<u8> {
-  var rng = random.new(1), bytes = List<u8>()
+  var rng = random.new(1)
   points = List.filled_by(count, _ => Point {
     x: rng.below(1 << 62) *% 4,
     y: rng.below(1 << 62) *% 4,
     z: rng.below(1 << 62) *% 4,
   })
 
-  container.write(compressor.compress([samples.trail_of(points)]), piece => bytes.extend(piece))
-  bytes
+  samples.file_bytes(compressor.compress([samples.trail_of(points)]))
 }
 
 fn check_large_compressed(command: Str) {
   expect inputs.is_large(large_compressed.size)
-  with_tool(() => {
+  with_small_scan(() => {
     write_file("large.fso", large_compressed)
     write_file("out", "an earlier output")
     check_all_or_nothing(command)
@@ -394,13 +404,13 @@ test "whatever fails while large files are compared, the output is the old file 
 }
 
 test "a file that's being replaced reads as the old scan or the new one" with scenarios {
-  with_tool(() => {
+  with_small_scan(() => {
     write_file("other.xyz", "1 2 3\n")
     check_concurrent("compress other.xyz -o scan.fso", "decompress scan.fso")
   })
 }
 
-// The ticket's two seasons.
+// Two seasons with a stray, repeats, and a square that only one of them covers.
 const old_season = """
   0 0 100\n3 3 101\n9 9 102\n5 5 9000\n-1 0 50\n-10 9 52\n-5 5 51\n2 10 70\n2 10 70\n2 10 70
   4 12 90\n5 13 95\n10 -1 30\n12 2 40\n13 2 40\n20 0 5\n21 0 6\n
@@ -413,20 +423,6 @@ const new_season = """
 const season_changes =
   "-10 0 51 51 0\n0 0 101 96 -5\n0 10 70 73 3\n10 -10 30 10 -20\n10 0 40 38 -2\n"
 
-// The machine starts with old.xyz and new.xyz, and old.fso and new.fso that are made from them.
-fn with_seasons(old_text: Str, new_text: Str, scene: fn()) {
-  scenarios.run(
-    main,
-    autostart: false,
-    files: [("old.xyz", old_text), ("new.xyz", new_text)],
-    () => {
-      expect run_command("compress old.xyz -o old.fso") == CommandResult {}
-      expect run_command("compress new.xyz -o new.fso") == CommandResult {}
-      scene()
-    },
-  )
-}
-
 const summary_names = [
   "compared", "only-old", "only-new", "lowered", "raised", "volume-lost", "volume-gained",
 ]
@@ -435,7 +431,7 @@ fn summary_of<T: Shown>(numbers: [T]) -> Text {
   List.filled_by(7, i => "{summary_names[i]} {numbers[i]}\n").join("")
 }
 
-test "the ticket's comparisons, printed or in a file" with scenarios {
+test "comparisons worked by hand, printed or in a file" with scenarios {
   strict = "--cell 10 --min-points 2 --threshold 3"
   (arguments, expected): (Text, Text) = each(
     ("old.fso new.fso --cell 10", season_changes),
@@ -492,9 +488,9 @@ test "a comparison names the input that's bad, and writes nothing" with scenario
     flipped[flipped.size - 6] ^= 1
 
     // This one has the right checksums, and is only found out once it's decoded.
-    var forged = List<u8>(), miscounted = compressor.compress([samples.trail_of(samples.patch(1))])
+    var miscounted = compressor.compress([samples.trail_of(samples.patch(1))])
     miscounted.header = tree.Header { ..miscounted.header, point_count: 1000 }
-    container.write(miscounted, piece => forged.extend(piece))
+    forged = samples.file_bytes(miscounted)
 
     (bytes, message): (List<u8>, Str) = each(
       (flipped, "the compressed scan is damaged"),
@@ -532,7 +528,7 @@ test "a comparison with a wrong command line, or a missing file, exits with 2" w
   })
 }
 
-// The seasons from the ticket for `--within`.
+// Two seasons with points on both sides of each rectangle's edges.
 const spring = """
   0 0 100\n4 4 102\n9 9 101\n10 0 80\n19 9 82\n0 10 60\n5 19 61\n12 12 40\n20 0 30\n29 5 31\n3 20 20
   -1 0 50\n-10 5 52\n-5 -5 70\n-11 -1 10\n35 35 7\n
@@ -542,7 +538,7 @@ const autumn = """
   5 -1 33\n-20 -10 0\n
   """
 
-test "the ticket's rectangles, printed or in a file" with scenarios {
+test "rectangles worked by hand, printed or in a file" with scenarios {
   (arguments, expected): (Str, Text) = each(
     ("0,0,20,20", "0 0 101 96 -5\n0 10 60 59 -1\n10 0 80 83 3\n"),
     ("0,0,20,20 --summary", summary_of([3, 1, 0, 2, 1, 600, 300])),
@@ -558,7 +554,7 @@ test "the ticket's rectangles, printed or in a file" with scenarios {
   })
 }
 
-// The seasons from the ticket for the warnings.
+// Two seasons with points in the squares that the rectangles cut.
 const june = """
   6 6 90\n12 12 80\n18 15 82\n25 11 70\n14 27 60\n22 22 50\n32 32 40\n-3 -3 30\n-12 -4 20\n2 -2 10\n
   """
@@ -691,14 +687,14 @@ test "an option that takes a value is refused if it's given twice" with scenario
 }
 
 test "a flag may be given twice" with scenarios {
-  with_tool(() => {
+  with_small_scan(() => {
     expect run_command("compare scan.fso scan.fso --cell 100 --summary --summary")
       == CommandResult { stdout: summary_of([1, 0, 0, 0, 0, 0, 0]) }
   })
 }
 
 test "the help has the rectangle" with scenarios {
-  with_tool(() => {
+  with_small_scan(() => {
     expect run_command("compare --help").stdout.contains("--within X1,Y1,X2,Y2")
   })
 }
@@ -712,7 +708,7 @@ fn weathered(points: [Point], seed: Int) -> List<Point> {
   })
 }
 
-// What `compare` has to print, without `--summary` and with it, from the ticket's words alone.
+// What `compare` has to print, without `--summary` and with it, from the read-me's words alone.
 fn plain_comparison(
   earlier: [Point],
   later: [Point],
@@ -758,6 +754,46 @@ fn swapped(line: Str) -> Text {
 
 fn as_text(points: [Point]) -> Text { xyz.format(points, "\n").utf8_lossy() }
 
+// Two made-up seasons, and the options to compare them with.
+data Trial { earlier: List<Point>, later: List<Point>, side: Int, min_points: Int, threshold: Int }
+
+fn Trial.new(
+  shapes: Shapes,
+  added: Shapes,
+  seed: Int,
+  side: Int,
+  min_points: Int,
+  threshold: Int,
+) -> Trial {
+  earlier = samples.points_of(shapes) + samples.patch(seed)
+  later = weathered(earlier, seed) + samples.points_of(added)
+  Trial { earlier, later, side, min_points, threshold }
+}
+
+// Checks the listing, the summary and the swapped listing against the plain model, for each
+// rectangle. None stands for the whole site.
+fn Trial.check(self, rectangles: [Rectangle?]) {
+  with_seasons(as_text(@earlier), as_text(@later), () => {
+    for rectangle in rectangles {
+      var options = "--cell {@side} --min-points {@min_points} --threshold {@threshold}"
+      var was = @earlier, now = @later, stderr = ""
+      if rectangle is some(within) {
+        options += " --within {within}"
+        (was, now) = (plain_crop(was, @side, within), plain_crop(now, @side, within))
+        stderr = plain_warning(within, @side)
+      }
+
+      (lines, summary) = plain_comparison(was, now, @side, @min_points, @threshold)
+      expect run_command("compare old.fso new.fso {options}")
+        == CommandResult { stdout: lines, stderr }
+      expect run_command("compare old.fso new.fso {options} --summary")
+        == CommandResult { stdout: summary, stderr }
+      expect run_command("compare new.fso old.fso {options}").stdout
+        == lines.lines().map(line => swapped(line)).join("")
+    }
+  })
+}
+
 test "any two seasons compare as in a plain model, and swapping them negates each change" (
   shapes: Shapes,
   added: Shapes,
@@ -765,18 +801,9 @@ test "any two seasons compare as in a plain model, and swapping them negates eac
   any_side: ground.Side,
 ) with scenarios {
   var rng = random.new(seed)
-  earlier = samples.points_of(shapes) + samples.patch(seed)
-  later = weathered(earlier, seed) + samples.points_of(added)
   side = if rng.below(3) == 0 { any_side } else { 1 + rng.below(40) }
   (min_points, threshold) = (1 + rng.below(3), rng.below(4))
-  (lines, summary) = plain_comparison(earlier, later, side, min_points, threshold)
-  options = "--cell {side} --min-points {min_points} --threshold {threshold}"
-  with_seasons(as_text(earlier), as_text(later), () => {
-    expect run_command("compare old.fso new.fso {options}") == CommandResult { stdout: lines }
-    expect run_command("compare old.fso new.fso {options} --summary").stdout == summary
-    expect run_command("compare new.fso old.fso {options}").stdout
-      == lines.lines().map(line => swapped(line)).join("")
-  })
+  Trial.new(shapes, added, seed, side, min_points, threshold).check([none])
 }
 
 // The other points move the bounding cube and the bricks, and change which points are isolated.
@@ -841,24 +868,10 @@ test "within any rectangle, two seasons compare as if nothing outside it had bee
   any_side: ground.Side,
 ) with scenarios {
   var rng = random.new(seed)
-  earlier = samples.points_of(shapes) + samples.patch(seed)
-  later = weathered(earlier, seed) + samples.points_of(added)
   side = if rng.below(6) == 0 { any_side } else { 1 + rng.below(1 << rng.below(6)) }
   (min_points, threshold) = (1 + rng.below(2), rng.below(4))
-  options = "--cell {side} --min-points {min_points} --threshold {threshold}"
-  with_seasons(as_text(earlier), as_text(later), () => {
-    for _ in 0..4 {
-      within = rectangle_among(earlier + later, side, edit rng)
-      (was, now) = (plain_crop(earlier, side, within), plain_crop(later, side, within))
-      (lines, summary) = plain_comparison(was, now, side, min_points, threshold)
-      all_options = "{options} --within {within}"
-      stderr = plain_warning(within, side)
-      expect run_command("compare old.fso new.fso {all_options}")
-        == CommandResult { stdout: lines, stderr }
-      expect run_command("compare old.fso new.fso {all_options} --summary")
-        == CommandResult { stdout: summary, stderr }
-      expect run_command("compare new.fso old.fso {all_options}").stdout
-        == lines.lines().map(line => swapped(line)).join("")
-    }
-  })
+  trial = Trial.new(shapes, added, seed, side, min_points, threshold)
+  trial.check(
+    List.filled_by(4, _ => some(rectangle_among(trial.earlier + trial.later, side, edit rng)))
+  )
 }

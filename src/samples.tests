@@ -1,10 +1,12 @@
 // Scans for tests, and plain ways to compare them.
 import random
+import ./container
 import ./keys { Key }
 import ./morton
 import ./plain_bounds
 import ./space { Bounds, Offset, Point }
 import ./trail { Trail, Triple }
+import ./tree { Encoded }
 
 // Generated points are nearly always far apart, so these shapes make cubes that touch.
 pub type Shape =
@@ -92,6 +94,12 @@ pub fn points_on(take followed: Trail) -> List<Point> {
   })
 }
 
+pub fn file_bytes(scan: Encoded) -> List<u8> {
+  var bytes = List<u8>()
+  container.write(scan, piece => bytes.extend(piece))
+  bytes
+}
+
 // In Morton order.
 pub fn sorted_offsets(points: [Point]) -> List<Offset> {
   bounds = plain_bounds.around(points)
@@ -129,7 +137,7 @@ pub fn plain_preview(points: [Point], depth: Int) -> (List<Point>, i128) {
   (sorted(Set.of(corners).keys()), side)
 }
 
-// The height at each covered square's lowest corner, worked out from the ticket's words alone.
+// The height at each covered square's lowest corner, worked out from the read-me's words alone.
 pub fn plain_heights(points: [Point], side: Int, min_points: Int) -> Map<(i128, i128), Int> {
   var heights = Map<(i128, i128), Int>()
   for corner, inside in points.group_by(
