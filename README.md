@@ -297,4 +297,5 @@ except where that's said.
 | direct | Isolated points |
 | lines | What a scan's text means, for the proofs |
 | plain_bounds | The box around some points, for the tests |
+| commands/ | Tests of whole commands by subject, with their helpers in main.tests |
 | proofs/ | The lemmas for the module of the same name, and the coders' round trips |
