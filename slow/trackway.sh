@@ -10,6 +10,7 @@ export LC_ALL=C
 program=$(realpath "$1")
 tests=$(realpath "$(dirname "$0")/../test")
 . "$tests/plain-compare.sh"
+. "$tests/plain-preview.sh"
 folder=$(mktemp -d)
 trap 'rm -rf "$folder"' EXIT
 cd "$folder"
@@ -30,13 +31,7 @@ test "$(sort scan.xyz | cksum)" = "$(sort decoded.xyz | cksum)"
 
 low=$("$program" info scan.fso | sed -n 's/^lowest //p')
 for side in 256 8; do
-  expected=$(awk -v side="$side" -v low="$low" '
-    BEGIN { split(low, origin) }
-    {
-      for (i = 1; i <= 3; i++) printf "%.0f ", $i - ($i - origin[i]) % side
-      print side
-    }
-  ' scan.xyz | sort -u | cksum)
+  expected=$(plain_preview scan.xyz "$low" "$side" | cksum)
   test "$expected" = "$(sort "side-$side" | cksum)"
 done
 

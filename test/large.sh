@@ -2,8 +2,10 @@
 # Runs a scan of two million points through each command of the built program, $PROGRAM.
 set -eu
 export LC_ALL=C
+tests=$(dirname "$0")
+. "$tests/plain-preview.sh"
 
-awk -v side=1415 -v spacing=4 -v noise=1.5 -f "$(dirname "$0")/footprint.awk" > scan.xyz
+awk -v side=1415 -v spacing=4 -v noise=1.5 -f "$tests/footprint.awk" > scan.xyz
 "$PROGRAM" compress scan.xyz -o scan.fso
 "$PROGRAM" decompress scan.fso -o decoded.xyz
 sort scan.xyz > expected
@@ -33,9 +35,6 @@ for depth in 5 11; do
   side=$((8192 >> depth))
   bytes=$(sed -n "s/^depth $depth: side $side, \(.*\) bytes/\1/p" info)
   head -c "$bytes" scan.fso | "$PROGRAM" preview - --depth "$depth" > cubes
-  awk -v side="$side" -v low="$low" '
-    BEGIN { split(low, origin) }
-    { for (i = 1; i <= 3; i++) $i -= ($i - origin[i]) % side; print $0, side }
-  ' scan.xyz | sort -u > expected
+  plain_preview scan.xyz "$low" "$side" > expected
   sort cubes | cmp expected -
 done

@@ -3,8 +3,10 @@
 # points at survey coordinates.
 set -eu
 export LC_ALL=C
+tests=$(dirname "$0")
+. "$tests/plain-preview.sh"
 
-awk -v lines=330 -f "$(dirname "$0")/trackway.awk" > scan.xyz
+awk -v lines=330 -f "$tests/trackway.awk" > scan.xyz
 "$PROGRAM" compress scan.xyz -o scan.fso
 "$PROGRAM" decompress scan.fso -o decoded.xyz
 sort scan.xyz > sorted.xyz
@@ -25,11 +27,5 @@ low=$(sed -n 's/^lowest //p' info)
 depth=$(sed -n 's/^depth \(.*\): side 4, .*/\1/p' info)
 bytes=$(sed -n 's/^depth .*: side 4, \(.*\) bytes/\1/p' info)
 head -c "$bytes" scan.fso | "$PROGRAM" preview - --depth "$depth" > cubes
-awk -v low="$low" '
-  BEGIN { split(low, origin) }
-  {
-    for (i = 1; i <= 3; i++) printf "%.0f ", $i - ($i - origin[i]) % 4
-    print 4
-  }
-' scan.xyz | sort -u > expected
+plain_preview scan.xyz "$low" 4 > expected
 sort cubes | cmp expected -
