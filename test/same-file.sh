@@ -2,11 +2,21 @@
 # However one file becomes both a command's input and its output, the built program, $PROGRAM,
 # refuses to run and leaves the file as it was. The same line works with two different files.
 set -eu
+. "$(dirname "$0")/expect.sh"
 
 printf '1 2 3\n-4 5 6\n1 2 3\n' > scan.xyz
 "$PROGRAM" compress scan.xyz -o scan.fso
 (echo 3; cat scan.xyz) > counted-scan.xyz
 (echo 3; cat scan.fso) > counted-scan.fso
+
+# The likeliest slips come first, and then every combination.
+ln -s scan.xyz link.xyz
+expect_exit 2 "$PROGRAM" compress scan.xyz -o link.xyz
+expect_text err 'would replace the input'
+expect_exit 2 "$PROGRAM" compress - -o scan.xyz < scan.xyz
+expect_text err 'would replace the input'
+expect_exit 2 sh -c 'read -r count; "$0" compress - -o counted-scan.xyz' "$PROGRAM" < counted-scan.xyz
+expect_text err 'would replace the input'
 
 # Takes the input's contents, the file that the output leads to, an exit code and a shell line.
 check() {
