@@ -154,9 +154,18 @@ pub fn digest_spots<T: Plain>(scan: Encoded, digest: pure fn([Spot]) -> List<T>)
   require scan.levels.size == scan.header.level_count()
 
   (spots, runs) = start_points(scan)
-  var readers = take runs.readers, parts = List.filled(readers.size, List<T>())
-  parallel.each_index(readers.size, i => readers[i].digest_bricks(digest, edit parts[i]))
-  runs.quota.check(readers.sum(reader => reader.points_read), is_at_end: true)
+  var waiting = List<RunReader?>()
+  for reader in take runs.readers { waiting.push(reader) }
+
+  // A core moves its reader out of the list, where it would share a cache line with another's.
+  var parts = List.filled(waiting.size, List<T>()), counts = List.filled(waiting.size, 0)
+  parallel.each_index(waiting.size, i => {
+    var reader = waiting[i].take() else panic("each run is read once")
+    parts[i] = reader.digest_bricks(digest)
+    counts[i] = reader.points_read
+  })
+
+  runs.quota.check(counts.sum(), is_at_end: true)
 
   // Each part is freed as soon as it's copied.
   parts.append(parallel.map(spots, found => digest(found)))
@@ -166,18 +175,16 @@ pub fn digest_spots<T: Plain>(scan: Encoded, digest: pure fn([Spot]) -> List<T>)
   joined
 }
 
-fn RunReader.digest_bricks<T: Plain>(
-  edit self,
-  digest: pure fn([Spot]) -> List<T>,
-  edit digested: List<T>,
-) fails Damaged {
-  var brick = DecodedBrick {}
+fn RunReader.digest_bricks<T: Plain>(edit self, digest: pure fn([Spot]) -> List<T>) -> List<T>
+    fails Damaged {
+  var brick = DecodedBrick {}, digested = List<T>()
   while @has_next() {
     extent = @next(edit brick)
     digested.append(digest(spots_in(brick, extent.corner)))
   }
 
   @expect_end()
+  digested
 }
 
 fn spots_in(brick: DecodedBrick, corner: Point) -> List<Spot> {
