@@ -1,6 +1,6 @@
 #!/bin/sh
 # Stops the built program, $PROGRAM, early in a long write. It has to give up, and clean up.
-# src/main.tests tries the other signals and commands.
+# src/commands/saving.tests tries the other signals and commands.
 set -eu
 
 lines=20000000
