@@ -1,33 +1,61 @@
 # octscan
 
-A lossless compressor for laser scans. It splits a scan's bounding cube into eight, again and again,
-and arithmetic-codes which parts hold points, using the neighbors that are already decoded as clues.
-Isolated points skip the tree and are written directly. Levels are stored from coarse to fine, so the
-start of a file is enough for a preview. It can also compare two seasons' scans, to show where the
-ground has worn away.
+octscan is for rangers who scan fossil footprints with a laser each season, to track erosion. It
+compresses a scan into a small file without losing a point, and can show a coarse preview from just the
+start of that file. It also compares two seasons' scans, to show where the ground has worn away, and by
+how much.
 
-The lowest ten levels hold nearly all of the work. They're coded in *bricks*, which are the cubes of
-side 1024, so that a brick's sorted arrays stay in the cache. A trial on one brick decides whether the
-scan is *clean*, and worth predicting from all 26 neighbors, or *noisy*, and coded more quickly from
-the six that share a face.
+## Compressing a scan
 
-## Using it
-
-A scan is text, with the integers `x y z` on each line. This builds the command, makes up a footprint
-and compresses it:
+A scan is a text file with one point on each line, written as the integers `x y z`. It can have up to
+4,294,967,295 points. Run these two lines in the project's folder, to build the command and make up a
+scan of a footprint:
 
     stet release -o out/octscan
     awk -v side=300 -v spacing=4 -v noise=1 -f test/footprint.awk > out/track.xyz
 
-    out/octscan compress out/track.xyz -o out/track.fso
-    out/octscan decompress out/track.fso -o out/decoded.xyz
-    out/octscan info out/track.fso
-    head -c 1000 out/track.fso | out/octscan preview - --depth 3
+Then compress it. The command prints nothing when all is well, and here 1.9 MB becomes 62 KB:
 
-- `decompress` returns every point as many times as it was scanned, but **not in the same order**.
-- `preview` prints `x y z side` for each cube that holds points, where `x y z` is its lowest corner.
-  Depth 0 is the bounding cube, and each depth after it halves the side.
-- `info` checks the file's checksums, and says how many of its bytes each depth's preview needs.
+    $ out/octscan compress out/track.xyz -o out/track.fso
+
+    $ wc -c < out/track.xyz
+    1899828
+
+    $ wc -c < out/track.fso
+    62000
+
+`decompress` returns every point as many times as it was scanned, but **not in the same order**. So sort
+both files to see that they match:
+
+    $ out/octscan decompress out/track.fso -o out/decoded.xyz
+
+    $ sort out/track.xyz > out/sorted.xyz
+
+    $ sort out/decoded.xyz | cmp - out/sorted.xyz && echo "The points are the same."
+    The points are the same.
+
+`preview` prints `x y z side` for each cube that holds points, where `x y z` is its lowest corner. Depth 0
+is the *bounding cube*, which holds the whole scan, and each depth after it halves the side. The start
+of the file is enough for a coarse preview:
+
+    $ head -c 1000 out/track.fso | out/octscan preview - --depth 3
+    499999 4199999 89989 256
+    500255 4199999 89989 256
+    499999 4200255 89989 256
+    ...
+
+`info` checks the file's checksums, and says how many of its bytes each depth's preview needs:
+
+    $ out/octscan info out/track.fso
+    points 90468
+    lowest 499999 4199999 89989
+    highest 501197 4201197 90712
+    depth 0: side 2048, 68 bytes
+    depth 1: side 1024, 86 bytes
+    ...
+
+### Files, options and exit codes
+
 - `-` reads standard input. Without `-o`, `decompress`, `preview` and `compare` print.
 - An option that takes a value is refused if it's given twice, by either spelling.
 - **A scan with no points never replaces a file that has anything in it,** even through a link. Blank
@@ -80,7 +108,11 @@ Each comparison takes 0.8 s and 440 MB.
 - In the summary, `compared` counts the squares that both scans cover, whatever the threshold, and
   `only-old` and `only-new` those that just one does. The other four add up the listing's lines.
 - **The scans aren't aligned for you.** They have to be surveyed in the same coordinates, since a shift
-  or a tilt between them shows up as change.
+  or a tilt between them shows up as change. **Even a small shift looks like wear.** With no wear at all,
+  a shift of just 1 mm in x gives the footprint in the example below 0.058 liters lost and 0.026 gained.
+- **Remove any beams that are written as `0 0 0` first.** Some scanners write that for a beam that
+  doesn't return. Those lines count as ground, and can set a square's height if the site includes the
+  origin.
 - **An overhang gets one height,** the median of all the points above and below it in that square.
 - One input may be `-`, and the output may be neither. If an input is damaged, nothing is printed, and
   the message names it.
@@ -140,7 +172,8 @@ lost 0.167.
 - **Put the edges on multiples of `--cell`.** A square that an edge cuts through is left out, since its
   volume would include ground outside the rectangle. If any of the four numbers isn't a multiple, a
   warning on standard error gives the rectangle that was really compared, such as `10,10,30,30` for
-  `--cell 10 --within 5,5,35,35`, or says that no whole square is left. The exit code is still 0.
+  `--cell 10 --within 5,5,35,35`, or says that no whole square is left, in which case nothing is listed.
+  The exit code is still 0.
 - The four numbers are 64-bit integers, with no spaces. X1 has to be less than X2, and Y1 less than Y2.
 - Both scans are still decoded in full, so it takes about the same time and memory as the whole site.
 
@@ -163,8 +196,12 @@ noisy points. That's 640 MB as text, and 29.5 MB here.
 | `compare` two, `--cell 1` | 2.1 s | 1.8 GB |
 
 Just writing 640 MB to that disk takes about 0.16 s, and when it's busy, `decompress` can take 0.6 s.
-`compare` needs 65 to 90 bytes for each distinct z in each square of the larger scan, and nothing for
-empty ground. From two files in version 1, `--cell 100` takes 5.7 s and 2.2 GB.
+
+`compare` needs 65 to 90 bytes for each distinct z in each square of the larger scan, and empty ground
+costs it no time or memory. **It also needs memory for the bricks that are being decoded.** A *brick* is
+a cube of side 1024, so the more densely the points fill space, the more that takes. At
+`--cell 1000000000`, 20 million points took about 350 MB as a flat sheet, and 2 GB as a solid block.
+From two trackways in version 1, `--cell 100` takes 5.7 s and 2.2 GB.
 
 The scans below are from test/footprint.awk. In the last, most bricks have only one point, which makes
 it slow for its size.
@@ -179,16 +216,26 @@ it slow for its size.
 
 The third is 216 MB as text, 21.7 MB after `xz`, and 6.9 MB here.
 
-A position that has a brick to itself takes about 28 bytes of memory for each time that it was scanned.
+**Shuffled lines take about three times the memory to compress,** compared with lines in the scanner's
+rows. A position that has a brick to itself takes about 28 bytes for each time that it was scanned.
 That adds up if a scanner writes `0 0 0` for every beam that doesn't return.
 
 ## What's proved, and what's tested
 
+Some of this program is *proved*, which means that a computer has checked that it's right for every
+possible input. The rest is *tested*, which means that it gave the right answers on many examples.
+
+It's proved that a line of your scan is read as the right three numbers, and that a point is stored by
+itself only when no other position shares its cube. So is the arithmetic of a comparison, which turns a
+square's points into a height, and two seasons' heights into changes and volumes. It's only tested that
+you get all of your points back, that a preview shows the right cubes, and that a damaged file is
+refused. The tests use made-up scans, and no real scan has been tried.
+
 **No command is proved from end to end.** The steps below are proved one by one, and the way that they're
 joined is only tested. A proof covers every input to its step, but doesn't rule out a crash or a hang,
-except where that's said.
+except where that's said. "How it works", below, explains the terms.
 
-**Proved, of reading a scan**
+### What's proved about reading a scan
 - The fast parser gets the same points and the same first bad line from a piece of text as a plain
   reading does (src/lines.stet). Cutting a file into pieces, and putting those together, is only tested.
 - A scan is refused for its size exactly when it has more points than the limit. That the limit is
@@ -198,13 +245,13 @@ except where that's said.
 - Sorting the points into bricks loses none. A brick that's coded is given just its own points, each as
   often as it was scanned.
 
-**Proved, of isolated points**
+### What's proved about isolated points
 - `compress` writes a point directly only if the scan has no other position in its cube.
 - Above the bricks, the count that goes with it is how often it was scanned.
 - Its bits read back as the same position, if the decoder has come to the same cube and the same place in
   the file, and expects as many bits for each coordinate. That it does is only tested.
 
-**Proved, of coding and printing**
+### What's proved about coding and printing
 - Inside a brick, grouping positions finds precisely the cubes that hold them, and which of each cube's
   eight parts do. Listing those parts gives precisely the next level's cubes, each once.
 - At a noisy scan's finest levels, a cube is marked for splitting exactly if it holds several positions,
@@ -219,7 +266,7 @@ except where that's said.
 - No file can make the code that takes the header and the levels apart (src/container.stet) overflow
   or index out of range. Fetching their bytes, and decoding the levels safely, is only tested.
 
-**Proved, of a comparison**
+### What's proved about a comparison
 - A point is in exactly one square. When a batch of decoded positions is counted, each counts in its
   square as often as it was scanned, and in no other.
 - From those counts, a square gets a height exactly if it has enough points. That's the lower median of
@@ -236,7 +283,7 @@ except where that's said.
 - The summary's first three numbers count the squares that both scans cover, and that just one does.
   The other four are the exact counts and volumes of the listed squares that went down, and up.
 
-**Only tested**
+### What's only tested
 - `decompress` returns exactly the same points, with duplicates counted. Beyond the proved steps, that
   takes these:
   - The encoder and the decoder walk the levels in step, and make the same predictions.
@@ -274,7 +321,17 @@ except where that's said.
   at its real size, which takes 18 GB of memory.
 - Files in versions 1 and 2 of the format still decode.
 
-## Where things are
+## How it works
+
+The compressor splits a scan's bounding cube into eight, again and again, which makes a *tree* with a
+*level* for each size of cube. It arithmetic-codes which parts hold points, using the neighbors that are
+already decoded as clues. Isolated points skip the tree and are written directly. Levels are stored from
+coarse to fine, which is why the start of a file is enough for a preview.
+
+The lowest ten levels hold nearly all of the work. They're coded in *bricks*, which are the cubes of
+side 1024, so that a brick's sorted arrays stay in the cache. A trial on one brick decides whether the
+scan is *clean*, and worth predicting from all 26 neighbors, or *noisy*, and coded more quickly from
+the six that share a face.
 
 | In src/ | Job |
 |-|-|
